@@ -38,6 +38,9 @@ pub fn find(line: Str, column: Size, encoding: Encoding) -> Place {
   }
 
   claim (result is :past_end) == (encoding.width(line) < column)
+  claim (result is :inside(_, _)) == splits(line, column, encoding) by {
+    widths_grow(line, encoding)
+  }
 
   var start: Size = 0, left = column
   while left > 0 {
@@ -83,7 +86,29 @@ pub spec fn is_one_character(text: Str, start: Int, end: Int) -> Bool {
     and every i in start + 1..end { not text.is_boundary(i) }
 }
 
-proof fn widths_add_up(line: Str, start: Int, end: Int, encoding: Encoding) {
+// True if some character begins before the column and ends after it.
+pub spec fn splits(line: Str, column: Int, encoding: Encoding) -> Bool {
+  any start in 0..line.size {
+    any end in 0..line.size + 1 {
+      is_one_character(line, start, end)
+        and encoding.width(line[..start]) < column < encoding.width(line[..end])
+    }
+  }
+}
+
+proof fn widths_grow(line: Str, encoding: Encoding) {
+  claim every end in 0..line.size + 1 {
+    every start in 0..end + 1 {
+      if line.is_boundary(start) and line.is_boundary(end) {
+        encoding.width(line[..start]) <= encoding.width(line[..end])
+      }
+    }
+  } by {
+    widths_add_up(line, start, end, encoding)
+  }
+}
+
+pub proof fn widths_add_up(line: Str, start: Int, end: Int, encoding: Encoding) {
   require start <= end, line.is_boundary(start), line.is_boundary(end)
   claim encoding.width(line[..end])
     == encoding.width(line[..start]) + encoding.width(line[start..end])

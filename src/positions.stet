@@ -1,0 +1,113 @@
+// Turns the protocol's lines and columns into places in a document's text.
+import ./buffer { Buffer, is_line_end, is_within_line }
+import ./columns { Encoding }
+
+// Both count from 0.
+pub data Position { line: Size, column: Size }
+
+pub data Range { start: Position, end: Position }
+
+pub Position is Shown {
+  fn text(self) -> Text { "{@line}:{@column}" }
+}
+
+pub Range is Shown {
+  fn text(self) -> Text { "{@start}-{@end}" }
+}
+
+// The bytes that a range covers. The protocol says that a position past the end of its line, or of
+// the document, means that end. `is_past_end` tells when that rule was used.
+pub data Span { start: Size, end: Size, is_past_end: Bool }
+
+// Why a range covers no text.
+pub type Fault = inside_character(Position, character: Text) | backwards
+
+// Returns the byte offset of a position, and whether the position is past the end.
+fn locate(buffer: Buffer, position: Position, encoding: Encoding) -> (Size, Bool) {
+  claim if succeeds { is_at(buffer, position, encoding, result.0) }
+  claim fails == splits_character(buffer, position, encoding)
+
+  line_start = buffer.line_starts.get(position.line) else return (buffer.text.size, true)
+  line = buffer.line(position.line)
+  match columns.find(line, position.column, encoding) {
+    :at(offset) => (line_start + offset, false)
+    :past_end => (line_start + line.size, true)
+    :inside(start, end) => fail Fault.inside_character(position, line[start..end])
+  }
+}
+
+pub fn resolve(buffer: Buffer, range: Range, encoding: Encoding) -> Span {
+  claim if succeeds {
+    result.start <= result.end
+      and is_at(buffer, range.start, encoding, result.start)
+      and is_at(buffer, range.end, encoding, result.end)
+  }
+
+  // A position inside a character is never rounded, and a range is refused for no other reason,
+  // unless it runs backwards.
+  claim if splits_range(buffer, range, encoding) { fails }
+  claim if not splits_range(buffer, range, encoding) and is_forwards(range) { succeeds }
+
+  (start, start_is_past) = locate(buffer, range.start, encoding)
+  (end, end_is_past) = locate(buffer, range.end, encoding)
+  proof if is_forwards(range) { keeps_order(buffer, range, encoding, start, end) }
+  if start > end { fail Fault.backwards }
+  Span { start, end, is_past_end: start_is_past or end_is_past }
+}
+
+// Replaces the text in a range, and returns where that text was.
+pub fn replace(edit buffer: Buffer, range: Range, new_text: Str, encoding: Encoding) -> Span {
+  claim if succeeds {
+    is_at(old buffer, range.start, encoding, result.start)
+      and is_at(old buffer, range.end, encoding, result.end)
+      and buffer.text.bytes
+        == (old buffer).text.bytes[..result.start]
+          + new_text.bytes
+          + (old buffer).text.bytes[result.end..]
+  }
+
+  claim if splits_range(old buffer, range, encoding) { fails }
+  claim if not splits_range(old buffer, range, encoding) and is_forwards(range) { succeeds }
+
+  span = resolve(buffer, range, encoding)
+  buffer.replace(span.start, span.end, new_text)
+  span
+}
+
+// True if the position means this offset, as the protocol defines it.
+pub spec fn is_at(buffer: Buffer, position: Position, encoding: Encoding, offset: Int) -> Bool {
+  if position.line >= buffer.line_starts.size { return offset == buffer.text.size }
+  line_start = buffer.line_starts[position.line]
+  if not is_within_line(buffer.text, line_start, offset) { return false }
+  width = encoding.width(buffer.text[line_start..offset])
+  width == position.column or (width < position.column and is_line_end(buffer.text, offset))
+}
+
+// True if a character of the position's line begins before its column and ends after it.
+pub spec fn splits_character(buffer: Buffer, position: Position, encoding: Encoding) -> Bool {
+  position.line < buffer.line_starts.size
+    and columns.splits(buffer.line(position.line), position.column, encoding)
+}
+
+pub spec fn splits_range(buffer: Buffer, range: Range, encoding: Encoding) -> Bool {
+  splits_character(buffer, range.start, encoding) or splits_character(buffer, range.end, encoding)
+}
+
+pub spec fn is_forwards(range: Range) -> Bool {
+  range.start.line < range.end.line
+    or (range.start.line == range.end.line and range.start.column <= range.end.column)
+}
+
+proof fn keeps_order(buffer: Buffer, range: Range, encoding: Encoding, start: Size, end: Size) {
+  require is_forwards(range)
+  require is_at(buffer, range.start, encoding, start), is_at(buffer, range.end, encoding, end)
+  claim start <= end
+
+  if range.start.line == range.end.line < buffer.line_starts.size and end < start {
+    line_start = buffer.line_starts[range.start.line]
+    line = buffer.text[line_start..start]
+    columns.widths_add_up(line, end - line_start, line.size, encoding)
+    prove line[..end - line_start] == buffer.text[line_start..end]
+    prove encoding.width(line[end - line_start..]) > 0
+  }
+}

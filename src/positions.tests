@@ -1,0 +1,50 @@
+fn range(start: (Size, Size), end: (Size, Size)) -> Range {
+  Range {
+    start: Position { line: start.0, column: start.1 },
+    end: Position { line: end.0, column: end.1 },
+  }
+}
+
+fn covered(text: Str, range: Range, encoding: Encoding) -> Text {
+  span = resolve(Buffer(text), range, encoding)
+  text[span.start..span.end]
+}
+
+test "one range covers different text in each encoding" {
+  expect covered("😀abcdef", range((0, 4), (0, 6)), :utf8) == "ab"
+  expect covered("😀abcdef", range((0, 4), (0, 6)), :utf16) == "cd"
+  expect covered("😀abcdef", range((0, 4), (0, 6)), :utf32) == "de"
+}
+
+test "a range can span lines" {
+  expect covered("ab\r\ncd\ref", range((0, 1), (2, 1)), :utf16) == "b\r\ncd\re"
+}
+
+test "a position past the end means that end, and leaves the line break out" {
+  buffer = Buffer("ab\r\ncd")
+  expect resolve(buffer, range((0, 0), (0, 2)), :utf16)
+    == Span { start: 0, end: 2, is_past_end: false }
+  expect resolve(buffer, range((0, 0), (0, 3)), :utf16)
+    == Span { start: 0, end: 2, is_past_end: true }
+  expect resolve(buffer, range((1, 0), (2, 0)), :utf16)
+    == Span { start: 4, end: 6, is_past_end: true }
+}
+
+test "either end of a range is refused inside a character" {
+  position = Position { line: 0, column: 2 }
+  expect covered(
+    "a😀b",
+    each(range((0, 0), (0, 2)), range((0, 2), (0, 4))),
+    :utf16,
+  ) fails Fault.inside_character(position, "😀")
+}
+
+test "a range that runs backwards is refused" {
+  expect covered("ab\ncd", range((1, 0), (0, 1)), :utf16) fails Fault.backwards
+}
+
+test "an edit replaces just its range" {
+  var buffer = Buffer("a😀b\ncd")
+  _ = replace(edit buffer, range((0, 3), (1, 1)), "é", :utf16)
+  expect buffer.text == "a😀éd"
+}
