@@ -1,0 +1,15 @@
+// What the replay has to tell its user about the stream.
+
+// A problem means that some text may be missing or wrong. A note is only worth knowing.
+pub type Level = note | problem
+
+// Messages are numbered from 1, and a damaged stretch of the stream counts as one.
+pub data Finding { message: Size, level: Level, detail: Text }
+
+pub fn problem(message: Size, take detail: Text) -> Finding {
+  Finding { message, level: :problem, detail }
+}
+
+pub Finding is Shown {
+  fn text(self) -> Text { "{@level.name} in message {@message}: {@detail}" }
+}
