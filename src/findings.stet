@@ -6,6 +6,10 @@ pub type Level = note | problem
 // Messages are numbered from 1, and a damaged stretch of the stream counts as one.
 pub data Finding { message: Size, level: Level, detail: Text }
 
+pub fn note(message: Size, take detail: Text) -> Finding {
+  Finding { message, level: :note, detail }
+}
+
 pub fn problem(message: Size, take detail: Text) -> Finding {
   Finding { message, level: :problem, detail }
 }

@@ -22,6 +22,18 @@ pub data Span { start: Size, end: Size, is_past_end: Bool }
 // Why a range covers no text.
 pub type Fault = inside_character(Position, character: Text) | backwards
 
+pub fn Fault.describe(self, range: Range) -> Text {
+  match self {
+    :inside_character(position, character) =>
+      "position {position} is inside the character \"{character}\""
+    :backwards => "range {range} ends before it starts"
+  }
+}
+
+pub fn describe_past_end(range: Range) -> Text {
+  "range {range} passes the end of a line or of the document, and stops there"
+}
+
 // Returns the byte offset of a position, and whether the position is past the end.
 fn locate(buffer: Buffer, position: Position, encoding: Encoding) -> (Size, Bool) {
   claim if succeeds { is_at(buffer, position, encoding, result.0) }
@@ -58,7 +70,8 @@ pub fn resolve(buffer: Buffer, range: Range, encoding: Encoding) -> Span {
 // Replaces the text in a range, and returns where that text was.
 pub fn replace(edit buffer: Buffer, range: Range, new_text: Str, encoding: Encoding) -> Span {
   claim if succeeds {
-    is_at(old buffer, range.start, encoding, result.start)
+    result.start <= result.end
+      and is_at(old buffer, range.start, encoding, result.start)
       and is_at(old buffer, range.end, encoding, result.end)
       and buffer.text.bytes
         == (old buffer).text.bytes[..result.start]

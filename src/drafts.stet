@@ -1,0 +1,100 @@
+// Applies the editor's changes to a document's text, or says why the text is no longer known.
+import ./buffer { Buffer }
+import ./columns { Encoding }
+import ./findings { Finding, note, problem }
+import ./positions { Range, is_at, is_forwards, splits_range }
+
+pub type Change =
+  | whole(Text)
+  | part(Range, Text)
+  | lost(reason: Text)  // a change that can't be read, or that may be missing from the stream
+
+// What one message did to a document.
+pub data Revision { message: Size, version: Int, changes: List<Change> }
+
+// A document's text at some point in the replay.
+pub type Draft = known(Buffer) | unknown(Loss)
+
+// Where the replay lost track of the text.
+pub data Loss { message: Size, reason: Text }
+
+pub Loss is Shown {
+  fn text(self) -> Text { "the text is unknown since message {@message}: {@reason}" }
+}
+
+pub fn Draft.new() -> Draft { :unknown(Loss { message: 0, reason: "it hasn't been sent" }) }
+
+// Applies a message's changes in order, each to the text that the one before it left.
+pub fn Draft.advance(edit self, revision: Revision, encoding: Encoding) -> List<Finding> {
+  var found = List<Finding>()
+  for index, change in revision.changes {
+    if @apply(change, Step { message: revision.message, number: index + 1 }, encoding)
+        is some(finding) {
+      found.push(finding)
+    }
+  }
+
+  found
+}
+
+// Which edit of which message is being applied. Both count from 1.
+data Step { message: Size, number: Size }
+
+fn Draft.apply(edit self, change: Change, step: Step, encoding: Encoding) -> Finding? {
+  claim if change is :whole(text) { self is :known(after) and after.text == text }
+
+  // Text is never guessed at. Only a whole new text makes it known again.
+  claim if change is :lost(_) {
+    self is :unknown(_) and result is some(found) and found.level is :problem
+  }
+
+  claim if change is :part(_, _) and old self is :unknown(_) { self is :unknown(_) }
+
+  claim if change is :part(range, text) and old self is :known(before) {
+    match self {
+      :known(after) =>
+        not splits_range(before, range, encoding) and is_edit(before, after, range, text, encoding)
+      :unknown(_) => (splits_range(before, range, encoding) or not is_forwards(range))
+        and result is some(found)
+        and found.level is :problem
+    }
+  }
+
+  match change {
+    :whole(text) => self = :known(Buffer(text))
+    :lost(reason) => return @lose(step.message, reason)
+    :part(range, text) => if edit self is :known(buffer) {
+      span = positions.replace(edit buffer, range, text, encoding) catch fault {
+        return @lose(step.message, "edit {step.number} can't be applied: {fault.describe(range)}")
+      }
+
+      if span.is_past_end {
+        return note(step.message, "edit {step.number}: {positions.describe_past_end(range)}")
+      }
+    }
+  }
+
+  none
+}
+
+fn Draft.lose(edit self, message: Size, reason: Str) -> Finding {
+  self = :unknown(Loss { message, reason })
+  problem(message, reason)
+}
+
+// True if `after` is `before` with just the range replaced.
+spec fn is_edit(
+  before: Buffer,
+  after: Buffer,
+  range: Range,
+  text: Str,
+  encoding: Encoding,
+) -> Bool {
+  any start in 0..before.text.size + 1 {
+    any end in start..before.text.size + 1 {
+      is_at(before, range.start, encoding, start)
+        and is_at(before, range.end, encoding, end)
+        and after.text.bytes == before.text.bytes[..start] + text.bytes + before.text.bytes[end..]
+    }
+  }
+}
