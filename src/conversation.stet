@@ -1,16 +1,24 @@
-// Sorts a stream's messages into sessions.
+// Sorts a stream's messages into sessions, and into the documents of each.
+import json
 import ./agreement { Answer, Handshake }
-import ./findings { Finding, problem }
+import ./documents { Document }
+import ./drafts { Revision }
+import ./findings { Finding, note, problem }
 import ./frames { Frame }
 import ./messages { Message }
 
 // One run of the helper. A stream has several if the helper was restarted.
-pub data Session { first_message: Size, handshake: Handshake = Handshake {} }
+pub data Session {
+  first_message: Size,
+  handshake: Handshake = Handshake {},
+  documents: Map<Text, Document> = Map(),
+}
 
 pub data Conversation {
   message_count: Size = 0,
   sessions: List<Session> = [Session { first_message: 1 }],
   findings: List<Finding> = [],
+  last_unreadable: Size? = none,
 }
 
 pub fn read(stream: [u8]) -> Conversation {
@@ -23,31 +31,58 @@ fn Conversation.add_frame(edit self, frame: Frame) {
   @message_count += 1
   match frame.content {
     :damaged(damage) => @add_unreadable(frame, damage.reason)
-    :body(body) => @add(messages.parse(body) catch e { return @add_unreadable(frame, "{e}") })
+    :body(body) => {
+      message = messages.parse(body) catch e { return @add_unreadable(frame, "{e}") }
+      if message is :opened(_, _, _) | :changed(_, _, _) and json.has_lone_surrogate(body) {
+        @findings.push(note(@message_count, "half of a surrogate pair is shown as U+FFFD"))
+      }
+
+      @add(message)
+    }
   }
 }
 
 fn Conversation.add_unreadable(edit self, frame: Frame, reason: Str) {
   detail = "bytes {frame.start} to {frame.end} can't be read: {reason}"
   @findings.push(problem(@message_count, detail))
+  @last_unreadable = @message_count
 }
 
 fn Conversation.add(edit self, take message: Message) {
+  number = @message_count
   match take message {
     :initialize(offered) => @begin_session(offered)
     :initialized(answer) => @add_answer(answer)
+    :opened(uri, version, text) =>
+      @session().document(uri).open(Revision { message: number, version, changes: [:whole(text)] })
+    :changed(uri, version, changes) =>
+      @add_edit(uri, Revision { message: number, version, changes })
+    :closed(uri) => if edit @session().documents.get(uri) is some(document) {
+      document.close(number)
+    }
     :other => {}
   }
 }
 
 fn Conversation.session(self) -> edit Session { @sessions[@sessions.size - 1] }
 
+fn Session.document(edit self, uri: Str) -> edit Document {
+  @documents.get_or_insert_by(uri, () => Document(uri))
+}
+
+fn Conversation.add_edit(edit self, uri: Str, take revision: Revision) {
+  last_unreadable = @last_unreadable
+  if @session().document(uri).change(revision, last_unreadable) is some(finding) {
+    @findings.push(finding)
+  }
+}
+
 fn Conversation.begin_session(edit self, take offered: List<Text>) {
   if @session().has_begun() { @sessions.push(Session { first_message: @message_count }) }
   @session().handshake.offered = offered
 }
 
-fn Session.has_begun(self) -> Bool { @handshake.offered is not none }
+fn Session.has_begun(self) -> Bool { @handshake.offered is not none or not @documents.is_empty() }
 
 fn Conversation.add_answer(edit self, take answer: Answer) {
   if @session().handshake.answer is not :missing { return }

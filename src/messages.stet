@@ -1,8 +1,16 @@
 // Reads a message's JSON, and keeps what bears on documents and their warnings.
 import json { Node }
 import ./agreement { Answer }
+import ./drafts { Change }
+import ./positions { Position, Range }
 
-pub type Message = initialize(offered: List<Text>) | initialized(Answer) | other
+pub type Message =
+  | initialize(offered: List<Text>)
+  | initialized(Answer)
+  | opened(uri: Text, version: Int, text: Text)
+  | changed(uri: Text, version: Int, changes: List<Change>)
+  | closed(uri: Text)
+  | other
 
 pub fn parse(body: [u8]) -> Message {
   doc = json.parse(body)
@@ -10,8 +18,17 @@ pub fn parse(body: [u8]) -> Message {
   if root.as_object() is none { fail root.error("must be an object") }
 
   params = root.at("params")
+  document = params.at("textDocument")
   match root.at("method").opt_text() else return parse_response(root) {
     "initialize" => :initialize(parse_offer(params.at("capabilities")))
+    "textDocument/didOpen" =>
+      :opened(document.at("uri").text(), document.at("version").int(), document.at("text").text())
+    "textDocument/didChange" => :changed(
+      document.at("uri").text(),
+      document.at("version").int(),
+      params.at("contentChanges").items().map(parse_change),
+    )
+    "textDocument/didClose" => :closed(document.at("uri").text())
     else => :other
   }
 }
@@ -38,3 +55,25 @@ fn parse_answer(answer: Node) -> Answer {
 }
 
 fn parse_texts(node: Node) -> List<Text> { node.opt_list(f: item => item.text()) else [] }
+
+// A bad change costs only its own document's text, so it doesn't fail the whole message.
+fn parse_change(change: Node) -> Change {
+  {
+    text = change.at("text").text()
+    range = change.at("range")
+    if range.has_value() { Change.part(parse_range(range), text) } else { Change.whole(text) }
+  } catch e {
+    :lost("an edit can't be read: {e}")
+  }
+}
+
+fn parse_range(range: Node) -> Range {
+  Range { start: parse_position(range.at("start")), end: parse_position(range.at("end")) }
+}
+
+fn parse_position(position: Node) -> Position {
+  Position {
+    line: position.at("line").int(0, Size.largest()),
+    column: position.at("character").int(0, Size.largest()),
+  }
+}

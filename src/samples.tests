@@ -19,3 +19,37 @@ pub fn answer(label: Str) -> Text {
 }
 
 pub fn lines(texts: [Str]) -> Text { texts.map(text => "{text}\n").join("") }
+
+pub fn did_open(uri: Str, version: Int, text: Str) -> Text {
+  notify(
+    "didOpen",
+    sketch("<'textDocument':<'uri':'{uri}','version':{version},'text':TEXT>>")
+      .replace("TEXT", json.quote(text)),
+  )
+}
+
+pub fn did_change(uri: Str, version: Int, changes: [Text]) -> Text {
+  params = sketch("<'textDocument':<'uri':'{uri}','version':{version}>,'contentChanges':[LIST]>")
+  notify("didChange", params.replace("LIST", changes.join(",")))
+}
+
+pub fn did_close(uri: Str) -> Text {
+  notify("didClose", sketch("<'textDocument':<'uri':'{uri}'>>"))
+}
+
+fn notify(method: Str, params: Str) -> Text {
+  sketch("<'jsonrpc':'2.0','method':'textDocument/{method}','params':PARAMS>")
+    .replace("PARAMS", params)
+}
+
+pub fn whole(text: Str) -> Text { json.object().put("text", "{text}").finish() }
+
+// Takes a range such as "0:1-0:3".
+pub fn part(range: Str, text: Str) -> Text {
+  sketch("<'range':{range_json(range)},'text':TEXT>").replace("TEXT", json.quote(text))
+}
+
+fn range_json(range: Str) -> Text {
+  [a, b, c, d] = range.split_in(ascii_set(":-")) else panic("a range has four numbers")
+  "<'start':<'line':{a},'character':{b}>,'end':<'line':{c},'character':{d}>>"
+}

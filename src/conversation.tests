@@ -1,0 +1,40 @@
+import ./samples { did_change, did_close, did_open, part, stream, whole }
+
+// Returns the text of each revision of the document "a", or why it's unknown.
+fn texts(bodies: [Text]) -> List<Text> {
+  var all = List<Text>()
+  _ = read(stream(bodies)).sessions[0].documents["a"].replay(:utf16, (_, draft) => {
+    all.push(match draft {
+      :known(buffer) => buffer.text
+      :unknown(loss) => "{loss.message}: {loss.reason}"
+    })
+  })
+
+  all
+}
+
+fn prepend(version: Int, text: Str) -> Text { did_change("a", version, [part("0:0-0:0", text)]) }
+
+test "an unreadable message may have been an edit, unless the versions leave no room for one" {
+  expect texts([did_open("a", 1, "x"), "?", prepend(2, "y"), prepend(9, "z")]) == ["x", "yx", "zyx"]
+  expect texts([did_open("a", 1, "x"), "?", did_change("a", 3, [whole("y")])]) == ["x", "y"]
+  expect texts([did_open("a", 1, "x"), "?", prepend(3, "y")])
+    == ["x", "3: message 2 can't be read, and may have been an edit"]
+}
+
+test "an edit to a document that isn't open has nothing to build on" {
+  expect texts([prepend(2, "y")]) == ["1: the document is edited while it isn't open"]
+  expect texts([did_open("a", 1, "x"), did_close("a"), prepend(2, "y"), did_open("a", 1, "z")])
+    == ["x", "3: the document is edited while it isn't open", "z"]
+}
+
+test "a malformed edit isn't taken for a whole text" {
+  bad = prepend(2, "y").replace(`"line":0`, each(`"line":-1`, `"line":"0"`, `"row":0`))
+  [_, second] = texts([did_open("a", 1, "x"), bad]) else panic("there are two revisions")
+  expect second.starts_with("2: an edit can't be read: ")
+  expect second.contains("contentChanges[0].range.start.line")
+}
+
+test "versions at the ends of the range don't overflow" {
+  expect texts([did_open("a", Int.max_value(), "x"), "?", prepend(Int.min_value(), "y")]).size == 2
+}
