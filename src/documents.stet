@@ -78,3 +78,10 @@ pub fn Document.replay<E>(
 
   found
 }
+
+// Returns the text of the revision at this index.
+pub fn Document.rebuild(self, index: Size, encoding: Encoding) -> Draft {
+  var draft = Draft()
+  for revision in @revisions[..index + 1] { _ = draft.advance(revision, encoding) }
+  draft
+}

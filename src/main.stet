@@ -3,6 +3,7 @@ import cli
 import io
 import ./conversation { Conversation }
 import ./display
+import ./show
 import ./summary
 
 const exit_ok: u8 = 0
@@ -15,12 +16,19 @@ data Options { command: Command }
 
 type Command =
   | summary(stream: cli.FileOrDash)  // list the encoding, the documents and any problems
+  // print one version of a document, by default the last
+  | show(stream: cli.FileOrDash, document: Text, version: Int?, ShowOptions)
+
+data ShowOptions {
+  at: Size?,  // look no further than this message
+}
 
 Options is cli.Cli { command as "COMMAND" }
+ShowOptions is cli.Cli { at as "--at MESSAGE" }
 
 fn Command.stream(self) -> read cli.FileOrDash {
   match self {
-    :summary(stream) => stream
+    :summary(stream) | :show(stream, _, _, _) => stream
   }
 }
 
@@ -28,15 +36,39 @@ fn complain(message: Str) {
   io.print_error(display.line("replay: {message}").trim_suffix("\n"))
 }
 
-fn run(command: Command, conversation: Conversation) -> u8 {
+fn run_summary(conversation: Conversation) -> u8 {
   var is_sound = true
-  io.with_stdout(write => {
-    is_sound = match command {
-      :summary(_) => summary.print(conversation, line => write(display.line(line)))
-    }
-  })
-
+  io.with_stdout(write => is_sound = summary.print(conversation, line => write(display.line(line))))
   if is_sound { exit_ok } else { exit_problems }
+}
+
+// Standard output gets the document's exact bytes and nothing else.
+fn run_show(conversation: Conversation, request: show.Request) -> u8 {
+  for finding in conversation.findings { complain("{finding}") }
+  rebuilt = show.rebuild(conversation, request) catch e {
+    complain(e.reason)
+    return exit_bad_request
+  }
+
+  if rebuilt.agreement.basis is :no_answer { complain("{rebuilt.agreement}") }
+  match rebuilt.draft {
+    :known(buffer) => {
+      io.with_stdout(write => write(buffer.text))
+      exit_ok
+    }
+    :unknown(loss) => {
+      complain("{loss}")
+      exit_problems
+    }
+  }
+}
+
+fn run(command: Command, conversation: Conversation) -> u8 {
+  match command {
+    :summary(_) => run_summary(conversation)
+    :show(_, name, version, options) =>
+      run_show(conversation, show.Request { name, version, at: options.at })
+  }
 }
 
 fn main() -> u8 {

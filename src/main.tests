@@ -94,6 +94,74 @@ test "damage is reported with its place in the stream" with scenarios {
   })
 }
 
+test "show prints any version exactly, counting in the agreed unit" with scenarios {
+  (label, expected) =
+    each(("utf-8", "😀Xbcd\r\n"), ("utf-16", "😀abXd\r\n"), ("utf-32", "😀abcX\r\n"))
+  log = [
+    initialize([label]),
+    answer(label),
+    did_open("file:///src/a.txt", 1, "😀abcd\r\n"),
+    did_change("file:///src/a.txt", 2, [part("0:4-0:5", "X")]),
+    did_change("file:///src/a.txt", 3, [part("0:0-1:0", "end")]),
+  ]
+
+  with_log(log, () => {
+    expect run_command("show log file:///src/a.txt 1") == CommandResult { stdout: "😀abcd\r\n" }
+    expect run_command("show log src/a.txt 2") == CommandResult { stdout: expected }
+    expect run_command("show log a.txt --at 4") == CommandResult { stdout: expected }
+    expect run_command("show log a.txt") == CommandResult { stdout: "end" }
+  })
+}
+
+test "show prints nothing of a version that can't be rebuilt" with scenarios {
+  log = [
+    initialize(["utf-8"]),
+    answer("utf-8"),
+    did_open("a", 1, "é"),
+    did_change("a", 2, [part("0:1-0:2", "")]),
+    did_change("a", 3, [part("0:0-0:0", "x")]),
+  ]
+
+  with_log(log, () => {
+    expect run_command("show log a 1") == CommandResult { stdout: "é" }
+    expect run_command("show log a 3") == CommandResult {
+      exit_code: 1,
+      stderr: lines([
+        `replay: the text is unknown since message 4: edit 1 can't be applied: position 0:1 is inside the character "é"`,
+      ]),
+    }
+  })
+}
+
+test "show doesn't choose among several documents or versions" with scenarios {
+  log = [
+    did_open("file:///x/a", 1, "first"),
+    did_open("file:///y/a", 1, "other"),
+    initialize([]),
+    answer("utf-16"),
+    did_open("file:///x/a", 1, "second"),
+  ]
+
+  with_log(log, () => {
+    for (arguments, reason) in [
+      ("b", "the stream has no document named b"),
+      ("a", "a could be any of file:///x/a, file:///y/a"),
+      ("x/a 2", "file:///x/a has no version 2"),
+      ("y/a --at 1", "file:///y/a has no version by message 1"),
+      ("x/a 1", "file:///x/a has a version 1 in each of messages 1, 5; choose one with --at"),
+    ] {
+      expect run_command("show log {arguments}")
+        == CommandResult { exit_code: 2, stderr: "replay: {reason}\n" }
+    }
+
+    expect run_command("show log x/a 1 --at 5") == CommandResult { stdout: "second" }
+    expect run_command("show log x/a 1 --at 4") == CommandResult {
+      stdout: "first",
+      stderr: "replay: columns count UTF-16 units, assumed, since the helper's answer to initialize is missing\n",
+    }
+  })
+}
+
 test "a mistake on the command line exits with 2" with scenarios {
   with_log([], () => {
     expect run_command("summary x")
