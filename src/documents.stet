@@ -11,7 +11,26 @@ pub type Document {
   pub readonly uri: Text,
   pub readonly revisions: List<Revision> = [],
   pub readonly openings: List<Opening> = [],
+
+  // The indexes of the revisions that have each version number. There can be several, since an
+  // editor may count from 1 again when it reopens a document.
+  by_version: Map<Int, List<Size>> = Map(),
 }
+  claim every i in 0..@revisions.size {
+    every j in 0..i { @revisions[j].message < @revisions[i].message }
+  }
+  claim every version, indexes in @by_version {
+    indexes.size > 0
+      and (every i in 0..indexes.size {
+        every j in 0..i { indexes[j] < indexes[i] }
+      })
+      and every index in indexes {
+        index < @revisions.size and @revisions[index].version == version
+      }
+  }
+  claim every index, revision in @revisions {
+    @by_version.get(revision.version) is some(indexes) and indexes.has(index)
+  }
 
 pub fn Document.new(take uri: Text) -> Document { Document { uri } }
 
@@ -61,7 +80,53 @@ fn may_miss_edit(previous: Revision, unreadable: Size, next: Revision) -> Bool {
     and next.changes.first() is not some(:whole(_))
 }
 
-fn Document.push(edit self, take revision: Revision) { @revisions.push(revision) }
+fn Document.push(edit self, take revision: Revision) {
+  require @revisions.is_empty() or @revisions[@revisions.size - 1].message < revision.message
+
+  @by_version.get_or_insert(revision.version, []).push(@revisions.size)
+  @revisions.push(revision)
+}
+
+// Returns the index of the revision that a message means by a version number.
+pub fn Document.find_version(self, version: Int, message: Size) -> Size? {
+  // It's always the version that was named, however many newer ones there are.
+  claim if result is some(index) {
+    index < @revisions.size and @revisions[index].version == version
+  }
+
+  claim (result is none) == @revisions.all(revision => revision.version != version)
+
+  // If the number was used more than once, it's the last use before the message.
+  claim if result is some(index) {
+    every other, revision in @revisions {
+      if revision.version == version and revision.message < message {
+        other <= index and @revisions[index].message < message
+      }
+    }
+  }
+
+  indexes = try @by_version.get(version)
+  earlier = @count_uses(version, message)
+
+  // A stream that was merged from two logs can have a warning ahead of its version.
+  indexes[if earlier > 0 { earlier - 1 } else { 0 }]
+}
+
+// Returns how many revisions before a message had this version number.
+pub fn Document.count_uses(self, version: Int, message: Size) -> Size {
+  indexes = @by_version.get(version) else return 0
+  indexes.partition_point(index => @revisions[index].message < message)
+}
+
+// Returns the index of the last revision before a message.
+pub fn Document.find_newest(self, message: Size) -> Size? {
+  Size.of(@revisions.partition_point(revision => revision.message < message) - 1)
+}
+
+pub fn Document.was_open_at(self, message: Size) -> Bool {
+  count = @openings.partition_point(opening => @revisions[opening.first_revision].message < message)
+  @openings.get(count - 1) is some(opening) and message <= (opening.closed_in else message)
+}
 
 // Rebuilds each revision in turn, and passes `visit` its index and its text. Returns what was found
 // on the way.
