@@ -5,13 +5,15 @@ import ./documents { Document }
 import ./drafts { Revision }
 import ./findings { Finding, note, problem }
 import ./frames { Frame }
-import ./messages { Message }
+import ./messages { Batch, Message }
+import ./reports { Report }
 
 // One run of the helper. A stream has several if the helper was restarted.
 pub data Session {
   first_message: Size,
   handshake: Handshake = Handshake {},
   documents: Map<Text, Document> = Map(),
+  reports: List<Report> = [],
 }
 
 pub data Conversation {
@@ -60,6 +62,7 @@ fn Conversation.add(edit self, take message: Message) {
     :closed(uri) => if edit @session().documents.get(uri) is some(document) {
       document.close(number)
     }
+    :published(batch) => @add_batch(batch)
     :other => {}
   }
 }
@@ -74,6 +77,15 @@ fn Conversation.add_edit(edit self, uri: Str, take revision: Revision) {
   last_unreadable = @last_unreadable
   if @session().document(uri).change(revision, last_unreadable) is some(finding) {
     @findings.push(finding)
+  }
+}
+
+fn Conversation.add_batch(edit self, take batch: Batch) {
+  message = @message_count
+  Batch { uri, version, warnings, unreadable } = take batch
+  for reason in unreadable { @findings.push(problem(message, reason)) }
+  if not warnings.is_empty() {
+    @session().reports.push(Report { message, uri, version, warnings })
   }
 }
 

@@ -3,6 +3,7 @@ import json { Node }
 import ./agreement { Answer }
 import ./drafts { Change }
 import ./positions { Position, Range }
+import ./reports { Severity, Warning }
 
 pub type Message =
   | initialize(offered: List<Text>)
@@ -10,7 +11,16 @@ pub type Message =
   | opened(uri: Text, version: Int, text: Text)
   | changed(uri: Text, version: Int, changes: List<Change>)
   | closed(uri: Text)
+  | published(Batch)
   | other
+
+// A document's warnings. `unreadable` says what's wrong with each one that had to be left out.
+pub data Batch {
+  uri: Text,
+  version: Int?,
+  warnings: List<Warning> = [],
+  unreadable: List<Text> = [],
+}
 
 pub fn parse(body: [u8]) -> Message {
   doc = json.parse(body)
@@ -29,6 +39,7 @@ pub fn parse(body: [u8]) -> Message {
       params.at("contentChanges").items().map(parse_change),
     )
     "textDocument/didClose" => :closed(document.at("uri").text())
+    "textDocument/publishDiagnostics" => :published(parse_batch(params, "diagnostics"))
     else => :other
   }
 }
@@ -76,4 +87,37 @@ fn parse_position(position: Node) -> Position {
     line: position.at("line").int(0, Size.largest()),
     column: position.at("character").int(0, Size.largest()),
   }
+}
+
+fn parse_batch(holder: Node, list_name: Str) -> Batch {
+  var batch = Batch { uri: holder.at("uri").text(), version: holder.at("version").opt_int() }
+  list = holder.at(list_name)
+  if not list.has_value() { return batch }  // Helpers that are written in Go send null for [].
+
+  for item in list.items() {
+    batch.warnings.push(parse_warning(item) catch e {
+      batch.unreadable.push("a warning can't be read: {e}")
+      continue
+    })
+  }
+
+  batch
+}
+
+fn parse_warning(warning: Node) -> Warning {
+  message = warning.at("message")
+  text = if message.as_object() is none { message.text() } else { message.at("value").text() }
+  Warning {
+    range: parse_range(warning.at("range")),
+    severity: severity(warning.at("severity").as_int()),
+    text,
+  }
+}
+
+table severity(code: Int?) -> Severity? {
+  some(1) => :error
+  some(2) => :warning
+  some(3) => :information
+  some(4) => :hint
+  else    => none
 }

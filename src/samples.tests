@@ -53,3 +53,13 @@ fn range_json(range: Str) -> Text {
   [a, b, c, d] = range.split_in(ascii_set(":-")) else panic("a range has four numbers")
   "<'start':<'line':{a},'character':{b}>,'end':<'line':{c},'character':{d}>>"
 }
+
+pub fn publish(uri: Str, version: Int?, ranges: [Str]) -> Text {
+  named = if version is some(number) { "'version':{number}," } else { "" }
+  notify("publishDiagnostics", sketch("<'uri':'{uri}',{named}'diagnostics':{warnings(ranges)}>"))
+}
+
+pub fn warnings(ranges: [Str]) -> Text {
+  items = ranges.map(range => "<'range':{range_json(range)},'severity':2,'message':'look'>")
+  "[{items.join(",")}]"
+}

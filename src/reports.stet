@@ -1,0 +1,56 @@
+// The helper's warnings, and which revision of a document they're about.
+import ./documents { Document }
+import ./positions { Range }
+
+// The protocol calls these diagnostics. Errors and hints are among them.
+pub data Warning { range: Range, severity: Severity?, text: Text }
+
+pub type Severity = error | warning | information | hint
+
+// The warnings that one message gives for one document.
+pub data Report { message: Size, uri: Text, version: Int?, warnings: List<Warning> }
+
+pub data Unplaced { reason: Text }
+
+// Returns the index of the revision that the report is about.
+pub fn Report.place(self, document: Document) -> Size {
+  claim if @version is some(version) {
+    if document.revisions.any(revision => revision.version == version) {
+      succeeds
+        and result < document.revisions.size
+        and document.revisions[result].version == version
+    } else {
+      fails
+    }
+  }
+
+  if @version is some(version) {
+    return document.find_version(version, @message)
+      else fail Unplaced { reason: "the stream has no version {version} of this document" }
+  }
+
+  if not document.was_open_at(@message) {
+    fail Unplaced { reason: "no version is named, and the document wasn't open" }
+  }
+
+  document.find_newest(@message) else panic("an open document has a revision")
+}
+
+// Says what was assumed in placing the report at this revision, and whether it was out of date.
+pub fn Report.notes(self, document: Document, index: Size) -> List<Text> {
+  version = @version else return ["no version is named, so the newest at the time is assumed"]
+
+  var notes = List<Text>()
+  match document.count_uses(version, @message) {
+    0 => notes.push("this message comes before the version that it names")
+    1 => {}
+    else => notes.push("version {version} was used more than once, so its last use is assumed")
+  }
+
+  if document.find_newest(@message) is some(newest) and newest > index {
+    newer = document.revisions[newest]
+    notes.push("the editor had already sent version {newer.version}, in message {newer.message}")
+  }
+
+  notes
+}

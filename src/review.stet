@@ -1,0 +1,80 @@
+// Replays a session, and pairs each of its reports with the text that it's about.
+import ./buffer { Buffer }
+import ./conversation { Session }
+import ./drafts { Revision }
+import ./findings { Finding }
+import ./reports { Report, Unplaced }
+import ./uris
+
+pub data Placed {
+  report: read Report,
+  revision: read Revision? = none,
+  notes: List<Text> = [],
+  source: Source,
+}
+
+pub type Source = text(read Buffer) | missing(reason: Text)
+
+// Passes every report to `visit`, and returns what was found in the edits. Reports come in order of
+// document and revision, so each document is replayed once and only one text is held at a time.
+// Those that have no revision come last.
+pub fn review<E>(session: Session, visit: fn(Placed) fails E) -> List<Finding> {
+  plan = make_plan(session)
+  encoding = session.handshake.agreement().editor
+  var found = List<Finding>()
+  for uri, document in session.documents {
+    found.append(document.replay(encoding, (index, draft) => {
+      for number in plan.placed.get((uri, index)) else return {
+        report = session.reports[number]
+        source: Source = match draft {
+          :known(buffer) => :text(buffer)
+          :unknown(loss) => :missing("{loss}")
+        }
+
+        notes = report.notes(document, index)
+        visit(Placed { report, revision: document.revisions[index], notes, source })
+      }
+    }))
+  }
+
+  for (number, reason) in plan.unplaced {
+    visit(Placed { report: session.reports[number], source: :missing(reason) })
+  }
+
+  found
+}
+
+// Where each report belongs. Reports are given by their indexes in the session.
+data Plan {
+  placed: Map<(Text, Size), List<Size>> = Map(),  // by URI and revision index
+  unplaced: List<(Size, Text)> = [],              // with the reason
+}
+
+fn make_plan(session: Session) -> Plan {
+  spellings = session.documents.keys().group_by(uri => uris.canonical(uri))
+  var plan = Plan {}
+  for number, report in session.reports {
+    {
+      uri = if session.documents.has(report.uri) {
+        report.uri
+      } else {
+        respell(report.uri, spellings)
+      }
+
+      plan.placed.get_or_insert((uri, report.place(session.documents[uri])), []).push(number)
+    } catch e {
+      plan.unplaced.push((number, e.reason))
+    }
+  }
+
+  plan
+}
+
+// Returns the editor's spelling of a URI that the helper spells another way.
+fn respell(uri: Str, spellings: Map<Text, List<Text>>) -> Text {
+  match spellings.get(uris.canonical(uri)) {
+    none => fail Unplaced { reason: "the editor never opened this document" }
+    some([only]) => only
+    some(several) => fail Unplaced { reason: "the document could be any of {several.join(", ")}" }
+  }
+}

@@ -1,0 +1,89 @@
+import ./conversation
+import ./samples { answer, did_change, did_close, did_open, initialize, publish, stream, whole }
+
+// Returns each report's message number, its text or the reason that it has none, and its notes.
+fn placements(bodies: [Text]) -> List<Text> {
+  var all = List<Text>()
+  for session in conversation.read(stream(bodies)).sessions {
+    _ = review(session, placed => {
+      source: Text = match placed.source {
+        :text(buffer) => buffer.text
+        :missing(reason) => reason
+      }
+
+      all.push((["{placed.report.message}: {source}"] + placed.notes).join("; "))
+    })
+  }
+
+  all
+}
+
+fn warn(uri: Str, version: Int?) -> Text { publish(uri, version, ["0:0-0:1"]) }
+
+test "a warning gets the version that it names, even after newer edits and a close" {
+  log = [
+    did_open("a", 1, "one"),
+    did_change("a", 2, [whole("two")]),
+    warn("a", 1),
+    did_close("a"),
+    warn("a", 2),
+    warn("a", 3),
+  ]
+
+  expect placements(log) == [
+    "3: one; the editor had already sent version 2, in message 2",
+    "5: two",
+    "6: the stream has no version 3 of this document",
+  ]
+}
+
+test "a warning with no version gets the newest at the time, if the document was open" {
+  log = [
+    did_open("a", 1, "one"),
+    warn("a", none),
+    did_change("a", 2, [whole("two")]),
+    did_close("a"),
+    warn("a", none),
+  ]
+
+  expect placements(log) == [
+    "2: one; no version is named, so the newest at the time is assumed",
+    "5: no version is named, and the document wasn't open",
+  ]
+}
+
+test "a version that comes late or twice is pointed out" {
+  log = [
+    warn("a", 1),
+    did_open("a", 1, "one"),
+    did_close("a"),
+    did_open("a", 1, "two"),
+    warn("a", 1),
+  ]
+  expect placements(log) == [
+    "1: one; this message comes before the version that it names",
+    "5: two; version 1 was used more than once, so its last use is assumed",
+  ]
+}
+
+test "a restarted helper knows nothing of the earlier session's documents" {
+  expect placements([did_open("a", 1, "one"), initialize([]), answer("utf-16"), warn("a", 1)])
+    == ["4: the editor never opened this document"]
+}
+
+test "the helper may spell a URI its own way, as long as only one document fits" {
+  first = did_open("file:///c%3A/a", 1, "one")
+  expect placements([first, warn("file:///C:/a", 1)]) == ["2: one"]
+
+  both = [first, did_open("file:///c:/a", 1, "two")]
+  expect placements(both + [warn("file:///c:/a", 1), warn("file:///C:/a", 1)])
+    == ["3: two", "4: the document could be any of file:///c%3A/a, file:///c:/a"]
+}
+
+test "a malformed warning is reported, and doesn't hide the others" {
+  body = publish("a", 1, ["0:0-0:1", "7:0-0:1"]).replace(`"line":7`, `"line":-1`)
+  read = conversation.read(stream([body]))
+  expect read.sessions[0].reports[0].warnings.size == 1
+  expect read.findings.map(finding => finding.level) == [:problem]
+  expect read.findings[0].detail.contains("diagnostics[1].range.start.line")
+}
