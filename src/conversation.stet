@@ -16,6 +16,10 @@ pub data Session {
   reports: List<Report> = [],
 }
 
+pub fn Session.heading(self) -> Text {
+  "session from message {@first_message}: {@handshake.agreement()}"
+}
+
 pub data Conversation {
   message_count: Size = 0,
   sessions: List<Session> = [Session { first_message: 1 }],

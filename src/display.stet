@@ -1,8 +1,7 @@
 // Makes a stream's text safe and plain to show in a terminal.
 
-// Returns the text as one line of output, with an escape for each character that a terminal would
-// act on.
-pub fn line(text: Str) -> Text {
+// Puts an escape in place of each character that a terminal would act on.
+pub fn escape(text: Str) -> Text {
   var shown = ""
   for character in text.chars {
     match character {
@@ -14,7 +13,13 @@ pub fn line(text: Str) -> Text {
     }
   }
 
-  shown + "\n"
+  shown
 }
 
-expect line("é\r\n\t\u{1b}[2J\u{202e}") == `é\r\n\t\u001b[2J\u202e` + "\n"
+// Returns the text as a JSON string, so that it can be read back exactly.
+pub fn quote(text: Str) -> Text {
+  "\"" + escape(text.replace("\\", "\\\\").replace("\"", "\\\"")) + "\""
+}
+
+expect escape("é\r\n\t\u{1b}[2J\u{202e}") == `é\r\n\t\u001b[2J\u202e`
+expect quote(`say "\n"` + "\n") == `"say \"\\n\"\n"`

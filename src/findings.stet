@@ -17,3 +17,10 @@ pub fn problem(message: Size, take detail: Text) -> Finding {
 pub Finding is Shown {
   fn text(self) -> Text { "{@level.name} in message {@message}: {@detail}" }
 }
+
+// Prints the findings in the stream's order, and returns whether none is a problem.
+pub fn print<E>(take found: List<Finding>, print_line: fn(Str) fails E) -> Bool {
+  found.sort_by(finding => finding.message)
+  for finding in found { print_line("{finding}") }
+  found.all(finding => finding.level is :note)
+}

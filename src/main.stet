@@ -5,6 +5,7 @@ import ./conversation { Conversation }
 import ./display
 import ./show
 import ./summary
+import ./warnings
 
 const exit_ok: u8 = 0
 const exit_problems: u8 = 1
@@ -15,7 +16,8 @@ const exit_output_lost: u8 = 3
 data Options { command: Command }
 
 type Command =
-  | summary(stream: cli.FileOrDash)  // list the encoding, the documents and any problems
+  | summary(stream: cli.FileOrDash)   // list the encoding, the documents and any problems
+  | warnings(stream: cli.FileOrDash)  // quote the text that each warning covered
   // print one version of a document, by default the last
   | show(stream: cli.FileOrDash, document: Text, version: Int?, ShowOptions)
 
@@ -28,17 +30,16 @@ ShowOptions is cli.Cli { at as "--at MESSAGE" }
 
 fn Command.stream(self) -> read cli.FileOrDash {
   match self {
-    :summary(stream) | :show(stream, _, _, _) => stream
+    :summary(stream) | :warnings(stream) | :show(stream, _, _, _) => stream
   }
 }
 
-fn complain(message: Str) {
-  io.print_error(display.line("replay: {message}").trim_suffix("\n"))
-}
+fn complain(message: Str) { io.print_error("replay: {display.escape(message)}") }
 
-fn run_summary(conversation: Conversation) -> u8 {
+// Gives a listing a way to print lines, in which nothing from the stream can act on the terminal.
+fn run_listing(list: fn(fn(Str) fails io.Error) -> Bool fails io.Error) -> u8 {
   var is_sound = true
-  io.with_stdout(write => is_sound = summary.print(conversation, line => write(display.line(line))))
+  io.with_stdout(write => is_sound = list(line => write(display.escape(line) + "\n")))
   if is_sound { exit_ok } else { exit_problems }
 }
 
@@ -65,7 +66,8 @@ fn run_show(conversation: Conversation, request: show.Request) -> u8 {
 
 fn run(command: Command, conversation: Conversation) -> u8 {
   match command {
-    :summary(_) => run_summary(conversation)
+    :summary(_) => run_listing(print_line => summary.print(conversation, print_line))
+    :warnings(_) => run_listing(print_line => warnings.print(conversation, print_line))
     :show(_, name, version, options) =>
       run_show(conversation, show.Request { name, version, at: options.at })
   }

@@ -1,7 +1,7 @@
 // These tests run the real main on a simulated machine.
 import server/scenarios { CommandResult, run_command, start_command }
 import ./samples {
-  answer, did_change, did_close, did_open, initialize, lines, part, sketch, stream,
+  answer, did_change, did_close, did_open, initialize, lines, part, publish, sketch, stream,
 }
 
 // Runs a scene on a machine whose file "log" holds these messages.
@@ -159,6 +159,91 @@ test "show doesn't choose among several documents or versions" with scenarios {
       stdout: "first",
       stderr: "replay: columns count UTF-16 units, assumed, since the helper's answer to initialize is missing\n",
     }
+  })
+}
+
+test "warnings are quoted from the version that they name" with scenarios {
+  log = [
+    initialize([]),
+    answer("utf-16"),
+    did_open("a", 1, "😀 wrld!\r\nbye"),
+    did_change("a", 2, [part("0:0-0:0", "hello ")]),
+    publish("a", 1, ["0:3-0:7", "0:7-9:0"]),
+    publish("a", 2, []),
+  ]
+
+  with_log(log, () => {
+    expect run_command("warnings log") == CommandResult {
+      stdout: lines([
+        "session from message 1: columns count UTF-16 units, as the two sides agreed",
+        "",
+        "message 5: a, version 1 (from message 3)",
+        "  note: the editor had already sent version 2, in message 4",
+        "  warning at 0:3-0:7: look",
+        `    covers "wrld"`,
+        "    | 😀 wrld!",
+        "    |    ^^^^",
+        "  warning at 0:7-9:0: look",
+        `    covers "!\r\nbye"`,
+        "    | 😀 wrld!",
+        "    |        ^",
+        "    note: range 0:7-9:0 passes the end of a line or of the document, and stops there",
+        "",
+        "quoted 2 of 2 warnings",
+      ]),
+    }
+  })
+}
+
+test "a warning that can't be quoted is reported by both listings" with scenarios {
+  log = [
+    initialize([]),
+    answer("utf-16"),
+    did_open("a", 1, "😀"),
+    publish("a", 1, ["0:0-0:1"]),
+    publish(`\u001b[2J`, 1, ["0:0-0:1"]),
+  ]
+
+  with_log(log, () => {
+    expect run_command("warnings log") == CommandResult {
+      exit_code: 1,
+      stdout: lines([
+        "session from message 1: columns count UTF-16 units, as the two sides agreed",
+        "",
+        "message 4: a, version 1 (from message 3)",
+        "  warning at 0:0-0:1: look",
+        `    not quoted: position 0:1 is inside the character "😀"`,
+        "",
+        `message 5: \u001b[2J`,
+        "  warning at 0:0-0:1: look",
+        "    not quoted: the editor never opened this document",
+        "",
+        "quoted 0 of 2 warnings",
+      ]),
+    }
+
+    summary = run_command("summary log")
+    expect summary.exit_code == 1
+    expect summary.stdout.ends_with(lines([
+      `problem in message 4: a warning on a can't be quoted: position 0:1 is inside the character "😀"`,
+      `problem in message 5: a warning on \u001b[2J can't be quoted: the editor never opened this document`,
+    ]))
+  })
+}
+
+test "without an agreement, each side's positions are counted its own way" with scenarios {
+  log = [
+    initialize([]),
+    answer("utf-8"),
+    did_open("a", 1, "éab"),
+    did_change("a", 2, [part("0:1-0:2", "X")]),
+    publish("a", 2, ["0:2-0:3"]),
+  ]
+
+  with_log(log, () => {
+    result = run_command("warnings log")
+    expect result.exit_code == 1
+    expect result.stdout.contains(lines([`    covers "X"`, "    | éXb"]))
   })
 }
 

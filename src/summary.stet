@@ -1,25 +1,47 @@
 // The summary command: what a stream holds, and what's wrong with it.
+import ./columns { Encoding }
 import ./conversation { Conversation }
 import ./documents { Document }
 import ./drafts { Revision }
+import ./findings { Finding, problem }
+import ./positions
+import ./review { Placed }
 
 // Prints the summary, and returns whether the stream has no problems.
 pub fn print<E>(conversation: Conversation, print_line: fn(Str) fails E) -> Bool {
   print_line(conversation.message_count.with_noun("message", "messages"))
   var found = conversation.findings
   for session in conversation.sessions {
-    agreement = session.handshake.agreement()
-    print_line("session from message {session.first_message}: {agreement}")
+    print_line(session.heading())
     for uri, document in session.documents {
       print_line("  {uri}")
       print_openings(document, print_line)
-      found.append(document.replay(agreement.editor, (_, _) => {}))
     }
+
+    encoding = session.handshake.agreement().helper
+    in_edits = review.review(session, placed => found.append(check_warnings(placed, encoding)))
+    found.append(in_edits)
   }
 
-  found.sort_by(finding => finding.message)
-  for finding in found { print_line("{finding}") }
-  found.all(finding => finding.level is :note)
+  findings.print(found, print_line)
+}
+
+fn check_warnings(placed: Placed, encoding: Encoding) -> List<Finding> {
+  report = placed.report
+  reasons: List<Text> = match placed.source {
+    :missing(reason) => [reason]
+    :text(buffer) => report.warnings.filter_map(warning => {
+      _ = positions.resolve(buffer, warning.range, encoding) catch fault {
+        return fault.describe(warning.range)
+      }
+
+      none
+    })
+  }
+
+  reasons.map(
+    reason => problem(report.message, "a warning on {report.uri} can't be quoted: {reason}")
+  )
 }
 
 fn print_openings<E>(document: Document, print_line: fn(Str) fails E) {

@@ -1,0 +1,3 @@
+import json
+
+test "a quote reads back as the text" (text: Text) { expect json.unquote(quote(text)) == text }

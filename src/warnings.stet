@@ -1,0 +1,78 @@
+// The warnings command: quotes the text that each warning covered.
+import ./buffer { Buffer }
+import ./columns { Encoding }
+import ./conversation { Conversation }
+import ./display
+import ./excerpt
+import ./findings
+import ./positions { Range }
+import ./review { Placed, Source }
+
+// Prints every warning, and returns whether all were quoted and the stream has no other problems.
+pub fn print<E>(conversation: Conversation, print_line: fn(Str) fails E) -> Bool {
+  var found = conversation.findings, total = 0, quoted = 0
+  for session in conversation.sessions {
+    print_line(session.heading())
+    encoding = session.handshake.agreement().helper
+    found.append(review.review(session, placed => {
+      print_heading(placed, print_line)
+      for warning in placed.report.warnings {
+        print_line(
+          "  {warning.severity?.name else "diagnostic"} at {warning.range}: {warning.text}"
+        )
+        total += 1
+        if print_quote(placed.source, warning.range, encoding, print_line) { quoted += 1 }
+      }
+    }))
+  }
+
+  print_line("")
+  is_sound = findings.print(found, print_line)
+  print_line("quoted {quoted} of {total.with_noun("warning", "warnings")}")
+  is_sound and quoted == total
+}
+
+fn print_heading<E>(placed: Placed, print_line: fn(Str) fails E) {
+  version = match placed.revision {
+    some(revision) => ", version {revision.version} (from message {revision.message})"
+    none => ""
+  }
+
+  print_line("")
+  print_line("message {placed.report.message}: {placed.report.uri}{version}")
+  for note in placed.notes { print_line("  note: {note}") }
+}
+
+// Prints the text that the range covers, or else why it can't and returns false.
+fn print_quote<E>(
+  source: Source,
+  range: Range,
+  encoding: Encoding,
+  print_line: fn(Str) fails E,
+) -> Bool {
+  buffer = match source {
+    :text(buffer) => buffer
+    :missing(reason) => {
+      print_line("    not quoted: {reason}")
+      return false
+    }
+  }
+
+  span = positions.resolve(buffer, range, encoding) catch fault {
+    print_line("    not quoted: {fault.describe(range)}")
+    return false
+  }
+
+  print_line("    covers {display.quote(buffer.text[span.start..span.end])}")
+  (line, carets) = underline_first_line(buffer, range, span)
+  print_line("    | {line}")
+  print_line("    | {carets}")
+  if span.is_past_end { print_line("    note: {positions.describe_past_end(range)}") }
+  true
+}
+
+fn underline_first_line(buffer: Buffer, range: Range, span: positions.Span) -> (Text, Text) {
+  number = min(range.start.line, buffer.line_starts.size - 1)
+  line_start = buffer.line_starts[number]
+  excerpt.underline(buffer.line(number), span.start - line_start, span.end - line_start)
+}
