@@ -14,7 +14,11 @@ pub data Session {
   handshake: Handshake = Handshake {},
   documents: Map<Text, Document> = Map(),
   reports: List<Report> = [],
+  requests: Map<Text, Request> = Map(),  // by id
 }
+
+// The editor's request for a document's warnings.
+pub data Request { message: Size, uri: Text }
 
 pub fn Session.heading(self) -> Text {
   "session from message {@first_message}: {@handshake.agreement()}"
@@ -66,7 +70,8 @@ fn Conversation.add(edit self, take message: Message) {
     :closed(uri) => if edit @session().documents.get(uri) is some(document) {
       document.close(number)
     }
-    :published(batch) => @add_batch(batch)
+    :asked(id, uri) => @session().requests[id] = Request { message: number, uri }
+    :warned(id, batches) => for batch in take batches { @add_batch(id, batch) }
     :other => {}
   }
 }
@@ -84,13 +89,20 @@ fn Conversation.add_edit(edit self, uri: Str, take revision: Revision) {
   }
 }
 
-fn Conversation.add_batch(edit self, take batch: Batch) {
+fn Conversation.add_batch(edit self, id: Str, take batch: Batch) {
   message = @message_count
-  Batch { uri, version, warnings, unreadable } = take batch
+  Batch { uri: named, version, warnings, unreadable } = take batch
   for reason in unreadable { @findings.push(problem(message, reason)) }
-  if not warnings.is_empty() {
-    @session().reports.push(Report { message, uri, version, warnings })
-  }
+  if warnings.is_empty() { return }
+
+  request = @session().requests.get(id)
+  uri = named
+    else request?.uri
+    else return @findings.push(
+      problem(message, "these warnings answer a request that isn't in the stream")
+    )
+
+  @session().reports.push(Report { message, uri, version, asked_in: request?.message, warnings })
 }
 
 fn Conversation.begin_session(edit self, take offered: List<Text>) {

@@ -11,12 +11,13 @@ pub type Message =
   | opened(uri: Text, version: Int, text: Text)
   | changed(uri: Text, version: Int, changes: List<Change>)
   | closed(uri: Text)
-  | published(Batch)
+  | asked(id: Text, uri: Text)              // a request for a document's warnings
+  | warned(id: Text, batches: List<Batch>)  // the answer to one, or warnings that are sent unasked
   | other
 
 // A document's warnings. `unreadable` says what's wrong with each one that had to be left out.
 pub data Batch {
-  uri: Text,
+  uri: Text?,  // An answer leaves out the document that its request named.
   version: Int?,
   warnings: List<Warning> = [],
   unreadable: List<Text> = [],
@@ -27,9 +28,10 @@ pub fn parse(body: [u8]) -> Message {
   root = doc.root()
   if root.as_object() is none { fail root.error("must be an object") }
 
+  id = root.at("id").json()
   params = root.at("params")
   document = params.at("textDocument")
-  match root.at("method").opt_text() else return parse_response(root) {
+  match root.at("method").opt_text() else return parse_response(id, root.at("result")) {
     "initialize" => :initialize(parse_offer(params.at("capabilities")))
     "textDocument/didOpen" =>
       :opened(document.at("uri").text(), document.at("version").int(), document.at("text").text())
@@ -39,18 +41,42 @@ pub fn parse(body: [u8]) -> Message {
       params.at("contentChanges").items().map(parse_change),
     )
     "textDocument/didClose" => :closed(document.at("uri").text())
-    "textDocument/publishDiagnostics" => :published(parse_batch(params, "diagnostics"))
+    "textDocument/publishDiagnostics" =>
+      :warned(id, [parse_batch(params.at("uri").text(), params, "diagnostics")])
+    "textDocument/diagnostic" => :asked(id, document.at("uri").text())
+    "$/progress" => :warned(id, parse_pulled(params.at("value")))
     else => :other
   }
 }
 
 // Each side numbers its own requests, and the stream doesn't say who sent what. So an id doesn't
 // tell what a response answers, but its shape does.
-fn parse_response(response: Node) -> Message {
-  answer = response.at("result")
+fn parse_response(take id: Text, answer: Node) -> Message {
   if answer.at("capabilities").as_object() is not none { return :initialized(parse_answer(answer)) }
-  :other
+  :warned(id, parse_pulled(answer))
 }
+
+// Returns the warnings in an answer to textDocument/diagnostic or workspace/diagnostic, or in a
+// part of one. Any other answer has none, and nor does one that says they're unchanged.
+fn parse_pulled(answer: Node) -> List<Batch> {
+  var batches = List<Batch>()
+  if is_full_report(answer) { batches.push(parse_batch(none, answer, "items")) }
+  for related in answer.at("relatedDocuments").as_object() else json.no_members {
+    if is_full_report(related.value) {
+      batches.push(parse_batch(related.name, related.value, "items"))
+    }
+  }
+
+  for item in answer.at("items").as_list() else json.no_items {
+    if is_full_report(item) {
+      batches.push(parse_batch(item.at("uri").text(), item, "items"))
+    }
+  }
+
+  batches
+}
+
+fn is_full_report(node: Node) -> Bool { node.at("kind").as_text() == "full" }
 
 // `offsetEncoding` is clangd's extension, from before the protocol had `positionEncoding`.
 fn parse_offer(capabilities: Node) -> List<Text> {
@@ -89,8 +115,8 @@ fn parse_position(position: Node) -> Position {
   }
 }
 
-fn parse_batch(holder: Node, list_name: Str) -> Batch {
-  var batch = Batch { uri: holder.at("uri").text(), version: holder.at("version").opt_int() }
+fn parse_batch(take uri: Text?, holder: Node, list_name: Str) -> Batch {
+  var batch = Batch { uri, version: holder.at("version").opt_int() }
   list = holder.at(list_name)
   if not list.has_value() { return batch }  // Helpers that are written in Go send null for [].
 

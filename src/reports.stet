@@ -8,7 +8,13 @@ pub data Warning { range: Range, severity: Severity?, text: Text }
 pub type Severity = error | warning | information | hint
 
 // The warnings that one message gives for one document.
-pub data Report { message: Size, uri: Text, version: Int?, warnings: List<Warning> }
+pub data Report {
+  message: Size,
+  uri: Text,
+  version: Int?,
+  asked_in: Size?,  // the request that this answers, if the editor asked
+  warnings: List<Warning>,
+}
 
 pub data Unplaced { reason: Text }
 
@@ -29,22 +35,30 @@ pub fn Report.place(self, document: Document) -> Size {
       else fail Unplaced { reason: "the stream has no version {version} of this document" }
   }
 
-  if not document.was_open_at(@message) {
+  // An answer is about the text as it was when the editor asked.
+  moment = @asked_in else @message
+  if not document.was_open_at(moment) {
     fail Unplaced { reason: "no version is named, and the document wasn't open" }
   }
 
-  document.find_newest(@message) else panic("an open document has a revision")
+  document.find_newest(moment) else panic("an open document has a revision")
 }
 
 // Says what was assumed in placing the report at this revision, and whether it was out of date.
 pub fn Report.notes(self, document: Document, index: Size) -> List<Text> {
-  version = @version else return ["no version is named, so the newest at the time is assumed"]
-
   var notes = List<Text>()
-  match document.count_uses(version, @message) {
-    0 => notes.push("this message comes before the version that it names")
-    1 => {}
-    else => notes.push("version {version} was used more than once, so its last use is assumed")
+  if @version is some(version) {
+    match document.count_uses(version, @message) {
+      0 => notes.push("this message comes before the version that it names")
+      1 => {}
+      else => notes.push("version {version} was used more than once, so its last use is assumed")
+    }
+  } else if @asked_in is some(request) {
+    notes.push(
+      "no version is named, so the newest at the request, in message {request}, is assumed"
+    )
+  } else {
+    notes.push("no version is named, so the newest at the time is assumed")
   }
 
   if document.find_newest(@message) is some(newest) and newest > index {

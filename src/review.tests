@@ -1,5 +1,7 @@
 import ./conversation
-import ./samples { answer, did_change, did_close, did_open, initialize, publish, stream, whole }
+import ./samples {
+  answer, did_change, did_close, did_open, initialize, publish, sketch, stream, warnings, whole,
+}
 
 // Returns each report's message number, its text or the reason that it has none, and its notes.
 fn placements(bodies: [Text]) -> List<Text> {
@@ -86,4 +88,41 @@ test "a malformed warning is reported, and doesn't hide the others" {
   expect read.sessions[0].reports[0].warnings.size == 1
   expect read.findings.map(finding => finding.level) == [:problem]
   expect read.findings[0].detail.contains("diagnostics[1].range.start.line")
+}
+
+fn ask(id: Str, uri: Str) -> Text {
+  sketch("<'id':{id},'method':'textDocument/diagnostic','params':<'textDocument':<'uri':'{uri}'>>>")
+}
+
+fn full_report(more: Str = "") -> Text { "<'kind':'full','items':{warnings(["0:0-0:1"])}{more}>" }
+
+test "warnings that the editor asked for are about the text as it was then" {
+  log = [
+    did_open("a", 1, "one"),
+    did_open("b", 1, "bee"),
+    ask("7", "a"),
+    ask("'7'", "b"),
+    did_change("a", 2, [whole("two")]),
+    sketch("<'id':7,'result':<'items':[<'label':'a completion','kind':1>]>>"),
+    sketch("<'id':7,'result':{full_report(",'relatedDocuments':<'b':{full_report()}>")}>"),
+    sketch("<'id':'7','result':<'kind':'unchanged'>>"),
+  ]
+
+  assumed = "no version is named, so the newest at the request, in message 3, is assumed"
+  expect placements(log) == [
+    "7: one; {assumed}; the editor had already sent version 2, in message 5",
+    "7: bee; {assumed}",
+  ]
+}
+
+test "a workspace's warnings name their versions, in an answer or a part of one" {
+  items = "<'items':[{full_report(",'uri':'a','version':1")}]>"
+  body = each("<'id':3,'result':{items}>", "<'method':'$/progress','params':<'value':{items}>>")
+  expect placements([did_open("a", 1, "one"), sketch(body)]) == ["2: one"]
+}
+
+test "an answer whose request is missing is reported" {
+  read = conversation.read(stream([sketch("<'id':7,'result':{full_report()}>")]))
+  expect read.findings.map(finding => "{finding}")
+    == ["problem in message 1: these warnings answer a request that isn't in the stream"]
 }
