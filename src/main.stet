@@ -16,21 +16,26 @@ const exit_output_lost: u8 = 3
 data Options { command: Command }
 
 type Command =
-  | summary(stream: cli.FileOrDash)   // list the encoding, the documents and any problems
-  | warnings(stream: cli.FileOrDash)  // quote the text that each warning covered
+  | summary(stream: cli.FileOrDash)  // list the encoding, the documents and any problems
+  | warnings(stream: cli.FileOrDash, WarningsOptions)  // quote the text that each warning covered
   // print one version of a document, by default the last
   | show(stream: cli.FileOrDash, document: Text, version: Int?, ShowOptions)
+
+data WarningsOptions {
+  compare: Bool,  // also quote what each would cover in the other units
+}
 
 data ShowOptions {
   at: Size?,  // look no further than this message
 }
 
 Options is cli.Cli { command as "COMMAND" }
+WarningsOptions is cli.Cli
 ShowOptions is cli.Cli { at as "--at MESSAGE" }
 
 fn Command.stream(self) -> read cli.FileOrDash {
   match self {
-    :summary(stream) | :warnings(stream) | :show(stream, _, _, _) => stream
+    :summary(stream) | :warnings(stream, _) | :show(stream, _, _, _) => stream
   }
 }
 
@@ -67,7 +72,8 @@ fn run_show(conversation: Conversation, request: show.Request) -> u8 {
 fn run(command: Command, conversation: Conversation) -> u8 {
   match command {
     :summary(_) => run_listing(print_line => summary.print(conversation, print_line))
-    :warnings(_) => run_listing(print_line => warnings.print(conversation, print_line))
+    :warnings(_, options) =>
+      run_listing(print_line => warnings.print(conversation, options.compare, print_line))
     :show(_, name, version, options) =>
       run_show(conversation, show.Request { name, version, at: options.at })
   }

@@ -247,6 +247,27 @@ test "without an agreement, each side's positions are counted its own way" with 
   })
 }
 
+test "--compare shows the other units only where they differ" with scenarios {
+  log = [
+    initialize([]),
+    answer("utf-16"),
+    did_open("a", 1, "é one\nok"),
+    publish("a", 1, ["0:1-0:5", "0:2-0:5", "1:0-1:2"]),
+  ]
+  with_log(log, () => {
+    result = run_command("warnings log --compare")
+    expect result.exit_code == 0
+    expect result.stdout.lines().filter(line => line.contains("covers") or line.contains("counted"))
+      == [
+        `    covers " one"`,
+        `    if counted in bytes: position 0:1 is inside the character "é"`,
+        `    covers "one"`,
+        `    if counted in bytes: " on"`,
+        `    covers "ok"`,
+      ]
+  })
+}
+
 test "a mistake on the command line exits with 2" with scenarios {
   with_log([], () => {
     expect run_command("summary x")

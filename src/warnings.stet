@@ -9,7 +9,7 @@ import ./positions { Range }
 import ./review { Placed, Source }
 
 // Prints every warning, and returns whether all were quoted and the stream has no other problems.
-pub fn print<E>(conversation: Conversation, print_line: fn(Str) fails E) -> Bool {
+pub fn print<E>(conversation: Conversation, compare: Bool, print_line: fn(Str) fails E) -> Bool {
   var found = conversation.findings, total = 0, quoted = 0
   for session in conversation.sessions {
     print_line(session.heading())
@@ -22,6 +22,9 @@ pub fn print<E>(conversation: Conversation, print_line: fn(Str) fails E) -> Bool
         )
         total += 1
         if print_quote(placed.source, warning.range, encoding, print_line) { quoted += 1 }
+        if compare and placed.source is :text(buffer) {
+          print_other_readings(buffer, warning.range, encoding, print_line)
+        }
       }
     }))
   }
@@ -75,4 +78,23 @@ fn underline_first_line(buffer: Buffer, range: Range, span: positions.Span) -> (
   number = min(range.start.line, buffer.line_starts.size - 1)
   line_start = buffer.line_starts[number]
   excerpt.underline(buffer.line(number), span.start - line_start, span.end - line_start)
+}
+
+// Shows what a side that counted in another unit would have underlined, where that differs.
+fn print_other_readings<E>(
+  buffer: Buffer,
+  range: Range,
+  encoding: Encoding,
+  print_line: fn(Str) fails E,
+) {
+  actual = reading(buffer, range, encoding)
+  for other in Encoding.all {
+    alternative = reading(buffer, range, other)
+    if alternative != actual { print_line("    if counted in {other.units}: {alternative}") }
+  }
+}
+
+fn reading(buffer: Buffer, range: Range, encoding: Encoding) -> Text {
+  span = positions.resolve(buffer, range, encoding) catch fault { return fault.describe(range) }
+  display.quote(buffer.text[span.start..span.end])
 }
