@@ -102,7 +102,16 @@ fn Conversation.add_batch(edit self, id: Str, take batch: Batch) {
       problem(message, "these warnings answer a request that isn't in the stream")
     )
 
-  @session().reports.push(Report { message, uri, version, asked_in: request?.message, warnings })
+  report = Report {
+    message,
+    uri,
+    version,
+    asked_in: request?.message,
+    last_unreadable: @last_unreadable,
+    warnings,
+  }
+
+  @session().reports.push(report)
 }
 
 fn Conversation.begin_session(edit self, take offered: List<Text>) {
@@ -113,7 +122,13 @@ fn Conversation.begin_session(edit self, take offered: List<Text>) {
 fn Session.has_begun(self) -> Bool { @handshake.offered is not none or not @documents.is_empty() }
 
 fn Conversation.add_answer(edit self, take answer: Answer) {
-  if @session().handshake.answer is not :missing { return }
+  if @session().handshake.answer is not :missing {
+    // A second answer is a restart if its request may be among the unreadable messages.
+    unreadable = @last_unreadable else return
+    if unreadable < @session().first_message { return }
+    @sessions.push(Session { first_message: @message_count })
+  }
+
   @session().handshake.answer = answer
 
   agreement = @session().handshake.agreement()

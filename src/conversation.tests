@@ -1,4 +1,4 @@
-import ./samples { did_change, did_close, did_open, part, stream, whole }
+import ./samples { answer, did_change, did_close, did_open, initialize, part, stream, whole }
 
 // Returns the text of each revision of the document "a", or why it's unknown.
 fn texts(bodies: [Text]) -> List<Text> {
@@ -37,4 +37,9 @@ test "a malformed edit isn't taken for a whole text" {
 
 test "versions at the ends of the range don't overflow" {
   expect texts([did_open("a", Int.max_value(), "x"), "?", prepend(Int.min_value(), "y")]).size == 2
+}
+
+test "a restart whose request can't be read still gets its own encoding" {
+  sessions = read(stream([initialize([]), answer("utf-16"), "?", answer("utf-8")])).sessions
+  expect sessions.map(session => session.handshake.agreement().editor) == [:utf16, :utf8]
 }

@@ -43,7 +43,7 @@ pub fn parse(body: [u8]) -> Message {
     "textDocument/didClose" => :closed(document.at("uri").text())
     "textDocument/publishDiagnostics" =>
       :warned(id, [parse_batch(params.at("uri").text(), params, "diagnostics")])
-    "textDocument/diagnostic" => :asked(id, document.at("uri").text())
+    "textDocument/diagnostic" if root.at("id").has_value() => :asked(id, document.at("uri").text())
     "$/progress" => :warned(id, parse_pulled(params.at("value")))
     else => :other
   }

@@ -12,7 +12,8 @@ pub data Report {
   message: Size,
   uri: Text,
   version: Int?,
-  asked_in: Size?,  // the request that this answers, if the editor asked
+  asked_in: Size?,         // the request that this answers, if the editor asked
+  last_unreadable: Size?,  // the latest message before this one that couldn't be read
   warnings: List<Warning>,
 }
 
@@ -59,6 +60,12 @@ pub fn Report.notes(self, document: Document, index: Size) -> List<Text> {
     )
   } else {
     notes.push("no version is named, so the newest at the time is assumed")
+  }
+
+  if @version is none
+      and @last_unreadable is some(unreadable)
+      and unreadable > document.revisions[index].message {
+    notes.push("message {unreadable} can't be read, and may have been a newer edit")
   }
 
   if document.find_newest(@message) is some(newest) and newest > index {

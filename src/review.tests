@@ -126,3 +126,9 @@ test "an answer whose request is missing is reported" {
   expect read.findings.map(finding => "{finding}")
     == ["problem in message 1: these warnings answer a request that isn't in the stream"]
 }
+
+test "a warning with no version says when the newest may be an unreadable message" {
+  assumed = "no version is named, so the newest at the time is assumed"
+  expect placements([did_open("a", 1, "one"), "?", warn("a", none), warn("a", 1)])
+    == ["3: one; {assumed}; message 2 can't be read, and may have been a newer edit", "4: one"]
+}
