@@ -12,6 +12,7 @@ pub table Basis | is_conflict: Bool | explanation: Str {
   agreed        | false             | "as the two sides agreed"
   no_choice     | false             | "the default, since the helper chose nothing else"
   no_answer     | false             | "assumed, since the helper's answer to initialize is missing"
+  forced        | false             | "as --encoding says"
   not_offered   | true              | "since the editor didn't offer the helper's choice"
   unknown       | true              | "assumed, since the helper chose an unknown encoding"
 }

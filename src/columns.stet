@@ -1,10 +1,13 @@
 // Finds a column in one line of text, in each of the units that columns can be counted in.
+import cli
 
 pub table Encoding | label: Str | units: Str {
   utf8             | "utf-8"    | "bytes"
   utf16            | "utf-16"   | "UTF-16 units"
   utf32            | "utf-32"   | "characters"
 }
+
+pub Encoding is cli.Cli { utf8 as "utf-8", utf16 as "utf-16", utf32 as "utf-32" }
 
 // Looks an encoding up by the name that the protocol gives it.
 pub fn Encoding.from_label(label: Str) -> Encoding? {

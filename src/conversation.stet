@@ -1,6 +1,7 @@
 // Sorts a stream's messages into sessions, and into the documents of each.
 import json
-import ./agreement { Answer, Handshake }
+import ./agreement { Agreement, Answer, Handshake }
+import ./columns { Encoding }
 import ./documents { Document }
 import ./drafts { Revision }
 import ./findings { Finding, note, problem }
@@ -12,6 +13,7 @@ import ./reports { Report }
 pub data Session {
   first_message: Size,
   handshake: Handshake = Handshake {},
+  forced: Encoding? = none,  // the user's choice, which overrides the handshake
   documents: Map<Text, Document> = Map(),
   reports: List<Report> = [],
   requests: Map<Text, Request> = Map(),  // by id
@@ -20,9 +22,12 @@ pub data Session {
 // The editor's request for a document's warnings.
 pub data Request { message: Size, uri: Text }
 
-pub fn Session.heading(self) -> Text {
-  "session from message {@first_message}: {@handshake.agreement()}"
+pub fn Session.agreement(self) -> Agreement {
+  encoding = @forced else return @handshake.agreement()
+  Agreement { editor: encoding, helper: encoding, basis: :forced }
 }
+
+pub fn Session.heading(self) -> Text { "session from message {@first_message}: {@agreement()}" }
 
 pub data Conversation {
   message_count: Size = 0,
@@ -31,9 +36,10 @@ pub data Conversation {
   last_unreadable: Size? = none,
 }
 
-pub fn read(stream: [u8]) -> Conversation {
+pub fn read(stream: [u8], forced: Encoding? = none) -> Conversation {
   var conversation = Conversation {}
   for frame in frames.split(stream) { conversation.add_frame(frame) }
+  for edit session in conversation.sessions { session.forced = forced }
   conversation
 }
 

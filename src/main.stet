@@ -1,6 +1,7 @@
 // The command line. Only this module reads files or prints.
 import cli
 import io
+import ./columns { Encoding }
 import ./conversation { Conversation }
 import ./display
 import ./show
@@ -13,7 +14,10 @@ const exit_bad_request: u8 = 2
 const exit_output_lost: u8 = 3
 
 // Replays the saved messages between an editor and its language helper.
-data Options { command: Command }
+data Options {
+  encoding: Encoding?,  // count columns this way, whatever the stream says
+  command: Command,
+}
 
 type Command =
   | summary(stream: cli.FileOrDash)  // list the encoding, the documents and any problems
@@ -29,7 +33,7 @@ data ShowOptions {
   at: Size?,  // look no further than this message
 }
 
-Options is cli.Cli { command as "COMMAND" }
+Options is cli.Cli { encoding as "--encoding", command as "COMMAND" }
 WarningsOptions is cli.Cli
 ShowOptions is cli.Cli { at as "--at MESSAGE" }
 
@@ -86,7 +90,7 @@ fn main() -> u8 {
     return exit_bad_request
   }
 
-  run(options.command, conversation.read(stream)) catch e {
+  run(options.command, conversation.read(stream, options.encoding)) catch e {
     complain("the output is incomplete: {e}")
     exit_output_lost
   }

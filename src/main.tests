@@ -268,6 +268,22 @@ test "--compare shows the other units only where they differ" with scenarios {
   })
 }
 
+test "--encoding stands in for a missing handshake" with scenarios {
+  log = [
+    did_open("a", 1, "éab"),
+    did_change("a", 2, [part("0:2-0:3", "X")]),
+    publish("a", 2, ["0:0-0:2"]),
+  ]
+  with_log(log, () => {
+    expect run_command("show log a").stdout == "éaX"
+    expect run_command("show log a --encoding utf-8") == CommandResult { stdout: "éXb" }
+    expect run_command("--encoding utf-8 warnings log").stdout.contains(`covers "é"`)
+    expect run_command("summary log --encoding utf-32").stdout
+      .contains("characters, as --encoding says")
+    expect run_command("summary log --encoding utf-7").exit_code == 2
+  })
+}
+
 test "a mistake on the command line exits with 2" with scenarios {
   with_log([], () => {
     expect run_command("summary x")

@@ -20,7 +20,7 @@ pub type Source = text(read Buffer) | missing(reason: Text)
 // Those that have no revision come last.
 pub fn review<E>(session: Session, visit: fn(Placed) fails E) -> List<Finding> {
   plan = make_plan(session)
-  encoding = session.handshake.agreement().editor
+  encoding = session.agreement().editor
   var found = List<Finding>()
   for uri, document in session.documents {
     found.append(document.replay(encoding, (index, draft) => {

@@ -19,7 +19,7 @@ pub fn rebuild(conversation: Conversation, request: Request) -> Rebuilt {
   var candidates = List<Candidate>()
   for session in conversation.sessions {
     document = session.documents.get(uri) else continue
-    agreement = session.handshake.agreement()
+    agreement = session.agreement()
     for index, revision in document.revisions {
       if request.allows(revision.version, revision.message) {
         candidates.push(Candidate { document, index, message: revision.message, agreement })

@@ -18,7 +18,7 @@ pub fn print<E>(conversation: Conversation, print_line: fn(Str) fails E) -> Bool
       print_openings(document, print_line)
     }
 
-    encoding = session.handshake.agreement().helper
+    encoding = session.agreement().helper
     in_edits = review.review(session, placed => found.append(check_warnings(placed, encoding)))
     found.append(in_edits)
   }

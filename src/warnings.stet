@@ -13,7 +13,7 @@ pub fn print<E>(conversation: Conversation, compare: Bool, print_line: fn(Str) f
   var found = conversation.findings, total = 0, quoted = 0
   for session in conversation.sessions {
     print_line(session.heading())
-    encoding = session.handshake.agreement().helper
+    encoding = session.agreement().helper
     found.append(review.review(session, placed => {
       print_heading(placed, print_line)
       for warning in placed.report.warnings {
