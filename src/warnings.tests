@@ -1,0 +1,167 @@
+// Tries the whole replay against a slow model, which keeps every version as a list of characters
+// and shares no code with the program.
+import json
+import tasks
+import ./conversation as conversations
+import ./samples {
+  answer, did_change, did_close, did_open, initialize, part, publish, stream, whole,
+}
+import ./show
+import ./summary
+
+table Letter | text: Str | bytes: Int | utf16_units: Int {
+  plain      | "a"       | 1          | 1
+  accented   | "é"       | 2          | 1
+  euro       | "€"       | 3          | 1
+  emoji      | "😀"      | 4          | 2
+  cr         | "\r"      | 1          | 1
+  lf         | "\n"      | 1          | 1
+}
+
+table Unit   | label: Str {
+  bytes      | "utf-8"
+  utf16      | "utf-16"
+  characters | "utf-32"
+}
+
+type Line = Int where 0 <= it <= 3
+type Column = Int where 0 <= it <= 9
+type Point = (Line, Column)
+type Edit = all(List<Letter>) | between(Point, Point, List<Letter>)
+type Step = edits(List<Edit>) | warn(version: u8, Point, Point)
+
+// Returns how many letters come before a point, or none if it's inside one.
+fn model_index(letters: [Letter], point: Point, unit: Unit) -> Int? {
+  var line = 0, column = 0
+  for index, letter in letters {
+    if line == point.0 {
+      if column > point.1 { return none }
+      if column == point.1 or letter is :cr | :lf { return index }
+      column += match unit {
+        :bytes => letter.bytes
+        :utf16 => letter.utf16_units
+        :characters => 1
+      }
+    } else if letter == :lf or (letter == :cr and letters.get(index + 1) != :lf) {
+      line += 1
+    }
+  }
+
+  if column > point.1 { none } else { letters.size }
+}
+
+// Splits the letters into those before, in and after the range between two points.
+fn model_cut(
+  letters: [Letter],
+  a: Point,
+  b: Point,
+  unit: Unit,
+) -> (List<Letter>, List<Letter>, List<Letter>)? {
+  start = try model_index(letters, min(a, b), unit)
+  end = try model_index(letters, max(a, b), unit)
+  (letters[..start], letters[start..end], letters[end..])
+}
+
+fn model_edit(letters: List<Letter>?, change: Edit, unit: Unit) -> List<Letter>? {
+  match change {
+    :all(new) => new
+    :between(a, b, new) => {
+      (before, _, after) = try model_cut(try letters, a, b, unit)
+      before + new + after
+    }
+  }
+}
+
+fn model_quote(letters: List<Letter>?, a: Point, b: Point, unit: Unit) -> Text? {
+  spell((try model_cut(try letters, a, b, unit)).1)
+}
+
+fn spell(letters: [Letter]) -> Text { letters.map(letter => letter.text).join("") }
+
+fn range_between(a: Point, b: Point) -> Text {
+  (start, end) = (min(a, b), max(a, b))
+  "{start.0}:{start.1}-{end.0}:{end.1}"
+}
+
+fn Edit.json(self) -> Text {
+  match self {
+    :all(new) => whole(spell(new))
+    :between(a, b, new) => part(range_between(a, b), spell(new))
+  }
+}
+
+// Reads the command's output back: the text that each message's one warning covers, if it's quoted.
+fn printed_quotes(conversation: Conversation) -> Map<Int, Text?> {
+  var quotes = Map<Int, Text?>(), message = 0
+  _ = print(conversation, false, line => {
+    if line.strip_prefix("message ") is some(rest) {
+      message = rest.cut(':').0.to_int() else panic("a heading has a number")
+    } else if line.strip_prefix("    covers ") is some(quoted) {
+      quotes[message] = json.unquote(quoted) else panic("a quote is a JSON string")
+    } else if line.starts_with("    not quoted: ") {
+      quotes[message] = none
+    }
+  })
+
+  quotes
+}
+
+test "every version and every quote matches the model" (
+  unit: Unit,
+  first: List<Letter>,
+  steps: List<Step>,
+) {
+  var bodies: List<Text> = [
+    initialize([unit.label]),
+    answer(unit.label),
+    did_open("a", 0, spell(first)),
+  ]
+  var versions: List<List<Letter>?> = [first], quotes = Map<Int, Text?>()
+  for step in steps {
+    match step {
+      :edits(changes) => {
+        var letters = versions[versions.size - 1]
+        for change in changes { letters = model_edit(letters, change, unit) }
+        bodies.push(did_change("a", versions.size, changes.map(change => change.json())))
+        versions.push(letters)
+      }
+      :warn(choice, a, b) => {
+        version = Int(choice) % versions.size
+        bodies.push(publish("a", version, [range_between(a, b)]))
+        quotes[bodies.size] = model_quote(versions[version], a, b, unit)
+      }
+    }
+  }
+
+  conversation = conversations.read(stream(bodies))
+  expect printed_quotes(conversation) == quotes
+  for version, letters in versions {
+    draft = show.rebuild(conversation, show.Request { name: "a", version }).draft
+    shown: Text? = if draft is :known(buffer) { buffer.text } else { none }
+    expect shown == letters.map(known => spell(known))
+  }
+}
+
+// Each change replaces one byte, or with none cuts the stream there.
+test "a damaged stream neither crashes nor hangs a listing" (changes: List<(u16, u8?)>) {
+  var input = stream([
+    initialize(["utf-8"]),
+    answer("utf-8"),
+    did_open("a", 1, "é😀\r\nb"),
+    did_change("a", 2, [part("0:2-1:0", "x"), whole("€\n")]),
+    publish("a", 1, ["0:2-0:6", "1:0-2:0"]),
+    did_close("a"),
+    publish("a", none, ["0:0-0:3"]),
+  ]).into_bytes()
+
+  for (position, new_byte) in changes.first_items(3) {
+    index = Int(position) % input.size
+    if new_byte is some(byte) { input[index] = byte } else { input.truncate(index + 1) }
+  }
+
+  tasks.isolated(limits: tasks.Limits { cpu: :total(5s), memory: 1 << 28 }, () => {
+    conversation = conversations.read(input)
+    _ = print(conversation, true, _ => {})
+    _ = summary.print(conversation, _ => {})
+  })
+}
