@@ -1,0 +1,77 @@
+#!/usr/bin/env python3
+"""Replays large and awkward streams through the built program, $PROGRAM, and checks its answers."""
+import json
+import os
+import random
+import subprocess
+import time
+
+URI = "file:///big.txt"
+
+
+def frame(**message):
+    body = json.dumps(message, ensure_ascii=False).encode()
+    return b"Content-Length: %d\r\n\r\n" % len(body) + body
+
+
+def notify(method, **params):
+    return frame(method="textDocument/" + method, params=params)
+
+
+def run(name, *arguments, code=0):
+    start = time.monotonic()
+    done = subprocess.run([os.environ["PROGRAM"], *arguments], capture_output=True, timeout=120)
+    print(f"{name}, {arguments[0]}: {time.monotonic() - start:.1f} s")
+    assert done.returncode == code, (name, done.returncode, done.stderr[:500])
+    return done.stdout.decode()
+
+
+def pick_range(rng, lines):
+    """Returns a line's number, two indexes into it, and the same range in UTF-16 units."""
+    number = rng.randrange(len(lines))
+    start = rng.randrange(len(lines[number]) + 1)
+    end = min(start + rng.randrange(6), len(lines[number]))
+    first, last = (
+        {"line": number, "character": len(lines[number][:index].encode("utf-16-le")) // 2}
+        for index in (start, end)
+    )
+    return number, start, end, {"start": first, "end": last}
+
+
+def check_session(name, lines, edit_count):
+    """Edits at random, with a warning on every tenth version that only arrives at the end."""
+    rng = random.Random(1)
+    frames = [
+        frame(id=1, method="initialize", params={"capabilities": {}}),
+        frame(id=1, result={"capabilities": {}}),
+        notify("didOpen", textDocument={"uri": URI, "version": 0, "text": "\n".join(lines)}),
+    ]
+    late, covered = [], []
+    for version in range(1, edit_count + 1):
+        number, start, end, where = pick_range(rng, lines)
+        text = rng.choice(["", "x", "é😀", "word ", "a\nb" if len(lines) > 1 else "ab"])
+        lines[number : number + 1] = (lines[number][:start] + text + lines[number][end:]).split("\n")
+        document, changes = {"uri": URI, "version": version}, [{"range": where, "text": text}]
+        frames.append(notify("didChange", textDocument=document, contentChanges=changes))
+        if version % 10 == 0:
+            number, start, end, where = pick_range(rng, lines)
+            covered.append(lines[number][start:end])
+            warnings = [{"range": where, "message": "look"}]
+            late.append(notify("publishDiagnostics", **document, diagnostics=warnings))
+
+    with open("log", "wb") as log:
+        log.writelines(frames + late[::-1])
+    assert f"versions 0 to {edit_count}\n" in run(name, "summary", "log")
+    assert run(name, "show", "log", "big.txt") == "\n".join(lines)
+    printed = run(name, "warnings", "log", "--compare").split("\n")
+    assert [json.loads(line[11:]) for line in printed if line.startswith("    covers ")] == covered
+
+
+check_session("20,000 lines", ["let café = greet('😀'); // a line of ordinary length"] * 20_000, 100_000)
+check_session("one long line", ["f('é😀');" * 50_000], 2_000)
+
+# Searching for the next header mustn't go over the same bytes again and again.
+for junk in [b"Content-Length: x", b"a: Content-Length: 1\n", b"a: b\n", b"Content-Length: 9999999999\n\n"]:
+    with open("log", "wb") as log:
+        log.write(junk * 200_000)
+    assert "can't be read" in run(repr(junk), "summary", "log", code=1)
