@@ -18,9 +18,22 @@ expect_text() {
   grep -qF -- "$2" "$1" || { echo "expected '$2' in $1, but got: $(cat "$1")"; exit 1; }
 }
 
-printf 'Content-Length: 2\r\n\r\n{}' > log
-expect_exit 0 "$PROGRAM" summary log
-expect_text out '1 message'
+# These are README.md's examples.
+log="$(dirname "$0")/../examples/menu.lsp"
+
+expect_exit 1 "$PROGRAM" summary "$log"
+expect_text out 'columns count bytes, as the two sides agreed'
+
+expect_exit 1 "$PROGRAM" warnings "$log" --compare
+expect_text out 'covers "teh"'
+expect_text out 'if counted in UTF-16 units: "and"'
+expect_text out 'position 0:4 is inside the character "é"'
+
+printf 'Café\n🍰🍰 teh and honey\n' > expected
+expect_exit 0 "$PROGRAM" show "$log" menu.txt 2
+cmp expected out
+
+cat "$log" | "$PROGRAM" show - menu.txt | cmp expected -
 
 expect_exit 2 "$PROGRAM" summary missing
 expect_text err 'no such file or folder'
