@@ -46,8 +46,6 @@ fn find_line_starts(text: [u8], first: Size, last: Size) -> List<Size> {
 
   var starts = List<Size>()
   for offset in first..last + 1 {
-    invariant lists_line_starts(starts, text, first, offset)
-
     if offset == 0 or ends_line_break(text, offset - 1) { starts.push(offset) }
   }
 

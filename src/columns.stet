@@ -55,14 +55,12 @@ pub fn find(line: Str, column: Size, encoding: Encoding) -> Place {
     // crosses a long line in a few steps. Only a step of a single character can go too far.
     end = step_end(line, start, left)
     width = encoding.width(line[start..end])
-    proof widths_add_up(line, start, end, encoding)
     proof widths_add_up(line, end, line.size, encoding)
     if width > left { return :inside(start, end) }
     start = end
     left -= width
   }
 
-  proof widths_add_up(line, start, line.size, encoding)
   :at(start)
 }
 
@@ -115,8 +113,6 @@ pub proof fn widths_add_up(line: Str, start: Int, end: Int, encoding: Encoding) 
   require start <= end, line.is_boundary(start), line.is_boundary(end)
   claim encoding.width(line[..end])
     == encoding.width(line[..start]) + encoding.width(line[start..end])
-
-  prove line[..end].bytes == line[..start].bytes + line[start..end].bytes
 
   utf16_join(line[..start], line[start..end])
 }

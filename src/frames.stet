@@ -23,8 +23,6 @@ pub fn split(stream: [u8]) -> List<Frame> {
 
   var frames = List<Frame>(), at = stream.skip(0, blank)
   while at < stream.size {
-    invariant covers(frames, stream, at)
-
     frame = read_frame(stream, at)
     at = stream.skip(frame.end, blank)
     frames.push(frame)

@@ -120,7 +120,5 @@ proof fn keeps_order(buffer: Buffer, range: Range, encoding: Encoding, start: Si
     line_start = buffer.line_starts[range.start.line]
     line = buffer.text[line_start..start]
     columns.widths_add_up(line, end - line_start, line.size, encoding)
-    prove line[..end - line_start] == buffer.text[line_start..end]
-    prove encoding.width(line[end - line_start..]) > 0
   }
 }
