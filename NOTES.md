@@ -22,7 +22,7 @@ SPEC.md is a brief, so these were decided without the owner.
 - A helper that's initialized again starts a new session, with its own encoding and documents.
 - clangd's `offsetEncoding` counts as an offer or a choice, though `positionEncoding` wins. If the editor's offer is missing, the helper's choice is believed. If the choice is missing or unknown, UTF-16 is assumed, and the output says so.
 - Lines end with LF, CR LF or CR. A character is a code point, so a position may come between a letter and its combining accent.
-- A position past the end of its line or document means that end, as the protocol says, and the listings note it. A range that runs backwards is refused, and `rangeLength` is ignored.
+- A position past the end of its line or document means that end, as the protocol says, and `warnings` notes it. A range that runs backwards is refused, and `rangeLength` is ignored.
 - Half of a surrogate pair in a document becomes U+FFFD, which is as wide in every unit, and gets a note.
 - Every diagnostic counts as a warning, whatever its severity, and whether it was published or asked for. One that was asked for and names no version is about the text at the time of the request. An answer of "unchanged" isn't listed again.
 - Warnings are listed by document and then by version. Those that have no version in the stream come last.

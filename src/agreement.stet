@@ -26,7 +26,8 @@ fn Handshake.allows(self, label: Str) -> Bool {
 pub fn Handshake.agreement(self) -> Agreement {
   // What the helper chose from the editor's offer is used for both sides. UTF-16 is the default.
   claim every encoding: Encoding {
-    if @answer is :chose(label) and label == encoding.label and @allows(label) {
+    is_offered = @offered is not some(offered) or offered.any(offer => offer == encoding.label)
+    if @answer is :chose(label) and label == encoding.label and (is_offered or encoding == :utf16) {
       result == Agreement { editor: encoding, helper: encoding, basis: :agreed }
     }
   }
