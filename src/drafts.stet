@@ -2,7 +2,7 @@
 import ./buffer { Buffer }
 import ./columns { Encoding }
 import ./findings { Finding, note, problem }
-import ./positions { Range, is_at, is_forwards, splits_range }
+import ./positions { Range, is_at, is_refused }
 
 pub type Change =
   | whole(Text)
@@ -53,10 +53,9 @@ fn Draft.apply(edit self, change: Change, step: Step, encoding: Encoding) -> Fin
   claim if change is :part(range, text) and old self is :known(before) {
     match self {
       :known(after) =>
-        not splits_range(before, range, encoding) and is_edit(before, after, range, text, encoding)
-      :unknown(_) => (splits_range(before, range, encoding) or not is_forwards(range))
-        and result is some(found)
-        and found.level is :problem
+        not is_refused(before, range, encoding) and is_edit(before, after, range, text, encoding)
+      :unknown(_) =>
+        is_refused(before, range, encoding) and result is some(found) and found.level is :problem
     }
   }
 

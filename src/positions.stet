@@ -55,15 +55,25 @@ pub fn resolve(buffer: Buffer, range: Range, encoding: Encoding) -> Span {
       and is_at(buffer, range.end, encoding, result.end)
   }
 
-  // A position inside a character is never rounded, and a range is refused for no other reason,
-  // unless it runs backwards.
-  claim if splits_range(buffer, range, encoding) { fails }
-  claim if not splits_range(buffer, range, encoding) and is_forwards(range) { succeeds }
+  // A position inside a character is never rounded, and that's the reason given. Any other range
+  // is refused exactly when it runs backwards.
+  claim if splits_range(buffer, range, encoding) {
+    fails Fault.inside_character(_, _)
+  } else if is_forwards(range) {
+    succeeds
+  } else {
+    fails Fault.backwards
+  }
 
   (start, start_is_past) = locate(buffer, range.start, encoding)
   (end, end_is_past) = locate(buffer, range.end, encoding)
-  proof if is_forwards(range) { keeps_order(buffer, range, encoding, start, end) }
-  if start > end { fail Fault.backwards }
+
+  // The offsets can't tell, since two positions that are past an end have the same one.
+  if (range.start.line, range.start.column) > (range.end.line, range.end.column) {
+    fail Fault.backwards
+  }
+
+  proof keeps_order(buffer, range, encoding, start, end)
   Span { start, end, is_past_end: start_is_past or end_is_past }
 }
 
@@ -79,8 +89,7 @@ pub fn replace(edit buffer: Buffer, range: Range, new_text: Str, encoding: Encod
           + (old buffer).text.bytes[result.end..]
   }
 
-  claim if splits_range(old buffer, range, encoding) { fails }
-  claim if not splits_range(old buffer, range, encoding) and is_forwards(range) { succeeds }
+  claim fails == is_refused(old buffer, range, encoding)
 
   span = resolve(buffer, range, encoding)
   buffer.replace(span.start, span.end, new_text)
@@ -104,6 +113,10 @@ pub spec fn splits_character(buffer: Buffer, position: Position, encoding: Encod
 
 pub spec fn splits_range(buffer: Buffer, range: Range, encoding: Encoding) -> Bool {
   splits_character(buffer, range.start, encoding) or splits_character(buffer, range.end, encoding)
+}
+
+pub spec fn is_refused(buffer: Buffer, range: Range, encoding: Encoding) -> Bool {
+  splits_range(buffer, range, encoding) or not is_forwards(range)
 }
 
 pub spec fn is_forwards(range: Range) -> Bool {

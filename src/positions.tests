@@ -43,6 +43,11 @@ test "a range that runs backwards is refused" {
   expect covered("ab\ncd", range((1, 0), (0, 1)), :utf16) fails Fault.backwards
 }
 
+test "a backwards range is refused even if both of its positions mean the same end" {
+  backwards = each(range((0, 9), (0, 5)), range((0, 4), (0, 3)), range((2, 0), (1, 0)))
+  expect covered("abc", backwards, each(Encoding.all)) fails Fault.backwards
+}
+
 test "an edit replaces just its range" {
   var buffer = Buffer("a😀b\ncd")
   _ = replace(edit buffer, range((0, 3), (1, 1)), "é", :utf16)

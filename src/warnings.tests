@@ -27,8 +27,16 @@ table Unit   | label: Str {
 type Line = Int where 0 <= it <= 3
 type Column = Int where 0 <= it <= 9
 type Point = (Line, Column)
-type Edit = all(List<Letter>) | between(Point, Point, List<Letter>)
-type Step = edits(List<Edit>) | warn(version: u8, Point, Point)
+type Edit = all(List<Letter>) | between(Ends, List<Letter>)
+type Step = edits(List<Edit>) | warn(version: u8, Ends)
+
+// Most ranges are put in order, or few documents would stay known for long.
+data Ends { a: Point, b: Point, order: Order }
+type Order = Int where 0 <= it <= 3
+
+fn Ends.points(self) -> (Point, Point) {
+  if @order == 3 { (max(@a, @b), min(@a, @b)) } else { (min(@a, @b), max(@a, @b)) }
+}
 
 // Returns how many letters come before a point, or none if it's inside one.
 fn model_index(letters: [Letter], point: Point, unit: Unit) -> Int? {
@@ -53,40 +61,41 @@ fn model_index(letters: [Letter], point: Point, unit: Unit) -> Int? {
 // Splits the letters into those before, in and after the range between two points.
 fn model_cut(
   letters: [Letter],
-  a: Point,
-  b: Point,
+  ends: Ends,
   unit: Unit,
 ) -> (List<Letter>, List<Letter>, List<Letter>)? {
-  start = try model_index(letters, min(a, b), unit)
-  end = try model_index(letters, max(a, b), unit)
+  (a, b) = ends.points()
+  if a > b { return none }
+  start = try model_index(letters, a, unit)
+  end = try model_index(letters, b, unit)
   (letters[..start], letters[start..end], letters[end..])
 }
 
 fn model_edit(letters: List<Letter>?, change: Edit, unit: Unit) -> List<Letter>? {
   match change {
     :all(new) => new
-    :between(a, b, new) => {
-      (before, _, after) = try model_cut(try letters, a, b, unit)
+    :between(ends, new) => {
+      (before, _, after) = try model_cut(try letters, ends, unit)
       before + new + after
     }
   }
 }
 
-fn model_quote(letters: List<Letter>?, a: Point, b: Point, unit: Unit) -> Text? {
-  spell((try model_cut(try letters, a, b, unit)).1)
+fn model_quote(letters: List<Letter>?, ends: Ends, unit: Unit) -> Text? {
+  spell((try model_cut(try letters, ends, unit)).1)
 }
 
 fn spell(letters: [Letter]) -> Text { letters.map(letter => letter.text).join("") }
 
-fn range_between(a: Point, b: Point) -> Text {
-  (start, end) = (min(a, b), max(a, b))
+fn Ends.range(self) -> Text {
+  (start, end) = @points()
   "{start.0}:{start.1}-{end.0}:{end.1}"
 }
 
 fn Edit.json(self) -> Text {
   match self {
     :all(new) => whole(spell(new))
-    :between(a, b, new) => part(range_between(a, b), spell(new))
+    :between(ends, new) => part(ends.range(), spell(new))
   }
 }
 
@@ -125,10 +134,10 @@ test "every version and every quote matches the model" (
         bodies.push(did_change("a", versions.size, changes.map(change => change.json())))
         versions.push(letters)
       }
-      :warn(choice, a, b) => {
+      :warn(choice, ends) => {
         version = Int(choice) % versions.size
-        bodies.push(publish("a", version, [range_between(a, b)]))
-        quotes[bodies.size] = model_quote(versions[version], a, b, unit)
+        bodies.push(publish("a", version, [ends.range()]))
+        quotes[bodies.size] = model_quote(versions[version], ends, unit)
       }
     }
   }
