@@ -13,10 +13,11 @@ SPEC.md is a brief, so these were decided without the owner.
 3. An edit changes the text in its range and nothing else, and the edits in a message apply in order.
 4. A warning is quoted from the version that it names, even if newer edits came first.
 5. Text that can't be rebuilt is never guessed at.
-6. No damage in the stream goes unreported, or hides the messages that came before it.
+6. No damage in the stream goes unreported, or hides the whole messages before or after it.
 
 ## Other rules
 - Messages are numbered from 1, and a damaged stretch counts as one. Reading goes on at the next `Content-Length`.
+- A message was cut off if a `Content-Length` line starts within the length that it gives, since JSON can't hold one.
 - Headers may be in any case and end in a bare LF. Whitespace between messages is skipped, and a line such as `name: value` just before a header is taken as part of it.
 - After an unreadable message, a document's next edit is trusted only if its version is the very next number, or if it sends the whole text.
 - A helper that's initialized again starts a new session, with its own encoding and documents.

@@ -2,6 +2,7 @@
 // bytes as the header's Content-Length says.
 
 const length_name = "content-length:"
+const hyphen_offset = 7  // in length_name
 const blank = ascii_set(" \t\r\n")
 const padding = ascii_set(" \t\r")
 const digits = ascii_set("0123456789")
@@ -15,6 +16,7 @@ pub type Content = body([u8]) | damaged(Damage)
 pub table Damage | reason: Str {
   no_header      | "there's no valid Content-Length header"
   cut_short      | "the stream ends before the length that the header gives"
+  cut_off        | "another header starts before the length that this one gives"
 }
 
 pub fn split(stream: [u8]) -> List<Frame> {
@@ -41,15 +43,34 @@ fn read_frame(stream: [u8], start: Size) -> Frame {
   require start < stream.size
   claim result.start == start and start < result.end <= stream.size
 
-  (body_start, length) = read_header(stream, start) else return damage(stream, start, :no_header)
-  if length > stream.size - body_start { return damage(stream, start, :cut_short) }
+  (body_start, length) =
+    read_header(stream, start) else return damage(stream, start, start + 1, :no_header)
+
+  if length > stream.size - body_start { return damage(stream, start, body_start, :cut_short) }
   end = body_start + length
+  if has_length_field(stream, body_start, end) {
+    return damage(stream, start, body_start, :cut_off)
+  }
+
   Frame { start, end, content: :body(stream[body_start..end]) }
 }
 
-// Damage lasts until the next thing that looks like a header.
-fn damage(stream: [u8], start: Size, kind: Damage) -> Frame {
-  Frame { start, end: find_length_name(stream, start + 1), content: :damaged(kind) }
+// Damage lasts until the first thing from `resume` on that looks like a header.
+fn damage(stream: [u8], start: Size, resume: Size, kind: Damage) -> Frame {
+  Frame { start, end: find_length_name(stream, resume), content: :damaged(kind) }
+}
+
+// True if a whole Content-Length line starts between the offsets, though it may end after them. In
+// JSON that name could only be in a string, where there's never a line break. So such a line shows
+// that a body was cut off, and that its length reaches into the next message.
+fn has_length_field(stream: [u8], from: Size, to: Size) -> Bool {
+  var at = find_length_name(stream, from)
+  while at < to {
+    if read_length_field(stream, at) is not none { return true }
+    at = find_length_name(stream, at + 1)
+  }
+
+  false
 }
 
 // Returns where the body starts, and its length.
@@ -65,14 +86,21 @@ fn read_header(stream: [u8], start: Size) -> (Size, Int)? {
 
     if is_length_name(stream, at) {
       if length is not none { return none }
-      digits_start = stream.skip(at + length_name.size, padding)
-      digits_end = stream.skip(digits_start, digits)
-      length = try stream[digits_start..digits_end].parse_digits(10)
-      at = try skip_line_end(stream, digits_end)
+      (next_line, value) = try read_length_field(stream, at)
+      at = next_line
+      length = value
     } else {
       at = try skip_other_field(stream, at)
     }
   }
+}
+
+// Returns where the next line starts, and the length. The field's name has to be at `start`.
+fn read_length_field(stream: [u8], start: Size) -> (Size, Int)? {
+  digits_start = stream.skip(start + length_name.size, padding)
+  digits_end = stream.skip(digits_start, digits)
+  length = try stream[digits_start..digits_end].parse_digits(10)
+  (try skip_line_end(stream, digits_end), length)
 }
 
 // Passes over a field such as Content-Type, and returns where the next line starts.
@@ -96,8 +124,12 @@ fn is_length_name(stream: [u8], at: Size) -> Bool {
 
 // Returns the stream's size if there's none.
 fn find_length_name(stream: [u8], from: Size) -> Size {
-  for at in from..stream.size {
+  // Every body is searched, so this leaps from one hyphen to the next.
+  var at = from
+  while at + length_name.size <= stream.size {
+    at += stream[at + hyphen_offset..].find_or_end('-')
     if is_length_name(stream, at) { return at }
+    at += 1
   }
 
   stream.size

@@ -1,3 +1,6 @@
+import json
+import ./samples
+
 // Returns each body, or the name of the damage in its place.
 fn contents(stream: [u8]) -> List<Text> {
   split(stream).map(frame => match frame.content {
@@ -37,9 +40,33 @@ test "a length that passes the stream's end is reported" {
   expect contents("Content-Length: 9223372036854775807\r\n\r\n{good}") == ["cut_short 0-39", "ok"]
 }
 
-test "any bodies read back, even one that looks like a header" (bodies: List<Text>) {
-  all = bodies + ["{good}"]
-  expect contents(all.map(body => "Content-Length: {body.size}\r\n\r\n{body}").join("")) == all
+test "any JSON reads back, even if it quotes a whole message" (texts: List<Text>) {
+  bodies = (texts + ["{good}"]).map(text => "[\r\n{json.quote(text)}\n]")
+  expect contents(samples.stream(bodies)) == bodies
+}
+
+test "any other bodies read back too, unless they have a header in them" (texts: List<Text>) {
+  bodies = texts.filter(text => not text.lower_ascii().contains(length_name))
+  expect contents(samples.stream(bodies)) == bodies
+}
+
+test "a message that's cut off doesn't take the following ones with it" {
+  // The length reaches every byte of the messages that follow, in turn.
+  length = each(3..=2 + 3 * good.size)
+  cut = "Content-Length: {length}\r\n\r\nab"
+  expect contents("{good}{cut}{good.repeat(3)}")
+    == ["ok", "cut_off 23-{23 + cut.size}", "ok", "ok", "ok"]
+}
+
+test "a message is cut off by a header in any accepted form, even with none of its body left" {
+  next = each("{good}", "CONTENT-LENGTH:2\n\nok", "content-length:\t2 \nContent-Type: a\n\nok")
+  expect contents("Content-Length: {next.size}\r\n\r\n{next}") == ["cut_off 0-22", "ok"]
+}
+
+test "a cut message counts once, whatever comes before its length" {
+  cut = "Content-Type: a/b\r\nContent-Length: 9\r\n\r\nab"
+  expect contents(cut) == ["cut_short 0-42"]
+  expect contents("{cut}{good}") == ["cut_off 0-42", "ok"]
 }
 
 test "a stream that's cut anywhere keeps its whole messages, and reports the rest" {

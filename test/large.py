@@ -71,7 +71,14 @@ check_session("20,000 lines", ["let café = greet('😀'); // a line of ordinary
 check_session("one long line", ["f('é😀');" * 50_000], 2_000)
 
 # Searching for the next header mustn't go over the same bytes again and again.
-for junk in [b"Content-Length: x", b"a: Content-Length: 1\n", b"a: b\n", b"Content-Length: 9999999999\n\n"]:
+for junk in [
+    b"Content-Length: x",
+    b"a: Content-Length: 1\n",
+    b"a: b\n",
+    b"Content-Length: 9999999999\n\n",
+    b"Content-Length: 2000000\n\n",
+    b"Content-Length: 2000000\n\n--- Content-Length: x",
+]:
     with open("log", "wb") as log:
         log.write(junk * 200_000)
     assert "can't be read" in run(repr(junk), "summary", "log", code=1)
