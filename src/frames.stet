@@ -23,8 +23,19 @@ pub fn split(stream: [u8]) -> List<Frame> {
   // Only whitespace is passed over. Every other byte is in a message, or is reported as damage.
   claim covers(result, stream, stream.size)
 
+  // The frames are in the stream's order, and no byte is read twice.
+  claim every i in 0..result.size {
+    result[i].start < result[i].end and every j in 0..i { result[j].end <= result[i].start }
+  }
+
+  // No damage hides a whole message, wherever that damage is and whatever length it gives.
+  claim finds_messages(result, stream, stream.size)
+
   var frames = List<Frame>(), at = stream.skip(0, blank)
   while at < stream.size {
+    invariant every frame in frames { frame.start < frame.end <= at }
+    invariant finds_messages(frames, stream, at)
+
     frame = read_frame(stream, at)
     at = stream.skip(frame.end, blank)
     frames.push(frame)
@@ -33,15 +44,12 @@ pub fn split(stream: [u8]) -> List<Frame> {
   frames
 }
 
-spec fn covers(frames: [Frame], stream: [u8], end: Int) -> Bool {
-  0 <= end <= stream.size and every at in 0..end {
-    blank.has(stream[at]) or any frame in frames { frame.start <= at < frame.end }
-  }
-}
-
 fn read_frame(stream: [u8], start: Size) -> Frame {
   require start < stream.size
   claim result.start == start and start < result.end <= stream.size
+  claim every at in start..result.end {
+    if is_whole_message(stream, at) { holds_message(result, stream, at) }
+  }
 
   (body_start, length) =
     read_header(stream, start) else return damage(stream, start, start + 1, :no_header)
@@ -64,8 +72,20 @@ fn damage(stream: [u8], start: Size, resume: Size, kind: Damage) -> Frame {
 // JSON that name could only be in a string, where there's never a line break. So such a line shows
 // that a body was cut off, and that its length reaches into the next message.
 fn has_length_field(stream: [u8], from: Size, to: Size) -> Bool {
+  require from <= to <= stream.size
+  claim if result {
+    any at in from..to { is_length_line(stream, at) }
+  }
+
+  claim if not result {
+    every at in from..to { standard_header(stream, at) is none }
+  }
+
   var at = find_length_name(stream, from)
   while at < to {
+    invariant from <= at <= stream.size and (at == stream.size or names_length(stream, at))
+    invariant every earlier in from..at { standard_header(stream, earlier) is none }
+
     if read_length_field(stream, at) is not none { return true }
     at = find_length_name(stream, at + 1)
   }
@@ -80,8 +100,22 @@ fn read_header(stream: [u8], start: Size) -> (Size, Int)? {
     start < body_start <= stream.size and length >= 0
   }
 
+  claim if standard_header(stream, start) is not none { result is not none }
+  claim if result is some(header) {
+    every at in start..header.0 {
+      if standard_header(stream, at) is some(standard) { standard == header }
+    }
+  }
+
   var at = start, length: Int? = none
   loop {
+    invariant start <= at <= stream.size and (at > start or length is none)
+    invariant every earlier in start..at {
+      if standard_header(stream, earlier) is some(header) {
+        header_end(stream, at) == header.0 and length == header.1
+      }
+    }
+
     if skip_line_end(stream, at) is some(body_start) { return (body_start, try length) }
 
     if is_length_name(stream, at) {
@@ -97,6 +131,20 @@ fn read_header(stream: [u8], start: Size) -> (Size, Int)? {
 
 // Returns where the next line starts, and the length. The field's name has to be at `start`.
 fn read_length_field(stream: [u8], start: Size) -> (Size, Int)? {
+  proved require names_length(stream, start)
+  claim if result is some((next_line, length)) {
+    is_length_line(stream, start)
+      and start < next_line <= stream.size
+      and length >= 0
+      and every at in start + 1..next_line { not names_length(stream, at) }
+  }
+
+  claim if standard_header(stream, start) is some(header) {
+    result is some((next_line, length))
+      and header_end(stream, next_line) == header.0
+      and length == header.1
+  }
+
   digits_start = stream.skip(start + length_name.size, padding)
   digits_end = stream.skip(digits_start, digits)
   length = try stream[digits_start..digits_end].parse_digits(10)
@@ -105,8 +153,26 @@ fn read_length_field(stream: [u8], start: Size) -> (Size, Int)? {
 
 // Passes over a field such as Content-Type, and returns where the next line starts.
 fn skip_other_field(stream: [u8], start: Size) -> Size? {
+  require start <= stream.size
+  claim if result is some(next_line) {
+    start < next_line <= stream.size
+      and every at in start..next_line { not names_length(stream, at) }
+  }
+
+  claim if header_end(stream, start) is some(end) and not appears_at(stream, "\r\n", start) {
+    result is some(next_line) and header_end(stream, next_line) == end
+  }
+
   if stream.get(stream.skip(start, name_characters)) != ':' { return none }
   end = start + try stream[start..].find('\n')
+
+  prove every at in start..end {
+    if names_length(stream[..end], at) { names_length(stream, at) }
+  }
+
+  prove if header_end(stream, start) is not none and not appears_at(stream, "\r\n", start) {
+    every at in start..end { not names_length(stream, at) }
+  }
 
   // A line with a length further along it is stray output that ran into a real header.
   if find_length_name(stream[..end], start) < end { return none }
@@ -119,18 +185,101 @@ fn skip_line_end(stream: [u8], at: Size) -> Size? {
 }
 
 fn is_length_name(stream: [u8], at: Size) -> Bool {
+  claim result == names_length(stream, at)
+
   stream.slice(at, at + length_name.size) is some(name) and name.equals_no_case_ascii(length_name)
 }
 
 // Returns the stream's size if there's none.
 fn find_length_name(stream: [u8], from: Size) -> Size {
+  claim result == stream.size or (from <= result and names_length(stream, result))
+  claim every at in from..result { not names_length(stream, at) }
+
   // Every body is searched, so this leaps from one hyphen to the next.
   var at = from
   while at + length_name.size <= stream.size {
+    invariant from <= at and every earlier in from..at { not names_length(stream, earlier) }
+
     at += stream[at + hyphen_offset..].find_or_end('-')
     if is_length_name(stream, at) { return at }
     at += 1
   }
 
   stream.size
+}
+
+spec fn covers(frames: [Frame], stream: [u8], end: Int) -> Bool {
+  0 <= end <= stream.size and every at in 0..end {
+    blank.has(stream[at]) or any frame in frames { frame.start <= at < frame.end }
+  }
+}
+
+spec fn finds_messages(frames: [Frame], stream: [u8], end: Int) -> Bool {
+  every at in 0..end {
+    if is_whole_message(stream, at) {
+      any frame in frames { holds_message(frame, stream, at) }
+    }
+  }
+}
+
+// True if the frame is the message whose Content-Length line is at this offset.
+spec fn holds_message(frame: Frame, stream: [u8], at: Int) -> Bool {
+  standard_header(stream, at) is some((body_start, length))
+    and frame.start <= at < body_start <= frame.end <= stream.size
+    and frame.end == body_start + length
+    and frame.content is :body(body)
+    and body == stream[body_start..frame.end]
+}
+
+// True if there's a header here, and then as many bytes as it says, in which no other one starts.
+spec fn is_whole_message(stream: [u8], at: Int) -> Bool {
+  standard_header(stream, at) is some((body_start, length))
+    and body_start + length <= stream.size
+    and every inner in body_start..body_start + length { not is_length_line(stream, inner) }
+}
+
+// Returns where the body starts and its length, if there's a header here that's written as the
+// protocol has it.
+spec fn standard_header(stream: [u8], at: Int) -> (Int, Int)? {
+  opaque
+
+  claim if result is some((body_start, length)) {
+    names_length(stream, at)
+      and is_length_line(stream, at)
+      and at < body_start <= stream.size
+      and length >= 0
+  }
+
+  name = "Content-Length: "
+  if not appears_at(stream, name, at) { return none }
+  digits_end = stream.skip(at + name.size, digits)
+  length = try stream[at + name.size..digits_end].parse_digits(10)
+  if not appears_at(stream, "\r\n", digits_end) { return none }
+  (try header_end(stream, digits_end + 2), length)
+}
+
+// Passes over any Content-Type lines, and then a blank one.
+spec fn header_end(stream: [u8], at: Int) -> Int? {
+  decreases stream.size - at
+  claim if result is some(end) { at < end <= stream.size }
+
+  if appears_at(stream, "\r\n", at) { return at + 2 }
+  if not appears_at(stream, "Content-Type:", at) { return none }
+  line_end = at + try stream[at..].find('\n')
+  if any inner in at..line_end { names_length(stream, inner) } { return none }
+  header_end(stream, line_end + 1)
+}
+
+// True if the name is followed by nothing but digits and spaces on its line, as it never is in
+// JSON.
+spec fn is_length_line(stream: [u8], at: Int) -> Bool {
+  names_length(stream, at) and any end in at + length_name.size..stream.size {
+    stream[end] == '\n'
+      and every i in at + length_name.size..end { stream[i] is '0'..='9' | ' ' | '\t' | '\r' }
+  }
+}
+
+spec fn names_length(stream: [u8], at: Int) -> Bool {
+  0 <= at <= stream.size - length_name.size
+    and every i in 0..length_name.size { stream[at + i].lower_ascii() == length_name[i] }
 }
