@@ -1,7 +1,7 @@
 // A document's history, as the editor sent it. Only the changes are kept, and any version's text is
 // rebuilt from them.
 import ./columns { Encoding }
-import ./drafts { Draft, Revision }
+import ./drafts { Draft, Revision, leads_to }
 import ./findings { Finding, note }
 
 // The revisions from an opening of the document up to its closing.
@@ -146,7 +146,29 @@ pub fn Document.replay<E>(
 
 // Returns the text of the revision at this index.
 pub fn Document.rebuild(self, index: Size, encoding: Encoding) -> Draft {
+  require index < @revisions.size
+  claim @has_text(index, encoding, result)
+
   var draft = Draft()
-  for revision in @revisions[..index + 1] { _ = draft.advance(revision, encoding) }
+  for done, revision in @revisions[..index + 1] {
+    invariant results_in(@revisions[..done], encoding, draft)
+
+    _ = draft.advance(revision, encoding)
+  }
+
   draft
+}
+
+// True if the draft is the text of the revision at this index: the result of every change up to and
+// including that revision's, and of no later one.
+pub spec fn Document.has_text(self, index: Int, encoding: Encoding, draft: Draft) -> Bool {
+  0 <= index < @revisions.size and results_in(@revisions[..index + 1], encoding, draft)
+}
+
+spec fn results_in(revisions: [Revision], encoding: Encoding, draft: Draft) -> Bool {
+  last = revisions.last() else return draft is :unknown(_)
+  any before: Draft {
+    results_in(revisions[..revisions.size - 1], encoding, before)
+      and leads_to(before, last.changes, encoding, draft)
+  }
 }

@@ -26,8 +26,17 @@ pub fn Draft.new() -> Draft { :unknown(Loss { message: 0, reason: "it hasn't bee
 
 // Applies a message's changes in order, each to the text that the one before it left.
 pub fn Draft.advance(edit self, revision: Revision, encoding: Encoding) -> List<Finding> {
+  claim leads_to(old self, revision.changes, encoding, self)
+
+  // The text is never lost in silence.
+  claim if old self is :known(_) and self is :unknown(_) {
+    any finding in result { finding.level is :problem }
+  }
+
   var found = List<Finding>()
   for index, change in revision.changes {
+    invariant leads_to(old self, revision.changes[..index], encoding, self)
+
     if @apply(change, Step { message: revision.message, number: index + 1 }, encoding)
         is some(finding) {
       found.push(finding)
@@ -41,6 +50,7 @@ pub fn Draft.advance(edit self, revision: Revision, encoding: Encoding) -> List<
 data Step { message: Size, number: Size }
 
 fn Draft.apply(edit self, change: Change, step: Step, encoding: Encoding) -> Finding? {
+  claim is_step(old self, change, encoding, self)
   claim if change is :whole(text) { self is :known(after) and after.text == text }
 
   // Text is never guessed at. Only a whole new text makes it known again.
@@ -79,6 +89,28 @@ fn Draft.apply(edit self, change: Change, step: Step, encoding: Encoding) -> Fin
 fn Draft.lose(edit self, message: Size, reason: Str) -> Finding {
   self = :unknown(Loss { message, reason })
   problem(message, reason)
+}
+
+// True if making the changes to `before`, one after another, leaves `after`.
+pub spec fn leads_to(before: Draft, changes: [Change], encoding: Encoding, after: Draft) -> Bool {
+  last = changes.last() else return after == before
+  any middle: Draft {
+    leads_to(before, changes[..changes.size - 1], encoding, middle)
+      and is_step(middle, last, encoding, after)
+  }
+}
+
+spec fn is_step(before: Draft, change: Change, encoding: Encoding, after: Draft) -> Bool {
+  opaque
+  match change {
+    :whole(text) => after is :known(buffer) and buffer.text == text
+    :lost(_) => after is :unknown(_)
+    :part(range, text) => if before is :known(source) and not is_refused(source, range, encoding) {
+      after is :known(buffer) and is_edit(source, buffer, range, text, encoding)
+    } else {
+      after is :unknown(_)
+    }
+  }
 }
 
 // True if `after` is `before` with just the range replaced.
