@@ -1,7 +1,7 @@
 // A document's history, as the editor sent it. Only the changes are kept, and any version's text is
 // rebuilt from them.
 import ./columns { Encoding }
-import ./drafts { Draft, Revision, leads_to }
+import ./drafts { Draft, Revision, agree, leads_to }
 import ./findings { Finding, note }
 
 // The revisions from an opening of the document up to its closing.
@@ -170,5 +170,28 @@ spec fn results_in(revisions: [Revision], encoding: Encoding, draft: Draft) -> B
   any before: Draft {
     results_in(revisions[..revisions.size - 1], encoding, before)
       and leads_to(before, last.changes, encoding, draft)
+  }
+}
+
+// A revision has just one text, so every command that's claimed to use it uses the same one.
+pub proof fn one_text(revisions: [Revision], encoding: Encoding, x: Draft, y: Draft) {
+  require results_in(revisions, encoding, x), results_in(revisions, encoding, y)
+  claim agree(x, y)
+
+  if revisions.last() is some(last) {
+    earlier = revisions[..revisions.size - 1]
+    prove every p: Draft {
+      every q: Draft {
+        if results_in(earlier, encoding, p)
+            and leads_to(p, last.changes, encoding, x)
+            and results_in(earlier, encoding, q)
+            and leads_to(q, last.changes, encoding, y) {
+          agree(x, y)
+        }
+      }
+    } by {
+      one_text(earlier, encoding, p, q)
+      drafts.one_outcome(p, q, last.changes, encoding, x, y)
+    }
   }
 }

@@ -1,5 +1,5 @@
 // Applies the editor's changes to a document's text, or says why the text is no longer known.
-import ./buffer { Buffer }
+import ./buffer { Buffer, same_lines }
 import ./columns { Encoding }
 import ./findings { Finding, note, problem }
 import ./positions { Range, is_at, is_refused }
@@ -128,4 +128,49 @@ spec fn is_edit(
         and after.text.bytes == before.text.bytes[..start] + text.bytes + before.text.bytes[end..]
     }
   }
+}
+
+// True if both have the same text, or neither is known.
+pub spec fn agree(a: Draft, b: Draft) -> Bool { a == b or (a is :unknown(_) and b is :unknown(_)) }
+
+// The changes leave no choice of text.
+pub proof fn one_outcome(
+  a: Draft,
+  b: Draft,
+  changes: [Change],
+  encoding: Encoding,
+  x: Draft,
+  y: Draft,
+) {
+  require agree(a, b), leads_to(a, changes, encoding, x), leads_to(b, changes, encoding, y)
+  claim agree(x, y)
+
+  if changes.last() is some(last) {
+    earlier = changes[..changes.size - 1]
+    prove every p: Draft {
+      every q: Draft {
+        if leads_to(a, earlier, encoding, p)
+            and is_step(p, last, encoding, x)
+            and leads_to(b, earlier, encoding, q)
+            and is_step(q, last, encoding, y) {
+          agree(x, y)
+        }
+      }
+    } by {
+      one_outcome(a, b, earlier, encoding, p, q)
+      one_step(p, q, last, encoding, x, y)
+    }
+  }
+}
+
+proof fn one_step(a: Draft, b: Draft, change: Change, encoding: Encoding, x: Draft, y: Draft) {
+  require agree(a, b), is_step(a, change, encoding, x), is_step(b, change, encoding, y)
+  claim agree(x, y)
+
+  if a is :known(source) and change is :part(range, _) {
+    positions.one_offset(source, range.start, encoding)
+    positions.one_offset(source, range.end, encoding)
+  }
+
+  if x is :known(left) and y is :known(right) { same_lines(left, right) }
 }

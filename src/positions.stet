@@ -135,3 +135,14 @@ proof fn keeps_order(buffer: Buffer, range: Range, encoding: Encoding, start: Si
     columns.widths_add_up(line, end - line_start, line.size, encoding)
   }
 }
+
+// A position never means two places.
+pub proof fn one_offset(buffer: Buffer, position: Position, encoding: Encoding) {
+  claim every a in 0..buffer.text.size + 1 {
+    every b in 0..buffer.text.size + 1 {
+      if is_at(buffer, position, encoding, a) and is_at(buffer, position, encoding, b) { a <= b }
+    }
+  } by {
+    keeps_order(buffer, Range { start: position, end: position }, encoding, a, b)
+  }
+}
