@@ -54,6 +54,17 @@ fn run_listing(list: fn(fn(Str) fails io.Error) -> Bool fails io.Error) -> u8 {
 
 // Standard output gets the document's exact bytes and nothing else.
 fn run_show(conversation: Conversation, request: show.Request) -> u8 {
+  claim if succeeds and result == exit_ok {
+    any show.rebuild(source, asked) returned rebuilt {
+      identical(source, conversation)
+        and asked == request
+        and rebuilt.draft is :known(buffer)
+        and io.printed() == buffer.text.bytes
+    }
+  }
+
+  claim if succeeds and result != exit_ok { io.printed() == "" }
+
   for finding in conversation.findings { complain("{finding}") }
   rebuilt = show.rebuild(conversation, request) catch e {
     complain(e.reason)

@@ -1,7 +1,6 @@
 // The show command: finds the version that the user asked for, and rebuilds it.
 import ./agreement { Agreement }
-import ./conversation { Conversation }
-import ./documents { Document }
+import ./conversation { Conversation, Session }
 import ./drafts { Draft }
 import ./uris
 
@@ -12,21 +11,32 @@ pub data NoMatch { reason: Text }
 
 pub data Rebuilt { draft: Draft, agreement: Agreement }
 
-data Candidate { document: read Document, index: Size, message: Size, agreement: Agreement }
+// A revision, by its session's index and its own.
+data Candidate { session: Size, index: Size, message: Size }
 
 pub fn rebuild(conversation: Conversation, request: Request) -> Rebuilt {
-  uri = find_uri(conversation, request.name)
-  var candidates = List<Candidate>()
-  for session in conversation.sessions {
-    document = session.documents.get(uri) else continue
-    agreement = session.agreement()
-    for index, revision in document.revisions {
-      if request.allows(revision.version, revision.message) {
-        candidates.push(Candidate { document, index, message: revision.message, agreement })
+  // It's the text of the last revision that fits the request, with edits counted the editor's way.
+  claim if succeeds {
+    find_uri(conversation, request.name) returns uri
+      and any number, session in conversation.sessions {
+        session.documents.get(uri) is some(document) and any index in 0..document.revisions.size {
+          is_last_fit(conversation.sessions, uri, request, number, index)
+            and document.has_text(index, session.agreement().editor, result.draft)
+        }
       }
-    }
   }
 
+  // A request that something fits is refused only if it names a version that was used twice.
+  claim if find_uri(conversation, request.name) returns uri {
+    succeeds
+      == (has_fit(conversation.sessions, uri, request)
+        and not (request.version is not none
+          and request.at is none
+          and has_two_fits(conversation.sessions, uri, request)))
+  }
+
+  uri = find_uri(conversation, request.name)
+  candidates = find_candidates(conversation.sessions, uri, request)
   chosen = candidates.last() else fail NoMatch { reason: "{uri} has no {request.wanted()}" }
   if candidates.size > 1 and request.version is not none and request.at is none {
     messages = candidates.map(candidate => "{candidate.message}").join(", ")
@@ -35,8 +45,29 @@ pub fn rebuild(conversation: Conversation, request: Request) -> Rebuilt {
     }
   }
 
-  draft = chosen.document.rebuild(chosen.index, chosen.agreement.editor)
-  Rebuilt { draft, agreement: chosen.agreement }
+  session = conversation.sessions[chosen.session]
+  agreement = session.agreement()
+  Rebuilt { draft: session.documents[uri].rebuild(chosen.index, agreement.editor), agreement }
+}
+
+fn find_candidates(sessions: [Session], uri: Str, request: Request) -> List<Candidate> {
+  claim lists_fits(result, sessions, uri, request, sessions.size, 0)
+
+  var candidates = List<Candidate>()
+  for number, session in sessions {
+    invariant lists_fits(candidates, sessions, uri, request, number, 0)
+
+    document = session.documents.get(uri) else continue
+    for index, revision in document.revisions {
+      invariant lists_fits(candidates, sessions, uri, request, number, index)
+
+      if request.allows(revision.version, revision.message) {
+        candidates.push(Candidate { session: number, index, message: revision.message })
+      }
+    }
+  }
+
+  candidates
 }
 
 fn Request.allows(self, version: Int, message: Size) -> Bool {
@@ -62,4 +93,70 @@ fn find_uri(conversation: Conversation, name: Str) -> Text {
     [uri] => uri
     several => fail NoMatch { reason: "{name} could be any of {several.join(", ")}" }
   }
+}
+
+// True if the session has such a revision of the document, and it's one that the request asks for.
+spec fn fits(sessions: [Session], uri: Str, request: Request, number: Int, index: Int) -> Bool {
+  0 <= number < sessions.size
+    and sessions[number].documents.get(uri) is some(document)
+    and document.revisions.get(index) is some(revision)
+    and (request.version is none or request.version == revision.version)
+    and (request.at is not some(at) or revision.message <= at)
+}
+
+spec fn is_last_fit(
+  sessions: [Session],
+  uri: Str,
+  request: Request,
+  number: Int,
+  index: Int,
+) -> Bool {
+  fits(sessions, uri, request, number, index) and every other: Size {
+    every other_index: Size {
+      if fits(sessions, uri, request, other, other_index) {
+        (other, other_index) <= (number, index)
+      }
+    }
+  }
+}
+
+spec fn has_fit(sessions: [Session], uri: Str, request: Request) -> Bool {
+  any number: Size {
+    any index: Size { fits(sessions, uri, request, number, index) }
+  }
+}
+
+spec fn has_two_fits(sessions: [Session], uri: Str, request: Request) -> Bool {
+  any number: Size {
+    any index: Size {
+      fits(sessions, uri, request, number, index)
+        and not is_last_fit(sessions, uri, request, number, index)
+    }
+  }
+}
+
+// True if the candidates are, in order, the revisions that fit and come before the given one.
+spec fn lists_fits(
+  candidates: [Candidate],
+  sessions: [Session],
+  uri: Str,
+  request: Request,
+  number: Int,
+  index: Int,
+) -> Bool {
+  (every i, found in candidates {
+    fits(sessions, uri, request, found.session, found.index)
+      and (found.session, found.index) < (number, index)
+      and every earlier in candidates[..i] {
+        (earlier.session, earlier.index) < (found.session, found.index)
+      }
+  })
+    and every other: Size {
+      every other_index: Size {
+        if fits(sessions, uri, request, other, other_index)
+            and (other, other_index) < (number, index) {
+          any found in candidates { found.session == other and found.index == other_index }
+        }
+      }
+    }
 }
