@@ -31,6 +31,7 @@ pub type Document {
   claim every index, revision in @revisions {
     @by_version.get(revision.version) is some(indexes) and indexes.has(index)
   }
+  claim every opening in @openings { opening.first_revision < @revisions.size }
 
 pub fn Document.new(take uri: Text) -> Document { Document { uri } }
 
@@ -39,16 +40,31 @@ pub fn Document.is_open(self) -> Bool {
 }
 
 pub fn Document.open(edit self, take revision: Revision) {
-  @openings.push(Opening { first_revision: @revisions.size })
+  claim @revisions == old @revisions + [old revision]
+
   @push(revision)
+  @openings.push(Opening { first_revision: @revisions.size - 1 })
 }
 
 pub fn Document.close(edit self, message: Size) {
+  claim @revisions == old @revisions
+
   if @is_open() { @openings[@openings.size - 1].closed_in = message }
 }
 
 // Records an edit. `last_unreadable` is the latest message so far that couldn't be read.
 pub fn Document.change(edit self, take revision: Revision, last_unreadable: Size?) -> Finding? {
+  // The changes are kept as they came, after a mark of loss if the text under them is in doubt.
+  claim @revisions.last() is some(added)
+    and @revisions == old @revisions + [added]
+    and added.message == (old revision).message
+    and added.version == (old revision).version
+    and if (old self).is_in_doubt(old revision, last_unreadable) {
+      added.changes.first() is some(:lost(_)) and added.changes[1..] == (old revision).changes
+    } else {
+      added.changes == (old revision).changes
+    }
+
   if not @is_open() {
     revision.changes.insert(0, :lost("the document is edited while it isn't open"))
     @open(revision)
@@ -71,6 +87,15 @@ pub fn Document.change(edit self, take revision: Revision, last_unreadable: Size
 
   @push(revision)
   finding
+}
+
+spec fn Document.is_in_doubt(self, next: Revision, last_unreadable: Size?) -> Bool {
+  if @openings.last() is not some(Opening { closed_in: none, .. }) { return true }
+  if next.changes.first() is some(:whole(_)) { return false }
+  @revisions.last() is some(previous)
+    and last_unreadable is some(unreadable)
+    and previous.message < unreadable
+    and next.version != previous.version + 1
 }
 
 // Each edit raises the version, so there's no room for one between consecutive numbers.
@@ -120,6 +145,12 @@ pub fn Document.count_uses(self, version: Int, message: Size) -> Size {
 
 // Returns the index of the last revision before a message.
 pub fn Document.find_newest(self, message: Size) -> Size? {
+  claim every index, revision in @revisions {
+    (revision.message < message) == (result is some(newest) and index <= newest)
+  }
+
+  claim if result is some(newest) { newest < @revisions.size }
+
   Size.of(@revisions.partition_point(revision => revision.message < message) - 1)
 }
 

@@ -21,6 +21,8 @@ pub data Unplaced { reason: Text }
 
 // Returns the index of the revision that the report is about.
 pub fn Report.place(self, document: Document) -> Size {
+  claim if succeeds { @is_about(document, result) }
+  claim if @version is none { succeeds == document.was_open_at(@asked_in else @message) }
   claim if @version is some(version) {
     if document.revisions.any(revision => revision.version == version) {
       succeeds
@@ -43,6 +45,22 @@ pub fn Report.place(self, document: Document) -> Size {
   }
 
   document.find_newest(moment) else panic("an open document has a revision")
+}
+
+// True if the revision has the version that the report names, and is that number's last use if any
+// came before the report. If it names none, it's the newest when the report was asked for or sent.
+pub spec fn Report.is_about(self, document: Document, index: Int) -> Bool {
+  revision = document.revisions.get(index) else return false
+  match @version {
+    some(version) => revision.version == version and every other, use in document.revisions {
+      if use.version == version and use.message < @message {
+        other <= index and revision.message < @message
+      }
+    }
+    none => every other, earlier in document.revisions {
+      (earlier.message < (@asked_in else @message)) == (other <= index)
+    }
+  }
 }
 
 // Says what was assumed in placing the report at this revision, and whether it was out of date.
