@@ -166,13 +166,26 @@ pub fn Document.replay<E>(
   encoding: Encoding,
   visit: fn(Size, Draft) fails E,
 ) -> List<Finding> {
+  claim before visit_revision(index, draft, _) {
+    index == visit_revision.calls.size and @has_text(index, encoding, draft)
+  }
+
+  claim if succeeds { visit_revision.calls.size == @revisions.size }
+
   var draft = Draft(), found = List<Finding>()
   for index, revision in @revisions {
+    invariant results_in(@revisions[..index], encoding, draft)
+
     found.append(draft.advance(revision, encoding))
-    visit(index, draft)
+    visit_revision(index, draft, visit)
   }
 
   found
+}
+
+// A claim can't name a parameter's calls, so `replay` makes them through this.
+fn visit_revision<E>(index: Size, draft: Draft, visit: fn(Size, Draft) fails E) {
+  visit(index, draft)
 }
 
 // Returns the text of the revision at this index.

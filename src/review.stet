@@ -1,7 +1,7 @@
 // Replays a session, and pairs each of its reports with the text that it's about.
 import ./buffer { Buffer }
 import ./conversation { Session }
-import ./drafts { Revision }
+import ./drafts { Draft, Revision }
 import ./findings { Finding }
 import ./reports { Report, Unplaced }
 import ./uris
@@ -51,6 +51,16 @@ data Plan {
 }
 
 fn make_plan(session: Session) -> Plan {
+  claim every key, numbers in result.placed {
+    every number in numbers {
+      number < session.reports.size and belongs_at(session, session.reports[number], key.0, key.1)
+    }
+  }
+
+  claim every entry in result.unplaced {
+    entry.0 < session.reports.size and not names_known_version(session, session.reports[entry.0])
+  }
+
   spellings = session.documents.keys().group_by(uri => uris.canonical(uri))
   var plan = Plan {}
   for number, report in session.reports {
@@ -77,4 +87,41 @@ fn respell(uri: Str, spellings: Map<Text, List<Text>>) -> Text {
     some([only]) => only
     some(several) => fail Unplaced { reason: "the document could be any of {several.join(", ")}" }
   }
+}
+
+// True if this is a report of the session, paired with the revision that it's about and with that
+// revision's text. One that names a version in the stream is never left without its revision.
+pub spec fn Placed.is_right(self, session: Session) -> Bool {
+  session.reports.any(report => identical(report, @report)) and match @revision {
+    none => @source is :missing(_) and not names_known_version(session, @report)
+    some(revision) => any uri, document in session.documents {
+      any index in 0..document.revisions.size {
+        belongs_at(session, @report, uri, index)
+          and revision == document.revisions[index]
+          and any draft: Draft {
+            document.has_text(index, session.agreement().editor, draft) and match @source {
+              :text(buffer) => draft is :known(known) and known == buffer
+              :missing(_) => draft is :unknown(_)
+            }
+          }
+      }
+    }
+  }
+}
+
+spec fn belongs_at(session: Session, report: Report, uri: Str, index: Int) -> Bool {
+  is_same_document = if session.documents.has(report.uri) {
+    uri == report.uri
+  } else {
+    uris.canonical(uri) == uris.canonical(report.uri)
+  }
+
+  is_same_document
+    and session.documents.get(uri) is some(document)
+    and report.is_about(document, index)
+}
+
+spec fn names_known_version(session: Session, report: Report) -> Bool {
+  session.documents.get(report.uri) is some(document)
+    and any revision in document.revisions { report.version == revision.version }
 }

@@ -10,6 +10,10 @@ import ./review { Placed, Source }
 
 // Prints every warning, and returns whether all were quoted and the stream has no other problems.
 pub fn print<E>(conversation: Conversation, compare: Bool, print_line: fn(Str) fails E) -> Bool {
+  claim before print_heading(placed, _) {
+    any session in conversation.sessions { placed.is_right(session) }
+  }
+
   var found = conversation.findings, total = 0, quoted = 0
   for session in conversation.sessions {
     print_line(session.heading())
