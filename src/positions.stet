@@ -105,6 +105,17 @@ pub spec fn is_at(buffer: Buffer, position: Position, encoding: Encoding, offset
   width == position.column or (width < position.column and is_line_end(buffer.text, offset))
 }
 
+// True if this is exactly the text between the range's positions.
+pub spec fn covers(buffer: Buffer, range: Range, encoding: Encoding, text: Str) -> Bool {
+  not is_refused(buffer, range, encoding) and any start in 0..buffer.text.size + 1 {
+    any end in start..buffer.text.size + 1 {
+      is_at(buffer, range.start, encoding, start)
+        and is_at(buffer, range.end, encoding, end)
+        and text.bytes == buffer.text.bytes[start..end]
+    }
+  }
+}
+
 // True if a character of the position's line begins before its column and ends after it.
 pub spec fn splits_character(buffer: Buffer, position: Position, encoding: Encoding) -> Bool {
   position.line < buffer.line_starts.size

@@ -6,12 +6,26 @@ import ./display
 import ./excerpt
 import ./findings
 import ./positions { Range }
+import ./reports { Warning }
 import ./review { Placed, Source }
 
 // Prints every warning, and returns whether all were quoted and the stream has no other problems.
 pub fn print<E>(conversation: Conversation, compare: Bool, print_line: fn(Str) fails E) -> Bool {
   claim before print_heading(placed, _) {
     any session in conversation.sessions { placed.is_right(session) }
+  }
+
+  // A quote is what the warning above it covers, in the text of the revision in the heading above
+  // that, with columns counted the helper's way.
+  claim before print_covered(text, _) {
+    last print_heading(placed, _) returned _
+      and last print_warning(warning, _) returned _
+      and placed.report.warnings.has(warning)
+      and placed.source is :text(buffer)
+      and any session in conversation.sessions {
+        placed.is_right(session)
+          and positions.covers(buffer, warning.range, session.agreement().helper, text)
+      }
   }
 
   var found = conversation.findings, total = 0, quoted = 0
@@ -21,9 +35,7 @@ pub fn print<E>(conversation: Conversation, compare: Bool, print_line: fn(Str) f
     found.append(review.review(session, placed => {
       print_heading(placed, print_line)
       for warning in placed.report.warnings {
-        print_line(
-          "  {warning.severity?.name else "diagnostic"} at {warning.range}: {warning.text}"
-        )
+        print_warning(warning, print_line)
         total += 1
         if print_quote(placed.source, warning.range, encoding, print_line) { quoted += 1 }
         if compare and placed.source is :text(buffer) {
@@ -50,6 +62,10 @@ fn print_heading<E>(placed: Placed, print_line: fn(Str) fails E) {
   for note in placed.notes { print_line("  note: {note}") }
 }
 
+fn print_warning<E>(warning: Warning, print_line: fn(Str) fails E) {
+  print_line("  {warning.severity?.name else "diagnostic"} at {warning.range}: {warning.text}")
+}
+
 // Prints the text that the range covers, or else why it can't and returns false.
 fn print_quote<E>(
   source: Source,
@@ -57,6 +73,12 @@ fn print_quote<E>(
   encoding: Encoding,
   print_line: fn(Str) fails E,
 ) -> Bool {
+  // A warning goes unquoted only if its text is missing or its range is refused.
+  claim if succeeds {
+    result == (source is :text(known) and not positions.is_refused(known, range, encoding))
+      and print_covered.calls.size == Int(result)
+  }
+
   buffer = match source {
     :text(buffer) => buffer
     :missing(reason) => {
@@ -70,12 +92,16 @@ fn print_quote<E>(
     return false
   }
 
-  print_line("    covers {display.quote(buffer.text[span.start..span.end])}")
+  print_covered(buffer.text[span.start..span.end], print_line)
   (line, carets) = underline_first_line(buffer, range, span)
   print_line("    | {line}")
   print_line("    | {carets}")
   if span.is_past_end { print_line("    note: {positions.describe_past_end(range)}") }
   true
+}
+
+fn print_covered<E>(text: Str, print_line: fn(Str) fails E) {
+  print_line("    covers {display.quote(text)}")
 }
 
 fn underline_first_line(buffer: Buffer, range: Range, span: positions.Span) -> (Text, Text) {
