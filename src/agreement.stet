@@ -41,6 +41,14 @@ pub fn Handshake.agreement(self) -> Agreement {
 
   claim if @answer is :chose(label) and label != result.editor.label { result.basis.is_conflict }
 
+  // Warnings are counted in the unit that the helper chose, even if it wasn't offered.
+  claim if @answer is :chose(label) {
+    result.helper.label == label
+      or (result.helper == :utf16 and every encoding: Encoding { encoding.label != label })
+  }
+
+  claim if result.editor != result.helper { result.editor == :utf16 }
+
   label = match @answer {
     :missing => return by_default(:no_answer)
     :no_choice => return by_default(:no_choice)

@@ -23,6 +23,11 @@ pub data Session {
 pub data Request { message: Size, uri: Text }
 
 pub fn Session.agreement(self) -> Agreement {
+  claim match @forced {
+    some(unit) => result.editor == unit and result.helper == unit
+    none => result == @handshake.agreement()
+  }
+
   encoding = @forced else return @handshake.agreement()
   Agreement { editor: encoding, helper: encoding, basis: :forced }
 }
@@ -37,13 +42,40 @@ pub data Conversation {
 }
 
 pub fn read(stream: [u8], forced: Encoding? = none) -> Conversation {
+  // Every damaged stretch is reported as a problem, under its own number.
+  claim result.message_count == frames.split(stream).size
+  claim reports_damage(result.findings, frames.split(stream))
+  claim every session in result.sessions { session.forced == forced }
+
   var conversation = Conversation {}
-  for frame in frames.split(stream) { conversation.add_frame(frame) }
+  all = frames.split(stream)
+  for index, frame in all {
+    invariant conversation.message_count == index
+      and reports_damage(conversation.findings, all[..index])
+
+    conversation.add_frame(frame)
+  }
+
   for edit session in conversation.sessions { session.forced = forced }
   conversation
 }
 
+spec fn reports_damage(found: [Finding], all: [Frame]) -> Bool {
+  every index, frame in all {
+    if frame.content is :damaged(_) { has_problem(found, index + 1) }
+  }
+}
+
+spec fn has_problem(found: [Finding], message: Int) -> Bool {
+  any finding in found { finding.message == message and finding.level is :problem }
+}
+
 fn Conversation.add_frame(edit self, frame: Frame) {
+  claim @message_count == old @message_count + 1 and (old @findings).is_prefix_of(@findings)
+  claim if frame.content is :damaged(_) or messages.parse failed _ {
+    has_problem(@findings, @message_count) and @last_unreadable == @message_count
+  }
+
   @message_count += 1
   match frame.content {
     :damaged(damage) => @add_unreadable(frame, damage.reason)

@@ -20,6 +20,10 @@ pub Finding is Shown {
 
 // Prints the findings in the stream's order, and returns whether none is a problem.
 pub fn print<E>(take found: List<Finding>, print_line: fn(Str) fails E) -> Bool {
+  claim if succeeds {
+    result == every finding in old found { finding.level is :note }
+  }
+
   found.sort_by(finding => finding.message)
   for finding in found { print_line("{finding}") }
   found.all(finding => finding.level is :note)

@@ -9,6 +9,11 @@ import ./review { Placed }
 
 // Prints the summary, and returns whether the stream has no problems.
 pub fn print<E>(conversation: Conversation, print_line: fn(Str) fails E) -> Bool {
+  // A stream that has a problem is never called sound.
+  claim if succeeds and result {
+    every finding in conversation.findings { finding.level is :note }
+  }
+
   print_line(conversation.message_count.with_noun("message", "messages"))
   var found = conversation.findings
   for session in conversation.sessions {

@@ -11,6 +11,11 @@ import ./review { Placed, Source }
 
 // Prints every warning, and returns whether all were quoted and the stream has no other problems.
 pub fn print<E>(conversation: Conversation, compare: Bool, print_line: fn(Str) fails E) -> Bool {
+  // A stream that has a problem is never called sound.
+  claim if succeeds and result {
+    every finding in conversation.findings { finding.level is :note }
+  }
+
   claim before print_heading(placed, _) {
     any session in conversation.sessions { placed.is_right(session) }
   }
