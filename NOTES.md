@@ -20,14 +20,14 @@ SPEC.md is a brief, so these were decided without the owner.
 - A message was cut off if a `Content-Length` line starts within the length that it gives, since JSON can't hold one.
 - Headers may be in any case and end in a bare LF. Whitespace between messages is skipped, and a line such as `name: value` just before a header is taken as part of it.
 - After an unreadable message, a document's next edit is trusted only if its version is the very next number, or if it sends the whole text.
-- A helper that's initialized again starts a new session, with its own encoding and documents.
+- A helper that's initialized again starts a new session, with its own encoding and documents. A second answer to `initialize` with no request before it starts one too if that request may be an unreadable message, and is otherwise ignored.
 - clangd's `offsetEncoding` counts as an offer or a choice, though `positionEncoding` wins. If the editor's offer is missing, the helper's choice is believed. If the choice is missing or unknown, UTF-16 is assumed, and the output says so.
 - Lines end with LF, CR LF or CR. A character is a code point, so a position may come between a letter and its combining accent.
 - A position past the end of its line or document means that end, as the protocol says, and `warnings` notes it. A range that runs backwards is refused, and `rangeLength` is ignored.
 - Half of a surrogate pair in a document becomes U+FFFD, which is as wide in every unit, and gets a note.
 - Every diagnostic counts as a warning, whatever its severity, and whether it was published or asked for. One that was asked for and names no version is about the text at the time of the request. An answer of "unchanged" isn't listed again.
 - Warnings are listed by document and then by version. Those that have no version in the stream come last.
-- A warning may come before the version that it names, as it can in a merged log.
+- A warning may come before the version that it names, and an answer before its `initialize`, as they can in a merged log.
 - The helper may write a URI with other percent escapes, or its drive letter in another case.
 - Only the stream is read, so a warning on a file that the editor never opened can't be quoted. That includes notebook cells, whose messages aren't replayed.
 - `show` prints a document's exact bytes, and puts any trouble with the stream on standard error. All other output escapes control characters.

@@ -13,7 +13,8 @@ import ./reports { Report }
 pub data Session {
   first_message: Size,
   handshake: Handshake = Handshake {},
-  forced: Encoding? = none,  // the user's choice, which overrides the handshake
+  late_request: Size? = none,  // an `initialize` that the helper had already spoken before
+  forced: Encoding? = none,    // the user's choice, which overrides the handshake
   documents: Map<Text, Document> = Map(),
   reports: List<Report> = [],
   requests: Map<Text, Request> = Map(),  // by id
@@ -154,12 +155,32 @@ fn Conversation.add_batch(edit self, id: Str, take batch: Batch) {
 
 fn Conversation.begin_session(edit self, take offered: List<Text>) {
   if @session().has_begun() { @sessions.push(Session { first_message: @message_count }) }
-  @session().handshake.offered = offered
+  number = @message_count
+  edit session = @session()
+  session.handshake.offered = offered
+  if session.handshake.answer is not :missing or not session.reports.is_empty() {
+    session.late_request = number
+  }
 }
 
 fn Session.has_begun(self) -> Bool { @handshake.offered is not none or not @documents.is_empty() }
 
+// A request that seems late may only be out of order, as in a merged log. But if an answer follows
+// it, what the helper said until then was said by an earlier one, which this splits off.
+fn Session.split_off_earlier(edit self) -> Session? {
+  request = try @late_request.take()
+  Session {
+    first_message: replace(edit @first_message, request),
+    handshake: Handshake { answer: replace(edit @handshake.answer, :missing) },
+    reports: replace(edit @reports, []),
+  }
+}
+
 fn Conversation.add_answer(edit self, take answer: Answer) {
+  if @session().split_off_earlier() is some(earlier) {
+    @sessions.insert(@sessions.size - 1, earlier)
+  }
+
   if @session().handshake.answer is not :missing {
     // A second answer is a restart if its request may be among the unreadable messages.
     unreadable = @last_unreadable else return

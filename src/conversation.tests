@@ -43,3 +43,23 @@ test "a restart whose request can't be read still gets its own encoding" {
   sessions = read(stream([initialize([]), answer("utf-16"), "?", answer("utf-8")])).sessions
   expect sessions.map(session => session.handshake.agreement().editor) == [:utf16, :utf8]
 }
+
+fn editor_units(bodies: [Text]) -> List<Encoding> {
+  read(stream(bodies)).sessions.map(session => session.agreement().editor)
+}
+
+test "a restart is noticed even if only the earlier helper's answer is left" {
+  restart = [initialize(["utf-8", "utf-32"]), answer("utf-32")]
+  expect editor_units([answer("utf-8")] + restart) == [:utf8, :utf32]
+  expect editor_units([answer("utf-8"), did_open("a", 1, "")] + restart) == [:utf8, :utf32]
+}
+
+test "an answer may come before its request, as it can in a merged log" {
+  expect editor_units([answer("utf-8"), initialize(["utf-8"])]) == [:utf8]
+}
+
+test "a second answer is ignored if no request for it can have been lost" {
+  first = [initialize(["utf-8", "utf-32"]), answer("utf-32")]
+  expect editor_units(first + [answer("utf-8")]) == [:utf32]
+  expect editor_units(first + ["?"] + first + [answer("utf-8")]) == [:utf32, :utf32]
+}

@@ -73,6 +73,16 @@ test "a restarted helper knows nothing of the earlier session's documents" {
     == ["4: the editor never opened this document"]
 }
 
+test "an earlier helper's warning isn't quoted from the next session's document" {
+  expect placements([warn("a", 1), initialize([]), answer("utf-16"), did_open("a", 1, "new")])
+    == ["1: the editor never opened this document"]
+}
+
+test "all of the helper's messages may come before the editor's" {
+  expect placements([answer("utf-16"), warn("a", 1), initialize([]), did_open("a", 1, "one")])
+    == ["2: one; this message comes before the version that it names"]
+}
+
 test "the helper may spell a URI its own way, as long as only one document fits" {
   first = did_open("file:///c%3A/a", 1, "one")
   expect placements([first, warn("file:///C:/a", 1)]) == ["2: one"]
