@@ -1,6 +1,7 @@
 import ./conversation
 import ./samples {
-  answer, did_change, did_close, did_open, initialize, publish, sketch, stream, warnings, whole,
+  answer, ask, did_change, did_close, did_open, initialize, publish, sketch, stream, warnings,
+  whole,
 }
 
 // Returns each report's message number, its text or the reason that it has none, and its notes.
@@ -98,10 +99,6 @@ test "a malformed warning is reported, and doesn't hide the others" {
   expect read.sessions[0].reports[0].warnings.size == 1
   expect read.findings.map(finding => finding.level) == [:problem]
   expect read.findings[0].detail.contains("diagnostics[1].range.start.line")
-}
-
-fn ask(id: Str, uri: Str) -> Text {
-  sketch("<'id':{id},'method':'textDocument/diagnostic','params':<'textDocument':<'uri':'{uri}'>>>")
 }
 
 fn full_report(more: Str = "") -> Text { "<'kind':'full','items':{warnings(["0:0-0:1"])}{more}>" }

@@ -59,6 +59,10 @@ pub fn publish(uri: Str, version: Int?, ranges: [Str]) -> Text {
   notify("publishDiagnostics", sketch("<'uri':'{uri}',{named}'diagnostics':{warnings(ranges)}>"))
 }
 
+pub fn ask(id: Str, uri: Str) -> Text {
+  sketch("<'id':{id},'method':'textDocument/diagnostic','params':<'textDocument':<'uri':'{uri}'>>>")
+}
+
 pub fn warnings(ranges: [Str]) -> Text {
   items = ranges.map(range => "<'range':{range_json(range)},'severity':2,'message':'look'>")
   "[{items.join(",")}]"

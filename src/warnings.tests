@@ -1,103 +1,15 @@
-// Tries the whole replay against a slow model, which keeps every version as a list of characters
-// and shares no code with the program.
+// Tries the whole replay against the slow model, and on damaged streams.
 import json
 import tasks
 import ./conversation as conversations
+import ./model { Edit, Ends, Letter, Unit, model_edit, model_quote, spell }
 import ./samples {
   answer, did_change, did_close, did_open, initialize, part, publish, stream, whole,
 }
 import ./show
 import ./summary
 
-table Letter | text: Str | bytes: Int | utf16_units: Int {
-  plain      | "a"       | 1          | 1
-  accented   | "é"       | 2          | 1
-  euro       | "€"       | 3          | 1
-  emoji      | "😀"      | 4          | 2
-  cr         | "\r"      | 1          | 1
-  lf         | "\n"      | 1          | 1
-}
-
-table Unit   | label: Str {
-  bytes      | "utf-8"
-  utf16      | "utf-16"
-  characters | "utf-32"
-}
-
-type Line = Int where 0 <= it <= 3
-type Column = Int where 0 <= it <= 9
-type Point = (Line, Column)
-type Edit = all(List<Letter>) | between(Ends, List<Letter>)
 type Step = edits(List<Edit>) | warn(version: u8, Ends)
-
-// Most ranges are put in order, or few documents would stay known for long.
-data Ends { a: Point, b: Point, order: Order }
-type Order = Int where 0 <= it <= 3
-
-fn Ends.points(self) -> (Point, Point) {
-  if @order == 3 { (max(@a, @b), min(@a, @b)) } else { (min(@a, @b), max(@a, @b)) }
-}
-
-// Returns how many letters come before a point, or none if it's inside one.
-fn model_index(letters: [Letter], point: Point, unit: Unit) -> Int? {
-  var line = 0, column = 0
-  for index, letter in letters {
-    if line == point.0 {
-      if column > point.1 { return none }
-      if column == point.1 or letter is :cr | :lf { return index }
-      column += match unit {
-        :bytes => letter.bytes
-        :utf16 => letter.utf16_units
-        :characters => 1
-      }
-    } else if letter == :lf or (letter == :cr and letters.get(index + 1) != :lf) {
-      line += 1
-    }
-  }
-
-  if column > point.1 { none } else { letters.size }
-}
-
-// Splits the letters into those before, in and after the range between two points.
-fn model_cut(
-  letters: [Letter],
-  ends: Ends,
-  unit: Unit,
-) -> (List<Letter>, List<Letter>, List<Letter>)? {
-  (a, b) = ends.points()
-  if a > b { return none }
-  start = try model_index(letters, a, unit)
-  end = try model_index(letters, b, unit)
-  (letters[..start], letters[start..end], letters[end..])
-}
-
-fn model_edit(letters: List<Letter>?, change: Edit, unit: Unit) -> List<Letter>? {
-  match change {
-    :all(new) => new
-    :between(ends, new) => {
-      (before, _, after) = try model_cut(try letters, ends, unit)
-      before + new + after
-    }
-  }
-}
-
-fn model_quote(letters: List<Letter>?, ends: Ends, unit: Unit) -> Text? {
-  spell((try model_cut(try letters, ends, unit)).1)
-}
-
-fn spell(letters: [Letter]) -> Text { letters.map(letter => letter.text).join("") }
-
-fn Ends.range(self) -> Text {
-  (start, end) = @points()
-  "{start.0}:{start.1}-{end.0}:{end.1}"
-}
-
-fn Edit.json(self) -> Text {
-  match self {
-    :all(new) => whole(spell(new))
-    :between(ends, new) => part(ends.range(), spell(new))
-  }
-}
 
 // Reads the command's output back: the text that each message's one warning covers, if it's quoted.
 fn printed_quotes(conversation: Conversation) -> Map<Int, Text?> {
