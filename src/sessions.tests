@@ -1,0 +1,244 @@
+// Tries whole conversations against a model that's written from NOTES.md. They have restarts, two
+// documents, versions that repeat or leap, sides that disagree, and messages that are cut off.
+import json
+import random { Rng }
+import ./conversation
+import ./model { Edit, Ends, Letter, Unit, model_edit, model_quote, spell }
+import ./samples { answer, ask, did_change, did_close, did_open, initialize, publish, sketch }
+import ./show
+import ./summary
+import ./warnings
+
+// The editor and the helper spell the second URI differently.
+table File | uri: Str         | helper_uri: Str {
+  first    | "file:///a"      | "file:///a"
+  second   | "file:///c%3A/b" | "file:///C:/b"
+}
+
+data Snapshot { message: Int, session: Int, file: File, version: Int, letters: List<Letter>? }
+
+data Remark {
+  message: Int,
+  session: Int,
+  unit: Unit,
+  file: File,
+  version: Int?,
+  ends: Ends,
+  newest: Snapshot?,  // what the editor had open when this was sent or asked for
+}
+
+data Request { id: Int, file: File, newest: Snapshot? }
+
+// Writes a stream, and keeps what the replay should make of it.
+data Recorder {
+  stream: List<u8> = [],
+  message: Int = 0,
+  session: Int = 0,
+  editor: Unit = :utf16,
+  helper: Unit = :utf16,
+  open: Map<File, Snapshot> = Map(),
+  request: Request? = none,
+  last_cut: Int = 0,
+  has_problem: Bool = false,
+  snapshots: List<Snapshot> = [],
+  remarks: List<Remark> = [],
+}
+
+fn Recorder.write(edit self, body: Str, missing_bytes: Int = 0) {
+  whole = samples.stream([body])
+  @stream.extend(whole.bytes[..whole.size - missing_bytes])
+  @message += 1
+}
+
+// Sends a message, and returns whether it arrived whole.
+fn Recorder.send(edit self, edit rng: Rng, body: Str) -> Bool {
+  is_cut = rng.below(20) == 0
+  @write(body, if is_cut { 1 + rng.below(body.size) } else { 0 })
+  if is_cut {
+    @last_cut = @message
+    @has_problem = true
+  }
+
+  not is_cut
+}
+
+fn Recorder.restart(edit self, edit rng: Rng) {
+  offered = Unit.all.filter(_ => rng.below(4) > 0)
+  choice = Unit.all.get(rng.below(4))
+  @write(initialize(offered.map(unit => "{unit.label}")))
+  @write(match choice {
+    some(unit) => answer(unit.label)
+    none => sketch("<'id':1,'result':<'capabilities':<>>>")
+  })
+
+  @session += 1
+  @helper = choice else :utf16
+  @editor = if offered.has(@helper) { @helper } else { :utf16 }
+  if @editor != @helper { @has_problem = true }
+  @open.clear()
+  @request = none
+}
+
+fn Recorder.keep(edit self, file: File, version: Int, take letters: List<Letter>?) {
+  snapshot = Snapshot { message: @message, session: @session, file, version, letters }
+  @snapshots.push(snapshot)
+  @open[file] = snapshot
+}
+
+fn Recorder.open_file(edit self, edit rng: Rng, file: File) {
+  version = rng.below(2)
+  letters = draw_letters(edit rng, 12)
+  if @send(edit rng, did_open(file.uri, version, spell(letters))) { @keep(file, version, letters) }
+}
+
+fn Recorder.edit_file(edit self, edit rng: Rng, file: File) {
+  previous = copy @open.get(file)
+  version = (previous?.version else 0) + [1, 1, 1, 1, 2, 3, 0, -1][rng.below(8)]
+  changes = List.filled_by(rng.below(4), _ => draw_edit(edit rng))
+  body = did_change(file.uri, version, changes.map(change => change.json()))
+  if not @send(edit rng, body) { return }
+
+  var letters: List<Letter>? = none
+  if previous is some(last) and (@last_cut < last.message or version == last.version + 1) {
+    letters = last.letters
+  } else {
+    @has_problem = true
+  }
+
+  for change in changes {
+    was_known = letters is not none
+    letters = model_edit(letters, change, @editor)
+    if was_known and letters is none { @has_problem = true }
+  }
+
+  @keep(file, version, letters)
+}
+
+fn Recorder.remark(edit self, file: File, version: Int?, ends: Ends, take newest: Snapshot?) {
+  @remarks.push(Remark {
+    message: @message,
+    session: @session,
+    unit: @helper,
+    file,
+    version,
+    ends,
+    newest,
+  })
+}
+
+fn Recorder.warn(edit self, edit rng: Rng, file: File) {
+  ends = draw_ends(edit rng)
+  newest = copy @open.get(file)
+  version: Int? = if rng.below(3) > 0 { (newest?.version else 0) + 1 - rng.below(4) } else { none }
+  if @send(edit rng, publish(file.helper_uri, version, [ends.range()])) {
+    @remark(file, version, ends, newest)
+  }
+}
+
+// Asks for a document's warnings, or answers the request that's waiting.
+fn Recorder.ask_or_answer(edit self, edit rng: Rng, file: File) {
+  if @request.take() is some(request) {
+    ends = draw_ends(edit rng)
+    report = "<'kind':'full','items':{samples.warnings([ends.range()])}>"
+    if @send(edit rng, sketch("<'id':{request.id},'result':{report}>")) {
+      @remark(request.file, none, ends, request.newest)
+    }
+  } else {
+    id = @message
+    if @send(edit rng, ask("{id}", file.uri)) {
+      @request = Request { id, file, newest: copy @open.get(file) }
+    }
+  }
+}
+
+fn draw_letters(edit rng: Rng, max_count: Int) -> List<Letter> {
+  List.filled_by(rng.below(max_count + 1), _ => Letter.all.get(rng.below(10)) else :plain)
+}
+
+fn draw_ends(edit rng: Rng) -> Ends {
+  a = (rng.below(3), rng.below(7))
+  b = (rng.below(3), rng.below(7))
+  Ends { a, b, order: if rng.below(16) == 0 { 3 } else { 0 } }
+}
+
+fn draw_edit(edit rng: Rng) -> Edit {
+  letters = draw_letters(edit rng, 8)
+  if rng.below(5) == 0 { :all(letters) } else { :between(draw_ends(edit rng), letters) }
+}
+
+fn record(edit rng: Rng) -> Recorder {
+  var recorder = Recorder {}
+  for _ in 0..=rng.below(3) {
+    recorder.restart(edit rng)
+    recorder.open_file(edit rng, :first)
+    for _ in 0..rng.below(16) {
+      file = File.all[rng.below(2)]
+      match rng.below(14) {
+        0..=1 => recorder.open_file(edit rng, file)
+        2 => if recorder.send(edit rng, did_close(file.uri)) { _ = recorder.open.swap_remove(file) }
+        3..=6 => recorder.edit_file(edit rng, file)
+        7..=10 => recorder.warn(edit rng, file)
+        else => recorder.ask_or_answer(edit rng, file)
+      }
+    }
+  }
+
+  recorder
+}
+
+// The message that a warning's version came in, and the text that it covers.
+data Outcome { source: Int? = none, quote: Text? = none }
+
+fn Recorder.outcome(self, remark: Remark) -> Outcome {
+  uses = @snapshots.filter(
+    use => use.session == remark.session
+      and use.file == remark.file
+      and remark.version == use.version
+  )
+
+  named = uses.last_where(use => use.message < remark.message) else uses.first()
+  snapshot = (if remark.version is none { remark.newest } else { copy named })
+    else return Outcome {}
+  Outcome {
+    source: snapshot.message,
+    quote: model_quote(snapshot.letters, remark.ends, remark.unit),
+  }
+}
+
+// Reads the output of `warnings` back, as the outcome of each message's one warning.
+fn read_outcomes(lines: [Text]) -> Map<Int, Outcome> {
+  var outcomes = Map<Int, Outcome>(), message = 0
+  for line in lines {
+    if line.strip_prefix("message ") is some(rest) {
+      message = rest.cut(':').0.to_int() else panic("a heading has a number")
+      if outcomes.has(message) { panic("message {message} is listed twice") }
+      outcomes[message] = Outcome {
+        source: rest.cut_text("(from message ").1?.trim_suffix(")").to_int(),
+      }
+    } else if line.strip_prefix("    covers ") is some(quoted) {
+      outcomes[message].quote = json.unquote(quoted) else panic("a quote is a JSON string")
+    }
+  }
+
+  outcomes
+}
+
+test "every warning, version and verdict matches the model" (seed: u64) {
+  var rng = random.new(seed), lines = List<Text>()
+  recorder = record(edit rng)
+  replayed = conversation.read(recorder.stream)
+  expect replayed.message_count == recorder.message
+
+  expected = Map.of(recorder.remarks, remark => (remark.message, recorder.outcome(remark)))
+  is_sound = not recorder.has_problem and expected.all((_, outcome) => outcome.quote is not none)
+  expect warnings.print(replayed, false, line => lines.push(line)) == is_sound
+  expect read_outcomes(lines) == expected
+  expect summary.print(replayed, _ => {}) == is_sound
+
+  for snapshot in recorder.snapshots {
+    Snapshot { file, version, message, .. } = snapshot
+    draft = show.rebuild(replayed, show.Request { name: file.uri, version, at: message }).draft
+    shown: Text? = if draft is :known(buffer) { buffer.text } else { none }
+    expect shown == snapshot.letters.map(known => spell(known))
+  }
+}
