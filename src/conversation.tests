@@ -35,6 +35,16 @@ test "a malformed edit isn't taken for a whole text" {
   expect second.contains("contentChanges[0].range.start.line")
 }
 
+test "an edit's rangeLength is ignored" {
+  change = part("0:0-0:1", "y").replace(`"text"`, `"rangeLength":3,"text"`)
+  expect texts([did_open("a", 1, "xxx"), did_change("a", 2, [change])]) == ["xxx", "yxx"]
+}
+
+test "half of a surrogate pair keeps later positions in place" {
+  half = did_open("a", 1, "?ab").replace("?", `\ud83d`)
+  expect texts([half, did_change("a", 2, [part("0:1-0:2", "X")])]) == ["\u{fffd}ab", "\u{fffd}Xb"]
+}
+
 test "versions at the ends of the range don't overflow" {
   expect texts([did_open("a", Int.max_value(), "x"), "?", prepend(Int.min_value(), "y")]).size == 2
 }
@@ -62,4 +72,9 @@ test "a second answer is ignored if no request for it can have been lost" {
   first = [initialize(["utf-8", "utf-32"]), answer("utf-32")]
   expect editor_units(first + [answer("utf-8")]) == [:utf32]
   expect editor_units(first + ["?"] + first + [answer("utf-8")]) == [:utf32, :utf32]
+}
+
+test "positionEncoding wins over clangd's offsetEncoding" {
+  both = "<'id':1,'result':<'capabilities':<'positionEncoding':'utf-32'>,'offsetEncoding':'utf-8'>>"
+  expect editor_units([initialize(["utf-8", "utf-32"]), samples.sketch(both)]) == [:utf32]
 }

@@ -284,6 +284,34 @@ test "--encoding stands in for a missing handshake" with scenarios {
   })
 }
 
+test "every severity is listed, and so is a warning with none or with marked-up text"
+    with scenarios {
+  (fields, heading) = each(
+    ("'severity':1,'message':'look'", "error"),
+    ("'severity':3,'message':'look'", "information"),
+    ("'severity':4,'message':'look'", "hint"),
+    ("'severity':9,'message':'look'", "diagnostic"),
+    ("'message':<'kind':'markdown','value':'look'>", "diagnostic"),
+  )
+
+  warning = publish("a", 1, ["0:0-0:1"]).replace(`"severity":2,"message":"look"`, sketch(fields))
+  with_log([did_open("a", 1, "x"), warning], () => {
+    expect run_command("warnings log").stdout
+      .contains(lines(["  {heading} at 0:0-0:1: look", `    covers "x"`]))
+  })
+}
+
+test "show keeps the stream's troubles out of the document's bytes" with scenarios {
+  log = [initialize([]), answer("utf-16"), did_open("a", 1, "\u{1b}[2J\r"), "[]"]
+  place = "bytes {stream(log[..3]).size} to {stream(log).size}"
+  with_log(log, () => {
+    expect run_command("show log a") == CommandResult {
+      stdout: "\u{1b}[2J\r",
+      stderr: "replay: problem in message 4: {place} can't be read: must be an object\n",
+    }
+  })
+}
+
 test "a mistake on the command line exits with 2" with scenarios {
   with_log([], () => {
     expect run_command("summary x")

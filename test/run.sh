@@ -37,3 +37,8 @@ cat "$log" | "$PROGRAM" show - menu.txt | cmp expected -
 
 expect_exit 2 "$PROGRAM" summary missing
 expect_text err 'no such file or folder'
+
+if [ -c /dev/full ]; then
+  expect_exit 3 sh -c '"$0" show "$1" menu.txt > /dev/full' "$PROGRAM" "$log"
+  expect_text err 'the output is incomplete'
+fi
