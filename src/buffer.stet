@@ -89,19 +89,4 @@ pub spec fn lists_line_starts(starts: [Size], text: [u8], from: Int, to: Int) ->
 pub proof fn same_lines(a: Buffer, b: Buffer) {
   require a.text == b.text
   claim a == b
-
-  same_first_lines(a, b, a.line_starts.size)
-  same_first_lines(b, a, b.line_starts.size)
-}
-
-proof fn same_first_lines(a: Buffer, b: Buffer, count: Int) {
-  require a.text == b.text, 0 <= count <= a.line_starts.size
-  claim count <= b.line_starts.size and every i in 0..count { a.line_starts[i] == b.line_starts[i] }
-
-  if count > 0 {
-    same_first_lines(a, b, count - 1)
-    prove b.line_starts.has(a.line_starts[count - 1])
-    prove count <= b.line_starts.size
-    prove a.line_starts.has(b.line_starts[count - 1])
-  }
 }

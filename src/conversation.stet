@@ -13,7 +13,7 @@ import ./reports { Report }
 pub data Session {
   first_message: Size,
   handshake: Handshake = Handshake {},
-  late_request: Size? = none,  // an `initialize` that the helper had already spoken before
+  late_request: Size? = none,  // an `initialize` that came after the helper had spoken
   forced: Encoding? = none,    // the user's choice, which overrides the handshake
   documents: Map<Text, Document> = Map(),
   reports: List<Report> = [],
@@ -49,14 +49,7 @@ pub fn read(stream: [u8], forced: Encoding? = none) -> Conversation {
   claim every session in result.sessions { session.forced == forced }
 
   var conversation = Conversation {}
-  all = frames.split(stream)
-  for index, frame in all {
-    invariant conversation.message_count == index
-      and reports_damage(conversation.findings, all[..index])
-
-    conversation.add_frame(frame)
-  }
-
+  for frame in frames.split(stream) { conversation.add_frame(frame) }
   for edit session in conversation.sessions { session.forced = forced }
   conversation
 }

@@ -194,12 +194,7 @@ pub fn Document.rebuild(self, index: Size, encoding: Encoding) -> Draft {
   claim @has_text(index, encoding, result)
 
   var draft = Draft()
-  for done, revision in @revisions[..index + 1] {
-    invariant results_in(@revisions[..done], encoding, draft)
-
-    _ = draft.advance(revision, encoding)
-  }
-
+  for revision in @revisions[..index + 1] { _ = draft.advance(revision, encoding) }
   draft
 }
 

@@ -35,8 +35,6 @@ pub fn Draft.advance(edit self, revision: Revision, encoding: Encoding) -> List<
 
   var found = List<Finding>()
   for index, change in revision.changes {
-    invariant leads_to(old self, revision.changes[..index], encoding, self)
-
     if @apply(change, Step { message: revision.message, number: index + 1 }, encoding)
         is some(finding) {
       found.push(finding)

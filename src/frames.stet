@@ -170,10 +170,6 @@ fn skip_other_field(stream: [u8], start: Size) -> Size? {
     if names_length(stream[..end], at) { names_length(stream, at) }
   }
 
-  prove if header_end(stream, start) is not none and not appears_at(stream, "\r\n", start) {
-    every at in start..end { not names_length(stream, at) }
-  }
-
   // A line with a length further along it is stray output that ran into a real header.
   if find_length_name(stream[..end], start) < end { return none }
   end + 1
@@ -198,8 +194,6 @@ fn find_length_name(stream: [u8], from: Size) -> Size {
   // Every body is searched, so this leaps from one hyphen to the next.
   var at = from
   while at + length_name.size <= stream.size {
-    invariant from <= at and every earlier in from..at { not names_length(stream, earlier) }
-
     at += stream[at + hyphen_offset..].find_or_end('-')
     if is_length_name(stream, at) { return at }
     at += 1

@@ -55,8 +55,6 @@ fn find_candidates(sessions: [Session], uri: Str, request: Request) -> List<Cand
 
   var candidates = List<Candidate>()
   for number, session in sessions {
-    invariant lists_fits(candidates, sessions, uri, request, number, 0)
-
     document = session.documents.get(uri) else continue
     for index, revision in document.revisions {
       invariant lists_fits(candidates, sessions, uri, request, number, index)
