@@ -54,16 +54,18 @@ fn run_listing(list: fn(fn(Str) fails io.Error) -> Bool fails io.Error) -> u8 {
 
 // Standard output gets the document's exact bytes and nothing else.
 fn run_show(conversation: Conversation, request: show.Request) -> u8 {
+  claim before show.rebuild(source, asked) { identical(source, conversation) and asked == request }
   claim if succeeds and result == exit_ok {
-    any show.rebuild(source, asked) returned rebuilt {
-      identical(source, conversation)
-        and asked == request
-        and rebuilt.draft is :known(buffer)
-        and io.printed() == buffer.text.bytes
+    any show.rebuild(_, _) returned rebuilt {
+      rebuilt.draft is :known(buffer) and io.printed() == buffer.text.bytes
     }
   }
 
-  claim if succeeds and result != exit_ok { io.printed() == "" }
+  claim if succeeds and result != exit_ok {
+    io.printed() == ""
+      and show.rebuild called
+      and every show.rebuild(_, _) returned rebuilt { rebuilt.draft is :unknown(_) }
+  }
 
   for finding in conversation.findings { complain("{finding}") }
   rebuilt = show.rebuild(conversation, request) catch e {

@@ -20,6 +20,17 @@ pub fn print<E>(conversation: Conversation, compare: Bool, print_line: fn(Str) f
     any session in conversation.sessions { placed.is_right(session) }
   }
 
+  // Whether a warning can be quoted is judged on its own text and range.
+  claim before print_quote(source, range, encoding, _) {
+    last print_heading(placed, _) returned _
+      and last print_warning(warning, _) returned _
+      and identical(source, placed.source)
+      and range == warning.range
+      and any session in conversation.sessions {
+        placed.is_right(session) and encoding == session.agreement().helper
+      }
+  }
+
   // A quote is what the warning above it covers, in the text of the revision in the heading above
   // that, with columns counted the helper's way.
   claim before print_covered(text, _) {
