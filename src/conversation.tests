@@ -78,3 +78,9 @@ test "positionEncoding wins over clangd's offsetEncoding" {
   both = "<'id':1,'result':<'capabilities':<'positionEncoding':'utf-32'>,'offsetEncoding':'utf-8'>>"
   expect editor_units([initialize(["utf-8", "utf-32"]), samples.sketch(both)]) == [:utf32]
 }
+
+test "an edit with no version isn't passed over, though it leaves no gap in the numbers" {
+  unnumbered = prepend(0, "y").replace(`"version":0`, `"version":null`)
+  expect texts([did_open("a", 1, "x"), unnumbered, prepend(2, "z")])
+    == ["x", "3: message 2 changed the document, and can't be read"]
+}
