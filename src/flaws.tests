@@ -1,0 +1,58 @@
+// Spoils some of an editor's messages, and compares the replay with what the editor really had.
+import ./conversation
+import ./samples { did_change, did_open, part, stream, whole }
+import ./show
+
+type Action = opening | replacement | insertion
+type Field = uri | version | text | changes
+type Flaw = cut | missing(Field) | null(Field) | mistyped(Field)
+
+data Step { action: Action, flaw: Flaw? }
+
+table key(field: Field) -> Str {
+  :uri     => `"uri":`
+  :version => `"version":`
+  :text    => `"text":`
+  :changes => `"contentChanges":`
+}
+
+fn spoil(body: Str, flaw: Flaw?) -> Text {
+  match flaw {
+    none => body
+    some(:cut) => body[..body.size - 1]
+    some(:missing(field)) => body.replace(key(field), `"was":`)
+    some(:null(field)) => body.replace(key(field), key(field) + `null,"was":`)
+    some(:mistyped(field)) => body.replace(key(field), key(field) + `true,"was":`)
+  }
+}
+
+test "a text that's shown is the editor's, and is shown if all its messages are whole" (
+  steps: List<Step>,
+) {
+  var bodies: List<Text> = [did_open("a", 1, "")], text = "", version = 1, is_whole = true
+  for index, step in steps {
+    // An editor needn't use up a number on a message that doesn't give one.
+    if step.flaw is not some(:missing(:version) | :null(:version) | :mistyped(:version)) {
+      version += 1
+    }
+
+    word = "{index} "
+    body = match step.action {
+      :opening => did_open("a", version, word)
+      :replacement => did_change("a", version, [whole(word)])
+      :insertion => did_change("a", version, [part("0:0-0:0", word)])
+    }
+
+    sent = spoil(body, step.flaw)
+    bodies.push(sent)
+    text = if step.action == :insertion { word + text } else { word }
+    is_whole = sent == body and (is_whole or step.action != :insertion)
+    if sent != body { continue }
+
+    draft = show.rebuild(conversation.read(stream(bodies)), show.Request { name: "a" }).draft
+    match draft {
+      :known(buffer) => expect buffer.text == text
+      :unknown(_) => expect not is_whole
+    }
+  }
+}
