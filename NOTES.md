@@ -20,7 +20,7 @@ SPEC.md is a brief, so these were decided without the owner.
 - Messages are numbered from 1, and a damaged stretch counts as one. Reading goes on at the next `Content-Length`.
 - A message was cut off if a `Content-Length` line starts within the length that it gives, since JSON can't hold one.
 - Headers may be in any case and end in a bare LF. Whitespace between messages is skipped, and a line such as `name: value` just before a header is taken as part of it.
-- After an unreadable message, a document's next edit is trusted only if its version is the very next number, or if it sends the whole text.
+- After an unreadable message, a document's next edit is trusted only if its version is the very next number, or if it sends the whole text. If the message is JSON that opens or edits that document, but lacks a field such as its version, only the whole text is trusted.
 - A helper that's initialized again starts a new session, with its own encoding and documents. A second answer to `initialize` with no request before it starts one too if that request may be an unreadable message, and is otherwise ignored.
 - clangd's `offsetEncoding` counts as an offer or a choice, though `positionEncoding` wins. If the editor's offer is missing, the helper's choice is believed. If the choice is missing or unknown, UTF-16 is assumed, and the output says so.
 - Lines end with LF, CR LF or CR. A character is a code point, so a position may come between a letter and its combining accent.

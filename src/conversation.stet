@@ -74,7 +74,11 @@ fn Conversation.add_frame(edit self, frame: Frame) {
   match frame.content {
     :damaged(damage) => @add_unreadable(frame, damage.reason)
     :body(body) => {
-      message = messages.parse(body) catch e { return @add_unreadable(frame, "{e}") }
+      message = messages.parse(body) catch e {
+        if e.edited is some(uri) { @skip_edit(uri) }
+        return @add_unreadable(frame, e.reason)
+      }
+
       if message is :opened(_, _, _) | :changed(_, _, _) and json.has_lone_surrogate(body) {
         @findings.push(note(@message_count, "half of a surrogate pair is shown as U+FFFD"))
       }
@@ -119,6 +123,11 @@ fn Conversation.add_edit(edit self, uri: Str, take revision: Revision) {
   if @session().document(uri).change(revision, last_unreadable) is some(finding) {
     @findings.push(finding)
   }
+}
+
+fn Conversation.skip_edit(edit self, uri: Str) {
+  message = @message_count
+  if edit @session().documents.get(uri) is some(document) { document.skip_edit(message) }
 }
 
 fn Conversation.add_batch(edit self, id: Str, take batch: Batch) {

@@ -11,6 +11,7 @@ pub type Document {
   pub readonly uri: Text,
   pub readonly revisions: List<Revision> = [],
   pub readonly openings: List<Opening> = [],
+  last_skipped: Size? = none,  // the latest message that changed the text, but can't be read
 
   // The indexes of the revisions that have each version number. There can be several, since an
   // editor may count from 1 again when it reopens a document.
@@ -52,6 +53,13 @@ pub fn Document.close(edit self, message: Size) {
   if @is_open() { @openings[@openings.size - 1].closed_in = message }
 }
 
+// Records that a message changed the text in some way that can't be read.
+pub fn Document.skip_edit(edit self, message: Size) {
+  claim @revisions == old @revisions and @last_skipped == message
+
+  @last_skipped = message
+}
+
 // Records an edit. `last_unreadable` is the latest message so far that couldn't be read.
 pub fn Document.change(edit self, take revision: Revision, last_unreadable: Size?) -> Finding? {
   // The changes are kept as they came, after a mark of loss if the text under them is in doubt.
@@ -72,11 +80,8 @@ pub fn Document.change(edit self, take revision: Revision, last_unreadable: Size
   }
 
   previous = @revisions[@revisions.size - 1]
-  if last_unreadable is some(unreadable) and may_miss_edit(previous, unreadable, revision) {
-    revision.changes.insert(
-      0,
-      :lost("message {unreadable} can't be read, and may have been an edit"),
-    )
+  if @find_gap(previous, revision, last_unreadable) is some(reason) {
+    revision.changes.insert(0, :lost(reason))
   }
 
   finding: Finding? = if revision.version <= previous.version {
@@ -92,17 +97,27 @@ pub fn Document.change(edit self, take revision: Revision, last_unreadable: Size
 spec fn Document.is_in_doubt(self, next: Revision, last_unreadable: Size?) -> Bool {
   if @openings.last() is not some(Opening { closed_in: none, .. }) { return true }
   if next.changes.first() is some(:whole(_)) { return false }
-  @revisions.last() is some(previous)
-    and last_unreadable is some(unreadable)
+  previous = @revisions.last() else return false
+  if @last_skipped is some(skipped) and previous.message < skipped { return true }
+  last_unreadable is some(unreadable)
     and previous.message < unreadable
     and next.version != previous.version + 1
 }
 
-// Each edit raises the version, so there's no room for one between consecutive numbers.
-fn may_miss_edit(previous: Revision, unreadable: Size, next: Revision) -> Bool {
-  unreadable > previous.message
-    and previous.version.checked_add(1) != next.version
-    and next.changes.first() is not some(:whole(_))
+// Says why the next revision can't be built on the previous one, if it can't.
+fn Document.find_gap(self, previous: Revision, next: Revision, last_unreadable: Size?) -> Text? {
+  if next.changes.first() is some(:whole(_)) { return none }
+  if @last_skipped is some(skipped) and skipped > previous.message {
+    return "message {skipped} changed the document, and can't be read"
+  }
+
+  // Each edit raises the version, so there's no room for one between consecutive numbers.
+  unreadable = try last_unreadable
+  if unreadable <= previous.message or previous.version.checked_add(1) == next.version {
+    return none
+  }
+
+  "message {unreadable} can't be read, and may have been an edit"
 }
 
 fn Document.push(edit self, take revision: Revision) {

@@ -23,9 +23,23 @@ pub data Batch {
   unreadable: List<Text> = [],
 }
 
+// `edited` is the document that the message opened or changed, if that much can be read.
+pub data Unreadable { reason: Text, edited: Text? = none }
+
 pub fn parse(body: [u8]) -> Message {
-  doc = json.parse(body)
-  root = doc.root()
+  doc = json.parse(body) catch e { fail Unreadable { reason: "{e}" } }
+  parse_message(doc.root()) catch e {
+    fail Unreadable { reason: "{e}", edited: edited_uri(doc.root()) }
+  }
+}
+
+fn edited_uri(root: Node) -> Text? {
+  method = try root.at("method").as_text()
+  if method is not "textDocument/didOpen" | "textDocument/didChange" { return none }
+  try root.at("params").at("textDocument").at("uri").as_text()
+}
+
+fn parse_message(root: Node) -> Message {
   if root.as_object() is none { fail root.error("must be an object") }
 
   id = root.at("id").json()
