@@ -139,3 +139,29 @@ test "a warning with no version says when the newest may be an unreadable messag
   expect placements([did_open("a", 1, "one"), "?", warn("a", none), warn("a", 1)])
     == ["3: one; {assumed}; message 2 can't be read, and may have been a newer edit", "4: one"]
 }
+
+test "a workspace's answer isn't taken for that of an earlier request with its id" {
+  log = [
+    did_open("a", 1, "old"),
+    ask("7", "a"),
+    sketch("<'id':7,'result':<'kind':'unchanged'>>"),
+    did_change("a", 2, [whole("new")]),
+    sketch("<'id':7,'method':'workspace/diagnostic','params':<>>"),
+    sketch("<'id':7,'result':<'items':[{full_report(",'uri':'a','version':null")}]>>"),
+  ]
+
+  expect placements(log) == ["6: new; no version is named, so the newest at the time is assumed"]
+}
+
+test "a document's warnings may come as a part of the answer, under the request's token" {
+  log = [
+    did_open("a", 1, "one"),
+    did_open("b", 1, "bee"),
+    ask("7", "a", token: "8"),
+    ask("8", "b"),
+    sketch("<'method':'$/progress','params':<'token':8,'value':{full_report()}>>"),
+  ]
+
+  expect placements(log)
+    == ["5: one; no version is named, so the newest at the request, in message 3, is assumed"]
+}

@@ -59,8 +59,10 @@ pub fn publish(uri: Str, version: Int?, ranges: [Str]) -> Text {
   notify("publishDiagnostics", sketch("<'uri':'{uri}',{named}'diagnostics':{warnings(ranges)}>"))
 }
 
-pub fn ask(id: Str, uri: Str) -> Text {
-  sketch("<'id':{id},'method':'textDocument/diagnostic','params':<'textDocument':<'uri':'{uri}'>>>")
+pub fn ask(id: Str, uri: Str, token: Str? = none) -> Text {
+  partial = if token is some(value) { ",'partialResultToken':{value}" } else { "" }
+  params = "<'textDocument':<'uri':'{uri}'>{partial}>"
+  sketch("<'id':{id},'method':'textDocument/diagnostic','params':{params}>")
 }
 
 pub fn warnings(ranges: [Str]) -> Text {
