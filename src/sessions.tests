@@ -1,5 +1,6 @@
 // Tries whole conversations against a model that's written from NOTES.md. They have restarts, two
-// documents, versions that repeat or leap, sides that disagree, and messages that are cut off.
+// documents, versions that repeat or leap, sides that disagree, messages that are cut off, and
+// answers of each kind.
 import json
 import random { Rng }
 import ./conversation
@@ -27,7 +28,7 @@ data Remark {
   newest: Snapshot?,  // what the editor had open when this was sent or asked for
 }
 
-data Request { id: Int, file: File, newest: Snapshot? }
+data Request { id: Int, token: Int, file: File, newest: Snapshot? }
 
 // Writes a stream, and keeps what the replay should make of it.
 data Recorder {
@@ -140,15 +141,39 @@ fn Recorder.ask_or_answer(edit self, edit rng: Rng, file: File) {
   if @request.take() is some(request) {
     ends = draw_ends(edit rng)
     report = "<'kind':'full','items':{samples.warnings([ends.range()])}>"
-    if @send(edit rng, sketch("<'id':{request.id},'result':{report}>")) {
+    if @send(edit rng, draw_answer(edit rng, request.id, request.token, report)) {
       @remark(request.file, none, ends, request.newest)
     }
   } else {
-    id = @message
-    if @send(edit rng, ask("{id}", file.uri)) {
-      @request = Request { id, file, newest: copy @open.get(file) }
+    (id, token) = draw_names(edit rng)
+    if @send(edit rng, ask("{id}", file.uri, "{token}")) {
+      @request = Request { id, token, file, newest: copy @open.get(file) }
     }
   }
+}
+
+// Asks for the workspace's warnings and gets them, unless another request is waiting.
+fn Recorder.ask_workspace(edit self, edit rng: Rng, file: File) {
+  if @request is not none { return }
+  (id, token) = draw_names(edit rng)
+  params = "<'partialResultToken':{token}>"
+  _ = @send(edit rng, sketch("<'id':{id},'method':'workspace/diagnostic','params':{params}>"))
+
+  ends = draw_ends(edit rng)
+  warned = samples.warnings([ends.range()])
+  report = "<'items':[<'kind':'full','uri':'{file.helper_uri}','version':null,'items':{warned}>]>"
+  if @send(edit rng, draw_answer(edit rng, id, token, report)) {
+    @remark(file, none, ends, copy @open.get(file))
+  }
+}
+
+// Returns a request's id and its token. There are few, so they're used again and for each other.
+fn draw_names(edit rng: Rng) -> (Int, Int) { (rng.below(2), rng.below(2)) }
+
+// Sends a report as the whole answer to a request, or as a part of it.
+fn draw_answer(edit rng: Rng, id: Int, token: Int, report: Str) -> Text {
+  if rng.below(2) == 0 { return sketch("<'id':{id},'result':{report}>") }
+  sketch("<'method':'$/progress','params':<'token':{token},'value':{report}>>")
 }
 
 fn draw_letters(edit rng: Rng, max_count: Int) -> List<Letter> {
@@ -173,11 +198,12 @@ fn record(edit rng: Rng) -> Recorder {
     recorder.open_file(edit rng, :first)
     for _ in 0..rng.below(16) {
       file = File.all[rng.below(2)]
-      match rng.below(14) {
+      match rng.below(16) {
         0..=1 => recorder.open_file(edit rng, file)
         2 => if recorder.send(edit rng, did_close(file.uri)) { _ = recorder.open.swap_remove(file) }
         3..=6 => recorder.edit_file(edit rng, file)
         7..=10 => recorder.warn(edit rng, file)
+        11..=12 => recorder.ask_workspace(edit rng, file)
         else => recorder.ask_or_answer(edit rng, file)
       }
     }
