@@ -26,7 +26,7 @@ SPEC.md is a brief, so these were decided without the owner.
 - Lines end with LF, CR LF or CR. A character is a code point, so a position may come between a letter and its combining accent.
 - A position past the end of its line or document means that end, as the protocol says, and `warnings` notes it. A range that runs backwards is refused, and `rangeLength` is ignored.
 - Half of a surrogate pair in a document becomes U+FFFD, which is as wide in every unit, and gets a note.
-- Every diagnostic counts as a warning, whatever its severity, and whether it was published or asked for. One that names no version and answers `textDocument/diagnostic` is about the text at the time of the request. In a workspace's answer or a partial one, it's about the text when it arrived. An answer of "unchanged" isn't listed again.
+- Every diagnostic counts as a warning, whatever its severity, and whether it was published or asked for. One that names no version and answers `textDocument/diagnostic`, whole or in parts, is about the text at the time of the request. In a workspace's answer, it's about the text when it arrived. An answer of "unchanged" isn't listed again.
 - Warnings are listed by document and then by version. Those that have no version in the stream come last.
 - A warning may come before the version that it names, and an answer before its `initialize`, as they can in a merged log.
 - The helper may write a URI with other percent escapes, or its drive letter in another case.

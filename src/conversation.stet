@@ -6,7 +6,7 @@ import ./documents { Document }
 import ./drafts { Revision }
 import ./findings { Finding, note, problem }
 import ./frames { Frame }
-import ./messages { Batch, Message }
+import ./messages { Batch, Handle, Message }
 import ./reports { Report }
 
 // One run of the helper. A stream has several if the helper was restarted.
@@ -17,7 +17,7 @@ pub data Session {
   forced: Encoding? = none,    // the user's choice, which overrides the handshake
   documents: Map<Text, Document> = Map(),
   reports: List<Report> = [],
-  requests: Map<Text, Request> = Map(),  // by id
+  requests: Map<Handle, Request> = Map(),
 }
 
 // The editor's request for a document's warnings.
@@ -106,8 +106,10 @@ fn Conversation.add(edit self, take message: Message) {
     :closed(uri) => if edit @session().documents.get(uri) is some(document) {
       document.close(number)
     }
-    :asked(id, uri) => @session().requests[id] = Request { message: number, uri }
-    :warned(id, batches) => for batch in take batches { @add_batch(id, batch) }
+    :asked(handles, uri) => for handle in take handles {
+      @session().requests[handle] = Request { message: number, uri }
+    }
+    :warned(answers, batches) => for batch in take batches { @add_batch(answers, batch) }
     :other => {}
   }
 }
@@ -130,13 +132,13 @@ fn Conversation.skip_edit(edit self, uri: Str) {
   if edit @session().documents.get(uri) is some(document) { document.skip_edit(message) }
 }
 
-fn Conversation.add_batch(edit self, id: Str, take batch: Batch) {
+fn Conversation.add_batch(edit self, answers: Handle?, take batch: Batch) {
   message = @message_count
   Batch { uri: named, version, warnings, unreadable } = take batch
   for reason in unreadable { @findings.push(problem(message, reason)) }
   if warnings.is_empty() { return }
 
-  request = @session().requests.get(id)
+  request = if answers is some(handle) { @session().requests.get(handle) } else { none }
   uri = named
     else request?.uri
     else return @findings.push(

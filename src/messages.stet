@@ -11,9 +11,12 @@ pub type Message =
   | opened(uri: Text, version: Int, text: Text)
   | changed(uri: Text, version: Int, changes: List<Change>)
   | closed(uri: Text)
-  | asked(id: Text, uri: Text)              // a request for a document's warnings
-  | warned(id: Text, batches: List<Batch>)  // the answer to one, or warnings that are sent unasked
+  | asked(handles: List<Handle>, uri: Text)         // a request for a document's warnings
+  | warned(answers: Handle?, batches: List<Batch>)  // an answer to one, or any other warnings
   | other
+
+// What an answer calls its request: a whole answer has its id, and a part has its token.
+pub type Handle = id(Text) | token(Text)
 
 // A document's warnings. `unreadable` says what's wrong with each one that had to be left out.
 pub data Batch {
@@ -42,10 +45,9 @@ fn edited_uri(root: Node) -> Text? {
 fn parse_message(root: Node) -> Message {
   if root.as_object() is none { fail root.error("must be an object") }
 
-  id = root.at("id").json()
   params = root.at("params")
   document = params.at("textDocument")
-  match root.at("method").opt_text() else return parse_response(id, root.at("result")) {
+  match root.at("method").opt_text() else return parse_response(root) {
     "initialize" => :initialize(parse_offer(params.at("capabilities")))
     "textDocument/didOpen" =>
       :opened(document.at("uri").text(), document.at("version").int(), document.at("text").text())
@@ -56,23 +58,32 @@ fn parse_message(root: Node) -> Message {
     )
     "textDocument/didClose" => :closed(document.at("uri").text())
     "textDocument/publishDiagnostics" =>
-      :warned(id, [parse_batch(params.at("uri").text(), params, "diagnostics")])
-    "textDocument/diagnostic" if root.at("id").has_value() => :asked(id, document.at("uri").text())
-    "$/progress" => :warned(id, parse_pulled(params.at("value")))
+      :warned(none, [parse_batch(params.at("uri").text(), params, "diagnostics")])
+    "textDocument/diagnostic" if root.at("id").has_value() =>
+      :asked(parse_handles(root), document.at("uri").text())
+    "$/progress" => parse_pulled(:token(params.at("token").json()), params.at("value"))
     else => :other
   }
 }
 
+fn parse_handles(request: Node) -> List<Handle> {
+  var handles: List<Handle> = [:id(request.at("id").json())]
+  token = request.at("params").at("partialResultToken")
+  if token.has_value() { handles.push(:token(token.json())) }
+  handles
+}
+
 // Each side numbers its own requests, and the stream doesn't say who sent what. So an id doesn't
 // tell what a response answers, but its shape does.
-fn parse_response(take id: Text, answer: Node) -> Message {
+fn parse_response(response: Node) -> Message {
+  answer = response.at("result")
   if answer.at("capabilities").as_object() is not none { return :initialized(parse_answer(answer)) }
-  :warned(id, parse_pulled(answer))
+  parse_pulled(:id(response.at("id").json()), answer)
 }
 
 // Returns the warnings in an answer to textDocument/diagnostic or workspace/diagnostic, or in a
 // part of one. Any other answer has none, and nor does one that says they're unchanged.
-fn parse_pulled(answer: Node) -> List<Batch> {
+fn parse_pulled(take handle: Handle, answer: Node) -> Message {
   var batches = List<Batch>()
   if is_full_report(answer) { batches.push(parse_batch(none, answer, "items")) }
   for related in answer.at("relatedDocuments").as_object() else json.no_members {
@@ -81,13 +92,16 @@ fn parse_pulled(answer: Node) -> List<Batch> {
     }
   }
 
+  if not batches.is_empty() { return :warned(handle, batches) }
+
+  // A workspace's answer has nothing to do with a document's request, even one that had its id.
   for item in answer.at("items").as_list() else json.no_items {
     if is_full_report(item) {
       batches.push(parse_batch(item.at("uri").text(), item, "items"))
     }
   }
 
-  batches
+  :warned(none, batches)
 }
 
 fn is_full_report(node: Node) -> Bool { node.at("kind").as_text() == "full" }
