@@ -165,3 +165,23 @@ test "a document's warnings may come as a part of the answer, under the request'
   expect placements(log)
     == ["5: one; no version is named, so the newest at the request, in message 3, is assumed"]
 }
+
+test "a warning says when an unreadable message may have been the version that it names" {
+  doubt = "can't be read, and may have been another version 1"
+  expect placements([did_open("a", 1, "old"), did_close("a"), "?", warn("a", 1)])
+    == ["4: old; message 3 {doubt}"]
+
+  expect placements(["?", warn("a", 1), did_close("a"), did_open("a", 1, "later")])
+    == ["2: later; this message comes before the version that it names; message 1 {doubt}"]
+}
+
+test "a warning says when the editor has opened its document under another spelling too" {
+  log = [
+    did_open("file:///C:/a", 1, "old"),
+    did_close("file:///C:/a"),
+    did_open("file:///c%3A/a", 1, "new"),
+    warn("file:///C:/a", 1),
+  ]
+
+  expect placements(log) == ["4: old; the editor also opened file:///c%3A/a, which may be meant"]
+}
