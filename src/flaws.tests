@@ -1,6 +1,7 @@
 // Spoils some of an editor's messages, and compares the replay with what the editor really had.
 import ./conversation
-import ./samples { did_change, did_open, part, stream, whole }
+import ./review
+import ./samples { did_change, did_close, did_open, part, publish, stream, whole }
 import ./show
 
 type Action = opening | replacement | insertion
@@ -55,4 +56,42 @@ test "a text that's shown is the editor's, and is shown if all its messages are 
       :unknown(_) => expect not is_whole
     }
   }
+}
+
+// What the editor does to one file, whose URI it has two spellings for, or what the helper does.
+type Event = reopen(is_escaped: Bool) | replace | warn(names_version: Bool)
+
+test "a quote is from the text that the helper had, or has a note of why it may not be" (
+  events: List<(Event, Flaw?)>,
+) {
+  var uri: Str = "file:///C:/a", version = 1, text = "first"
+  var bodies: List<Text> = [did_open(uri, version, text)], meant = Map<Int, Text>()
+  for index, (event, flaw) in events {
+    match event {
+      :reopen(is_escaped) => {
+        bodies.push(did_close(uri))
+        uri = if is_escaped { "file:///c%3A/a" } else { "file:///C:/a" }
+        version = 1
+        text = "{index}"
+        bodies.push(spoil(did_open(uri, version, text), flaw))
+      }
+      :replace => {
+        version += 1
+        text = "{index}"
+        bodies.push(spoil(did_change(uri, version, [whole(text)]), flaw))
+      }
+      :warn(names_version) => {
+        named: Int? = if names_version { version } else { none }
+        bodies.push(publish("file:///C:/a", named, ["0:0-0:1"]))
+        meant[bodies.size] = text
+      }
+    }
+  }
+
+  _ = review.review(conversation.read(stream(bodies)).sessions[0], placed => {
+    :text(buffer) = placed.source else return
+    if buffer.text != meant[placed.report.message] {
+      expect placed.notes.any(note => note.contains(" may "))
+    }
+  })
 }
