@@ -6,7 +6,7 @@ SPEC.md is a brief, so these were decided without the owner.
 - **What becomes of a document after an edit that falls inside a character?** Any text would be a guess. So that version is unknown, as are those built on it, until the editor sends the whole text again.
 - **What if the helper chooses a unit that the editor never offered?** That's reported. Edits are then counted in UTF-16 units, the protocol's default, and warnings in the helper's unit.
 - **Which version does a warning mean if it names none, or names a number that was used twice?** The newest that fits when it arrived, and the output says that this was assumed.
-- **What if the unreadable message was a reopening?** The stream can't tell. A later warning that names an old version's number is quoted from that old version, and the unreadable message is reported.
+- **What if the unreadable message was a reopening?** The stream can't tell. A later warning that names an old version's number is quoted from that old version, with a note that the unreadable message may be the one that's meant.
 
 ## Rules that must always hold
 1. Columns are counted in the unit that the two sides agreed on.
@@ -29,6 +29,6 @@ SPEC.md is a brief, so these were decided without the owner.
 - Every diagnostic counts as a warning, whatever its severity, and whether it was published or asked for. One that names no version and answers `textDocument/diagnostic`, whole or in parts, is about the text at the time of the request. In a workspace's answer, it's about the text when it arrived. An answer of "unchanged" isn't listed again.
 - Warnings are listed by document and then by version. Those that have no version in the stream come last.
 - A warning may come before the version that it names, and an answer before its `initialize`, as they can in a merged log.
-- The helper may write a URI with other percent escapes, or its drive letter in another case.
+- The helper may write a URI with other percent escapes, or its drive letter in another case. If the editor used several such spellings, each is a document of its own. A warning then goes to the one that it spells exactly, with a note that names the others.
 - Only the stream is read, so a warning on a file that the editor never opened can't be quoted. That includes notebook cells, whose messages aren't replayed.
 - `show` prints a document's exact bytes, and puts any trouble with the stream on standard error. All other output escapes control characters.

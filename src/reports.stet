@@ -80,10 +80,12 @@ pub fn Report.notes(self, document: Document, index: Size) -> List<Text> {
     notes.push("no version is named, so the newest at the time is assumed")
   }
 
-  if @version is none
-      and @last_unreadable is some(unreadable)
-      and unreadable > document.revisions[index].message {
-    notes.push("message {unreadable} can't be read, and may have been a newer edit")
+  // An unreadable message may be the one that's meant, unless the revision came between it and
+  // this.
+  if @last_unreadable is some(unreadable)
+      and not (unreadable < document.revisions[index].message < @message) {
+    rival = if @version is some(version) { "another version {version}" } else { "a newer edit" }
+    notes.push("message {unreadable} can't be read, and may have been {rival}")
   }
 
   if document.find_newest(@message) is some(newest) and newest > index {

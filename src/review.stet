@@ -31,7 +31,7 @@ pub fn review<E>(session: Session, visit: fn(Placed) fails E) -> List<Finding> {
           :unknown(loss) => :missing("{loss}")
         }
 
-        notes = report.notes(document, index)
+        notes = report.notes(document, index) + plan.spelling_notes(uri)
         visit(Placed { report, revision: document.revisions[index], notes, source })
       }
     }))
@@ -46,8 +46,15 @@ pub fn review<E>(session: Session, visit: fn(Placed) fails E) -> List<Finding> {
 
 // Where each report belongs. Reports are given by their indexes in the session.
 data Plan {
+  spellings: Map<Text, List<Text>>,               // the editor's URIs, by their canonical form
   placed: Map<(Text, Size), List<Size>> = Map(),  // by URI and revision index
   unplaced: List<(Size, Text)> = [],              // with the reason
+}
+
+fn Plan.spelling_notes(self, uri: Str) -> List<Text> {
+  @spellings[uris.canonical(uri)]
+    .filter(other => other != uri)
+    .map(other => "the editor also opened {other}, which may be meant")
 }
 
 fn make_plan(session: Session) -> Plan {
@@ -61,14 +68,13 @@ fn make_plan(session: Session) -> Plan {
     entry.0 < session.reports.size and not names_known_version(session, session.reports[entry.0])
   }
 
-  spellings = session.documents.keys().group_by(uri => uris.canonical(uri))
-  var plan = Plan {}
+  var plan = Plan { spellings: session.documents.keys().group_by(uri => uris.canonical(uri)) }
   for number, report in session.reports {
     {
       uri = if session.documents.has(report.uri) {
         report.uri
       } else {
-        respell(report.uri, spellings)
+        respell(report.uri, plan.spellings)
       }
 
       plan.placed.get_or_insert((uri, report.place(session.documents[uri])), []).push(number)

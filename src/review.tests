@@ -89,8 +89,10 @@ test "the helper may spell a URI its own way, as long as only one document fits"
   expect placements([first, warn("file:///C:/a", 1)]) == ["2: one"]
 
   both = [first, did_open("file:///c:/a", 1, "two")]
-  expect placements(both + [warn("file:///c:/a", 1), warn("file:///C:/a", 1)])
-    == ["3: two", "4: the document could be any of file:///c%3A/a, file:///c:/a"]
+  expect placements(both + [warn("file:///c:/a", 1), warn("file:///C:/a", 1)]) == [
+    "3: two; the editor also opened file:///c%3A/a, which may be meant",
+    "4: the document could be any of file:///c%3A/a, file:///c:/a",
+  ]
 }
 
 test "a malformed warning is reported, and doesn't hide the others" {
@@ -136,8 +138,10 @@ test "an answer whose request is missing is reported" {
 
 test "a warning with no version says when the newest may be an unreadable message" {
   assumed = "no version is named, so the newest at the time is assumed"
-  expect placements([did_open("a", 1, "one"), "?", warn("a", none), warn("a", 1)])
-    == ["3: one; {assumed}; message 2 can't be read, and may have been a newer edit", "4: one"]
+  expect placements([did_open("a", 1, "one"), "?", warn("a", none), warn("a", 1)]) == [
+    "3: one; {assumed}; message 2 can't be read, and may have been a newer edit",
+    "4: one; message 2 can't be read, and may have been another version 1",
+  ]
 }
 
 test "a workspace's answer isn't taken for that of an earlier request with its id" {
