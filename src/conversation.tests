@@ -84,3 +84,8 @@ test "an edit with no version isn't passed over, though it leaves no gap in the 
   expect texts([did_open("a", 1, "x"), unnumbered, prepend(2, "z")])
     == ["x", "3: message 2 changed the document, and can't be read"]
 }
+
+test "a restart whose request can't be read doesn't change the unit of a log that began midway" {
+  log = [did_open("a", 1, "é"), samples.publish("a", 1, ["0:0-0:1"]), "?", answer("utf-8")]
+  expect editor_units(log) == [:utf16, :utf8]
+}

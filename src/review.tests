@@ -189,3 +189,9 @@ test "a warning says when the editor has opened its document under another spell
 
   expect placements(log) == ["4: old; the editor also opened file:///c%3A/a, which may be meant"]
 }
+
+test "a helper's last warning may come after the editor has asked the next one to start" {
+  start = [initialize([]), answer("utf-16"), did_open("a", 1, "old")]
+  restart = [initialize([]), warn("a", 1), answer("utf-16"), did_open("a", 1, "new")]
+  expect placements(start[..] + restart) == ["5: old"]
+}
