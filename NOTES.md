@@ -21,7 +21,8 @@ SPEC.md is a brief, so these were decided without the owner.
 - A message was cut off if a `Content-Length` line starts within the length that it gives, since JSON can't hold one.
 - Headers may be in any case and end in a bare LF. Whitespace between messages is skipped, and a line such as `name: value` just before a header is taken as part of it.
 - After an unreadable message, a document's next edit is trusted only if its version is the very next number, or if it sends the whole text. If the message is JSON that opens or edits that document, but lacks a field such as its version, only the whole text is trusted.
-- A helper that's initialized again starts a new session, with its own encoding and documents. A second answer to `initialize` with no request before it starts one too if that request may be an unreadable message, and is otherwise ignored.
+- A helper that's initialized again starts a new session, with its own encoding and documents. So does an answer to `initialize` that comes after another answer, or after both a document and a warning, if its request may be an unreadable message. A second answer is otherwise ignored.
+- A warning that names a version, and comes between a restart's request and its answer, is the earlier helper's, unless a document was opened by then.
 - clangd's `offsetEncoding` counts as an offer or a choice, though `positionEncoding` wins. If the editor's offer is missing, the helper's choice is believed. If the choice is missing or unknown, UTF-16 is assumed, and the output says so.
 - Lines end with LF, CR LF or CR. A character is a code point, so a position may come between a letter and its combining accent.
 - A position past the end of its line or document means that end, as the protocol says, and `warnings` notes it. A range that runs backwards is refused, and `rangeLength` is ignored.

@@ -180,18 +180,33 @@ fn Session.split_off_earlier(edit self) -> Session? {
   }
 }
 
+// A helper answers `initialize` before it warns of any document that it was sent.
+fn Session.has_had_helper(self) -> Bool {
+  @handshake.answer is not :missing or not (@documents.is_empty() or @reports.is_empty())
+}
+
+// A helper that has been sent no document knows no version. So reports that name one are the last
+// words of the helper before it.
+fn Conversation.return_late_reports(edit self) {
+  if @sessions.size < 2 or not @session().documents.is_empty() { return }
+  late = @session().reports.filter(report => report.version is not none)
+  @session().reports.retain(report => report.version is none)
+  @sessions[@sessions.size - 2].reports.append(late)
+}
+
 fn Conversation.add_answer(edit self, take answer: Answer) {
   if @session().split_off_earlier() is some(earlier) {
     @sessions.insert(@sessions.size - 1, earlier)
   }
 
-  if @session().handshake.answer is not :missing {
-    // A second answer is a restart if its request may be among the unreadable messages.
-    unreadable = @last_unreadable else return
-    if unreadable < @session().first_message { return }
+  // An answer from a second helper is a restart if its request may be an unreadable message.
+  may_lack_request = @last_unreadable is some(unreadable) and unreadable >= @session().first_message
+  if @session().has_had_helper() and may_lack_request {
     @sessions.push(Session { first_message: @message_count })
   }
 
+  if @session().handshake.answer is not :missing { return }
+  @return_late_reports()
   @session().handshake.answer = answer
 
   agreement = @session().handshake.agreement()

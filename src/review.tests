@@ -195,3 +195,8 @@ test "a helper's last warning may come after the editor has asked the next one t
   restart = [initialize([]), warn("a", 1), answer("utf-16"), did_open("a", 1, "new")]
   expect placements(start[..] + restart) == ["5: old"]
 }
+
+test "a new helper's early warning with no version isn't given to the one before it" {
+  log = [did_open("a", 1, "old"), initialize([]), warn("a", none), answer("utf-16")]
+  expect placements(log) == ["3: the editor never opened this document"]
+}
