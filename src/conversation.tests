@@ -89,3 +89,9 @@ test "a restart whose request can't be read doesn't change the unit of a log tha
   log = [did_open("a", 1, "é"), samples.publish("a", 1, ["0:0-0:1"]), "?", answer("utf-8")]
   expect editor_units(log) == [:utf16, :utf8]
 }
+
+test "a name that's repeated in an object doesn't cost the message, and its last value counts" {
+  repeat = each(`"hoverProvider":true,"hoverProvider":true`, `"positionEncoding":"utf-32"`)
+  body = answer("utf-8").replace(`"positionEncoding"`, repeat + `,"positionEncoding"`)
+  expect editor_units([initialize(["utf-8", "utf-32"]), body]) == [:utf8]
+}
