@@ -20,6 +20,7 @@ SPEC.md is a brief, so these were decided without the owner.
 - Messages are numbered from 1, and a damaged stretch counts as one. Reading goes on at the next `Content-Length`.
 - A message was cut off if a `Content-Length` line starts within the length that it gives, since JSON can't hold one.
 - Headers may be in any case and end in a bare LF. Whitespace between messages is skipped, and a line such as `name: value` just before a header is taken as part of it.
+- If a JSON object repeats a name, its last value counts.
 - After an unreadable message, a document's next edit is trusted only if its version is the very next number, or if it sends the whole text. If the message is JSON that opens or edits that document, but lacks a field such as its version, only the whole text is trusted.
 - A helper that's initialized again starts a new session, with its own encoding and documents. So does an answer to `initialize` that comes after another answer, or after both a document and a warning, if its request may be an unreadable message. A second answer is otherwise ignored.
 - A warning that names a version, and comes between a restart's request and its answer, is the earlier helper's, unless a document was opened by then.

@@ -95,3 +95,8 @@ test "a name that's repeated in an object doesn't cost the message, and its last
   body = answer("utf-8").replace(`"positionEncoding"`, repeat + `,"positionEncoding"`)
   expect editor_units([initialize(["utf-8", "utf-32"]), body]) == [:utf8]
 }
+
+test "a field that isn't read may be nested to any depth" {
+  deep = `"data":` + "[".repeat(500) + "]".repeat(500)
+  expect texts([did_open("a", 1, "x").replace(`"params"`, deep + `,"params"`)]) == ["x"]
+}

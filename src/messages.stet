@@ -5,6 +5,9 @@ import ./drafts { Change }
 import ./positions { Position, Range }
 import ./reports { Severity, Warning }
 
+// Editors read JSON that repeats a name or is nested very deep, so this does too.
+const any_json = json.Options { allow_duplicates: true, keep_deeper_raw: true }
+
 pub type Message =
   | initialize(offered: List<Text>)
   | initialized(Answer)
@@ -30,7 +33,7 @@ pub data Batch {
 pub data Unreadable { reason: Text, edited: Text? = none }
 
 pub fn parse(body: [u8]) -> Message {
-  doc = json.parse(body) catch e { fail Unreadable { reason: "{e}" } }
+  doc = json.parse_with(body, any_json) catch e { fail Unreadable { reason: "{e}" } }
   parse_message(doc.root()) catch e {
     fail Unreadable { reason: "{e}", edited: edited_uri(doc.root()) }
   }
