@@ -200,3 +200,7 @@ test "a new helper's early warning with no version isn't given to the one before
   log = [did_open("a", 1, "old"), initialize([]), warn("a", none), answer("utf-16")]
   expect placements(log) == ["3: the editor never opened this document"]
 }
+
+test "the helper may spell a URI its own way even if the file's name isn't UTF-8" {
+  expect placements([did_open("file:///caf%e9", 1, "one"), warn("file:///caf%E9", 1)]) == ["2: one"]
+}
