@@ -46,7 +46,7 @@ pub fn review<E>(session: Session, visit: fn(Placed) fails E) -> List<Finding> {
 
 // Where each report belongs. Reports are given by their indexes in the session.
 data Plan {
-  spellings: Map<Text, List<Text>>,               // the editor's URIs, by their canonical form
+  spellings: Map<List<u8>, List<Text>>,           // the editor's URIs, by their canonical form
   placed: Map<(Text, Size), List<Size>> = Map(),  // by URI and revision index
   unplaced: List<(Size, Text)> = [],              // with the reason
 }
@@ -87,7 +87,7 @@ fn make_plan(session: Session) -> Plan {
 }
 
 // Returns the editor's spelling of a URI that the helper spells another way.
-fn respell(uri: Str, spellings: Map<Text, List<Text>>) -> Text {
+fn respell(uri: Str, spellings: Map<List<u8>, List<Text>>) -> Text {
   match spellings.get(uris.canonical(uri)) {
     none => fail Unplaced { reason: "the editor never opened this document" }
     some([only]) => only
