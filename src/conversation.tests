@@ -100,3 +100,8 @@ test "a field that isn't read may be nested to any depth" {
   deep = `"data":` + "[".repeat(500) + "]".repeat(500)
   expect texts([did_open("a", 1, "x").replace(`"params"`, deep + `,"params"`)]) == ["x"]
 }
+
+test "an edit keeps its number in a message to a document that isn't open" {
+  expect texts([did_change("a", 2, [whole("😀"), part("0:1-0:1", "x")])])
+    == [`1: edit 2 can't be applied: position 0:1 is inside the character "😀"`]
+}
