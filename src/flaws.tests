@@ -95,3 +95,14 @@ test "a quote is from the text that the helper had, or has a note of why it may 
     }
   })
 }
+
+test "a problem names an edit by its place in the message, whatever came before it" (
+  choices: List<u8>,
+) {
+  opened = [did_open("a", 1, ""), "?"][..each(0..=2)]
+  kinds = [whole("x"), part("0:0-0:0", "x"), part("0:1-0:0", "backwards"), `"not an edit"`]
+  changes = choices.map(choice => kinds[choice % 4]) + [whole("😀"), part("0:1-0:1", "x")]
+  replayed = conversation.read(stream(opened + [did_change("a", 5, changes)]))
+  draft = show.rebuild(replayed, show.Request { name: "a" }).draft
+  expect draft is :unknown(loss) and loss.reason.starts_with("edit {changes.size} can't be applied")
+}
