@@ -68,20 +68,20 @@ pub fn Document.change(edit self, take revision: Revision, last_unreadable: Size
     and added.message == (old revision).message
     and added.version == (old revision).version
     and if (old self).is_in_doubt(old revision, last_unreadable) {
-      added.changes.first() is some(:lost(_)) and added.changes[1..] == (old revision).changes
+      added.changes.first() is some(:gap(_)) and added.changes[1..] == (old revision).changes
     } else {
       added.changes == (old revision).changes
     }
 
   if not @is_open() {
-    revision.changes.insert(0, :lost("the document is edited while it isn't open"))
+    revision.changes.insert(0, :gap("the document is edited while it isn't open"))
     @open(revision)
     return none
   }
 
   previous = @revisions[@revisions.size - 1]
   if @find_gap(previous, revision, last_unreadable) is some(reason) {
-    revision.changes.insert(0, :lost(reason))
+    revision.changes.insert(0, :gap(reason))
   }
 
   finding: Finding? = if revision.version <= previous.version {

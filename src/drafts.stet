@@ -7,7 +7,8 @@ import ./positions { Range, is_at, is_refused }
 pub type Change =
   | whole(Text)
   | part(Range, Text)
-  | lost(reason: Text)  // a change that can't be read, or that may be missing from the stream
+  | lost(reason: Text)  // an edit that can't be read
+  | gap(reason: Text)   // marks that edits may be missing before a message's own
 
 // What one message did to a document.
 pub data Revision { message: Size, version: Int, changes: List<Change> }
@@ -33,12 +34,10 @@ pub fn Draft.advance(edit self, revision: Revision, encoding: Encoding) -> List<
     any finding in result { finding.level is :problem }
   }
 
-  var found = List<Finding>()
-  for index, change in revision.changes {
-    if @apply(change, Step { message: revision.message, number: index + 1 }, encoding)
-        is some(finding) {
-      found.push(finding)
-    }
+  var found = List<Finding>(), step = Step { message: revision.message, number: 0 }
+  for change in revision.changes {
+    if change is not :gap(_) { step.number += 1 }
+    if @apply(change, step, encoding) is some(finding) { found.push(finding) }
   }
 
   found
@@ -52,7 +51,7 @@ fn Draft.apply(edit self, change: Change, step: Step, encoding: Encoding) -> Fin
   claim if change is :whole(text) { self is :known(after) and after.text == text }
 
   // Text is never guessed at. Only a whole new text makes it known again.
-  claim if change is :lost(_) {
+  claim if change is :lost(_) | :gap(_) {
     self is :unknown(_) and result is some(found) and found.level is :problem
   }
 
@@ -69,7 +68,7 @@ fn Draft.apply(edit self, change: Change, step: Step, encoding: Encoding) -> Fin
 
   match change {
     :whole(text) => self = :known(Buffer(text))
-    :lost(reason) => return @lose(step.message, reason)
+    :lost(reason) | :gap(reason) => return @lose(step.message, reason)
     :part(range, text) => if edit self is :known(buffer) {
       span = positions.replace(edit buffer, range, text, encoding) catch fault {
         return @lose(step.message, "edit {step.number} can't be applied: {fault.describe(range)}")
@@ -102,7 +101,7 @@ spec fn is_step(before: Draft, change: Change, encoding: Encoding, after: Draft)
   opaque
   match change {
     :whole(text) => after is :known(buffer) and buffer.text == text
-    :lost(_) => after is :unknown(_)
+    :lost(_) | :gap(_) => after is :unknown(_)
     :part(range, text) => if before is :known(source) and not is_refused(source, range, encoding) {
       after is :known(buffer) and is_edit(source, buffer, range, text, encoding)
     } else {
