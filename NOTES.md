@@ -7,6 +7,13 @@ SPEC.md is a brief, so these were decided without the owner.
 - **What if the helper chooses a unit that the editor never offered?** That's reported. Edits are then counted in UTF-16 units, the protocol's default, and warnings in the helper's unit.
 - **Which version does a warning mean if it names none, or names a number that was used twice?** The newest that fits when it arrived, and the output says that this was assumed.
 - **What if the unreadable message was a reopening?** The stream can't tell. A later warning that names an old version's number is quoted from that old version, with a note that the unreadable message may be the one that's meant.
+- **Should an edit be trusted because its version is the very next number?** It is. That gives a wrong text, with only the damage reported, if what was lost was a reopening with no readable close, or an edit that shares that number. Trusting none would lose every open document at any damage. A message that's missing without a trace is never noticed, since versions may leap.
+- **Is a stray line such as `panic: boom` damage, if it comes just before a header?** It has the form of a header field, so it's passed over in silence. Reporting every field but `Content-Type` would catch it.
+- **Should a second answer be kept for an `initialize` that follows it, as after a restart in a merged log?** It's ignored, so the new session assumes UTF-16 and says so. Keeping it would give a repeated answer to a helper that never sent it.
+- **Is an answer a restart if it follows damage, in a session that has documents but no answer or warning?** It's taken as that session's own, late as in a merged log. If it was a restart, the earlier edits are counted in the wrong unit.
+- **Should an emoji whose two surrogate halves come in separate edits be joined?** Each half stays U+FFFD, with a note, so a position between them isn't reported as inside a character.
+- **How much of what's outside the protocol should be read?** A column of `Number.MAX_VALUE` makes its warning unreadable, and leaves it out of the closing count. An `offsetEncoding` offer that's a string makes `initialize` unreadable. A helper's `file:/a` doesn't match `file:///a`. Each is reported, and none is interpreted.
+- **Should notebook cells be replayed, or the text in a `didSave` be used?** Neither is. A cell's warning says that the editor never opened it, and a save doesn't make an unknown text known.
 
 ## Rules that must always hold
 1. Columns are counted in the unit that the two sides agreed on.
