@@ -80,8 +80,7 @@ pub fn Report.notes(self, document: Document, index: Size) -> List<Text> {
     notes.push("no version is named, so the newest at the time is assumed")
   }
 
-  // An unreadable message may be the one that's meant, unless the revision came between it and
-  // this.
+  // An unreadable message may be what's meant, unless the revision came between it and the report.
   if @last_unreadable is some(unreadable)
       and not (unreadable < document.revisions[index].message < @message) {
     rival = if @version is some(version) { "another version {version}" } else { "a newer edit" }
