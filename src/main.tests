@@ -94,6 +94,50 @@ test "damage is reported with its place in the stream" with scenarios {
   })
 }
 
+test "a helper's log lines are reported, and cost no text" with scenarios {
+  start = stream([initialize([]), answer("utf-16"), did_open("file:///a.txt", 1, "teh cat")])
+  first_log = "DEBUG: checking a.txt\n"
+  edited = start + first_log + stream([did_change("file:///a.txt", 5, [part("0:0-0:0", "A ")])])
+  second_log = "[info] checked\nINFO: 1 warning\n"
+  input = edited
+    + second_log
+    + stream([publish("file:///a.txt", 5, ["0:2-0:5"])])
+    + "Content-Type: application/vscode-jsonrpc; charset=utf-8\r\n"
+    + stream([did_close("file:///a.txt")])
+
+  reason = "can't be read: there's no valid Content-Length header"
+  with_log([], () => {
+    expect run_command("warnings -", input: input) == CommandResult {
+      exit_code: 1,
+      stdout: lines([
+        "session from message 1: columns count UTF-16 units, as the two sides agreed",
+        "",
+        "message 7: file:///a.txt, version 5 (from message 5)",
+        "  warning at 0:2-0:5: look",
+        `    covers "teh"`,
+        "    | A teh cat",
+        "    |   ^^^",
+        "",
+        "problem in message 4: bytes {start.size} to {start.size + first_log.size} {reason}",
+        "problem in message 6: bytes {edited.size} to {edited.size + second_log.size} {reason}",
+        "quoted 1 of 1 warning",
+      ]),
+    }
+  })
+}
+
+test "an edit that has lost its header isn't taken for a log line" with scenarios {
+  input = stream([initialize([]), answer("utf-16"), did_open("file:///a.txt", 1, "teh cat")])
+    + lines([did_change("file:///a.txt", 3, [part("0:0-0:0", "B ")])])
+    + stream([did_change("file:///a.txt", 5, [part("0:0-0:0", "A ")])])
+
+  with_log([], () => {
+    result = run_command("show - a.txt 5", input: input)
+    expect result.exit_code == 1 and result.stdout == ""
+    expect result.stderr.contains("the text is unknown since message 5")
+  })
+}
+
 test "show prints any version exactly, counting in the agreed unit" with scenarios {
   (label, expected) =
     each(("utf-8", "😀Xbcd\r\n"), ("utf-16", "😀abXd\r\n"), ("utf-32", "😀abcX\r\n"))
