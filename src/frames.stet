@@ -23,6 +23,11 @@ pub fn split(stream: [u8]) -> List<Frame> {
   // Only whitespace is passed over. Every other byte is in a message, or is reported as damage.
   claim covers(result, stream, stream.size)
 
+  // Nothing hides in front of a message: only Content-Type lines come before its length.
+  claim every frame in result {
+    if frame.content is :body(_) { leads_to_length(stream, frame.start) }
+  }
+
   // The frames are in the stream's order, and no byte is read twice.
   claim every i in 0..result.size {
     result[i].start < result[i].end and every j in 0..i { result[j].end <= result[i].start }
@@ -262,6 +267,18 @@ spec fn header_end(stream: [u8], at: Int) -> Int? {
   line_end = at + try stream[at..].find('\n')
   if any inner in at..line_end { names_length(stream, inner) } { return none }
   header_end(stream, line_end + 1)
+}
+
+// True if the lines from here on are any number of Content-Type lines, and then a Content-Length.
+spec fn leads_to_length(stream: [u8], at: Int) -> Bool {
+  decreases stream.size - at
+
+  if names_length(stream, at) { return true }
+  if not (0 <= at <= stream.size and stream[at..].starts_with_no_case_ascii("Content-Type:")) {
+    return false
+  }
+
+  stream[at..].find('\n') is some(size) and leads_to_length(stream, at + size + 1)
 }
 
 // True if the name is followed by nothing but digits and spaces on its line, as it never is in
