@@ -8,7 +8,6 @@ SPEC.md is a brief, so these were decided without the owner.
 - **Which version does a warning mean if it names none, or names a number that was used twice?** The newest that fits when it arrived, and the output says that this was assumed.
 - **What if the unreadable message was a reopening?** The stream can't tell. A later warning that names an old version's number is quoted from that old version, with a note that the unreadable message may be the one that's meant.
 - **Should an edit be trusted because its version is the very next number?** It is. That gives a wrong text, with only the damage reported, if what was lost was a reopening with no readable close, or an edit that shares that number. Trusting none would lose every open document at any damage. A message that's missing without a trace is never noticed, since versions may leap.
-- **Is a stray line such as `panic: boom` damage, if it comes just before a header?** It has the form of a header field, so it's passed over in silence. Reporting every field but `Content-Type` would catch it.
 - **Should a second answer be kept for an `initialize` that follows it, as after a restart in a merged log?** It's ignored, so the new session assumes UTF-16 and says so. Keeping it would give a repeated answer to a helper that never sent it.
 - **Is an answer a restart if it follows damage, in a session that has documents but no answer or warning?** It's taken as that session's own, late as in a merged log. If it was a restart, the earlier edits are counted in the wrong unit.
 - **Should an emoji whose two surrogate halves come in separate edits be joined?** Each half stays U+FFFD, with a note, so a position between them isn't reported as inside a character.
@@ -22,11 +21,14 @@ SPEC.md is a brief, so these were decided without the owner.
 4. A warning is quoted from the version that it names, even if newer edits came first.
 5. Text that can't be rebuilt is never guessed at.
 6. No damage in the stream goes unreported, or hides the whole messages before or after it.
+7. Anything but whitespace that lies between messages is reported.
+8. Adding stray output between whole messages never changes a version's text or a warning's quote.
 
 ## Other rules
 - Messages are numbered from 1, and a damaged stretch counts as one. Reading goes on at the next `Content-Length`.
 - A message was cut off if a `Content-Length` line starts within the length that it gives, since JSON can't hold one.
-- Headers may be in any case and end in a bare LF. Whitespace between messages is skipped, and a line such as `name: value` just before a header is taken as part of it.
+- Headers may be in any case and end in a bare LF. Whitespace between messages is skipped. Before its `Content-Length` line, a header may have only `Content-Type` lines, and any other line there is damage. After it, any `name: value` line is passed over.
+- A damaged stretch is *stray output* if it ends with LF, and holds no `{`, no `}` and no `Content-Length` in any case. It's numbered and reported as a problem, but no rule takes it for an unreadable message: it casts no doubt on an edit, adds no note to a quote, and allows no restart.
 - If a JSON object repeats a name, its last value counts.
 - After an unreadable message, a document's next edit is trusted only if its version is the very next number, or if it sends the whole text. If the message is JSON that opens or edits that document, but lacks a field such as its version, only the whole text is trusted.
 - A helper that's initialized again starts a new session, with its own encoding and documents. So does an answer to `initialize` that comes after another answer, or after both a document and a warning, if its request may be an unreadable message. A second answer is otherwise ignored.

@@ -56,7 +56,7 @@ pub fn read(stream: [u8], forced: Encoding? = none) -> Conversation {
 
 spec fn reports_damage(found: [Finding], all: [Frame]) -> Bool {
   every index, frame in all {
-    if frame.content is :damaged(_) { has_problem(found, index + 1) }
+    if frame.content is :damaged(_, _) { has_problem(found, index + 1) }
   }
 }
 
@@ -66,13 +66,23 @@ spec fn has_problem(found: [Finding], message: Int) -> Bool {
 
 fn Conversation.add_frame(edit self, frame: Frame) {
   claim @message_count == old @message_count + 1 and (old @findings).is_prefix_of(@findings)
-  claim if frame.content is :damaged(_) or messages.parse failed _ {
-    has_problem(@findings, @message_count) and @last_unreadable == @message_count
+  claim if frame.content is :damaged(_, _) or messages.parse failed _ {
+    has_problem(@findings, @message_count)
+  }
+
+  claim if frame.content is :damaged(_, false) or messages.parse failed _ {
+    @last_unreadable == @message_count
+  }
+
+  // Stray output is numbered and reported, and leaves no other trace.
+  claim if frame.content is :damaged(_, true) {
+    identical(self, Conversation { ..old self, message_count: @message_count, findings: @findings })
   }
 
   @message_count += 1
   match frame.content {
-    :damaged(damage) => @add_unreadable(frame, damage.reason)
+    :damaged(damage, true) => @report_damage(frame, damage.reason)
+    :damaged(damage, false) => @add_unreadable(frame, damage.reason)
     :body(body) => {
       message = messages.parse(body) catch e {
         if e.edited is some(uri) { @skip_edit(uri) }
@@ -89,9 +99,13 @@ fn Conversation.add_frame(edit self, frame: Frame) {
 }
 
 fn Conversation.add_unreadable(edit self, frame: Frame, reason: Str) {
+  @report_damage(frame, reason)
+  @last_unreadable = @message_count
+}
+
+fn Conversation.report_damage(edit self, frame: Frame, reason: Str) {
   detail = "bytes {frame.start} to {frame.end} can't be read: {reason}"
   @findings.push(problem(@message_count, detail))
-  @last_unreadable = @message_count
 }
 
 fn Conversation.add(edit self, take message: Message) {

@@ -74,6 +74,13 @@ test "a second answer is ignored if no request for it can have been lost" {
   expect editor_units(first + ["?"] + first + [answer("utf-8")]) == [:utf32, :utf32]
 }
 
+test "stray output can't be a lost request, so it allows no restart" {
+  log = stream([initialize(["utf-8", "utf-32"]), answer("utf-32")])
+    + "[info] ready\n"
+    + stream([answer("utf-8")])
+  expect read(log).sessions.map(session => session.agreement().editor) == [:utf32]
+}
+
 test "positionEncoding wins over clangd's offsetEncoding" {
   both = "<'id':1,'result':<'capabilities':<'positionEncoding':'utf-32'>,'offsetEncoding':'utf-8'>>"
   expect editor_units([initialize(["utf-8", "utf-32"]), samples.sketch(both)]) == [:utf32]

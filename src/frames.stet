@@ -3,6 +3,8 @@
 
 const length_name = "content-length:"
 const hyphen_offset = 7  // in length_name
+const type_name = "content-type:"
+const braces = ascii_set("\{}")
 const blank = ascii_set(" \t\r\n")
 const padding = ascii_set(" \t\r")
 const digits = ascii_set("0123456789")
@@ -11,7 +13,8 @@ const name_characters = ascii_set_where(c => c is 'a'..='z' | 'A'..='Z' | '0'..=
 // A stretch of the stream, from `start` up to `end`.
 pub data Frame { start: Size, end: Size, content: Content }
 
-pub type Content = body([u8]) | damaged(Damage)
+// Stray output, such as a helper's log, is the damage that can't be what's left of a message.
+pub type Content = body([u8]) | damaged(Damage, is_stray: Bool)
 
 pub table Damage | reason: Str {
   no_header      | "there's no valid Content-Length header"
@@ -52,6 +55,7 @@ pub fn split(stream: [u8]) -> List<Frame> {
 fn read_frame(stream: [u8], start: Size) -> Frame {
   require start < stream.size
   claim result.start == start and start < result.end <= stream.size
+  claim if result.content is :body(_) { leads_to_length(stream, start) }
   claim every at in start..result.end {
     if is_whole_message(stream, at) { holds_message(result, stream, at) }
   }
@@ -70,7 +74,14 @@ fn read_frame(stream: [u8], start: Size) -> Frame {
 
 // Damage lasts until the first thing from `resume` on that looks like a header.
 fn damage(stream: [u8], start: Size, resume: Size, kind: Damage) -> Frame {
-  Frame { start, end: find_length_name(stream, resume), content: :damaged(kind) }
+  end = find_length_name(stream, resume)
+  Frame { start, end, content: :damaged(kind, is_stray_output(stream[start..end])) }
+}
+
+fn is_stray_output(stretch: [u8]) -> Bool {
+  stretch.ends_with("\n")
+    and stretch.find_in(braces) is none
+    and not stretch.lower_ascii().contains("content-length")
 }
 
 // True if a whole Content-Length line starts between the offsets, though it may end after them. In
@@ -102,7 +113,7 @@ fn has_length_field(stream: [u8], from: Size, to: Size) -> Bool {
 fn read_header(stream: [u8], start: Size) -> (Size, Int)? {
   require start <= stream.size
   claim if result is some((body_start, length)) {
-    start < body_start <= stream.size and length >= 0
+    start < body_start <= stream.size and length >= 0 and leads_to_length(stream, start)
   }
 
   claim if standard_header(stream, start) is not none { result is not none }
@@ -115,6 +126,10 @@ fn read_header(stream: [u8], start: Size) -> (Size, Int)? {
   var at = start, length: Int? = none
   loop {
     invariant start <= at <= stream.size and (at > start or length is none)
+    invariant if length is not none or leads_to_length(stream, at) {
+      leads_to_length(stream, start)
+    }
+
     invariant every earlier in start..at {
       if standard_header(stream, earlier) is some(header) {
         header_end(stream, at) == header.0 and length == header.1
@@ -129,6 +144,8 @@ fn read_header(stream: [u8], start: Size) -> (Size, Int)? {
       at = next_line
       length = value
     } else {
+      // A log line can look like any other field, so only Content-Type may lead a header.
+      if length is none and not stream[at..].starts_with_no_case_ascii(type_name) { return none }
       at = try skip_other_field(stream, at)
     }
   }
@@ -161,6 +178,7 @@ fn skip_other_field(stream: [u8], start: Size) -> Size? {
   require start <= stream.size
   claim if result is some(next_line) {
     start < next_line <= stream.size
+      and stream[start..].find('\n') == next_line - start - 1
       and every at in start..next_line { not names_length(stream, at) }
   }
 
@@ -175,7 +193,7 @@ fn skip_other_field(stream: [u8], start: Size) -> Size? {
     if names_length(stream[..end], at) { names_length(stream, at) }
   }
 
-  // A line with a length further along it is stray output that ran into a real header.
+  // A line with a length further along it is other output that ran into a real header.
   if find_length_name(stream[..end], start) < end { return none }
   end + 1
 }

@@ -5,7 +5,7 @@ import ./samples
 fn contents(stream: [u8]) -> List<Text> {
   split(stream).map(frame => match frame.content {
     :body(body) => body.utf8_lossy()
-    :damaged(damage) => "{damage.name} {frame.start}-{frame.end}"
+    :damaged(damage, _) => "{damage.name} {frame.start}-{frame.end}"
   })
 }
 
@@ -19,6 +19,14 @@ test "a length counts bytes" {
 test "other fields, other cases, bare LFs and blank lines between messages are accepted" {
   expect contents("Content-Type: a/b; charset=utf-8\r\n{good}") == ["ok"]
   expect contents("content-length:2\nContent-Type: a/b\n\nhi\n\n{good}\n") == ["hi", "ok"]
+}
+
+test "only Content-Type may come before the length, and any field may come after it" {
+  expect contents("content-type:a\nCONTENT-TYPE: b\r\n{good}") == ["ok"]
+  expect contents("Content-Length: 2\r\nDate: today\r\n\r\nok") == ["ok"]
+
+  lead = each("Date: today\r\n", "Content-Type: a\nDate: today\n", "Date: today\nContent-Type: a\n")
+  expect contents("{lead}{good}") == ["no_header 0-{lead.size}", "ok"]
 }
 
 test "a bad header is reported, and reading goes on at the next one" {
@@ -73,5 +81,5 @@ test "a stream that's cut anywhere keeps its whole messages, and reports the res
   size = each(0..3 * good.size)
   frames = split(good.repeat(3)[..size])
   expect frames.count(frame => frame.content is :body(_)) == size / good.size
-  expect frames.count(frame => frame.content is :damaged(_)) == Int(size % good.size > 0)
+  expect frames.count(frame => frame.content is :damaged(_, _)) == Int(size % good.size > 0)
 }

@@ -75,6 +75,8 @@ for junk in [
     b"Content-Length: x",
     b"a: Content-Length: 1\n",
     b"a: b\n",
+    b"Content-Type: a\n",
+    b"a: b\nContent-Length: x\n",
     b"Content-Length: 9999999999\n\n",
     b"Content-Length: 2000000\n\n",
     b"Content-Length: 2000000\n\n--- Content-Length: x",
