@@ -239,6 +239,54 @@ test "warnings are quoted from the version that they name" with scenarios {
   })
 }
 
+test "a warning may run to the largest number, which is printed as max" with scenarios {
+  largest = "1.7976931348623157e+308"
+  log = [
+    initialize([]),
+    answer("utf-16"),
+    did_open("a", 1, "teh cat\nnext"),
+    publish("a", 1, ["0:4-0:{largest}", "1:0-18446744073709551615:0", "0:{largest}-0:3"]),
+  ]
+
+  with_log(log, () => {
+    expect run_command("warnings log") == CommandResult {
+      exit_code: 1,
+      stdout: lines([
+        "session from message 1: columns count UTF-16 units, as the two sides agreed",
+        "",
+        "message 4: a, version 1 (from message 3)",
+        "  warning at 0:4-0:max: look",
+        `    covers "cat"`,
+        "    | teh cat",
+        "    |     ^^^",
+        "    note: range 0:4-0:max passes the end of a line or of the document, and stops there",
+        "  warning at 1:0-max:0: look",
+        `    covers "next"`,
+        "    | next",
+        "    | ^^^^",
+        "    note: range 1:0-max:0 passes the end of a line or of the document, and stops there",
+        "  warning at 0:max-0:3: look",
+        "    not quoted: range 0:max-0:3 ends before it starts",
+        "",
+        "quoted 2 of 3 warnings",
+      ]),
+    }
+  })
+}
+
+test "an edit may run to the largest integer" with scenarios {
+  log = [
+    initialize([]),
+    answer("utf-16"),
+    did_open("file:///c%3A/x/a.txt", 1, "teh cat\nnext"),
+    did_change("file:///c%3A/x/a.txt", 2, [part("0:4-0:9223372036854775807", "dog")]),
+  ]
+
+  with_log(log, () => {
+    expect run_command("show log c:/x/a.txt") == CommandResult { stdout: "teh dog\nnext" }
+  })
+}
+
 test "a warning that can't be quoted is reported by both listings" with scenarios {
   log = [
     initialize([]),
