@@ -17,17 +17,27 @@ pub table Unit | label: Str {
   characters   | "utf-32"
 }
 
-pub type Line = Int where 0 <= it <= 3
-pub type Column = Int where 0 <= it <= 9
-pub type Point = (Line, Column)
+// The last line and the last column stand for a huge number, which is past every end.
+const huge_line = 4
+const huge_column = 10
+const huge = Int.max_value()
+
+pub type Line = Int where 0 <= it <= huge_line
+pub type Column = Int where 0 <= it <= huge_column
+type Point = (Int, Int)
 pub type Edit = all(List<Letter>) | between(Ends, List<Letter>)
 
 // Most ranges are put in order, or few documents would stay known for long.
-pub data Ends { a: Point, b: Point, order: Order }
+pub data Ends { a: (Line, Column), b: (Line, Column), order: Order }
 pub type Order = Int where 0 <= it <= 3
 
 fn Ends.points(self) -> (Point, Point) {
-  if @order == 3 { (max(@a, @b), min(@a, @b)) } else { (min(@a, @b), max(@a, @b)) }
+  (a, b) = (to_point(@a.0, @a.1), to_point(@b.0, @b.1))
+  if @order == 3 { (max(a, b), min(a, b)) } else { (min(a, b), max(a, b)) }
+}
+
+fn to_point(line: Line, column: Column) -> Point {
+  (if line == huge_line { huge } else { line }, if column == huge_column { huge } else { column })
 }
 
 // Returns how many letters come before a point, or none if it's inside one.
@@ -81,7 +91,11 @@ pub fn spell(letters: [Letter]) -> Text { letters.map(letter => letter.text).joi
 
 pub fn Ends.range(self) -> Text {
   (start, end) = @points()
-  "{start.0}:{start.1}-{end.0}:{end.1}"
+
+  // All huge numbers are equal, so it mustn't matter that the start's is written larger.
+  from = "{start.0}:{start.1}".replace("{huge}", "1.7976931348623157e+308")
+  to = "{end.0}:{end.1}".replace("{huge}", "10000000000000000")
+  "{from}-{to}"
 }
 
 pub fn Edit.json(self) -> Text {
