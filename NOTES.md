@@ -11,7 +11,7 @@ SPEC.md is a brief, so these were decided without the owner.
 - **Should a second answer be kept for an `initialize` that follows it, as after a restart in a merged log?** It's ignored, so the new session assumes UTF-16 and says so. Keeping it would give a repeated answer to a helper that never sent it.
 - **Is an answer a restart if it follows damage, in a session that has documents but no answer or warning?** It's taken as that session's own, late as in a merged log. If it was a restart, the earlier edits are counted in the wrong unit.
 - **Should an emoji whose two surrogate halves come in separate edits be joined?** Each half stays U+FFFD, with a note, so a position between them isn't reported as inside a character.
-- **How much of what's outside the protocol should be read?** A column of `Number.MAX_VALUE` makes its warning unreadable, and leaves it out of the closing count. An `offsetEncoding` offer that's a string makes `initialize` unreadable. A helper's `file:/a` doesn't match `file:///a`. Each is reported, and none is interpreted.
+- **How much of what's outside the protocol should be read?** An `offsetEncoding` offer that's a string makes `initialize` unreadable. A helper's `file:/a` doesn't match `file:///a`. Each is reported, and none is interpreted.
 - **Should notebook cells be replayed, or the text in a `didSave` be used?** Neither is. A cell's warning says that the editor never opened it, and a save doesn't make an unknown text known.
 
 ## Rules that must always hold
@@ -36,6 +36,7 @@ SPEC.md is a brief, so these were decided without the owner.
 - clangd's `offsetEncoding` counts as an offer or a choice, though `positionEncoding` wins. If the editor's offer is missing, the helper's choice is believed. If the choice is missing or unknown, UTF-16 is assumed, and the output says so.
 - Lines end with LF, CR LF or CR. A character is a code point, so a position may come between a letter and its combining accent.
 - A position past the end of its line or document means that end, as the protocol says, and `warnings` notes it. A range that runs backwards is refused, and `rangeLength` is ignored.
+- A line or column of 10^16 or more lies past every end, in a warning or an edit, however the number is written. All such numbers are equal, and are printed as `max`. A smaller one has to be a plain integer, and not negative. An integer of 2^53 or more may be in quotes, as JavaScript sends it.
 - Half of a surrogate pair in a document becomes U+FFFD, which is as wide in every unit, and gets a note.
 - Every diagnostic counts as a warning, whatever its severity, and whether it was published or asked for. One that names no version and answers `textDocument/diagnostic`, whole or in parts, is about the text at the time of the request. In a workspace's answer, it's about the text when it arrived. An answer of "unchanged" isn't listed again.
 - Warnings are listed by document and then by version. Those that have no version in the stream come last.

@@ -1,4 +1,5 @@
 // Reads a message's JSON, and keeps what bears on documents and their warnings.
+import decimal
 import json { Node }
 import ./agreement { Answer }
 import ./drafts { Change }
@@ -7,6 +8,10 @@ import ./reports { Severity, Warning }
 
 // Editors read JSON that repeats a name or is nested very deep, so this does too.
 const any_json = json.Options { allow_duplicates: true, keep_deeper_raw: true }
+
+// A line or column of 10^16 or more lies past every end.
+const huge_power = 16
+const least_huge = 10.pow(huge_power)
 
 pub type Message =
   | initialize(offered: List<Text>)
@@ -141,9 +146,31 @@ fn parse_range(range: Node) -> Range {
 
 fn parse_position(position: Node) -> Position {
   Position {
-    line: position.at("line").int(0, Size.largest()),
-    column: position.at("character").int(0, Size.largest()),
+    line: parse_coordinate(position.at("line")),
+    column: parse_coordinate(position.at("character")),
   }
+}
+
+fn parse_coordinate(node: Node) -> Size {
+  // Nearly every number is ordinary, and this way is much quicker.
+  if node.as_int() is some(number) and 0 <= number < least_huge { return number }
+  if is_huge(node) { positions.past_every_end } else { node.int(0, Size.largest()) }
+}
+
+// Goes by the digits, since a float would round some smaller numbers up, and can't hold the
+// largest.
+fn is_huge(node: Node) -> Bool {
+  text = match node.value() {
+    :number(text) => text
+
+    // `int` reads a large integer in quotes, as JavaScript sends it, so that's a number here too.
+    :text(text) if text.bytes.all(byte => byte.is_digit()) and not text.starts_with("0") => text
+    else => return false
+  }
+
+  number = decimal.split(text) else return false
+  (digits, scale) = number.significant()
+  not number.is_negative and not digits.is_empty() and digits.size + scale > huge_power
 }
 
 fn parse_batch(take uri: Text?, holder: Node, list_name: Str) -> Batch {

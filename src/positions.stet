@@ -2,13 +2,20 @@
 import ./buffer { Buffer, is_line_end, is_within_line }
 import ./columns { Encoding }
 
+// Stands for every line or column that's too large to mean anything but "to the end".
+pub const past_every_end: Size = Size.largest()
+
 // Both count from 0.
 pub data Position { line: Size, column: Size }
 
 pub data Range { start: Position, end: Position }
 
 pub Position is Shown {
-  fn text(self) -> Text { "{@line}:{@column}" }
+  fn text(self) -> Text { "{coordinate_text(@line)}:{coordinate_text(@column)}" }
+}
+
+fn coordinate_text(number: Size) -> Text {
+  if number == past_every_end { "max" } else { "{number}" }
 }
 
 pub Range is Shown {
