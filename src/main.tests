@@ -239,13 +239,14 @@ test "warnings are quoted from the version that they name" with scenarios {
   })
 }
 
-test "a warning may run to the largest number, which is printed as max" with scenarios {
+test "a warning may run to max, and one that can't be read is in the total" with scenarios {
   largest = "1.7976931348623157e+308"
+  ranges = ["0:4-0:{largest}", "1:0-18446744073709551615:0", "0:{largest}-0:3", "0:0-0:3"]
   log = [
     initialize([]),
     answer("utf-16"),
     did_open("a", 1, "teh cat\nnext"),
-    publish("a", 1, ["0:4-0:{largest}", "1:0-18446744073709551615:0", "0:{largest}-0:3"]),
+    publish("a", 1, ranges).replace(`,"message":"look"}]`, "}]"),  // The last has no message.
   ]
 
   with_log(log, () => {
@@ -268,7 +269,8 @@ test "a warning may run to the largest number, which is printed as max" with sce
         "  warning at 0:max-0:3: look",
         "    not quoted: range 0:max-0:3 ends before it starts",
         "",
-        "quoted 2 of 3 warnings",
+        `problem in message 4: a warning can't be read: "params.diagnostics[3].message": is needed`,
+        "quoted 2 of 4 warnings",
       ]),
     }
   })
