@@ -1,0 +1,62 @@
+// Sends warnings in every way that a helper can, and counts them.
+import ./conversation
+import ./samples { answer, ask, did_open, initialize, sketch, stream }
+import ./warnings
+
+type Item = sound | backwards | no_message | no_range | not_an_object
+
+fn Item.json(self) -> Text {
+  sound = samples.warnings(["0:0-0:1"]).trim_prefix("[").trim_suffix("]")
+  match self {
+    :sound => sound
+    :backwards => sound.replace("'line':0,'character':0", "'line':1,'character':0")
+    :no_message => sound.replace("'message'", "'was'")
+    :no_range => sound.replace("'range'", "'was'")
+    :not_an_object => "null"
+  }
+}
+
+type Route =
+  | published
+  | never_opened
+  | answered
+  | in_part
+  | never_asked
+  | related
+  | workspace
+  | unreadable
+
+fn Route.body(self, items: [Item]) -> Text {
+  list = "[{items.map(item => item.json()).join(",")}]"
+  report = "<'kind':'full','uri':'a','items':{list}>"
+  publish = "'method':'textDocument/publishDiagnostics'"
+  sketch(match self {
+    :published => "<{publish},'params':<'uri':'a','diagnostics':{list}>>"
+    :never_opened => "<{publish},'params':<'uri':'b','diagnostics':{list}>>"
+    :answered => "<'id':7,'result':{report}>"
+    :in_part => "<'method':'$/progress','params':<'token':8,'value':{report}>>"
+    :never_asked => "<'id':9,'result':{report}>"
+    :related => "<'id':7,'result':<'kind':'unchanged','relatedDocuments':<'a':{report}>>>"
+    :workspace => "<'id':9,'result':<'items':[{report}]>>"
+    :unreadable => "<'id':9,'result':<'items':[{report},<'kind':'full'>]>>"
+  })
+}
+
+test "the closing total counts each warning in the readable messages once" (
+  sessions: List<List<(Route, List<Item>)>>,
+) {
+  var bodies = List<Text>(), total = 0, quoted = 0
+  for sent in sessions {
+    bodies.extend([initialize([]), answer("utf-16"), did_open("a", 1, "x"), ask("7", "a", "8")])
+    for (route, items) in sent {
+      bodies.push(route.body(items))
+      if route is :unreadable { continue }
+      total += items.size
+      if route is not :never_opened | :never_asked { quoted += items.count(item => item is :sound) }
+    }
+  }
+
+  var last = ""
+  _ = warnings.print(conversation.read(stream(bodies)), false, line => last = line)
+  expect last == "quoted {quoted} of {total.with_noun("warning", "warnings")}"
+}
