@@ -23,6 +23,7 @@ SPEC.md is a brief, so these were decided without the owner.
 6. No damage in the stream goes unreported, or hides the whole messages before or after it.
 7. Anything but whitespace that lies between messages is reported.
 8. Adding stray output between whole messages never changes a version's text or a warning's quote.
+9. The closing total counts each warning in the readable messages once, even one that can't be read or whose request is missing.
 
 ## Other rules
 - Messages are numbered from 1, and a damaged stretch counts as one. Reading goes on at the next `Content-Length`.

@@ -37,6 +37,7 @@ pub fn Session.heading(self) -> Text { "session from message {@first_message}: {
 
 pub data Conversation {
   message_count: Size = 0,
+  warning_count: Size = 0,  // includes those that can't be read, or whose request is missing
   sessions: List<Session> = [Session { first_message: 1 }],
   findings: List<Finding> = [],
   last_unreadable: Size? = none,
@@ -149,6 +150,7 @@ fn Conversation.skip_edit(edit self, uri: Str) {
 fn Conversation.add_batch(edit self, answers: Handle?, take batch: Batch) {
   message = @message_count
   Batch { uri: named, version, warnings, unreadable } = take batch
+  @warning_count += warnings.size + unreadable.size
   for reason in unreadable { @findings.push(problem(message, reason)) }
   if warnings.is_empty() { return }
 

@@ -44,7 +44,7 @@ pub fn print<E>(conversation: Conversation, compare: Bool, print_line: fn(Str) f
       }
   }
 
-  var found = conversation.findings, total = 0, quoted = 0
+  var found = conversation.findings, quoted = 0
   for session in conversation.sessions {
     print_line(session.heading())
     encoding = session.agreement().helper
@@ -52,7 +52,6 @@ pub fn print<E>(conversation: Conversation, compare: Bool, print_line: fn(Str) f
       print_heading(placed, print_line)
       for warning in placed.report.warnings {
         print_warning(warning, print_line)
-        total += 1
         if print_quote(placed.source, warning.range, encoding, print_line) { quoted += 1 }
         if compare and placed.source is :text(buffer) {
           print_other_readings(buffer, warning.range, encoding, print_line)
@@ -63,6 +62,7 @@ pub fn print<E>(conversation: Conversation, compare: Bool, print_line: fn(Str) f
 
   print_line("")
   is_sound = findings.print(found, print_line)
+  total = conversation.warning_count
   print_line("quoted {quoted} of {total.with_noun("warning", "warnings")}")
   is_sound and quoted == total
 }
