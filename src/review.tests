@@ -124,6 +124,15 @@ test "warnings that the editor asked for are about the text as it was then" {
   ]
 }
 
+test "a related document that's named twice has only its last report" {
+  log = [did_open("a", 1, "one"), did_open("b", 1, "bee")]
+  (last, expected) =
+    each((full_report(",'version':1"), "3: one, 3: bee"), ("<'kind':'unchanged'>", "3: bee"))
+  related = "<'a':{full_report()},'b':{full_report(",'version':1")},'a':{last}>"
+  body = sketch("<'id':7,'result':<'kind':'unchanged','relatedDocuments':{related}>>")
+  expect placements(log[..] + [body]).join(", ") == expected
+}
+
 test "a workspace's warnings name their versions, in an answer or a part of one" {
   items = "<'items':[{full_report(",'uri':'a','version':1")}]>"
   body = each("<'id':3,'result':{items}>", "<'method':'$/progress','params':<'value':{items}>>")
