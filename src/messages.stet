@@ -94,10 +94,11 @@ fn parse_response(response: Node) -> Message {
 fn parse_pulled(take handle: Handle, answer: Node) -> Message {
   var batches = List<Batch>()
   if is_full_report(answer) { batches.push(parse_batch(none, answer, "items")) }
-  for related in answer.at("relatedDocuments").as_object() else json.no_members {
-    if is_full_report(related.value) {
-      batches.push(parse_batch(related.name, related.value, "items"))
-    }
+
+  // The Map keeps just the last value of a name that's repeated.
+  related = answer.at("relatedDocuments").as_object() else json.no_members
+  for uri, report in Map.of(related.list(), member => (member.name, member.value)) {
+    if is_full_report(report) { batches.push(parse_batch(uri, report, "items")) }
   }
 
   if not batches.is_empty() { return :warned(handle, batches) }
