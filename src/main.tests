@@ -276,7 +276,8 @@ test "a warning may run to max, and one that can't be read is in the total" with
   })
 }
 
-test "an edit may run to the largest integer" with scenarios {
+test "an edit may run to the largest integer, and show takes a drive in either case"
+    with scenarios {
   log = [
     initialize([]),
     answer("utf-16"),
@@ -285,7 +286,33 @@ test "an edit may run to the largest integer" with scenarios {
   ]
 
   with_log(log, () => {
-    expect run_command("show log c:/x/a.txt") == CommandResult { stdout: "teh dog\nnext" }
+    expect run_command("show log {each("c", "C")}:/x/a.txt")
+      == CommandResult { stdout: "teh dog\nnext" }
+  })
+}
+
+test "a warning on file:/a.txt is about file:///a.txt" with scenarios {
+  log = [
+    initialize([]),
+    answer("utf-16"),
+    did_open("file:///a.txt", 1, "teh cat"),
+    publish("file:/a.txt", 1, ["0:0-0:3"]),
+  ]
+
+  with_log(log, () => {
+    expect run_command("warnings log") == CommandResult {
+      stdout: lines([
+        "session from message 1: columns count UTF-16 units, as the two sides agreed",
+        "",
+        "message 4: file:/a.txt, version 1 (from message 3)",
+        "  warning at 0:0-0:3: look",
+        `    covers "teh"`,
+        "    | teh cat",
+        "    | ^^^",
+        "",
+        "quoted 1 of 1 warning",
+      ]),
+    }
   })
 }
 
