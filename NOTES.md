@@ -11,7 +11,7 @@ SPEC.md is a brief, so these were decided without the owner.
 - **Should a second answer be kept for an `initialize` that follows it, as after a restart in a merged log?** It's ignored, so the new session assumes UTF-16 and says so. Keeping it would give a repeated answer to a helper that never sent it.
 - **Is an answer a restart if it follows damage, in a session that has documents but no answer or warning?** It's taken as that session's own, late as in a merged log. If it was a restart, the earlier edits are counted in the wrong unit.
 - **Should an emoji whose two surrogate halves come in separate edits be joined?** Each half stays U+FFFD, with a note, so a position between them isn't reported as inside a character.
-- **How much of what's outside the protocol should be read?** An `offsetEncoding` offer that's a string makes `initialize` unreadable. A helper's `file:/a` doesn't match `file:///a`. Each is reported, and none is interpreted.
+- **How much of what's outside the protocol should be read?** An `offsetEncoding` offer that's a string makes `initialize` unreadable. That's reported, and not interpreted.
 - **Should notebook cells be replayed, or the text in a `didSave` be used?** Neither is. A cell's warning says that the editor never opened it, and a save doesn't make an unknown text known.
 
 ## Rules that must always hold
@@ -42,6 +42,6 @@ SPEC.md is a brief, so these were decided without the owner.
 - Every diagnostic counts as a warning, whatever its severity, and whether it was published or asked for. One that names no version and answers `textDocument/diagnostic`, whole or in parts, is about the text at the time of the request. In a workspace's answer, it's about the text when it arrived. An answer of "unchanged" isn't listed again.
 - Warnings are listed by document and then by version. Those that have no version in the stream come last.
 - A warning may come before the version that it names, and an answer before its `initialize`, as they can in a merged log.
-- The helper may write a URI with other percent escapes, or its drive letter in another case. If the editor used several such spellings, each is a document of its own. A warning then goes to the one that it spells exactly, with a note that names the others.
+- The helper or the user may write a URI with other percent escapes, with its drive letter in another case, or as `file:/a` for `file:///a`, and the other way round. A path that's given to `show` may have its drive letter in either case too. If the editor used several such spellings, each is a document of its own. A warning then goes to the one that it spells exactly, with a note that names the others.
 - Only the stream is read, so a warning on a file that the editor never opened can't be quoted. That includes notebook cells, whose messages aren't replayed.
 - `show` prints a document's exact bytes, and puts any trouble with the stream on standard error. All other output escapes control characters.
