@@ -368,6 +368,30 @@ test "without an agreement, each side's positions are counted its own way" with 
   })
 }
 
+test "without an agreement, the summary counts a warning's columns the helper's way"
+    with scenarios {
+  log = [
+    initialize(["utf-16"]),
+    answer("utf-8"),
+    did_open("file:///a.txt", 1, "é teh"),
+    publish("file:///a.txt", 1, ["0:1-0:3"]),
+  ]
+
+  with_log(log, () => {
+    expect run_command("summary log") == CommandResult {
+      exit_code: 1,
+      stdout: lines([
+        "4 messages",
+        "session from message 1: columns count UTF-16 units in edits but bytes in warnings, since the editor didn't offer the helper's choice",
+        "  file:///a.txt",
+        "    from message 3: version 1",
+        `problem in message 2: the two sides didn't agree on the encoding "utf-8"`,
+        `problem in message 4: a warning on file:///a.txt can't be quoted: position 0:1 is inside the character "é"`,
+      ]),
+    }
+  })
+}
+
 test "--compare shows the other units only where they differ" with scenarios {
   log = [
     initialize([]),

@@ -249,6 +249,14 @@ fn read_outcomes(lines: [Text]) -> Map<Int, Outcome> {
   outcomes
 }
 
+// Returns the messages in which `summary` reports a warning that can't be quoted.
+fn read_unquotable(lines: [Text]) -> List<Int> {
+  lines.filter_map(line => {
+    (number, rest) = (try line.strip_prefix("problem in message ")).cut_text(": a warning on ")
+    if rest is none { none } else { number.to_int() }
+  })
+}
+
 test "every warning, version and verdict matches the model" (seed: u64) {
   var rng = random.new(seed), lines = List<Text>()
   recorder = record(edit rng)
@@ -259,7 +267,12 @@ test "every warning, version and verdict matches the model" (seed: u64) {
   is_sound = not recorder.has_problem and expected.all((_, outcome) => outcome.quote is not none)
   expect warnings.print(replayed, false, line => lines.push(line)) == is_sound
   expect read_outcomes(lines) == expected
-  expect summary.print(replayed, _ => {}) == is_sound
+
+  var summarized = List<Text>()
+  expect summary.print(replayed, line => summarized.push(line)) == is_sound
+  expect read_unquotable(summarized) == recorder.remarks
+    .map(remark => remark.message)
+    .filter(number => expected[number].quote is none)
 
   for snapshot in recorder.snapshots {
     Snapshot { file, version, message, .. } = snapshot

@@ -14,6 +14,13 @@ pub fn print<E>(conversation: Conversation, print_line: fn(Str) fails E) -> Bool
     every finding in conversation.findings { finding.level is :note }
   }
 
+  // A warning is checked against the text that it's about, with columns counted the helper's way.
+  claim before check_warnings(placed, encoding) {
+    any session in conversation.sessions {
+      placed.is_right(session) and encoding == session.agreement().helper
+    }
+  }
+
   print_line(conversation.message_count.with_noun("message", "messages"))
   var found = conversation.findings
   for session in conversation.sessions {
