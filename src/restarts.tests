@@ -4,8 +4,9 @@ import ./model { Unit }
 import ./review
 import ./samples { answer, did_open, initialize, publish, stream }
 
-// `overlaps` is true if the previous helper warns once more before this one answers.
-type Start = whole(overlaps: Bool) | request_lost(overlaps: Bool) | answer_lost
+// `overlaps` is true if the previous helper warns once more before this one answers. If the answer
+// is late, this run's document and a warning on it come first.
+type Start = whole(overlaps: Bool) | request_lost(overlaps: Bool) | answer_lost | answer_late
 
 test "each warning has its own run's text, and its own run's unit or else the default" (
   runs: List<(Start, Unit)>,
@@ -19,11 +20,15 @@ test "each warning has its own run's text, and its own run's unit or else the de
       expected[bodies.size] = reading
     }
 
-    bodies.push(if start is :answer_lost { "?" } else { answer(unit.label) })
+    if start is not :answer_late {
+      bodies.push(if start is :answer_lost { "?" } else { answer(unit.label) })
+    }
+
     bodies.extend([did_open("a", 1, "run {index}"), warning])
     own = "run {index} in {if start is :answer_lost { "utf-16" } else { unit.label }}"
     expected[bodies.size] = own
     previous = own
+    if start is :answer_late { bodies.push(answer(unit.label)) }
   }
 
   var readings = Map<Int, Text>()

@@ -205,6 +205,12 @@ test "a helper's last warning may come after the editor has asked the next one t
   expect placements(start[..] + restart) == ["5: old"]
 }
 
+test "a warning before a restart's answer is the new session's, once that has a document" {
+  start = [initialize([]), answer("utf-16"), did_open("a", 1, "old")]
+  restart = [initialize([]), did_open("a", 1, "new"), warn("a", 1), answer("utf-16")]
+  expect placements(start[..] + restart) == ["6: new"]
+}
+
 test "a new helper's early warning with no version isn't given to the one before it" {
   log = [did_open("a", 1, "old"), initialize([]), warn("a", none), answer("utf-16")]
   expect placements(log) == ["3: the editor never opened this document"]
