@@ -42,6 +42,6 @@ SPEC.md is a brief, so these were decided without the owner.
 - Every diagnostic counts as a warning, whatever its severity, and whether it was published or asked for. One that names no version and answers `textDocument/diagnostic`, whole or in parts, is about the text at the time of the request. In a workspace's answer, it's about the text when it arrived. An answer of "unchanged" isn't listed again.
 - Warnings are listed by document and then by version. Those that have no version in the stream come last.
 - A warning may come before the version that it names, and an answer before its `initialize`, as they can in a merged log.
-- The helper or the user may write a URI with other percent escapes, with its drive letter in another case, or as `file:/a` for `file:///a`, and the other way round. A path that's given to `show` may have its drive letter in either case too. If the editor used several such spellings, each is a document of its own. A warning then goes to the one that it spells exactly, with a note that names the others.
+- The helper or the user may write a URI with other percent escapes, with its drive letter in another case, or as `file:/a` for `file:///a`, and the other way round. A path that's given to `show` may have its drive letter in either case too. If the editor used several such spellings, each is a document of its own. A warning then goes to the one that it spells exactly, with a note that names the others, and `show` takes an exact URI over any other spelling.
 - Only the stream is read, so a warning on a file that the editor never opened can't be quoted. That includes notebook cells, whose messages aren't replayed.
 - `show` prints a document's exact bytes, and puts any trouble with the stream on standard error. All other output escapes control characters.

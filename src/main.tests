@@ -206,6 +206,24 @@ test "show doesn't choose among several documents or versions" with scenarios {
   })
 }
 
+test "show takes an exact URI over the other spellings of it" with scenarios {
+  log = [
+    initialize([]),
+    answer("utf-16"),
+    did_open("file:///c%3A/a.txt", 1, "one"),
+    did_open("file:///C:/a.txt", 1, "two"),
+  ]
+
+  with_log(log, () => {
+    expect run_command("show log file:///c%3A/a.txt") == CommandResult { stdout: "one" }
+    expect run_command("show log file:///C:/a.txt") == CommandResult { stdout: "two" }
+    expect run_command("show log file:/C:/a.txt") == CommandResult {
+      exit_code: 2,
+      stderr: "replay: file:/C:/a.txt could be any of file:///c%3A/a.txt, file:///C:/a.txt\n",
+    }
+  })
+}
+
 test "warnings are quoted from the version that they name" with scenarios {
   log = [
     initialize([]),

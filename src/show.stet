@@ -78,6 +78,11 @@ fn Request.wanted(self) -> Text {
 }
 
 fn find_uri(conversation: Conversation, name: Str) -> Text {
+  // A document can always be named by its exact URI, whatever else that name could mean.
+  claim if conversation.sessions.any(session => session.documents.has(name)) {
+    succeeds and result == name
+  }
+
   var matches = Set<Text>()
   for session in conversation.sessions {
     for uri, _ in session.documents {
