@@ -1,18 +1,7 @@
 # Notes
 
 ## Open questions
-SPEC.md is a brief, so these were decided without the owner.
-- **Which protocol is it?** Taken to be the Language Server Protocol 3.17, with both directions saved in one stream.
-- **What becomes of a document after an edit that falls inside a character?** Any text would be a guess. So that version is unknown, as are those built on it, until the editor sends the whole text again.
-- **What if the helper chooses a unit that the editor never offered?** That's reported. Edits are then counted in UTF-16 units, the protocol's default, and warnings in the helper's unit.
-- **Which version does a warning mean if it names none, or names a number that was used twice?** The newest that fits when it arrived, and the output says that this was assumed.
-- **What if the unreadable message was a reopening?** The stream can't tell. A later warning that names an old version's number is quoted from that old version, with a note that the unreadable message may be the one that's meant.
-- **Should an edit be trusted because its version is the very next number?** It is. That gives a wrong text, with only the damage reported, if what was lost was a reopening with no readable close, or an edit that shares that number. Trusting none would lose every open document at any damage. A message that's missing without a trace is never noticed, since versions may leap.
-- **Should a second answer be kept for an `initialize` that follows it, as after a restart in a merged log?** It's ignored, so the new session assumes UTF-16 and says so. Keeping it would give a repeated answer to a helper that never sent it.
-- **Is an answer a restart if it follows damage, in a session that has documents but no answer or warning?** It's taken as that session's own, late as in a merged log. If it was a restart, the earlier edits are counted in the wrong unit.
-- **Should an emoji whose two surrogate halves come in separate edits be joined?** Each half stays U+FFFD, with a note, so a position between them isn't reported as inside a character.
-- **How much of what's outside the protocol should be read?** An `offsetEncoding` offer that's a string makes `initialize` unreadable. That's reported, and not interpreted.
-- **Should notebook cells be replayed, or the text in a `didSave` be used?** Neither is. A cell's warning says that the editor never opened it, and a save doesn't make an unknown text known.
+- **Should a damaged stretch stop before the next header's `Content-Type` lines?** It doesn't, since reading goes on at the next `Content-Length`. So the bytes that are reported include those lines, and any spaces before the header. If that puts a brace in the stretch, or a space at its end, a log line isn't stray output and casts doubt as other damage does.
 
 ## Rules that must always hold
 1. Columns are counted in the unit that the two sides agreed on.
@@ -26,19 +15,25 @@ SPEC.md is a brief, so these were decided without the owner.
 9. The closing total counts each warning in the readable messages once, even one that can't be read or whose request is missing.
 
 ## Other rules
+- The protocol is the Language Server Protocol 3.17.
 - Messages are numbered from 1, and a damaged stretch counts as one. Reading goes on at the next `Content-Length`.
 - A message was cut off if a `Content-Length` line starts within the length that it gives, since JSON can't hold one.
 - Headers may be in any case and end in a bare LF. Whitespace between messages is skipped. Before its `Content-Length` line, a header may have only `Content-Type` lines, and any other line there is damage. After it, any `name: value` line is passed over.
 - A damaged stretch is *stray output* if it ends with LF, and holds no `{`, no `}` and no `Content-Length` in any case. It's numbered and reported as a problem, but no rule takes it for an unreadable message: it casts no doubt on an edit, adds no note to a quote, and allows no restart.
 - If a JSON object repeats a name, its last value counts.
-- After an unreadable message, a document's next edit is trusted only if its version is the very next number, or if it sends the whole text. If the message is JSON that opens or edits that document, but lacks a field such as its version, only the whole text is trusted.
-- A helper that's initialized again starts a new session, with its own encoding and documents. So does an answer to `initialize` that comes after another answer, or after both a document and a warning, if its request may be an unreadable message. A second answer is otherwise ignored.
+- After an unreadable message, a document's next edit is trusted only if its version is the very next number, or if it sends the whole text. If the message is JSON that opens or edits that document, but lacks a field such as its version, only the whole text is trusted. A message that's missing without a trace is never noticed, since versions may leap.
+- After an edit that falls inside a character, that version is unknown, as are those built on it, until the editor sends the whole text again. The text in a `didSave` isn't used.
+- A warning that names no version, or a number that was used twice, means the newest that fits when it arrived, and the output says that this was assumed.
+- If an unreadable message was a reopening, a later warning that names an old version's number is quoted from that old version, with a note that the unreadable message may be the one that's meant.
+- A helper that's initialized again starts a new session, with its own encoding and documents. So does an answer to `initialize` that comes after another answer, or after both a document and a warning, if its request may be an unreadable message. A second answer is otherwise ignored, even if an `initialize` follows it, as after a restart in a merged log. That new session assumes UTF-16, and says so.
+- An answer that follows damage, in a session that has documents but no answer or warning, is that session's own. If it was really a restart, the earlier edits are counted in the wrong unit.
 - A warning that names a version, and comes between a restart's request and its answer, is the earlier helper's, unless a document was opened by then.
-- clangd's `offsetEncoding` counts as an offer or a choice, though `positionEncoding` wins. If the editor's offer is missing, the helper's choice is believed. If the choice is missing or unknown, UTF-16 is assumed, and the output says so.
+- If the helper chooses a unit that the editor never offered, that's reported. Edits are then counted in UTF-16 units, and warnings in the helper's unit.
+- clangd's `offsetEncoding` counts as an offer or a choice, though `positionEncoding` wins. As an offer it has to be a list, and a string there makes `initialize` unreadable. If the editor's offer is missing, the helper's choice is believed. If the choice is missing or unknown, UTF-16 is assumed, and the output says so.
 - Lines end with LF, CR LF or CR. A character is a code point, so a position may come between a letter and its combining accent.
 - A position past the end of its line or document means that end, as the protocol says, and `warnings` notes it. A range that runs backwards is refused, and `rangeLength` is ignored.
 - A line or column of 10^16 or more lies past every end, in a warning or an edit, however the number is written. All such numbers are equal, and are printed as `max`. A smaller one has to be a plain integer, and not negative. An integer of 2^53 or more may be in quotes, as JavaScript sends it.
-- Half of a surrogate pair in a document becomes U+FFFD, which is as wide in every unit, and gets a note.
+- Half of a surrogate pair in a document becomes U+FFFD, which is as wide in every unit, and gets a note. Two halves that come in separate edits aren't joined, so a position between them isn't inside a character.
 - Every diagnostic counts as a warning, whatever its severity, and whether it was published or asked for. One that names no version and answers `textDocument/diagnostic`, whole or in parts, is about the text at the time of the request. In a workspace's answer, it's about the text when it arrived. An answer of "unchanged" isn't listed again.
 - Warnings are listed by document and then by version. Those that have no version in the stream come last.
 - A warning may come before the version that it names, and an answer before its `initialize`, as they can in a merged log.
