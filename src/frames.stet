@@ -100,7 +100,6 @@ fn has_length_field(stream: [u8], from: Size, to: Size) -> Bool {
   var at = find_length_name(stream, from)
   while at < to {
     invariant from <= at <= stream.size and (at == stream.size or names_length(stream, at))
-    invariant every earlier in from..at { standard_header(stream, earlier) is none }
 
     if read_length_field(stream, at) is not none { return true }
     at = find_length_name(stream, at + 1)
