@@ -39,6 +39,13 @@ pub fn print<E>(conversation: Conversation, print_line: fn(Str) fails E) -> Bool
 }
 
 fn check_warnings(placed: Placed, encoding: Encoding) -> List<Finding> {
+  // There's a problem exactly when the text is missing, or a warning's range is refused in it.
+  claim every finding in result { finding.level is :problem }
+  claim result.is_empty()
+    == (placed.source is :text(buffer) and every warning in placed.report.warnings {
+      not positions.is_refused(buffer, warning.range, encoding)
+    })
+
   report = placed.report
   reasons: List<Text> = match placed.source {
     :missing(reason) => [reason]
