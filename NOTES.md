@@ -1,7 +1,8 @@
 # Notes
 
 ## Open questions
-- **Should a damaged stretch stop before the next header's `Content-Type` lines?** It doesn't, since reading goes on at the next `Content-Length`. So the bytes that are reported include those lines, and any spaces before the header. If that puts a brace in the stretch, or a space at its end, a log line isn't stray output and casts doubt as other damage does.
+- **Is a warning judged if an unreadable message, and then a whole new text, came between its version and the screen?** It is, since a whole text is trusted and no version in the stream is unknown. If that message was an edit, it and the whole text are taken for one edit, and only the damage is reported.
+- **Do the reason, or the severity, keep two warnings from being alike?** They don't. A verdict is just misplaced, in place or unjudged, and the wording is the warning's message. So one entry can stand for warnings that moved and others that were overwritten, or for several reasons not to judge.
 
 ## Rules that must always hold
 1. Columns are counted in the unit that the two sides agreed on.
@@ -13,10 +14,12 @@
 7. Anything but whitespace that lies between messages is reported.
 8. Adding stray output between whole messages never changes a version's text or a warning's quote.
 9. The closing total counts each warning in the readable messages once, even one that can't be read or whose request is missing.
+10. The range after `belongs at` covers, on the screen, exactly the text that the warning covered.
+11. The three counts of `misplaced` add up to the total of `warnings`.
 
 ## Other rules
 - The protocol is the Language Server Protocol 3.17.
-- Messages are numbered from 1, and a damaged stretch counts as one. Reading goes on at the next `Content-Length`.
+- Messages are numbered from 1, and a damaged stretch counts as one. Reading goes on at the next `Content-Length`, so the stretch includes that header's `Content-Type` lines, and any spaces before it. If that puts a brace in the stretch, or a space at its end, a log line isn't stray output and casts doubt as other damage does.
 - A message was cut off if a `Content-Length` line starts within the length that it gives, since JSON can't hold one.
 - Headers may be in any case and end in a bare LF. Whitespace between messages is skipped. Before its `Content-Length` line, a header may have only `Content-Type` lines, and any other line there is damage. After it, any `name: value` line is passed over.
 - A damaged stretch is *stray output* if it ends with LF, and holds no `{`, no `}` and no `Content-Length` in any case. It's numbered and reported as a problem, but no rule takes it for an unreadable message: it casts no doubt on an edit, adds no note to a quote, and allows no restart.
@@ -35,8 +38,20 @@
 - A line or column of 10^16 or more lies past every end, in a warning or an edit, however the number is written. All such numbers are equal, and are printed as `max`. A smaller one has to be a plain integer, and not negative. An integer of 2^53 or more may be in quotes, as JavaScript sends it.
 - Half of a surrogate pair in a document becomes U+FFFD, which is as wide in every unit, and gets a note. Two halves that come in separate edits aren't joined, so a position between them isn't inside a character.
 - Every diagnostic counts as a warning, whatever its severity, and whether it was published or asked for. One that names no version and answers `textDocument/diagnostic`, whole or in parts, is about the text at the time of the request. In a workspace's answer, it's about the text when it arrived. An answer of "unchanged" isn't listed again.
-- Warnings are listed by document and then by version. Those that have no version in the stream come last.
+- `warnings` lists by document and then by version. Warnings that have no version in the stream come last.
 - A warning may come before the version that it names, and an answer before its `initialize`, as they can in a merged log.
 - The helper or the user may write a URI with other percent escapes, with its drive letter in another case, or as `file:/a` for `file:///a`, and the other way round. A path that's given to `show` may have its drive letter in either case too. If the editor used several such spellings, each is a document of its own. A warning then goes to the one that it spells exactly, with a note that names the others, and `show` takes an exact URI over any other spelling.
 - Only the stream is read, so a warning on a file that the editor never opened can't be quoted. That includes notebook cells, whose messages aren't replayed.
 - `show` prints a document's exact bytes, and puts any trouble with the stream on standard error. All other output escapes control characters.
+- Counts have commas from 1,000. Message numbers, versions and positions don't.
+
+### Judging a warning, for `misplaced`
+- The *screen* is the session's newest version of the document when the warning arrived. The range is *drawn* on it, in the editor's unit.
+- The text that `warnings` quotes is *carried* to the screen through each edit, in order. A whole new text, or a reopening, is one edit of everything.
+- Each edit is first trimmed, in whole characters, of the longest start that its old and new text share, and then of the longest end. It's skipped if nothing is left.
+- An edit that ends at or before the carried text's start moves it. Otherwise, one that starts at or after its end leaves it. Any other *overwrites* it for good, as does one that leaves either end between CR and LF.
+- A warning is *in place* if it's drawn exactly where it was carried. Otherwise it's *misplaced*, even on equal text. A position past an end is drawn at that end.
+- But it's *unjudged* if it can't be read or quoted, or lacks its request, or else for the first of these reasons that fits: `it came before its version`, `the document was closed` (when it arrived), `a later text is unknown`. The last means unknown text on the way to the screen, even in the middle of a message or after an overwrite, or an unreadable message between the screen's version and the warning.
+- Each session's warnings are listed in stream order. In one answer, the document's own come before those of related documents. One that can't be read, or lacks its request, is reported as a problem and has no entry.
+- Warnings are *alike* if they share their session, URI as written, wording, verdict, and `covers` or `not quoted` line. Only the first is listed, with a count of the others and the message of the last.
+- `--saw TEXT` chooses warnings before they're folded. It looks in the screen's own text, and not in its escapes or in the words for a range that splits a character. Case matters.
