@@ -58,5 +58,12 @@ test "the closing total counts each warning in the readable messages once" (
 
   var last = ""
   _ = warnings.print(conversation.read(stream(bodies)), false, line => last = line)
-  expect last == "quoted {quoted} of {total.with_noun("warning", "warnings")}"
+  expect last == "quoted {quoted.with_commas()} of {total.with_noun("warning", "warnings")}"
+}
+
+test "both counts of the closing line have commas from 1,000" {
+  bodies = [did_open("a", 1, "x"), Route.published.body(List.filled(1000, Item.sound))]
+  var last = ""
+  _ = warnings.print(conversation.read(stream(bodies)), false, line => last = line)
+  expect last == "quoted 1,000 of 1,000 warnings"
 }

@@ -63,7 +63,7 @@ pub fn print<E>(conversation: Conversation, compare: Bool, print_line: fn(Str) f
   print_line("")
   is_sound = findings.print(found, print_line)
   total = conversation.warning_count
-  print_line("quoted {quoted} of {total.with_noun("warning", "warnings")}")
+  print_line("quoted {quoted.with_commas()} of {total.with_noun("warning", "warnings")}")
   is_sound and quoted == total
 }
 
