@@ -24,6 +24,11 @@ pub fn Buffer.line(self, number: Size) -> Str {
   @text[start..next - if is_crlf { 2 } else { 1 }]
 }
 
+// True if a line and a column can name the offset: it isn't inside a character or a CR LF.
+pub fn Buffer.has_position(self, offset: Int) -> Bool {
+  @text.is_boundary(offset) and not (@text.get(offset - 1) == '\r' and @text.get(offset) == '\n')
+}
+
 // Replaces the text between two byte offsets.
 pub fn Buffer.replace(edit self, start: Size, end: Size, new_text: Str) {
   require start <= end, @text.is_boundary(start), @text.is_boundary(end)

@@ -84,6 +84,20 @@ pub fn resolve(buffer: Buffer, range: Range, encoding: Encoding) -> Span {
   Span { start, end, is_past_end: start_is_past or end_is_past }
 }
 
+// Returns the range that covers the text between two byte offsets.
+pub fn range_between(buffer: Buffer, start: Size, end: Size, encoding: Encoding) -> Range {
+  require start <= end, buffer.has_position(start), buffer.has_position(end)
+
+  Range { start: position_at(buffer, start, encoding), end: position_at(buffer, end, encoding) }
+}
+
+fn position_at(buffer: Buffer, offset: Size, encoding: Encoding) -> Position {
+  require buffer.has_position(offset)
+
+  line = buffer.line_starts.partition_point(start => start <= offset) - 1
+  Position { line, column: encoding.width(buffer.text[buffer.line_starts[line]..offset]) }
+}
+
 // Replaces the text in a range, and returns where that text was.
 pub fn replace(edit buffer: Buffer, range: Range, new_text: Str, encoding: Encoding) -> Span {
   claim if succeeds {

@@ -53,3 +53,13 @@ test "an edit replaces just its range" {
   _ = replace(edit buffer, range((0, 3), (1, 1)), "é", :utf16)
   expect buffer.text == "a😀éd"
 }
+
+test "the range between two offsets is counted in the given unit" {
+  (encoding, expected) = each((Encoding.utf8, 4), (Encoding.utf16, 2), (Encoding.utf32, 1))
+  expect range_between(Buffer("a\r\n😀b\r"), 7, 9, encoding) == range((1, expected), (2, 0))
+}
+
+test "an offset has a position unless it's inside a character or a CR LF" {
+  buffer = Buffer("é\r\n\n\r")
+  expect [0, 1, 2, 3, 4, 5, 6, 7].filter(offset => buffer.has_position(offset)) == [0, 2, 4, 5, 6]
+}
