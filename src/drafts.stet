@@ -36,7 +36,7 @@ pub fn Draft.advance(edit self, revision: Revision, encoding: Encoding) -> List<
 
   var found = List<Finding>(), step = Step { message: revision.message, number: 0 }
   for change in revision.changes {
-    if change is not :gap(_) { step.number += 1 }
+    step.count(change)
     if @apply(change, step, encoding) is some(finding) { found.push(finding) }
   }
 
@@ -44,9 +44,14 @@ pub fn Draft.advance(edit self, revision: Revision, encoding: Encoding) -> List<
 }
 
 // Which edit of which message is being applied. Both count from 1.
-data Step { message: Size, number: Size }
+pub data Step { message: Size, number: Size }
 
-fn Draft.apply(edit self, change: Change, step: Step, encoding: Encoding) -> Finding? {
+// Goes on to this change. The mark of a gap isn't one of the message's edits.
+pub fn Step.count(edit self, change: Change) {
+  if change is not :gap(_) { @number += 1 }
+}
+
+pub fn Draft.apply(edit self, change: Change, step: Step, encoding: Encoding) -> Finding? {
   claim is_step(old self, change, encoding, self)
   claim if change is :whole(text) { self is :known(after) and after.text == text }
 

@@ -1,0 +1,46 @@
+import ./positions { Position, Range }
+
+// An edit of the first line.
+fn part(start: Size, end: Size, text: Str) -> Change {
+  :part(
+    Range { start: Position { line: 0, column: start }, end: Position { line: 0, column: end } },
+    text,
+  )
+}
+
+// Marks "teh" in "a teh b", and follows it through messages that are numbered from 2.
+fn follow(messages: [List<Change>]) -> Spot {
+  var tracker = Tracker<Int>.new()
+  _ = tracker.advance(Revision { message: 1, version: 1, changes: [:whole("a teh b")] }, :utf16)
+  tracker.mark(Stretch { start: 2, end: 5 }, 9, 0)
+  for index, changes in messages {
+    _ = tracker.advance(Revision { message: index + 2, version: index + 2, changes }, :utf16)
+  }
+
+  tracker.take_due(9)[0].spot
+}
+
+test "a mark is carried through each edit of each message" {
+  expect follow([[part(0, 0, "😀"), part(4, 4, "x")], [], [:whole("a xteh b")]])
+    == :at(Stretch { start: 3, end: 6 })
+}
+
+test "a mark stays overwritten, even if its text comes back" {
+  expect follow([[], [:whole("a the b")], [:whole("a teh b")], [part(0, 7, "")]]) == :overwritten(3)
+  expect follow([[part(3, 4, ""), part(3, 3, "e")]]) == :overwritten(2)
+}
+
+test "a mark is lost if the text is unknown even for a moment, or after an overwrite" {
+  loss = each(Change.lost("gone"), Change.gap("gone"), part(1, 0, "backwards"))
+  expect follow([[loss, :whole("a teh b")]]) == :lost
+  expect follow([[:whole("")], [loss]]) == :lost
+}
+
+test "each mark is handed back once, when it's due" {
+  var tracker = Tracker<Int>.new()
+  _ = tracker.advance(Revision { message: 1, version: 1, changes: [:whole("")] }, :utf16)
+  for item, due in [2, 3, 2, 2, 3] { tracker.mark(Stretch { start: 0, end: 0 }, due, item) }
+  for (message, items) in [(1, List<Int>()), (2, [0, 2, 3]), (2, []), (3, [1, 4])] {
+    expect tracker.take_due(message).map(mark => mark.item).sorted() == items
+  }
+}
