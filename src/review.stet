@@ -7,6 +7,7 @@ import ./reports { Report, Unplaced }
 import ./uris
 
 pub data Placed {
+  number: Size,  // the report's index in its session
   report: read Report,
   revision: read Revision? = none,
   notes: List<Text> = [],
@@ -24,31 +25,47 @@ pub fn review<E>(session: Session, visit: fn(Placed) fails E) -> List<Finding> {
   var found = List<Finding>()
   for uri, document in session.documents {
     found.append(document.replay(encoding, (index, draft) => {
-      for number in plan.placed.get((uri, index)) else return {
-        report = session.reports[number]
-        source: Source = match draft {
-          :known(buffer) => :text(buffer)
-          :unknown(loss) => :missing("{loss}")
-        }
-
-        notes = report.notes(document, index) + plan.spelling_notes(uri)
-        visit(Placed { report, revision: document.revisions[index], notes, source })
-      }
+      plan.visit_placed(session, uri, index, draft, visit)
     }))
   }
 
-  for (number, reason) in plan.unplaced {
-    visit(Placed { report: session.reports[number], source: :missing(reason) })
-  }
-
+  plan.visit_unplaced(session, visit)
   found
 }
 
 // Where each report belongs. Reports are given by their indexes in the session.
-data Plan {
+pub type Plan {
   spellings: Map<List<u8>, List<Text>>,           // the editor's URIs, by their canonical form
   placed: Map<(Text, Size), List<Size>> = Map(),  // by URI and revision index
   unplaced: List<(Size, Text)> = [],              // with the reason
+}
+
+// Visits the reports that are about one revision of a document. `draft` is that revision's text.
+pub fn Plan.visit_placed<E>(
+  self,
+  session: Session,
+  uri: Str,
+  index: Size,
+  draft: Draft,
+  visit: fn(Placed) fails E,
+) {
+  for number in @placed.get((uri, index)) else return {
+    document = session.documents[uri]
+    report = session.reports[number]
+    source: Source = match draft {
+      :known(buffer) => :text(buffer)
+      :unknown(loss) => :missing("{loss}")
+    }
+
+    notes = report.notes(document, index) + @spelling_notes(uri)
+    visit(Placed { number, report, revision: document.revisions[index], notes, source })
+  }
+}
+
+pub fn Plan.visit_unplaced<E>(self, session: Session, visit: fn(Placed) fails E) {
+  for (number, reason) in @unplaced {
+    visit(Placed { number, report: session.reports[number], source: :missing(reason) })
+  }
 }
 
 fn Plan.spelling_notes(self, uri: Str) -> List<Text> {
@@ -57,7 +74,7 @@ fn Plan.spelling_notes(self, uri: Str) -> List<Text> {
     .map(other => "the editor also opened {other}, which may be meant")
 }
 
-fn make_plan(session: Session) -> Plan {
+pub fn make_plan(session: Session) -> Plan {
   claim every key, numbers in result.placed {
     every number in numbers {
       number < session.reports.size and belongs_at(session, session.reports[number], key.0, key.1)
