@@ -4,6 +4,7 @@ import io
 import ./columns { Encoding }
 import ./conversation { Conversation }
 import ./display
+import ./misplaced
 import ./show
 import ./summary
 import ./warnings
@@ -22,6 +23,7 @@ data Options {
 type Command =
   | summary(stream: cli.FileOrDash)  // list the encoding, the documents and any problems
   | warnings(stream: cli.FileOrDash, WarningsOptions)  // quote the text that each warning covered
+  | misplaced(stream: cli.FileOrDash)  // list the warnings that underlined the wrong text
   // print one version of a document, by default the last
   | show(stream: cli.FileOrDash, document: Text, version: Int?, ShowOptions)
 
@@ -39,7 +41,7 @@ ShowOptions is cli.Cli { at as "--at MESSAGE" }
 
 fn Command.stream(self) -> read cli.FileOrDash {
   match self {
-    :summary(stream) | :warnings(stream, _) | :show(stream, _, _, _) => stream
+    :summary(stream) | :warnings(stream, _) | :misplaced(stream) | :show(stream, _, _, _) => stream
   }
 }
 
@@ -91,6 +93,7 @@ fn run(command: Command, conversation: Conversation) -> u8 {
     :summary(_) => run_listing(print_line => summary.print(conversation, print_line))
     :warnings(_, options) =>
       run_listing(print_line => warnings.print(conversation, options.compare, print_line))
+    :misplaced(_) => run_listing(print_line => misplaced.print(conversation, print_line))
     :show(_, name, version, options) =>
       run_show(conversation, show.Request { name, version, at: options.at })
   }

@@ -67,7 +67,7 @@ pub fn print<E>(conversation: Conversation, compare: Bool, print_line: fn(Str) f
   is_sound and quoted == total
 }
 
-fn print_heading<E>(placed: Placed, print_line: fn(Str) fails E) {
+pub fn print_heading<E>(placed: Placed, print_line: fn(Str) fails E) {
   version = match placed.revision {
     some(revision) => ", version {revision.version} (from message {revision.message})"
     none => ""
@@ -78,12 +78,12 @@ fn print_heading<E>(placed: Placed, print_line: fn(Str) fails E) {
   for note in placed.notes { print_line("  note: {note}") }
 }
 
-fn print_warning<E>(warning: Warning, print_line: fn(Str) fails E) {
+pub fn print_warning<E>(warning: Warning, print_line: fn(Str) fails E) {
   print_line("  {warning.severity?.name else "diagnostic"} at {warning.range}: {warning.text}")
 }
 
 // Prints the text that the range covers, or else why it can't and returns false.
-fn print_quote<E>(
+pub fn print_quote<E>(
   source: Source,
   range: Range,
   encoding: Encoding,
@@ -140,7 +140,7 @@ fn print_other_readings<E>(
   }
 }
 
-fn reading(buffer: Buffer, range: Range, encoding: Encoding) -> Text {
+pub fn reading(buffer: Buffer, range: Range, encoding: Encoding) -> Text {
   span = positions.resolve(buffer, range, encoding) catch fault { return fault.describe(range) }
   display.quote(buffer.text[span.start..span.end])
 }

@@ -1,0 +1,112 @@
+// The misplaced command: lists the warnings that underlined the wrong text, and where they belong.
+import ./columns { Encoding }
+import ./conversation { Conversation, Session }
+import ./findings
+import ./positions
+import ./review { Placed }
+import ./verdicts { Outcome, Screen, Verdict }
+import ./warnings
+
+// Prints the listing, and returns whether every warning is in place and the stream has no problems.
+pub fn print<E>(conversation: Conversation, print_line: fn(Str) fails E) -> Bool {
+  var found = conversation.findings, misplaced = 0, in_place = 0
+  for session in conversation.sessions {
+    var groups = Map<Likeness, Group>()
+    encoding = session.agreement().helper
+    in_edits = verdicts.judge(
+      session,
+      (placed, place) => Entry(placed, place, encoding),
+      (entry, outcome) => {
+        verdict = outcome.verdict()
+        if verdict is :misplaced { misplaced += 1 }
+        if verdict is :in_place { in_place += 1 }
+        if verdict is not :in_place {
+          groups.get_or_insert(entry.likeness(session, verdict), Group(entry.order))
+            .add(entry, outcome)
+        }
+      },
+    )
+
+    found.append(in_edits)
+    print_line(session.heading())
+    for group in groups.values().sorted_by(group => group.first) {
+      group.print(session, print_line)
+    }
+  }
+
+  // This includes the warnings that can't be read or lack their request, which no report has.
+  unjudged = conversation.warning_count - misplaced - in_place
+
+  print_line("")
+  is_sound = findings.print(found, print_line)
+  print_line(
+    "{misplaced.with_commas()} misplaced, {in_place.with_commas()} in place, {unjudged.with_commas()} unjudged"
+  )
+  is_sound and in_place == conversation.warning_count
+}
+
+// A warning's place in the stream: its report's index in the session, and its own in the report.
+data Order { report: Size, warning: Size }
+
+Order is Ordered
+
+// What `warnings` prints for one warning. `quote_at` is the index of its `covers` or `not quoted`.
+data Entry { order: Order, lines: List<Text>, quote_at: Size }
+
+fn Entry.new(placed: Placed, place: Size, encoding: Encoding) -> Entry {
+  warning = placed.report.warnings[place]
+  var lines = List<Text>()
+  warnings.print_heading(placed, line => lines.push(line))
+  warnings.print_warning(warning, line => lines.push(line))
+  quote_at = lines.size
+  _ = warnings.print_quote(placed.source, warning.range, encoding, line => lines.push(line))
+  Entry { order: Order { report: placed.number, warning: place }, lines, quote_at }
+}
+
+// What the warnings of a session have to share to be alike.
+data Likeness { uri: Text, wording: Text, verdict: Verdict, quote: Text }
+
+fn Entry.likeness(self, session: Session, verdict: Verdict) -> Likeness {
+  report = session.reports[@order.report]
+  wording = report.warnings[@order.warning].text
+  Likeness { uri: report.uri, wording, verdict, quote: @lines[@quote_at] }
+}
+
+// Warnings that are alike. Only the lines of the first are kept.
+data Group { first: Order, last: Order, count: Size = 0, lines: List<Text> = [] }
+
+fn Group.new(order: Order) -> Group { Group { first: order, last: order } }
+
+// Warnings aren't judged in the stream's order, so the first may be added after others.
+fn Group.add(edit self, entry: Entry, outcome: Outcome) {
+  @count += 1
+  @last = max(@last, entry.order)
+  if entry.order > @first { return }
+
+  @first = entry.order
+  @lines = entry.lines
+  match outcome {
+    :judged(screen) => print_screen(screen, line => @lines.push(line))
+    :unjudged(doubt) => if doubt.reason is some(reason) { @lines.push("    not judged: {reason}") }
+  }
+}
+
+fn Group.print<E>(self, session: Session, print_line: fn(Str) fails E) {
+  for line in @lines { print_line(line) }
+  if @count > 1 {
+    last = session.reports[@last.report].message
+    print_line("    and {(@count - 1).with_commas()} more like it, the last in message {last}")
+  }
+}
+
+fn print_screen(screen: Screen, print_line: fn(Str)) {
+  Screen { revision, buffer, encoding, range, home } = screen
+  drawn = warnings.reading(buffer, range, encoding)
+  print_line("    drawn on version {revision.version} (from message {revision.message}): {drawn}")
+  match home {
+    :at(stretch) => print_line(
+      "    belongs at {positions.range_between(buffer, stretch.start, stretch.end, encoding)}"
+    )
+    :overwritten(message) => print_line("    overwritten in message {message}")
+  }
+}
