@@ -23,12 +23,17 @@ data Options {
 type Command =
   | summary(stream: cli.FileOrDash)  // list the encoding, the documents and any problems
   | warnings(stream: cli.FileOrDash, WarningsOptions)  // quote the text that each warning covered
-  | misplaced(stream: cli.FileOrDash)  // list the warnings that underlined the wrong text
+  // list the warnings that underlined the wrong text
+  | misplaced(stream: cli.FileOrDash, MisplacedOptions)
   // print one version of a document, by default the last
   | show(stream: cli.FileOrDash, document: Text, version: Int?, ShowOptions)
 
 data WarningsOptions {
   compare: Bool,  // also quote what each would cover in the other units
+}
+
+data MisplacedOptions {
+  saw: Text?,  // list instead those that were drawn on this text, in any unit
 }
 
 data ShowOptions {
@@ -37,11 +42,13 @@ data ShowOptions {
 
 Options is cli.Cli { encoding as "--encoding", command as "COMMAND" }
 WarningsOptions is cli.Cli
+MisplacedOptions is cli.Cli { saw as "--saw TEXT" }
 ShowOptions is cli.Cli { at as "--at MESSAGE" }
 
 fn Command.stream(self) -> read cli.FileOrDash {
   match self {
-    :summary(stream) | :warnings(stream, _) | :misplaced(stream) | :show(stream, _, _, _) => stream
+    :summary(stream) | :warnings(stream, _) | :misplaced(stream, _) | :show(stream, _, _, _) =>
+      stream
   }
 }
 
@@ -93,7 +100,8 @@ fn run(command: Command, conversation: Conversation) -> u8 {
     :summary(_) => run_listing(print_line => summary.print(conversation, print_line))
     :warnings(_, options) =>
       run_listing(print_line => warnings.print(conversation, options.compare, print_line))
-    :misplaced(_) => run_listing(print_line => misplaced.print(conversation, print_line))
+    :misplaced(_, options) =>
+      run_listing(print_line => misplaced.print(conversation, options.saw, print_line))
     :show(_, name, version, options) =>
       run_show(conversation, show.Request { name, version, at: options.at })
   }

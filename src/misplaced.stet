@@ -8,7 +8,8 @@ import ./verdicts { Outcome, Screen, Verdict }
 import ./warnings
 
 // Prints the listing, and returns whether every warning is in place and the stream has no problems.
-pub fn print<E>(conversation: Conversation, print_line: fn(Str) fails E) -> Bool {
+// `saw` is the text that the user saw underlined, which changes only which warnings are listed.
+pub fn print<E>(conversation: Conversation, saw: Text?, print_line: fn(Str) fails E) -> Bool {
   var found = conversation.findings, misplaced = 0, in_place = 0
   for session in conversation.sessions {
     var groups = Map<Likeness, Group>()
@@ -20,9 +21,14 @@ pub fn print<E>(conversation: Conversation, print_line: fn(Str) fails E) -> Bool
         verdict = outcome.verdict()
         if verdict is :misplaced { misplaced += 1 }
         if verdict is :in_place { in_place += 1 }
-        if verdict is not :in_place {
-          groups.get_or_insert(entry.likeness(session, verdict), Group(entry.order))
-            .add(entry, outcome)
+        is_listed = match saw {
+          none => verdict is not :in_place
+          some(text) => outcome is :judged(screen) and screen.may_underline(text)
+        }
+
+        if is_listed {
+          edit group = groups.get_or_insert(entry.likeness(session, verdict), Group(entry.order))
+          group.add(entry, outcome, saw is not none)
         }
       },
     )
@@ -78,7 +84,7 @@ data Group { first: Order, last: Order, count: Size = 0, lines: List<Text> = [] 
 fn Group.new(order: Order) -> Group { Group { first: order, last: order } }
 
 // Warnings aren't judged in the stream's order, so the first may be added after others.
-fn Group.add(edit self, entry: Entry, outcome: Outcome) {
+fn Group.add(edit self, entry: Entry, outcome: Outcome, compare: Bool) {
   @count += 1
   @last = max(@last, entry.order)
   if entry.order > @first { return }
@@ -86,7 +92,7 @@ fn Group.add(edit self, entry: Entry, outcome: Outcome) {
   @first = entry.order
   @lines = entry.lines
   match outcome {
-    :judged(screen) => print_screen(screen, line => @lines.push(line))
+    :judged(screen) => print_screen(screen, compare, line => @lines.push(line))
     :unjudged(doubt) => if doubt.reason is some(reason) { @lines.push("    not judged: {reason}") }
   }
 }
@@ -99,10 +105,14 @@ fn Group.print<E>(self, session: Session, print_line: fn(Str) fails E) {
   }
 }
 
-fn print_screen(screen: Screen, print_line: fn(Str)) {
+fn print_screen(screen: Screen, compare: Bool, print_line: fn(Str)) {
   Screen { revision, buffer, encoding, range, home } = screen
   drawn = warnings.reading(buffer, range, encoding)
   print_line("    drawn on version {revision.version} (from message {revision.message}): {drawn}")
+  if compare {
+    warnings.print_other_readings(buffer, range, encoding, print_line)
+  }
+
   match home {
     :at(stretch) => print_line(
       "    belongs at {positions.range_between(buffer, stretch.start, stretch.end, encoding)}"

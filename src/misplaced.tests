@@ -283,3 +283,56 @@ test "an edit that joins an LF to a warning's CR overwrites it" with scenarios {
     ]),
   }
 }
+
+test "--saw lists a warning that's in place, if another unit has the word" with scenarios {
+  log = [
+    initialize(["utf-8"]),
+    answer("utf-8"),
+    did_open(uri, 1, "teh one\n🍰🍰 teh and jam"),
+    typos(1, ["0:0-0:3", "1:9-1:12"]),
+    typos(1, ["0:0-0:3", "1:9-1:12"]),
+  ]
+
+  expect misplaced(stream(log), "--saw an") == CommandResult {
+    stdout: lines([
+      "session from message 1: columns count bytes, as the two sides agreed",
+      "",
+      "message 4: file:///a.txt, version 1 (from message 3)",
+      "  warning at 1:9-1:12: typo",
+      `    covers "teh"`,
+      "    | 🍰🍰 teh and jam",
+      "    |      ^^^",
+      `    drawn on version 1 (from message 3): "teh"`,
+      `    if counted in UTF-16 units: "and"`,
+      `    if counted in characters: "d j"`,
+      "    belongs at 1:9-1:12",
+      "    and 1 more like it, the last in message 5",
+      "",
+      "0 misplaced, 4 in place, 0 unjudged",
+    ]),
+  }
+}
+
+test "--saw looks only at the screen's own text, and keeps the closing lines" with scenarios {
+  log = [
+    did_open(uri, 1, "teh"),
+    did_change(uri, 2, [part("0:0-0:0", "A\t😀")]),
+    typos(1, ["0:0-0:3"]),
+    did_close(uri),
+    typos(2, ["0:0-0:7"]),
+  ]
+
+  heading = "session from message 1: columns count UTF-16 units, as --encoding says"
+  closing = "1 misplaced, 0 in place, 1 unjudged"
+  unseen = each("teh", "a", "t", "inside")
+  expect misplaced(stream(log), "--encoding utf-16 --saw {unseen}")
+    == CommandResult { exit_code: 1, stdout: lines([heading, "", closing]) }
+
+  expect misplaced(stream(log), "--encoding utf-16 --saw A").stdout.ends_with(lines([
+    `    drawn on version 2 (from message 2): position 0:3 is inside the character "😀"`,
+    `    if counted in characters: "A\t😀"`,
+    "    belongs at 0:4-0:7",
+    "",
+    closing,
+  ]))
+}

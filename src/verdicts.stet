@@ -39,11 +39,16 @@ pub type Home = at(Stretch) | overwritten(message: Size)
 pub fn Outcome.verdict(self) -> Verdict {
   :judged(screen) = self else return :unjudged
   :at(stretch) = screen.home else return :misplaced
-  if screen.drawn(screen.encoding) == stretch { :in_place } else { :misplaced }
+  if find(screen.buffer, screen.range, screen.encoding) == stretch { :in_place } else { :misplaced }
 }
 
-// Returns what the range covers on the screen in a unit, unless it splits a character.
-pub fn Screen.drawn(self, encoding: Encoding) -> Stretch? { find(@buffer, @range, encoding) }
+// True if the range contains this text on the screen, counted in any unit.
+pub fn Screen.may_underline(self, text: Str) -> Bool {
+  Encoding.all.any(encoding => {
+    drawn = find(@buffer, @range, encoding) else return false
+    @buffer.text[drawn.start..drawn.end].contains(text)
+  })
+}
 
 fn find(buffer: Buffer, range: Range, encoding: Encoding) -> Stretch? {
   span = positions.resolve(buffer, range, encoding) catch _ { return none }

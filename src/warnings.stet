@@ -127,7 +127,7 @@ fn underline_first_line(buffer: Buffer, range: Range, span: positions.Span) -> (
 }
 
 // Shows what a side that counted in another unit would have underlined, where that differs.
-fn print_other_readings<E>(
+pub fn print_other_readings<E>(
   buffer: Buffer,
   range: Range,
   encoding: Encoding,
