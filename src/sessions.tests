@@ -4,6 +4,7 @@
 import json
 import random { Rng }
 import ./conversation
+import ./misplaced
 import ./model { Edit, Ends, Letter, Unit, model_edit, model_quote, spell }
 import ./samples { answer, ask, did_change, did_close, did_open, initialize, publish, sketch }
 import ./show
@@ -16,16 +17,27 @@ table File | uri: Str         | helper_uri: Str {
   second   | "file:///c%3A/b" | "file:///C:/b"
 }
 
-data Snapshot { message: Int, session: Int, file: File, version: Int, letters: List<Letter>? }
+data Snapshot {
+  message: Int,
+  session: Int,
+  file: File,
+  version: Int,
+  letters: List<Letter>?,
+  changes: List<Edit>?,  // what made it from the one before, unless some may be missing
+}
 
 data Remark {
   message: Int,
   session: Int,
   unit: Unit,
+  editor: Unit,
   file: File,
+  uri: Text,
   version: Int?,
   ends: Ends,
   newest: Snapshot?,  // what the editor had open when this was sent or asked for
+  screen: Snapshot?,  // what it had open when this arrived
+  last_cut: Int,
 }
 
 data Request { id: Int, token: Int, file: File, newest: Snapshot? }
@@ -80,8 +92,14 @@ fn Recorder.restart(edit self, edit rng: Rng) {
   @request = none
 }
 
-fn Recorder.keep(edit self, file: File, version: Int, take letters: List<Letter>?) {
-  snapshot = Snapshot { message: @message, session: @session, file, version, letters }
+fn Recorder.keep(
+  edit self,
+  file: File,
+  version: Int,
+  take letters: List<Letter>?,
+  take changes: List<Edit>?,
+) {
+  snapshot = Snapshot { message: @message, session: @session, file, version, letters, changes }
   @snapshots.push(snapshot)
   @open[file] = snapshot
 }
@@ -89,13 +107,19 @@ fn Recorder.keep(edit self, file: File, version: Int, take letters: List<Letter>
 fn Recorder.open_file(edit self, edit rng: Rng, file: File) {
   version = rng.below(2)
   letters = draw_letters(edit rng, 12)
-  if @send(edit rng, did_open(file.uri, version, spell(letters))) { @keep(file, version, letters) }
+  if @send(edit rng, did_open(file.uri, version, spell(letters))) {
+    @keep(file, version, letters, some([:all(letters)]))
+  }
 }
 
 fn Recorder.edit_file(edit self, edit rng: Rng, file: File) {
-  previous = copy @open.get(file)
-  version = (previous?.version else 0) + [1, 1, 1, 1, 2, 3, 0, -1][rng.below(8)]
+  version = (@open.get(file)?.version else 0) + [1, 1, 1, 1, 2, 3, 0, -1][rng.below(8)]
   changes = List.filled_by(rng.below(4), _ => draw_edit(edit rng))
+  @send_edits(edit rng, file, version, changes)
+}
+
+fn Recorder.send_edits(edit self, edit rng: Rng, file: File, version: Int, changes: List<Edit>) {
+  previous = copy @open.get(file)
   body = did_change(file.uri, version, changes.map(change => change.json()))
   if not @send(edit rng, body) { return }
 
@@ -106,24 +130,36 @@ fn Recorder.edit_file(edit self, edit rng: Rng, file: File) {
     @has_problem = true
   }
 
+  is_complete = letters is not none or (previous is not none and changes.first() is some(:all(_)))
   for change in changes {
     was_known = letters is not none
     letters = model_edit(letters, change, @editor)
     if was_known and letters is none { @has_problem = true }
   }
 
-  @keep(file, version, letters)
+  @keep(file, version, letters, if is_complete { changes } else { none })
 }
 
-fn Recorder.remark(edit self, file: File, version: Int?, ends: Ends, take newest: Snapshot?) {
+fn Recorder.remark(
+  edit self,
+  file: File,
+  uri: Str,
+  version: Int?,
+  ends: Ends,
+  take newest: Snapshot?,
+) {
   @remarks.push(Remark {
     message: @message,
     session: @session,
     unit: @helper,
+    editor: @editor,
     file,
+    uri,
     version,
     ends,
     newest,
+    screen: copy @open.get(file),
+    last_cut: @last_cut,
   })
 }
 
@@ -132,7 +168,7 @@ fn Recorder.warn(edit self, edit rng: Rng, file: File) {
   newest = copy @open.get(file)
   version: Int? = if rng.below(3) > 0 { (newest?.version else 0) + 1 - rng.below(4) } else { none }
   if @send(edit rng, publish(file.helper_uri, version, [ends.range()])) {
-    @remark(file, version, ends, newest)
+    @remark(file, file.helper_uri, version, ends, newest)
   }
 }
 
@@ -142,7 +178,7 @@ fn Recorder.ask_or_answer(edit self, edit rng: Rng, file: File) {
     ends = draw_ends(edit rng)
     report = "<'kind':'full','items':{samples.warnings([ends.range()])}>"
     if @send(edit rng, draw_answer(edit rng, request.id, request.token, report)) {
-      @remark(request.file, none, ends, request.newest)
+      @remark(request.file, request.file.uri, none, ends, request.newest)
     }
   } else {
     (id, token) = draw_names(edit rng)
@@ -163,7 +199,7 @@ fn Recorder.ask_workspace(edit self, edit rng: Rng, file: File) {
   warned = samples.warnings([ends.range()])
   report = "<'items':[<'kind':'full','uri':'{file.helper_uri}','version':null,'items':{warned}>]>"
   if @send(edit rng, draw_answer(edit rng, id, token, report)) {
-    @remark(file, none, ends, copy @open.get(file))
+    @remark(file, file.helper_uri, none, ends, copy @open.get(file))
   }
 }
 
@@ -215,7 +251,7 @@ fn record(edit rng: Rng) -> Recorder {
 // The message that a warning's version came in, and the text that it covers.
 data Outcome { source: Int? = none, quote: Text? = none }
 
-fn Recorder.outcome(self, remark: Remark) -> Outcome {
+fn Recorder.source(self, remark: Remark) -> Snapshot? {
   uses = @snapshots.filter(
     use => use.session == remark.session
       and use.file == remark.file
@@ -223,8 +259,11 @@ fn Recorder.outcome(self, remark: Remark) -> Outcome {
   )
 
   named = uses.last_where(use => use.message < remark.message) else uses.first()
-  snapshot = (if remark.version is none { remark.newest } else { copy named })
-    else return Outcome {}
+  if remark.version is none { remark.newest } else { copy named }
+}
+
+fn Recorder.outcome(self, remark: Remark) -> Outcome {
+  snapshot = @source(remark) else return Outcome {}
   Outcome {
     source: snapshot.message,
     quote: model_quote(snapshot.letters, remark.ends, remark.unit),
@@ -279,5 +318,173 @@ test "every warning, version and verdict matches the model" (seed: u64) {
     draft = show.rebuild(replayed, show.Request { name: file.uri, version, at: message }).draft
     shown: Text? = if draft is :known(buffer) { buffer.text } else { none }
     expect shown == snapshot.letters.map(known => spell(known))
+  }
+}
+
+// Makes many small edits to one text, whole or in ranges, with warnings that lag behind them.
+fn record_typing(edit rng: Rng) -> Recorder {
+  var recorder = Recorder {}
+  recorder.restart(edit rng)
+  for _ in 0..30 {
+    (some(version), some(letters)) = (
+      recorder.open.get(:first)?.version,
+      copy recorder.open.get(:first)?.letters,
+    ) else {
+      recorder.open_file(edit rng, :first)
+      continue
+    }
+
+    ends = draw_ends(edit rng)
+    near = Ends { ..ends, b: (ends.a.0, ends.a.1 + rng.below(2)) }
+    typed = Edit.between(near, draw_letters(edit rng, 2))
+    after = model_edit(letters, typed, recorder.editor) else continue
+    change = if rng.below(3) == 0 { Edit.all(after) } else { typed }
+    recorder.send_edits(edit rng, :first, version + 1, [change])
+    recorder.warn(edit rng, :first)
+  }
+
+  recorder
+}
+
+type Verdict = misplaced | in_place | unjudged
+
+// `lines` are what `misplaced` adds to the entry, and `readings` are the screen's, in any unit.
+data Judgment { verdict: Verdict = :unjudged, lines: List<Text> = [], readings: List<Text> = [] }
+
+fn not_judged(reason: Str) -> Judgment { Judgment { lines: ["    not judged: {reason}"] } }
+
+fn Recorder.judge(self, remark: Remark, compare: Bool) -> Judgment {
+  Remark { ends, editor, .. } = remark
+  source = @source(remark) else return Judgment {}
+  var letters = source.letters else return Judgment {}
+  var run = model.model_run(letters, ends, remark.unit) else return Judgment {}
+  if source.message > remark.message { return not_judged("it came before its version") }
+  screen = remark.screen else return not_judged("the document was closed")
+  unknown = not_judged("a later text is unknown")
+  if remark.last_cut > screen.message { return unknown }
+
+  var overwritten: Int? = none
+  for later in @snapshots {
+    if later.file != remark.file or not (source.message < later.message <= screen.message) {
+      continue
+    }
+
+    for change in later.changes else return unknown {
+      after = model_edit(letters, change, editor) else return unknown
+      if overwritten is none {
+        match model.model_carry(run, letters, change, editor) {
+          some(carried) => run = carried
+          none => overwritten = later.message
+        }
+      }
+
+      letters = after
+    }
+  }
+
+  drawn = model.model_reading(letters, ends, editor)
+  var lines: List<Text> = [
+    "    drawn on version {screen.version} (from message {screen.message}): {drawn}",
+  ]
+  for unit in Unit.all {
+    other = model.model_reading(letters, ends, unit)
+    if compare and other != drawn { lines.push("    if counted in {unit.plural}: {other}") }
+  }
+
+  if overwritten is some(message) {
+    lines.push("    overwritten in message {message}")
+  } else {
+    if spell(letters[run.start..run.end]) != @outcome(remark).quote {
+      panic("the text was changed")
+    }
+
+    start = model.model_position(letters[..run.start], editor)
+    lines.push("    belongs at {start}-{model.model_position(letters[..run.end], editor)}")
+  }
+
+  is_in_place = overwritten is none and model.model_run(letters, ends, editor) == run
+  Judgment {
+    verdict: if is_in_place { :in_place } else { :misplaced },
+    lines,
+    readings: Unit.all.filter_map(unit => model_quote(letters, ends, unit)),
+  }
+}
+
+// What `warnings` prints, taken apart. Each message has one warning.
+data Listing {
+  headings: List<Text> = [],
+  entries: Map<Int, List<Text>> = Map(),  // by message
+  findings: List<Text> = [],
+}
+
+fn read_listing(lines: [Text]) -> Listing {
+  var listing = Listing {}, message = 0
+  for line in lines[..lines.size - 1] {
+    if line.starts_with("session ") {
+      listing.headings.push(line)
+    } else if line.strip_prefix("message ") is some(rest) {
+      message = rest.cut(':').0.to_int() else panic("a heading has a number")
+      listing.entries[message] = ["", line]
+    } else if line.starts_with(" ") {
+      listing.entries[message].push(line)
+    } else if line != "" {
+      listing.findings.push(line)
+    }
+  }
+
+  listing
+}
+
+// Returns the lines of a session's entries.
+fn Recorder.entries(self, session: Int, listing: Listing, saw: Text?) -> List<Text> {
+  chosen = @remarks.filter(remark => {
+    judgment = @judge(remark, false)
+    remark.session == session and match saw {
+      none => judgment.verdict != :in_place
+      some(text) => judgment.readings.any(reading => reading.contains(text))
+    }
+  })
+
+  groups = chosen.group_by(remark => {
+    quote = listing.entries[remark.message].filter(
+      line => line.starts_with("    covers ") or line.starts_with("    not quoted: ")
+    )
+    (copy remark.uri, @judge(remark, false).verdict, quote)
+  })
+
+  var lines = List<Text>()
+  for _, alike in groups {
+    lines.extend(listing.entries[alike[0].message] + @judge(alike[0], saw is not none).lines)
+    if alike[1..].last() is some(last) {
+      lines.push("    and {alike.size - 1} more like it, the last in message {last.message}")
+    }
+  }
+
+  lines
+}
+
+test "all that misplaced prints matches the model" (seed: u64, is_typing: Bool, seen: Letter?) {
+  var rng = random.new(seed), warned = List<Text>(), lines = List<Text>()
+  recorder = if is_typing { record_typing(edit rng) } else { record(edit rng) }
+  replayed = conversation.read(recorder.stream)
+  _ = warnings.print(replayed, false, line => warned.push(line))
+  listing = read_listing(warned)
+
+  verdicts = recorder.remarks.map(remark => recorder.judge(remark, false).verdict)
+  counts = Verdict.all.map(verdict => {
+    "{verdicts.count(given => given == verdict)} {verdict.name.replace("_", " ")}"
+  })
+
+  is_sound = not recorder.has_problem and verdicts.all(verdict => verdict == :in_place)
+  for saw in [none, seen.map(letter => "{letter.text}")] {
+    var expected = List<Text>()
+    for index, heading in listing.headings {
+      expected.push(heading)
+      expected.append(recorder.entries(index + 1, listing, saw))
+    }
+
+    lines.clear()
+    expect misplaced.print(replayed, saw, line => lines.push(line)) == is_sound
+    expect lines == expected + [""] + listing.findings + [counts.join(", ")]
   }
 }

@@ -1,5 +1,6 @@
 // Sends warnings in every way that a helper can, and counts them.
 import ./conversation
+import ./misplaced
 import ./samples { answer, ask, did_open, initialize, sketch, stream }
 import ./warnings
 
@@ -45,20 +46,32 @@ fn Route.body(self, items: [Item]) -> Text {
 test "the closing total counts each warning in the readable messages once" (
   sessions: List<List<(Route, List<Item>)>>,
 ) {
-  var bodies = List<Text>(), total = 0, quoted = 0
+  var bodies = List<Text>(), total = 0, quoted = 0, in_place = 0
   for sent in sessions {
     bodies.extend([initialize([]), answer("utf-16"), did_open("a", 1, "x"), ask("7", "a", "8")])
+    var is_damaged = false
     for (route, items) in sent {
       bodies.push(route.body(items))
-      if route is :unreadable { continue }
+      if route is :unreadable {
+        is_damaged = true
+        continue
+      }
+
       total += items.size
-      if route is not :never_opened | :never_asked { quoted += items.count(item => item is :sound) }
+      if route is :never_opened | :never_asked { continue }
+      sound = items.count(item => item is :sound)
+      quoted += sound
+      if not is_damaged { in_place += sound }  // Nothing is edited, so none is misplaced.
     }
   }
 
   var last = ""
   _ = warnings.print(conversation.read(stream(bodies)), false, line => last = line)
   expect last == "quoted {quoted.with_commas()} of {total.with_noun("warning", "warnings")}"
+
+  _ = misplaced.print(conversation.read(stream(bodies)), none, line => last = line)
+  expect last
+    == "0 misplaced, {in_place.with_commas()} in place, {(total - in_place).with_commas()} unjudged"
 }
 
 test "both counts of the closing line have commas from 1,000" {

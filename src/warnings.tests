@@ -2,6 +2,7 @@
 import json
 import tasks
 import ./conversation as conversations
+import ./misplaced
 import ./model { Edit, Ends, Letter, Unit, model_edit, model_quote, spell }
 import ./samples {
   answer, did_change, did_close, did_open, initialize, part, publish, stream, whole,
@@ -135,6 +136,7 @@ test "damage neither crashes nor hangs a listing, nor hides the sessions around 
     conversation = conversations.read(input)
     _ = print(conversation, true, _ => {})
     _ = summary.print(conversation, _ => {})
+    _ = misplaced.print(conversation, none, _ => {})
   })
 
   expect quotes_in(concat([intact_session("first"), input])).has("first")
