@@ -2,7 +2,7 @@
 import ./columns { Encoding }
 import ./conversation { Conversation, Session }
 import ./findings
-import ./positions
+import ./positions { Span }
 import ./review { Placed }
 import ./verdicts { Outcome, Screen, Verdict }
 import ./warnings
@@ -16,7 +16,7 @@ pub fn print<E>(conversation: Conversation, saw: Text?, print_line: fn(Str) fail
     encoding = session.agreement().helper
     in_edits = verdicts.judge(
       session,
-      (placed, place) => Entry(placed, place, encoding),
+      (placed, place, span) => Entry(placed, place, span, encoding),
       (entry, outcome) => {
         verdict = outcome.verdict()
         if verdict is :misplaced { misplaced += 1 }
@@ -35,9 +35,10 @@ pub fn print<E>(conversation: Conversation, saw: Text?, print_line: fn(Str) fail
 
     found.append(in_edits)
     print_line(session.heading())
-    for group in groups.values().sorted_by(group => group.first) {
-      group.print(session, print_line)
-    }
+    var listed = List<Group>()
+    for _, group in take groups { listed.push(group) }
+    listed.sort_by(group => group.first)
+    for group in listed { group.print(session, print_line) }
   }
 
   // This includes the warnings that can't be read or lack their request, which no report has.
@@ -59,13 +60,20 @@ Order is Ordered
 // What `warnings` prints for one warning. `quote_at` is the index of its `covers` or `not quoted`.
 data Entry { order: Order, lines: List<Text>, quote_at: Size }
 
-fn Entry.new(placed: Placed, place: Size, encoding: Encoding) -> Entry {
+fn Entry.new(placed: Placed, place: Size, span: Span?, encoding: Encoding) -> Entry {
   warning = placed.report.warnings[place]
   var lines = List<Text>()
   warnings.print_heading(placed, line => lines.push(line))
   warnings.print_warning(warning, line => lines.push(line))
   quote_at = lines.size
-  _ = warnings.print_quote(placed.source, warning.range, encoding, line => lines.push(line))
+
+  // Finding a span again would be slow in a long line.
+  if placed.source is :text(buffer) and span is some(found) {
+    warnings.print_span(buffer, warning.range, found, line => lines.push(line))
+  } else {
+    _ = warnings.print_quote(placed.source, warning.range, encoding, line => lines.push(line))
+  }
+
   Entry { order: Order { report: placed.number, warning: place }, lines, quote_at }
 }
 

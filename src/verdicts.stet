@@ -7,7 +7,7 @@ import ./documents { Document }
 import ./drafts { Draft, Revision }
 import ./findings { Finding }
 import ./marks { Mark, Tracker }
-import ./positions { Range }
+import ./positions { Range, Span }
 import ./reports { Report }
 import ./review { Placed, Source }
 import ./splices { Stretch }
@@ -39,7 +39,8 @@ pub type Home = at(Stretch) | overwritten(message: Size)
 pub fn Outcome.verdict(self) -> Verdict {
   :judged(screen) = self else return :unjudged
   :at(stretch) = screen.home else return :misplaced
-  if find(screen.buffer, screen.range, screen.encoding) == stretch { :in_place } else { :misplaced }
+  drawn = find(screen.buffer, screen.range, screen.encoding) else return :misplaced
+  if drawn.start == stretch.start and drawn.end == stretch.end { :in_place } else { :misplaced }
 }
 
 // True if the range contains this text on the screen, counted in any unit.
@@ -50,17 +51,16 @@ pub fn Screen.may_underline(self, text: Str) -> Bool {
   })
 }
 
-fn find(buffer: Buffer, range: Range, encoding: Encoding) -> Stretch? {
-  span = positions.resolve(buffer, range, encoding) catch _ { return none }
-  Stretch { start: span.start, end: span.end }
+fn find(buffer: Buffer, range: Range, encoding: Encoding) -> Span? {
+  positions.resolve(buffer, range, encoding) catch _ { return none }
 }
 
 // Passes each warning's outcome to `visit`, in no set order, and returns what was found in the
-// edits. Only one text is held at a time, so `describe` is first given the report and the warning's
-// index in it, and `visit` gets what it made of them.
+// edits. Only one text is held at a time, so `describe` is first given the report, the warning's
+// index in it and its span if it can be quoted. `visit` gets what it made of them.
 pub fn judge<T: Owned>(
   session: Session,
-  describe: fn(Placed, Size) -> T,
+  describe: fn(Placed, Size, Span?) -> T,
   visit: fn(T, Outcome),
 ) -> List<Finding> {
   plan = review.make_plan(session)
@@ -74,11 +74,12 @@ pub fn judge<T: Owned>(
       var quoted = List<(Stretch, Size, (Range, T))>()
       plan.visit_placed(session, uri, index, tracker.draft, placed => {
         for place, warning in placed.report.warnings {
-          item = describe(placed, place)
+          span = find_quoted(placed.source, warning.range, agreement.helper)
+          item = describe(placed, place, span)
           {
-            stretch = find_quoted(placed.source, warning.range, agreement.helper)
+            Span { start, end, .. } = span else fail Doubt.unquoted
             screen = find_screen(placed.report, document, index)
-            quoted.push((stretch, screen, (warning.range, item)))
+            quoted.push((Stretch { start, end }, screen, (warning.range, item)))
           } catch doubt {
             visit(item, :unjudged(doubt))
           }
@@ -94,16 +95,16 @@ pub fn judge<T: Owned>(
 
   plan.visit_unplaced(session, placed => {
     for place in 0..placed.report.warnings.size {
-      visit(describe(placed, place), :unjudged(:unquoted))
+      visit(describe(placed, place, none), :unjudged(:unquoted))
     }
   })
 
   found
 }
 
-fn find_quoted(source: Source, range: Range, encoding: Encoding) -> Stretch {
-  :text(buffer) = source else fail Doubt.unquoted
-  find(buffer, range, encoding) else fail Doubt.unquoted
+fn find_quoted(source: Source, range: Range, encoding: Encoding) -> Span? {
+  :text(buffer) = source else return none
+  find(buffer, range, encoding)
 }
 
 // Returns the message that sent the screen, for a report about the revision at this index.

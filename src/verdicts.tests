@@ -9,7 +9,7 @@ fn outcomes(bodies: [Text]) -> List<Text> {
   for session in conversation.read(stream(bodies)).sessions {
     _ = judge(
       session,
-      (placed, place) => (placed.report.message, place),
+      (placed, place, _) => (placed.report.message, place),
       (order, outcome) => {
         all.push(
           (

@@ -5,7 +5,7 @@ import ./conversation { Conversation }
 import ./display
 import ./excerpt
 import ./findings
-import ./positions { Range }
+import ./positions { Range, Span }
 import ./reports { Warning }
 import ./review { Placed, Source }
 
@@ -108,19 +108,24 @@ pub fn print_quote<E>(
     return false
   }
 
+  print_span(buffer, range, span, print_line)
+  true
+}
+
+// Prints the quote for a range that's been resolved to this span.
+pub fn print_span<E>(buffer: Buffer, range: Range, span: Span, print_line: fn(Str) fails E) {
   print_covered(buffer.text[span.start..span.end], print_line)
   (line, carets) = underline_first_line(buffer, range, span)
   print_line("    | {line}")
   print_line("    | {carets}")
   if span.is_past_end { print_line("    note: {positions.describe_past_end(range)}") }
-  true
 }
 
 fn print_covered<E>(text: Str, print_line: fn(Str) fails E) {
   print_line("    covers {display.quote(text)}")
 }
 
-fn underline_first_line(buffer: Buffer, range: Range, span: positions.Span) -> (Text, Text) {
+fn underline_first_line(buffer: Buffer, range: Range, span: Span) -> (Text, Text) {
   number = min(range.start.line, buffer.line_starts.size - 1)
   line_start = buffer.line_starts[number]
   excerpt.underline(buffer.line(number), span.start - line_start, span.end - line_start)
