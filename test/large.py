@@ -3,6 +3,7 @@
 import json
 import os
 import random
+import re
 import subprocess
 import time
 
@@ -67,8 +68,50 @@ def check_session(name, lines, edit_count):
     assert [json.loads(line[11:]) for line in printed if line.startswith("    covers ")] == covered
 
 
+def check_late_warnings(name, lines, edit_count):
+    """Each warning is carried to the end of the session, so this takes quadratic time."""
+    check_session(name, lines, edit_count)
+    closing = run(name, "misplaced", "log", code=1).splitlines()[-1]
+    misplaced, in_place, unjudged = map(int, re.findall(r"\d+", closing.replace(",", "")))
+    assert misplaced + in_place == edit_count // 10 and unjudged == 0
+
+
+def check_slow_helper(keystrokes, typo_count, lag):
+    """Types ahead of a line's typos, while the helper reports them all a few versions late."""
+    lines = ["😀 teh"] * typo_count
+    frames = [notify("didOpen", textDocument={"uri": URI, "version": 0, "text": "\n".join(lines)})]
+
+    def at(line, start, end):
+        return {"start": {"line": line, "character": start}, "end": {"line": line, "character": end}}
+
+    for version in range(1, keystrokes + 1):
+        changes = [{"range": at(0, 0, 0), "text": "x"}]
+        document = {"uri": URI, "version": version}
+        frames.append(notify("didChange", textDocument=document, contentChanges=changes))
+        seen = max(version - lag, 0)
+        typos = [at(0, seen + 3, seen + 6)] + [at(line, 3, 6) for line in range(1, typo_count)]
+        warnings = [{"range": where, "message": "typo"} for where in typos]
+        frames.append(notify("publishDiagnostics", uri=URI, version=seen, diagnostics=warnings))
+
+    with open("log", "wb") as log:
+        log.writelines(frames)
+    total = keystrokes * typo_count
+    assert run("slow helper", "warnings", "log").endswith(f"quoted {total:,} of {total:,} warnings\n")
+    printed = run("slow helper", "misplaced", "log", code=1).splitlines()
+    assert printed[2] == f"message 3: {URI}, version 0 (from message 1)"
+    assert printed[8:] == [
+        '    drawn on version 1 (from message 2): " te"',
+        "    belongs at 0:4-0:7",
+        f"    and {keystrokes - 1:,} more like it, the last in message {len(frames)}",
+        "",
+        f"{keystrokes:,} misplaced, {total - keystrokes:,} in place, 0 unjudged",
+    ]
+
+
 check_session("20,000 lines", ["let café = greet('😀'); // a line of ordinary length"] * 20_000, 100_000)
-check_session("one long line", ["f('é😀');" * 50_000], 2_000)
+check_late_warnings("one long line", ["f('é😀');" * 50_000], 2_000)
+check_late_warnings("short lines", ["let café = greet('😀');"] * 2_000, 10_000)
+check_slow_helper(keystrokes=3_000, typo_count=35, lag=3)
 
 # Searching for the next header mustn't go over the same bytes again and again.
 for junk in [

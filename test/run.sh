@@ -29,6 +29,10 @@ expect_text out 'covers "teh"'
 expect_text out 'if counted in UTF-16 units: "and"'
 expect_text out 'position 0:4 is inside the character "é"'
 
+expect_exit 1 "$PROGRAM" misplaced "$log"
+expect_text out 'belongs at 1:9-1:12'
+expect_text out '1 misplaced, 0 in place, 1 unjudged'
+
 printf 'Café\n🍰🍰 teh and honey\n' > expected
 expect_exit 0 "$PROGRAM" show "$log" menu.txt 2
 cmp expected out
