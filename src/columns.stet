@@ -97,6 +97,14 @@ pub spec fn splits(line: Str, column: Int, encoding: Encoding) -> Bool {
   }
 }
 
+// The column of a place between two characters isn't inside any.
+pub proof fn never_splits(line: Str, offset: Int, encoding: Encoding) {
+  require line.is_boundary(offset)
+  claim not splits(line, encoding.width(line[..offset]), encoding)
+
+  widths_grow(line, encoding)
+}
+
 proof fn widths_grow(line: Str, encoding: Encoding) {
   claim every end in 0..line.size + 1 {
     every start in 0..end + 1 {

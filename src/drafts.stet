@@ -115,6 +115,16 @@ spec fn is_step(before: Draft, change: Change, encoding: Encoding, after: Draft)
   }
 }
 
+// True if the change takes one known text to another.
+pub spec fn changes_to(before: Buffer, change: Change, encoding: Encoding, after: Buffer) -> Bool {
+  match change {
+    :whole(text) => after.text == text
+    :lost(_) | :gap(_) => false
+    :part(range, text) =>
+      not is_refused(before, range, encoding) and is_edit(before, after, range, text, encoding)
+  }
+}
+
 // True if `after` is `before` with just the range replaced.
 spec fn is_edit(
   before: Buffer,

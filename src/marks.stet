@@ -7,20 +7,36 @@ import ./splices { Stretch }
 // What has become of a marked text. It's lost if the document's text was unknown at any point.
 pub type Spot = at(Stretch) | overwritten(message: Size) | lost
 
-// `due` is the message up to which the mark is followed.
-pub data Mark<T> { item: T, due: Size, spot: Spot }
+// `due` is the message up to which the mark is followed, and `text` is what was marked.
+pub data Mark<T> { item: T, due: Size, spot: Spot, text: ProofOnly<List<u8>> }
 
 pub type Tracker<T> { pub readonly draft: Draft, marks: List<Mark<T>> = [] }
+  claim every mark in @marks { mark.is_true_of(@draft) }
+
+// A mark that's still somewhere is on exactly the text that was marked.
+pub spec fn Mark.is_true_of(self, draft: Draft) -> Bool {
+  @spot is not :at(stretch)
+    or (draft is :known(buffer) and stretch.fits(buffer) and stretch.bytes_in(buffer) == @text)
+}
 
 pub fn Tracker.new() -> Tracker<T> { Tracker { draft: Draft() } }
 
-// Marks a stretch of the text as it is now.
-pub fn Tracker.mark(edit self, stretch: Stretch, due: Size, take item: T) {
-  @marks.push(Mark { item, due, spot: :at(stretch) })
+pub fn Tracker.add(edit self, take mark: Mark<T>) {
+  proved require mark.is_true_of(@draft)
+  claim @draft == old @draft and identical(@marks, old @marks + [old mark])
+
+  @marks.push(mark)
 }
 
 // Applies a message's changes as `Draft.advance` does, and carries the marks through each.
 pub fn Tracker.advance(edit self, revision: Revision, encoding: Encoding) -> List<Finding> {
+  claim drafts.leads_to(old @draft, revision.changes, encoding, @draft)
+
+  // Only a mark's spot changes.
+  claim @marks.size == (old @marks).size and every index, mark in @marks {
+    identical(mark, Mark { ..(old @marks)[index], spot: mark.spot })
+  }
+
   var found = List<Finding>(), step = Step { message: revision.message, number: 0 }
   for change in revision.changes {
     step.count(change)
@@ -55,6 +71,15 @@ fn Tracker.apply(edit self, change: Change, step: Step, encoding: Encoding) -> F
 
 // Removes and returns the marks that are due at this message.
 pub fn Tracker.take_due(edit self, message: Size) -> List<Mark<T>> {
+  claim @draft == old @draft
+  claim every mark in result { mark.due == message and mark.is_true_of(@draft) }
+  claim every mark in result {
+    any kept in old @marks { identical(kept, mark) }
+  }
+
+  claim every mark in @marks { mark.due != message }
+  claim result.size + @marks.size == (old @marks).size
+
   var due = List<Mark<T>>()
   for index in reverse 0..@marks.size {
     if @marks[index].due == message { due.push(@marks.swap_remove(index)) }

@@ -12,7 +12,13 @@ fn part(start: Size, end: Size, text: Str) -> Change {
 fn follow(messages: [List<Change>]) -> Spot {
   var tracker = Tracker<Int>.new()
   _ = tracker.advance(Revision { message: 1, version: 1, changes: [:whole("a teh b")] }, :utf16)
-  tracker.mark(Stretch { start: 2, end: 5 }, 9, 0)
+  tracker.add(Mark {
+    item: 0,
+    due: 9,
+    spot: :at(Stretch { start: 2, end: 5 }),
+    text: proof_only("teh".bytes),
+  })
+
   for index, changes in messages {
     _ = tracker.advance(Revision { message: index + 2, version: index + 2, changes }, :utf16)
   }
@@ -39,7 +45,10 @@ test "a mark is lost if the text is unknown even for a moment, or after an overw
 test "each mark is handed back once, when it's due" {
   var tracker = Tracker<Int>.new()
   _ = tracker.advance(Revision { message: 1, version: 1, changes: [:whole("")] }, :utf16)
-  for item, due in [2, 3, 2, 2, 3] { tracker.mark(Stretch { start: 0, end: 0 }, due, item) }
+  for item, due in [2, 3, 2, 2, 3] {
+    tracker.add(Mark { item, due, spot: :at(Stretch { start: 0, end: 0 }), text: proof_only([]) })
+  }
+
   for (message, items) in [(1, List<Int>()), (2, [0, 2, 3]), (2, []), (3, [1, 4])] {
     expect tracker.take_due(message).map(mark => mark.item).sorted() == items
   }

@@ -2,7 +2,7 @@
 import ./columns { Encoding }
 import ./conversation { Conversation, Session }
 import ./findings
-import ./positions { Span }
+import ./positions { Range, Span }
 import ./review { Placed }
 import ./verdicts { Outcome, Screen, Verdict }
 import ./warnings
@@ -10,6 +10,16 @@ import ./warnings
 // Prints the listing, and returns whether every warning is in place and the stream has no problems.
 // `saw` is the text that the user saw underlined, which changes only which warnings are listed.
 pub fn print<E>(conversation: Conversation, saw: Text?, print_line: fn(Str) fails E) -> Bool {
+  // A stream that has a problem is never called sound, and nor is one with any other verdict.
+  claim if succeeds and result {
+    (every finding in conversation.findings { finding.level is :note })
+      and print_counts(0, conversation.warning_count, 0, _) called
+  }
+
+  claim before print_counts(wrong, right, unsure, _) {
+    wrong + right + unsure == conversation.warning_count
+  }
+
   var found = conversation.findings, misplaced = 0, in_place = 0
   for session in conversation.sessions {
     var groups = Map<Likeness, Group>()
@@ -46,10 +56,13 @@ pub fn print<E>(conversation: Conversation, saw: Text?, print_line: fn(Str) fail
 
   print_line("")
   is_sound = findings.print(found, print_line)
-  print_line(
-    "{misplaced.with_commas()} misplaced, {in_place.with_commas()} in place, {unjudged.with_commas()} unjudged"
-  )
-  is_sound and in_place == conversation.warning_count
+  print_counts(misplaced, in_place, unjudged, print_line)
+  is_sound and misplaced == 0 and unjudged == 0
+}
+
+fn print_counts<E>(misplaced: Int, in_place: Int, unjudged: Int, print_line: fn(Str) fails E) {
+  judged = "{misplaced.with_commas()} misplaced, {in_place.with_commas()} in place"
+  print_line("{judged}, {unjudged.with_commas()} unjudged")
 }
 
 // A warning's place in the stream: its report's index in the session, and its own in the report.
@@ -114,7 +127,9 @@ fn Group.print<E>(self, session: Session, print_line: fn(Str) fails E) {
 }
 
 fn print_screen(screen: Screen, compare: Bool, print_line: fn(Str)) {
-  Screen { revision, buffer, encoding, range, home } = screen
+  claim before print_belongs(range, _) { screen.is_covered_by(range) }
+
+  Screen { revision, buffer, encoding, range, home, .. } = screen
   drawn = warnings.reading(buffer, range, encoding)
   print_line("    drawn on version {revision.version} (from message {revision.message}): {drawn}")
   if compare {
@@ -122,9 +137,12 @@ fn print_screen(screen: Screen, compare: Bool, print_line: fn(Str)) {
   }
 
   match home {
-    :at(stretch) => print_line(
-      "    belongs at {positions.range_between(buffer, stretch.start, stretch.end, encoding)}"
+    :at(stretch) => print_belongs(
+      positions.range_between(buffer, stretch.start, stretch.end, encoding),
+      print_line,
     )
     :overwritten(message) => print_line("    overwritten in message {message}")
   }
 }
+
+fn print_belongs(range: Range, print_line: fn(Str)) { print_line("    belongs at {range}") }

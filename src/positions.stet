@@ -87,15 +87,40 @@ pub fn resolve(buffer: Buffer, range: Range, encoding: Encoding) -> Span {
 // Returns the range that covers the text between two byte offsets.
 pub fn range_between(buffer: Buffer, start: Size, end: Size, encoding: Encoding) -> Range {
   require start <= end, buffer.has_position(start), buffer.has_position(end)
+  claim covers(buffer, result, encoding, buffer.text[start..end])
 
-  Range { start: position_at(buffer, start, encoding), end: position_at(buffer, end, encoding) }
+  range = Range {
+    start: position_at(buffer, start, encoding),
+    end: position_at(buffer, end, encoding),
+  }
+
+  prove range.start.line <= range.end.line
+  prove if range.start.line == range.end.line { range.start.column <= range.end.column } by {
+    line_start = buffer.line_starts[range.start.line]
+    columns.widths_add_up(
+      buffer.text[line_start..end],
+      start - line_start,
+      end - line_start,
+      encoding,
+    )
+  }
+
+  range
 }
 
 fn position_at(buffer: Buffer, offset: Size, encoding: Encoding) -> Position {
   require buffer.has_position(offset)
+  claim is_at(buffer, result, encoding, offset) and not splits_character(buffer, result, encoding)
+  claim result.line < buffer.line_starts.size
+    and result.column == encoding.width(buffer.text[buffer.line_starts[result.line]..offset])
 
   line = buffer.line_starts.partition_point(start => start <= offset) - 1
-  Position { line, column: encoding.width(buffer.text[buffer.line_starts[line]..offset]) }
+  line_start = buffer.line_starts[line]
+  prove is_within_line(buffer.text, line_start, offset)
+  prove offset - line_start <= buffer.line(line).size
+  prove buffer.line(line)[..offset - line_start] == buffer.text[line_start..offset]
+  proof columns.never_splits(buffer.line(line), offset - line_start, encoding)
+  Position { line, column: encoding.width(buffer.text[line_start..offset]) }
 }
 
 // Replaces the text in a range, and returns where that text was.
@@ -154,6 +179,12 @@ pub spec fn is_refused(buffer: Buffer, range: Range, encoding: Encoding) -> Bool
 pub spec fn is_forwards(range: Range) -> Bool {
   range.start.line < range.end.line
     or (range.start.line == range.end.line and range.start.column <= range.end.column)
+}
+
+// A line and a column can name any place that a position means.
+pub proof fn is_nameable(buffer: Buffer, position: Position, encoding: Encoding, offset: Int) {
+  require is_at(buffer, position, encoding, offset)
+  claim buffer.has_position(offset)
 }
 
 proof fn keeps_order(buffer: Buffer, range: Range, encoding: Encoding, start: Size, end: Size) {

@@ -9,14 +9,14 @@ fn carried(marked: Str, new_text: Str) -> Text {
 }
 
 test "an edit is trimmed at its start first, and then at its end" {
-  expect trim(10, "fo", "food") == Splice { start: 12, end: 12, new_size: 2 }
-  expect trim(0, "aa", "aaa") == Splice { start: 2, end: 2, new_size: 1 }
-  expect trim(0, "a teh b", "a the b") == Splice { start: 3, end: 5, new_size: 2 }
-  expect trim(3, "same", "same") is none
+  expect trim("teh fo", 4, 6, "food") == Splice { start: 6, end: 6, new_size: 2 }
+  expect trim("aa", 0, 2, "aaa") == Splice { start: 2, end: 2, new_size: 1 }
+  expect trim("a teh b", 0, 7, "a the b") == Splice { start: 3, end: 5, new_size: 2 }
+  expect trim("the same", 4, 8, "same") is none
 }
 
 test "an edit is trimmed in whole characters, even if they share bytes" {
-  expect trim(0, "é", each("è", "©")) == Splice { start: 0, end: 2, new_size: 2 }
+  expect trim("é", 0, 2, each("è", "©")) == Splice { start: 0, end: 2, new_size: 2 }
 }
 
 test "an edit that only touches a stretch moves it or leaves it" {

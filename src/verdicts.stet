@@ -25,22 +25,38 @@ pub table Doubt | reason: Str? {
 }
 
 // A warning on its screen. `encoding` is the editor's unit, in which `range` is drawn.
-pub data Screen {
-  revision: read Revision,
-  buffer: read Buffer,
-  encoding: Encoding,
-  range: Range,
-  home: Home,
+pub type Screen {
+  pub readonly revision: read Revision,
+  pub readonly buffer: read Buffer,
+  pub readonly encoding: Encoding,
+  pub readonly range: Range,
+  pub readonly home: Home,
+  pub readonly covered: ProofOnly<List<u8>>,  // what the warning covered in its own version
 }
+  claim if @home is :at(stretch) {
+    stretch.fits(@buffer) and stretch.bytes_in(@buffer) == @covered
+  }
 
 // Where the text that the warning covered was carried.
 pub type Home = at(Stretch) | overwritten(message: Size)
 
 pub fn Outcome.verdict(self) -> Verdict {
+  // A warning that's said to be in place never underlines anything but the text that it covered.
+  claim if result is :in_place {
+    self is :judged(screen) and screen.is_covered_by(screen.range)
+  }
+
   :judged(screen) = self else return :unjudged
   :at(stretch) = screen.home else return :misplaced
   drawn = find(screen.buffer, screen.range, screen.encoding) else return :misplaced
   if drawn.start == stretch.start and drawn.end == stretch.end { :in_place } else { :misplaced }
+}
+
+// True if this range covers, on the screen, exactly the text that the warning covered.
+pub spec fn Screen.is_covered_by(self, range: Range) -> Bool {
+  @home is :at(stretch)
+    and positions.covers(@buffer, range, @encoding, @buffer.text[stretch.start..stretch.end])
+    and @buffer.text.bytes[stretch.start..stretch.end] == @covered
 }
 
 // True if the range contains this text on the screen, counted in any unit.
@@ -52,7 +68,17 @@ pub fn Screen.may_underline(self, text: Str) -> Bool {
 }
 
 fn find(buffer: Buffer, range: Range, encoding: Encoding) -> Span? {
-  positions.resolve(buffer, range, encoding) catch _ { return none }
+  claim if result is some(span) {
+    Stretch { start: span.start, end: span.end }.fits(buffer)
+      and positions.covers(buffer, range, encoding, buffer.text[span.start..span.end])
+  }
+
+  claim (result is none) == positions.is_refused(buffer, range, encoding)
+
+  span = positions.resolve(buffer, range, encoding) catch _ { return none }
+  proof positions.is_nameable(buffer, range.start, encoding, span.start)
+  proof positions.is_nameable(buffer, range.end, encoding, span.end)
+  span
 }
 
 // Passes each warning's outcome to `visit`, in no set order, and returns what was found in the
@@ -63,30 +89,42 @@ pub fn judge<T: Owned>(
   describe: fn(Placed, Size, Span?) -> T,
   visit: fn(T, Outcome),
 ) -> List<Finding> {
+  // A screen's text is that of its revision, with edits counted the editor's way.
+  claim before settle(_, revision, draft, encoding) {
+    encoding == session.agreement().editor and any _, document in session.documents {
+      any index in 0..document.revisions.size {
+        revision == document.revisions[index] and document.has_text(index, encoding, draft)
+      }
+    }
+  }
+
+  // What's carried is what the warning covers in its own version, counted the helper's way.
+  claim before mark_warnings(placed, _, _, encoding, _, _) {
+    placed.is_right(session) and encoding == session.agreement().helper
+  }
+
   plan = review.make_plan(session)
   agreement = session.agreement()
   var found = List<Finding>()
   for uri, document in session.documents {
     var tracker = Tracker<(Range, T)>.new()
     for index, revision in document.revisions {
+      invariant if index == 0 {
+        tracker.draft is :unknown(_)
+      } else {
+        document.has_text(index - 1, agreement.editor, tracker.draft)
+      }
+
       found.append(tracker.advance(revision, agreement.editor))
 
-      var quoted = List<(Stretch, Size, (Range, T))>()
+      var quoted = List<Mark<(Range, T)>>()
       plan.visit_placed(session, uri, index, tracker.draft, placed => {
-        for place, warning in placed.report.warnings {
-          span = find_quoted(placed.source, warning.range, agreement.helper)
-          item = describe(placed, place, span)
-          {
-            Span { start, end, .. } = span else fail Doubt.unquoted
-            screen = find_screen(placed.report, document, index)
-            quoted.push((Stretch { start, end }, screen, (warning.range, item)))
-          } catch doubt {
-            visit(item, :unjudged(doubt))
-          }
-        }
+        invariant every mark in quoted { mark.is_true_of(tracker.draft) }
+
+        quoted.append(mark_warnings(placed, document, index, agreement.helper, describe, visit))
       })
 
-      for (stretch, screen, item) in take quoted { tracker.mark(stretch, screen, item) }
+      for mark in take quoted { tracker.add(mark) }
       for mark in tracker.take_due(revision.message) {
         visit(mark.item.1, settle(mark, revision, tracker.draft, agreement.editor))
       }
@@ -102,13 +140,61 @@ pub fn judge<T: Owned>(
   found
 }
 
-fn find_quoted(source: Source, range: Range, encoding: Encoding) -> Span? {
-  :text(buffer) = source else return none
-  find(buffer, range, encoding)
+// Returns a mark for each of a report's warnings that's to be carried, and visits the others.
+fn mark_warnings<T: Owned>(
+  placed: Placed,
+  document: Document,
+  index: Size,
+  encoding: Encoding,
+  describe: fn(Placed, Size, Span?) -> T,
+  visit: fn(T, Outcome),
+) -> List<Mark<(Range, T)>> {
+  claim every mark in result { starts_right(mark, placed.source, encoding) }
+
+  var quoted = List<Mark<(Range, T)>>()
+  for place, warning in placed.report.warnings {
+    invariant every mark in quoted { starts_right(mark, placed.source, encoding) }
+
+    span = if placed.source is :text(buffer) { find(buffer, warning.range, encoding) } else { none }
+    item = describe(placed, place, span)
+    {
+      (:text(buffer), some(covered)) = (placed.source, span) else fail Doubt.unquoted
+      due = find_screen(placed.report, document, index)
+      stretch = Stretch { start: covered.start, end: covered.end }
+      quoted.push(Mark {
+        item: (warning.range, item),
+        due,
+        spot: :at(stretch),
+        text: proof_only(stretch.bytes_in(buffer)),
+      })
+    } catch doubt {
+      visit(item, :unjudged(doubt))
+    }
+  }
+
+  quoted
+}
+
+// True if the mark is on just what its warning's range covers.
+spec fn starts_right<T>(mark: Mark<(Range, T)>, source: Source, encoding: Encoding) -> Bool {
+  source is :text(buffer)
+    and mark.spot is :at(stretch)
+    and stretch.fits(buffer)
+    and stretch.bytes_in(buffer) == mark.text
+    and positions.covers(buffer, mark.item.0, encoding, buffer.text[stretch.start..stretch.end])
 }
 
 // Returns the message that sent the screen, for a report about the revision at this index.
 fn find_screen(report: Report, document: Document, index: Size) -> Size {
+  // It's the last revision before the report, and never one from before the report's own.
+  claim if succeeds {
+    any newest in index..document.revisions.size {
+      result == document.revisions[newest].message and every other, revision in document.revisions {
+        (revision.message < report.message) == (other <= newest)
+      }
+    }
+  }
+
   newest = document.find_newest(report.message) else fail Doubt.early
   if newest < index { fail Doubt.early }
   if not document.was_open_at(report.message) { fail Doubt.closed }
@@ -124,6 +210,8 @@ fn settle<T>(
   draft: Draft,
   encoding: Encoding,
 ) -> Outcome {
+  proved require mark.is_true_of(draft)
+
   home: Home = match mark.spot {
     :at(stretch) => :at(stretch)
     :overwritten(message) => :overwritten(message)
@@ -131,5 +219,5 @@ fn settle<T>(
   }
 
   :known(buffer) = draft else panic("a mark is lost along with the text")
-  :judged(Screen { revision, buffer, encoding, range: mark.item.0, home })
+  :judged(Screen { revision, buffer, encoding, range: mark.item.0, home, covered: mark.text })
 }
