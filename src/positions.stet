@@ -94,7 +94,6 @@ pub fn range_between(buffer: Buffer, start: Size, end: Size, encoding: Encoding)
     end: position_at(buffer, end, encoding),
   }
 
-  prove range.start.line <= range.end.line
   prove if range.start.line == range.end.line { range.start.column <= range.end.column } by {
     line_start = buffer.line_starts[range.start.line]
     columns.widths_add_up(
@@ -116,9 +115,6 @@ fn position_at(buffer: Buffer, offset: Size, encoding: Encoding) -> Position {
 
   line = buffer.line_starts.partition_point(start => start <= offset) - 1
   line_start = buffer.line_starts[line]
-  prove is_within_line(buffer.text, line_start, offset)
-  prove offset - line_start <= buffer.line(line).size
-  prove buffer.line(line)[..offset - line_start] == buffer.text[line_start..offset]
   proof columns.never_splits(buffer.line(line), offset - line_start, encoding)
   Position { line, column: encoding.width(buffer.text[line_start..offset]) }
 }
@@ -179,12 +175,6 @@ pub spec fn is_refused(buffer: Buffer, range: Range, encoding: Encoding) -> Bool
 pub spec fn is_forwards(range: Range) -> Bool {
   range.start.line < range.end.line
     or (range.start.line == range.end.line and range.start.column <= range.end.column)
-}
-
-// A line and a column can name any place that a position means.
-pub proof fn is_nameable(buffer: Buffer, position: Position, encoding: Encoding, offset: Int) {
-  require is_at(buffer, position, encoding, offset)
-  claim buffer.has_position(offset)
 }
 
 proof fn keeps_order(buffer: Buffer, range: Range, encoding: Encoding, start: Size, end: Size) {

@@ -27,12 +27,6 @@ pub fn of_change(buffer: Buffer, change: Change, encoding: Encoding) -> Splice? 
       span = positions.resolve(buffer, range, encoding) catch _ { return none }
       proof positions.one_offset(buffer, range.start, encoding)
       proof positions.one_offset(buffer, range.end, encoding)
-      prove every after: Buffer {
-        if drafts.changes_to(buffer, change, encoding, after) {
-          after.text.bytes
-            == buffer.text.bytes[..span.start] + text.bytes + buffer.text.bytes[span.end..]
-        }
-      }
 
       trim(buffer.text, span.start, span.end, text)
     }

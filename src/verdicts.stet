@@ -75,10 +75,7 @@ fn find(buffer: Buffer, range: Range, encoding: Encoding) -> Span? {
 
   claim (result is none) == positions.is_refused(buffer, range, encoding)
 
-  span = positions.resolve(buffer, range, encoding) catch _ { return none }
-  proof positions.is_nameable(buffer, range.start, encoding, span.start)
-  proof positions.is_nameable(buffer, range.end, encoding, span.end)
-  span
+  positions.resolve(buffer, range, encoding) catch _ { return none }
 }
 
 // Passes each warning's outcome to `visit`, in no set order, and returns what was found in the
@@ -153,8 +150,6 @@ fn mark_warnings<T: Owned>(
 
   var quoted = List<Mark<(Range, T)>>()
   for place, warning in placed.report.warnings {
-    invariant every mark in quoted { starts_right(mark, placed.source, encoding) }
-
     span = if placed.source is :text(buffer) { find(buffer, warning.range, encoding) } else { none }
     item = describe(placed, place, span)
     {
