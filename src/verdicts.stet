@@ -206,6 +206,15 @@ fn settle<T>(
   encoding: Encoding,
 ) -> Outcome {
   proved require mark.is_true_of(draft)
+  claim (result is :judged(_)) == (mark.spot is not :lost)
+  claim if result is :judged(screen) {
+    draft is :known(known)
+      and screen.buffer == known
+      and screen.revision == revision
+      and screen.encoding == encoding
+      and screen.range == mark.item.0
+      and screen.covered == mark.text
+  }
 
   home: Home = match mark.spot {
     :at(stretch) => :at(stretch)
