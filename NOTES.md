@@ -1,8 +1,7 @@
 # Notes
 
 ## Open questions
-- **Is a warning judged if an unreadable message, and then a whole new text, came between its version and the screen?** It is, since a whole text is trusted and no version in the stream is unknown. If that message was an edit, it and the whole text are taken for one edit, and only the damage is reported.
-- **Do the reason, or the severity, keep two warnings from being alike?** They don't. A verdict is just misplaced, in place or unjudged, and the wording is the warning's message. So one entry can stand for warnings that moved and others that were overwritten, or for several reasons not to judge.
+- **Does a save supply a version's text if an unreadable message came between them?** The ticket makes no exception for that. But the message may have been an edit, and the save would then put a later text under the earlier version's number, against rules 4 and 5. So that save is used only if the next edit shows that none was lost (see "Saves").
 
 ## Rules that must always hold
 1. Columns are counted in the unit that the two sides agreed on.
@@ -16,6 +15,8 @@
 9. The closing total counts each warning in the readable messages once, even one that can't be read or whose request is missing.
 10. The range after `belongs at` covers, on the screen, exactly the text that the warning covered.
 11. The three counts of `misplaced` add up to the total of `warnings`.
+12. A save never changes a text that's known without it.
+13. The rules for saves change no answer for a stream that has none.
 
 ## Other rules
 - The protocol is the Language Server Protocol 3.17.
@@ -25,7 +26,7 @@
 - A damaged stretch is *stray output* if it ends with LF, and holds no `{`, no `}` and no `Content-Length` in any case. It's numbered and reported as a problem, but no rule takes it for an unreadable message: it casts no doubt on an edit, adds no note to a quote, and allows no restart.
 - If a JSON object repeats a name, its last value counts.
 - After an unreadable message, a document's next edit is trusted only if its version is the very next number, or if it sends the whole text. If the message is JSON that opens or edits that document, but lacks a field such as its version, only the whole text is trusted. A message that's missing without a trace is never noticed, since versions may leap.
-- After an edit that falls inside a character, that version is unknown, as are those built on it, until the editor sends the whole text again. The text in a `didSave` isn't used.
+- After an edit that falls inside a character, that version is unknown, as are those built on it, until the editor sends the whole text again, or a save supplies it.
 - A warning that names no version, or a number that was used twice, means the newest that fits when it arrived, and the output says that this was assumed.
 - If an unreadable message was a reopening, a later warning that names an old version's number is quoted from that old version, with a note that the unreadable message may be the one that's meant.
 - A helper that's initialized again starts a new session, with its own encoding and documents. So does an answer to `initialize` that comes after another answer, or after both a document and a warning, if its request may be an unreadable message. A second answer is otherwise ignored, even if an `initialize` follows it, as after a restart in a merged log. That new session assumes UTF-16, and says so.
@@ -45,6 +46,13 @@
 - `show` prints a document's exact bytes, and puts any trouble with the stream on standard error. All other output escapes control characters.
 - Counts have commas from 1,000. Message numbers, versions and positions don't.
 
+### Saves
+- If the text of a document's newest version is unknown, the `text` of a `didSave` supplies it, and later edits build on it. The save makes no new version, and the version keeps its `(from message N)`.
+- That text holds from the version's own message on, so also for a warning or an `--at` before the save. Earlier versions stay unknown, and the problem that lost the text is still reported.
+- `summary`, `warnings` and `misplaced` have a note for each save that's used. Half of a surrogate pair in a save gets its note only if the save is used.
+- A save changes nothing, and gets no note, if the version's text is known already, even where the two differ. The same goes if its `text` or URI is missing or isn't a string, if the session has no version of that exact URI, or if the document has been closed since its newest version.
+- A save is ignored in the same way if an unreadable message came between the version and the save, unless the document's next edit has the very next number. Even that isn't enough if the document was closed or reopened first, or if an unreadable message is known to have opened or edited it.
+
 ### Judging a warning, for `misplaced`
 - The *screen* is the session's newest version of the document when the warning arrived. The range is *drawn* on it, in the editor's unit.
 - The text that `warnings` quotes is *carried* to the screen through each edit, in order. A whole new text, or a reopening, is one edit of everything.
@@ -52,6 +60,8 @@
 - An edit that ends at or before the carried text's start moves it. Otherwise, one that starts at or after its end leaves it. Any other *overwrites* it for good, as does one that leaves either end between CR and LF.
 - A warning is *in place* if it's drawn exactly where it was carried. Otherwise it's *misplaced*, even on equal text. A position past an end is drawn at that end.
 - But it's *unjudged* if it can't be read or quoted, or lacks its request, or else for the first of these reasons that fits: `it came before its version`, `the document was closed` (when it arrived), `a later text is unknown`. The last means unknown text on the way to the screen, even in the middle of a message or after an overwrite, or an unreadable message between the screen's version and the warning.
+- No text is carried through an edit that couldn't be applied, even if a save supplies the version that it made.
+- A warning is still judged if an unreadable message, and then a whole new text, came between its version and the screen. If that message was an edit, it and the whole text are taken for one edit, and only the damage is reported.
 - Each session's warnings are listed in stream order. In one answer, the document's own come before those of related documents. One that can't be read, or lacks its request, is reported as a problem and has no entry.
-- Warnings are *alike* if they share their session, URI as written, wording, verdict, and `covers` or `not quoted` line. Only the first is listed, with a count of the others and the message of the last.
+- Warnings are *alike* if they share their session, URI as written, wording, verdict, and `covers` or `not quoted` line. The wording is the warning's message, and the verdict is just misplaced, in place or unjudged, so neither the severity nor the reason keeps two warnings apart. Only the first is listed, with a count of the others and the message of the last.
 - `--saw TEXT` chooses warnings before they're folded. It looks in the screen's own text, and not in its escapes or in the words for a range that splits a character. Case matters.
