@@ -118,6 +118,7 @@ fn Conversation.add(edit self, take message: Message) {
       @session().document(uri).open(Revision { message: number, version, changes: [:whole(text)] })
     :changed(uri, version, changes) =>
       @add_edit(uri, Revision { message: number, version, changes })
+    :saved(uri, text) => @add_save(uri, text)
     :closed(uri) => if edit @session().documents.get(uri) is some(document) {
       document.close(number)
     }
@@ -139,6 +140,13 @@ fn Conversation.add_edit(edit self, uri: Str, take revision: Revision) {
   last_unreadable = @last_unreadable
   if @session().document(uri).change(revision, last_unreadable) is some(finding) {
     @findings.push(finding)
+  }
+}
+
+fn Conversation.add_save(edit self, uri: Str, take text: Text) {
+  (message, last_unreadable) = (@message_count, @last_unreadable)
+  if edit @session().documents.get(uri) is some(document) {
+    document.save(message, text, last_unreadable)
   }
 }
 

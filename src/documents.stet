@@ -1,7 +1,7 @@
 // A document's history, as the editor sent it. Only the changes are kept, and any version's text is
 // rebuilt from them.
 import ./columns { Encoding }
-import ./drafts { Draft, Revision, agree, leads_to }
+import ./drafts { Draft, Revision, Save, agree, leads_to }
 import ./findings { Finding, note }
 
 // The revisions from an opening of the document up to its closing.
@@ -51,6 +51,16 @@ pub fn Document.close(edit self, message: Size) {
   claim @revisions == old @revisions
 
   if @is_open() { @openings[@openings.size - 1].closed_in = message }
+}
+
+// Records a save with the newest revision. Only the replay can tell whether its text is needed.
+pub fn Document.save(edit self, message: Size, take text: Text, last_unreadable: Size?) {
+  if not @is_open() { return }
+  edit newest = @revisions[@revisions.size - 1]
+
+  // An unreadable message may have been an edit, and then this is the text of a later version.
+  if last_unreadable is some(unreadable) and unreadable > newest.message { return }
+  newest.changes.push(:saved(Save { message, version: newest.version, text }))
 }
 
 // Records that a message changed the text in some way that can't be read.

@@ -8,9 +8,13 @@ pub type Change =
   | whole(Text)
   | part(Range, Text)
   | lost(reason: Text)  // an edit that can't be read
-  | gap(reason: Text)   // marks that edits may be missing before a message's own
+  | gap(reason: Text)  // marks that edits may be missing before a message's own
+  | saved(Save)  // comes after a message's own, and counts only if they leave the text unknown
 
-// What one message did to a document.
+// The text that a later message gave for a version, when the editor saved it.
+pub data Save { message: Size, version: Int, text: Text }
+
+// What one message did to a document, and any saves of the version that it made.
 pub data Revision { message: Size, version: Int, changes: List<Change> }
 
 // A document's text at some point in the replay.
@@ -46,16 +50,16 @@ pub fn Draft.advance(edit self, revision: Revision, encoding: Encoding) -> List<
 // Which edit of which message is being applied. Both count from 1.
 pub data Step { message: Size, number: Size }
 
-// Goes on to this change. The mark of a gap isn't one of the message's edits.
+// Goes on to this change. The mark of a gap isn't one of the message's edits, and nor is a save.
 pub fn Step.count(edit self, change: Change) {
-  if change is not :gap(_) { @number += 1 }
+  if change is not :gap(_) | :saved(_) { @number += 1 }
 }
 
 pub fn Draft.apply(edit self, change: Change, step: Step, encoding: Encoding) -> Finding? {
   claim is_step(old self, change, encoding, self)
   claim if change is :whole(text) { self is :known(after) and after.text == text }
 
-  // Text is never guessed at. Only a whole new text makes it known again.
+  // Text is never guessed at. Only a whole new text or a save makes it known again.
   claim if change is :lost(_) | :gap(_) {
     self is :unknown(_) and result is some(found) and found.level is :problem
   }
@@ -74,6 +78,10 @@ pub fn Draft.apply(edit self, change: Change, step: Step, encoding: Encoding) ->
   match change {
     :whole(text) => self = :known(Buffer(text))
     :lost(reason) | :gap(reason) => return @lose(step.message, reason)
+    :saved(save) => if self is :unknown(_) {
+      self = :known(Buffer(save.text))
+      return note(save.message, "the text of version {save.version} is taken from this save")
+    }
     :part(range, text) => if edit self is :known(buffer) {
       span = positions.replace(edit buffer, range, text, encoding) catch fault {
         return @lose(step.message, "edit {step.number} can't be applied: {fault.describe(range)}")
@@ -107,6 +115,10 @@ spec fn is_step(before: Draft, change: Change, encoding: Encoding, after: Draft)
   match change {
     :whole(text) => after is :known(buffer) and buffer.text == text
     :lost(_) | :gap(_) => after is :unknown(_)
+    :saved(save) => match before {
+      :known(_) => after == before
+      :unknown(_) => after is :known(buffer) and buffer.text == save.text
+    }
     :part(range, text) => if before is :known(source) and not is_refused(source, range, encoding) {
       after is :known(buffer) and is_edit(source, buffer, range, text, encoding)
     } else {
@@ -120,6 +132,7 @@ pub spec fn changes_to(before: Buffer, change: Change, encoding: Encoding, after
   match change {
     :whole(text) => after.text == text
     :lost(_) | :gap(_) => false
+    :saved(_) => after == before
     :part(range, text) =>
       not is_refused(before, range, encoding) and is_edit(before, after, range, text, encoding)
   }

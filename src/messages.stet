@@ -18,6 +18,7 @@ pub type Message =
   | initialized(Answer)
   | opened(uri: Text, version: Int, text: Text)
   | changed(uri: Text, version: Int, changes: List<Change>)
+  | saved(uri: Text, text: Text)
   | closed(uri: Text)
   | asked(handles: List<Handle>, uri: Text)         // a request for a document's warnings
   | warned(answers: Handle?, batches: List<Batch>)  // an answer to one, or any other warnings
@@ -64,6 +65,7 @@ fn parse_message(root: Node) -> Message {
       document.at("version").int(),
       params.at("contentChanges").items().map(parse_change),
     )
+    "textDocument/didSave" => parse_save(params) else :other
     "textDocument/didClose" => :closed(document.at("uri").text())
     "textDocument/publishDiagnostics" =>
       :warned(none, [parse_batch(params.at("uri").text(), params, "diagnostics")])
@@ -72,6 +74,11 @@ fn parse_message(root: Node) -> Message {
     "$/progress" => parse_pulled(:token(params.at("token").json()), params.at("value"))
     else => :other
   }
+}
+
+// A save needn't have a text, and changes no document, so one that lacks a field isn't damage.
+fn parse_save(params: Node) -> Message? {
+  :saved(try params.at("textDocument").at("uri").as_text(), try params.at("text").as_text())
 }
 
 fn parse_handles(request: Node) -> List<Handle> {

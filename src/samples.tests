@@ -33,6 +33,11 @@ pub fn did_change(uri: Str, version: Int, changes: [Text]) -> Text {
   notify("didChange", params.replace("LIST", changes.join(",")))
 }
 
+pub fn did_save(uri: Str, text: Str) -> Text {
+  params = sketch("<'textDocument':<'uri':'{uri}'>,'text':TEXT>")
+  notify("didSave", params.replace("TEXT", json.quote(text)))
+}
+
 pub fn did_close(uri: Str) -> Text {
   notify("didClose", sketch("<'textDocument':<'uri':'{uri}'>>"))
 }
