@@ -13,6 +13,9 @@ pub type Document {
   pub readonly openings: List<Opening> = [],
   last_skipped: Size? = none,  // the latest message that changed the text, but can't be read
 
+  // A save of the newest revision, unless an unreadable message between them was an edit.
+  doubted_save: Save? = none,
+
   // The indexes of the revisions that have each version number. There can be several, since an
   // editor may count from 1 again when it reopens a document.
   by_version: Map<Int, List<Size>> = Map(),
@@ -57,10 +60,14 @@ pub fn Document.close(edit self, message: Size) {
 pub fn Document.save(edit self, message: Size, take text: Text, last_unreadable: Size?) {
   if not @is_open() { return }
   edit newest = @revisions[@revisions.size - 1]
+  save = Save { message, version: newest.version, text }
 
   // An unreadable message may have been an edit, and then this is the text of a later version.
-  if last_unreadable is some(unreadable) and unreadable > newest.message { return }
-  newest.changes.push(:saved(Save { message, version: newest.version, text }))
+  if last_unreadable is some(unreadable) and unreadable > newest.message {
+    if @doubted_save is none { @doubted_save = save }
+  } else {
+    newest.changes.push(:saved(save))
+  }
 }
 
 // Records that a message changed the text in some way that can't be read.
@@ -90,14 +97,16 @@ pub fn Document.change(edit self, take revision: Revision, last_unreadable: Size
   }
 
   previous = @revisions[@revisions.size - 1]
-  if @find_gap(previous, revision, last_unreadable) is some(reason) {
-    revision.changes.insert(0, :gap(reason))
-  }
-
   finding: Finding? = if revision.version <= previous.version {
     note(revision.message, "version {revision.version} follows version {previous.version}")
   } else {
     none
+  }
+
+  if @find_gap(previous, revision, last_unreadable) is some(reason) {
+    if revision.changes.first() is not some(:whole(_)) { revision.changes.insert(0, :gap(reason)) }
+  } else if @doubted_save.take() is some(save) {
+    @revisions[@revisions.size - 1].changes.push(:saved(save))
   }
 
   @push(revision)
@@ -114,9 +123,8 @@ spec fn Document.is_in_doubt(self, next: Revision, last_unreadable: Size?) -> Bo
     and next.version != previous.version + 1
 }
 
-// Says why the next revision can't be built on the previous one, if it can't.
+// Says why an edit may be missing between two revisions, if one may.
 fn Document.find_gap(self, previous: Revision, next: Revision, last_unreadable: Size?) -> Text? {
-  if next.changes.first() is some(:whole(_)) { return none }
   if @last_skipped is some(skipped) and skipped > previous.message {
     return "message {skipped} changed the document, and can't be read"
   }
@@ -135,6 +143,7 @@ fn Document.push(edit self, take revision: Revision) {
 
   @by_version.get_or_insert(revision.version, []).push(@revisions.size)
   @revisions.push(revision)
+  @doubted_save = none
 }
 
 // Returns the index of the revision that a message means by a version number.

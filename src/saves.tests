@@ -3,6 +3,7 @@ import server/scenarios { CommandResult, run_command }
 import ./main
 import ./samples {
   did_change, did_close, did_open, did_save, initialize, lines, part, publish, sketch, stream,
+  whole,
 }
 
 const uri = "file:///a.txt"
@@ -204,6 +205,29 @@ test "a save isn't taken for the version before an edit that may have been lost"
   edited = insert(3, "0:0", "A ")
   unreadable = each(edited.first_bytes(50), edited.replace(`"version":3`, `"version":null`))
   input = stream(lost() + [unreadable, did_save(uri, "A 🍰x teh jam")])
+  expect replay("show - a.txt 2", input) is CommandResult { exit_code: 1, stdout: "", .. }
+  expect not replay("summary -", input).stdout.contains("this save")
+}
+
+test "a save after damage is used once the next edit leaves no room for a lost one" with scenarios {
+  next = each(insert(3, "0:0", "A "), did_change(uri, 3, [whole("new")]))
+  input = stream(lost() + ["?", did_save(uri, "first"), did_save(uri, "second"), next])
+  expect replay("show - a.txt 2", input).stdout == "first"
+  expect replay("summary -", input).stdout
+    .ends_with("note in message 6: the text of version 2 is taken from this save\n")
+}
+
+test "a save after damage stays unused if the next number proves nothing" with scenarios {
+  next = insert(3, "0:0", "A ")
+  later = each<List<Text>>(
+    [insert(4, "0:0", "A "), insert(5, "0:0", "A ")],
+    [did_change(uri, 4, [whole("🍰")]), insert(5, "0:1", "x"), insert(6, "0:0", "A ")],
+    [did_open(uri, 3, "new"), insert(4, "0:0", "A ")],
+    [did_close(uri), next, insert(4, "0:0", "A ")],
+    [next.replace(`"version":3`, `"version":null`), next],
+  )
+
+  input = stream(lost() + ["?", did_save(uri, "saved")] + later)
   expect replay("show - a.txt 2", input) is CommandResult { exit_code: 1, stdout: "", .. }
   expect not replay("summary -", input).stdout.contains("this save")
 }
