@@ -90,11 +90,15 @@ fn Conversation.add_frame(edit self, frame: Frame) {
         return @add_unreadable(frame, e.reason)
       }
 
-      if message is :opened(_, _, _) | :changed(_, _, _) and json.has_lone_surrogate(body) {
-        @findings.push(note(@message_count, "half of a surrogate pair is shown as U+FFFD"))
+      has_half_pair = message is :opened(_, _, _) | :changed(_, _, _) | :saved(_, _)
+        and json.has_lone_surrogate(body)
+
+      // A save's note is left to the replay, since its text may not be used.
+      if has_half_pair and message is not :saved(_, _) {
+        @findings.push(note(@message_count, findings.half_pair))
       }
 
-      @add(message)
+      @add(message, has_half_pair)
     }
   }
 }
@@ -109,7 +113,7 @@ fn Conversation.report_damage(edit self, frame: Frame, reason: Str) {
   @findings.push(problem(@message_count, detail))
 }
 
-fn Conversation.add(edit self, take message: Message) {
+fn Conversation.add(edit self, take message: Message, has_half_pair: Bool) {
   number = @message_count
   match take message {
     :initialize(offered) => @begin_session(offered)
@@ -118,7 +122,7 @@ fn Conversation.add(edit self, take message: Message) {
       @session().document(uri).open(Revision { message: number, version, changes: [:whole(text)] })
     :changed(uri, version, changes) =>
       @add_edit(uri, Revision { message: number, version, changes })
-    :saved(uri, text) => @add_save(uri, text)
+    :saved(uri, text) => @add_save(uri, text, has_half_pair)
     :closed(uri) => if edit @session().documents.get(uri) is some(document) {
       document.close(number)
     }
@@ -143,10 +147,10 @@ fn Conversation.add_edit(edit self, uri: Str, take revision: Revision) {
   }
 }
 
-fn Conversation.add_save(edit self, uri: Str, take text: Text) {
+fn Conversation.add_save(edit self, uri: Str, take text: Text, has_half_pair: Bool) {
   (message, last_unreadable) = (@message_count, @last_unreadable)
   if edit @session().documents.get(uri) is some(document) {
-    document.save(message, text, last_unreadable)
+    document.save(message, text, has_half_pair, last_unreadable)
   }
 }
 

@@ -57,10 +57,16 @@ pub fn Document.close(edit self, message: Size) {
 }
 
 // Records a save with the newest revision. Only the replay can tell whether its text is needed.
-pub fn Document.save(edit self, message: Size, take text: Text, last_unreadable: Size?) {
+pub fn Document.save(
+  edit self,
+  message: Size,
+  take text: Text,
+  has_half_pair: Bool,
+  last_unreadable: Size?,
+) {
   if not @is_open() { return }
   edit newest = @revisions[@revisions.size - 1]
-  save = Save { message, version: newest.version, text }
+  save = Save { message, version: newest.version, text, has_half_pair }
 
   // An unreadable message may have been an edit, and then this is the text of a later version.
   if last_unreadable is some(unreadable) and unreadable > newest.message {
@@ -222,14 +228,14 @@ fn visit_revision<E>(index: Size, draft: Draft, visit: fn(Size, Draft) fails E) 
   visit(index, draft)
 }
 
-// Returns the text of the revision at this index.
-pub fn Document.rebuild(self, index: Size, encoding: Encoding) -> Draft {
+// Returns the text of the revision at this index, and what was found on the way.
+pub fn Document.rebuild(self, index: Size, encoding: Encoding) -> (Draft, List<Finding>) {
   require index < @revisions.size
-  claim @has_text(index, encoding, result)
+  claim @has_text(index, encoding, result.0)
 
-  var draft = Draft()
-  for revision in @revisions[..index + 1] { _ = draft.advance(revision, encoding) }
-  draft
+  var draft = Draft(), found = List<Finding>()
+  for revision in @revisions[..index + 1] { found.append(draft.advance(revision, encoding)) }
+  (draft, found)
 }
 
 // True if the draft is the text of the revision at this index: the result of every change up to and

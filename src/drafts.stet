@@ -12,7 +12,7 @@ pub type Change =
   | saved(Save)  // comes after a message's own, and counts only if they leave the text unknown
 
 // The text that a later message gave for a version, when the editor saved it.
-pub data Save { message: Size, version: Int, text: Text }
+pub data Save { message: Size, version: Int, text: Text, has_half_pair: Bool }
 
 // What one message did to a document, and any saves of the version that it made.
 pub data Revision { message: Size, version: Int, changes: List<Change> }
@@ -41,7 +41,7 @@ pub fn Draft.advance(edit self, revision: Revision, encoding: Encoding) -> List<
   var found = List<Finding>(), step = Step { message: revision.message, number: 0 }
   for change in revision.changes {
     step.count(change)
-    if @apply(change, step, encoding) is some(finding) { found.push(finding) }
+    found.append(@apply(change, step, encoding))
   }
 
   found
@@ -55,13 +55,13 @@ pub fn Step.count(edit self, change: Change) {
   if change is not :gap(_) | :saved(_) { @number += 1 }
 }
 
-pub fn Draft.apply(edit self, change: Change, step: Step, encoding: Encoding) -> Finding? {
+pub fn Draft.apply(edit self, change: Change, step: Step, encoding: Encoding) -> List<Finding> {
   claim is_step(old self, change, encoding, self)
   claim if change is :whole(text) { self is :known(after) and after.text == text }
 
   // Text is never guessed at. Only a whole new text or a save makes it known again.
   claim if change is :lost(_) | :gap(_) {
-    self is :unknown(_) and result is some(found) and found.level is :problem
+    self is :unknown(_) and result is [found] and found.level is :problem
   }
 
   claim if change is :part(_, _) and old self is :unknown(_) { self is :unknown(_) }
@@ -71,29 +71,34 @@ pub fn Draft.apply(edit self, change: Change, step: Step, encoding: Encoding) ->
       :known(after) =>
         not is_refused(before, range, encoding) and is_edit(before, after, range, text, encoding)
       :unknown(_) =>
-        is_refused(before, range, encoding) and result is some(found) and found.level is :problem
+        is_refused(before, range, encoding) and result is [found] and found.level is :problem
     }
   }
 
   match change {
     :whole(text) => self = :known(Buffer(text))
-    :lost(reason) | :gap(reason) => return @lose(step.message, reason)
+    :lost(reason) | :gap(reason) => return [@lose(step.message, reason)]
     :saved(save) => if self is :unknown(_) {
       self = :known(Buffer(save.text))
-      return note(save.message, "the text of version {save.version} is taken from this save")
+      return save.notes()
     }
     :part(range, text) => if edit self is :known(buffer) {
       span = positions.replace(edit buffer, range, text, encoding) catch fault {
-        return @lose(step.message, "edit {step.number} can't be applied: {fault.describe(range)}")
+        return [@lose(step.message, "edit {step.number} can't be applied: {fault.describe(range)}")]
       }
 
       if span.is_past_end {
-        return note(step.message, "edit {step.number}: {positions.describe_past_end(range)}")
+        return [note(step.message, "edit {step.number}: {positions.describe_past_end(range)}")]
       }
     }
   }
 
-  none
+  []
+}
+
+fn Save.notes(self) -> List<Finding> {
+  taken = note(@message, "the text of version {@version} is taken from this save")
+  if @has_half_pair { [note(@message, findings.half_pair), taken] } else { [taken] }
 }
 
 fn Draft.lose(edit self, message: Size, reason: Str) -> Finding {

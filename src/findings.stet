@@ -6,6 +6,8 @@ pub type Level = note | problem
 // Messages are numbered from 1, and a damaged stretch of the stream counts as one.
 pub data Finding { message: Size, level: Level, detail: Text }
 
+pub const half_pair: Str = "half of a surrogate pair is shown as U+FFFD"
+
 pub fn note(message: Size, take detail: Text) -> Finding {
   Finding { message, level: :note, detail }
 }

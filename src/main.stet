@@ -82,6 +82,7 @@ fn run_show(conversation: Conversation, request: show.Request) -> u8 {
     return exit_bad_request
   }
 
+  for note in rebuilt.notes { complain("{note}") }
   if rebuilt.agreement.basis is :no_answer { complain("{rebuilt.agreement}") }
   match rebuilt.draft {
     :known(buffer) => {

@@ -40,19 +40,19 @@ pub fn Tracker.advance(edit self, revision: Revision, encoding: Encoding) -> Lis
   var found = List<Finding>(), step = Step { message: revision.message, number: 0 }
   for change in revision.changes {
     step.count(change)
-    if @apply(change, step, encoding) is some(finding) { found.push(finding) }
+    found.append(@apply(change, step, encoding))
   }
 
   found
 }
 
-fn Tracker.apply(edit self, change: Change, step: Step, encoding: Encoding) -> Finding? {
+fn Tracker.apply(edit self, change: Change, step: Step, encoding: Encoding) -> List<Finding> {
   splice = match @draft {
     :known(before) if not @marks.is_empty() => splices.of_change(before, change, encoding)
     else => none
   }
 
-  finding = @draft.apply(change, step, encoding)
+  found = @draft.apply(change, step, encoding)
   match @draft {
     :unknown(_) => for edit mark in @marks { mark.spot = :lost }
     :known(after) => if splice is some(made) {
@@ -66,7 +66,7 @@ fn Tracker.apply(edit self, change: Change, step: Step, encoding: Encoding) -> F
     }
   }
 
-  finding
+  found
 }
 
 // Removes and returns the marks that are due at this message.

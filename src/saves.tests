@@ -231,3 +231,15 @@ test "a save after damage stays unused if the next number proves nothing" with s
   expect replay("show - a.txt 2", input) is CommandResult { exit_code: 1, stdout: "", .. }
   expect not replay("summary -", input).stdout.contains("this save")
 }
+
+test "half of a surrogate pair in a save gets a note only if the save is used" with scenarios {
+  half = did_save(uri, "?ab").replace("?", `\ud83d`)
+  input = stream(lost() + [half, half, insert(3, "0:1", "x")])
+  note = "note in message 5: half of a surrogate pair is shown as U+FFFD"
+  expect replay("show - a.txt", input)
+    == CommandResult { stdout: "\u{fffd}xab", stderr: "replay: {note}\n" }
+
+  listing = replay("{each("summary", "warnings", "misplaced")} -", input).stdout
+  expect listing.lines().filter(line => line.starts_with("note "))
+    == [note, "note in message 5: the text of version 2 is taken from this save"]
+}

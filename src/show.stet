@@ -2,6 +2,7 @@
 import ./agreement { Agreement }
 import ./conversation { Conversation, Session }
 import ./drafts { Draft }
+import ./findings { Finding }
 import ./uris
 
 pub data Request { name: Text, version: Int? = none, at: Size? = none }
@@ -9,7 +10,8 @@ pub data Request { name: Text, version: Int? = none, at: Size? = none }
 // The request names no version, or more than one.
 pub data NoMatch { reason: Text }
 
-pub data Rebuilt { draft: Draft, agreement: Agreement }
+// `notes` are for halves of surrogate pairs in the saves that were used.
+pub data Rebuilt { draft: Draft, agreement: Agreement, notes: List<Finding> }
 
 // A revision, by its session's index and its own.
 data Candidate { session: Size, index: Size, message: Size }
@@ -47,7 +49,8 @@ pub fn rebuild(conversation: Conversation, request: Request) -> Rebuilt {
 
   session = conversation.sessions[chosen.session]
   agreement = session.agreement()
-  Rebuilt { draft: session.documents[uri].rebuild(chosen.index, agreement.editor), agreement }
+  (draft, found) = session.documents[uri].rebuild(chosen.index, agreement.editor)
+  Rebuilt { draft, agreement, notes: found.filter(finding => finding.detail == findings.half_pair) }
 }
 
 fn find_candidates(sessions: [Session], uri: Str, request: Request) -> List<Candidate> {

@@ -40,7 +40,7 @@ test "whatever lies between messages is reported, and only stray output leaves n
     expect replayed.findings.map(finding => (finding.message, finding.level))
       == if is_damage { [(2, :problem)] } else { [] }
 
-    draft = replayed.sessions[0].documents["a"].rebuild(1, :utf16)
+    (draft, _) = replayed.sessions[0].documents["a"].rebuild(1, :utf16)
     expect (draft is :known(_)) == (is_stray or not is_damage)
   }
 }
