@@ -1,7 +1,7 @@
 // Spoils some of an editor's messages, and compares the replay with what the editor really had.
 import ./conversation
 import ./review
-import ./samples { did_change, did_close, did_open, part, publish, stream, whole }
+import ./samples { did_change, did_close, did_open, did_save, part, publish, stream, whole }
 import ./show
 
 type Action = opening | replacement | insertion
@@ -27,26 +27,30 @@ fn spoil(body: Str, flaw: Flaw?) -> Text {
   }
 }
 
+// Returns the editor's version and text after a step that types this word.
+fn Step.after(self, version: Int, text: Str, word: Str) -> (Int, Text) {
+  // An editor needn't use up a number on a message that doesn't give one.
+  is_numbered = @flaw is not some(:missing(:version) | :null(:version) | :mistyped(:version))
+  (version + Int(is_numbered), if @action == :insertion { word + text } else { word })
+}
+
+fn Action.body(self, version: Int, word: Str) -> Text {
+  match self {
+    :opening => did_open("a", version, word)
+    :replacement => did_change("a", version, [whole(word)])
+    :insertion => did_change("a", version, [part("0:0-0:0", word)])
+  }
+}
+
 test "a text that's shown is the editor's, and is shown if all its messages are whole" (
   steps: List<Step>,
 ) {
   var bodies: List<Text> = [did_open("a", 1, "")], text = "", version = 1, is_whole = true
   for index, step in steps {
-    // An editor needn't use up a number on a message that doesn't give one.
-    if step.flaw is not some(:missing(:version) | :null(:version) | :mistyped(:version)) {
-      version += 1
-    }
-
-    word = "{index} "
-    body = match step.action {
-      :opening => did_open("a", version, word)
-      :replacement => did_change("a", version, [whole(word)])
-      :insertion => did_change("a", version, [part("0:0-0:0", word)])
-    }
-
+    (version, text) = step.after(version, text, "{index} ")
+    body = step.action.body(version, "{index} ")
     sent = spoil(body, step.flaw)
     bodies.push(sent)
-    text = if step.action == :insertion { word + text } else { word }
     is_whole = sent == body and (is_whole or step.action != :insertion)
     if sent != body { continue }
 
@@ -56,6 +60,42 @@ test "a text that's shown is the editor's, and is shown if all its messages are 
       :unknown(_) => expect not is_whole
     }
   }
+}
+
+test "a save never puts the editor's text under another version, or changes one that's known" (
+  steps: List<(Step, Bool, Flaw?)>,
+) {
+  // The log begins with the document open. `unsaved` has an empty message for each readable save.
+  var saved = List<Text>(), unsaved = List<Text>(), had = Map<Int, Text>()
+  var text = "first", version = 1
+  for index, (step, saves, flaw_in_save) in steps {
+    (version, text) = step.after(version, text, "{index} ")
+    body = spoil(step.action.body(version, "{index} "), step.flaw)
+    saved.push(body)
+    unsaved.push(body)
+    had[saved.size] = text
+    if saves {
+      saved.push(spoil(did_save("a", text), flaw_in_save))
+      unsaved.push(spoil("\{}", flaw_in_save))
+    }
+  }
+
+  without = known_texts(unsaved)
+  shown = known_texts(saved)
+  expect shown.all((message, known) => known == had[message])
+  expect without.all((message, known) => shown.get(message) == known)
+}
+
+// Returns each version's text, by its message, if it's known.
+fn known_texts(bodies: [Text]) -> Map<Int, Text> {
+  var texts = Map<Int, Text>()
+  for _, document in conversation.read(stream(bodies)).sessions[0].documents {
+    _ = document.replay(:utf16, (index, draft) => {
+      if draft is :known(buffer) { texts[document.revisions[index].message] = buffer.text }
+    })
+  }
+
+  texts
 }
 
 // What the editor does to one file, whose URI it has two spellings for, or what the helper does.

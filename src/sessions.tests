@@ -1,12 +1,14 @@
 // Tries whole conversations against a model that's written from NOTES.md. They have restarts, two
-// documents, versions that repeat or leap, sides that disagree, messages that are cut off, and
-// answers of each kind.
+// documents, versions that repeat or leap, sides that disagree, messages that are cut off, saves,
+// and answers of each kind.
 import json
 import random { Rng }
 import ./conversation
 import ./misplaced
 import ./model { Edit, Ends, Letter, Unit, model_edit, model_quote, spell }
-import ./samples { answer, ask, did_change, did_close, did_open, initialize, publish, sketch }
+import ./samples {
+  answer, ask, did_change, did_close, did_open, did_save, initialize, publish, sketch,
+}
 import ./show
 import ./summary
 import ./warnings
@@ -40,6 +42,8 @@ data Remark {
   last_cut: Int,
 }
 
+data Save { message: Int, letters: List<Letter> }
+
 data Request { id: Int, token: Int, file: File, newest: Snapshot? }
 
 // Writes a stream, and keeps what the replay should make of it.
@@ -55,6 +59,8 @@ data Recorder {
   has_problem: Bool = false,
   snapshots: List<Snapshot> = [],
   remarks: List<Remark> = [],
+  saves_after_cut: Map<Int, Save> = Map(),  // the first for each snapshot, by its message
+  save_notes: List<(Int, Text)> = [],
 }
 
 fn Recorder.write(edit self, body: Str, missing_bytes: Int = 0) {
@@ -119,10 +125,14 @@ fn Recorder.edit_file(edit self, edit rng: Rng, file: File) {
 }
 
 fn Recorder.send_edits(edit self, edit rng: Rng, file: File, version: Int, changes: List<Edit>) {
-  previous = copy @open.get(file)
   body = did_change(file.uri, version, changes.map(change => change.json()))
   if not @send(edit rng, body) { return }
 
+  if @open.get(file) is some(saved) and version == saved.version + 1 {
+    if @saves_after_cut.swap_remove(saved.message) is some(save) { @supply(file, save) }
+  }
+
+  previous = copy @open.get(file)
   var letters: List<Letter>? = none
   if previous is some(last) and (@last_cut < last.message or version == last.version + 1) {
     letters = last.letters
@@ -138,6 +148,30 @@ fn Recorder.send_edits(edit self, edit rng: Rng, file: File, version: Int, chang
   }
 
   @keep(file, version, letters, if is_complete { changes } else { none })
+}
+
+// The letters are drawn afresh, so they nearly always differ from a text that's known.
+fn Recorder.save_file(edit self, edit rng: Rng, file: File) {
+  letters = draw_letters(edit rng, 12)
+  if not @send(edit rng, did_save(file.uri, spell(letters))) { return }
+  Snapshot { message, letters: none, .. } = copy @open.get(file) else return
+  save = Save { message: @message, letters }
+  if @last_cut < message {
+    @supply(file, save)
+  } else if not @saves_after_cut.has(message) {
+    @saves_after_cut[message] = save
+  }
+}
+
+fn Recorder.supply(edit self, file: File, save: Save) {
+  edit newest = @open[file]
+  newest.letters = save.letters
+  for edit snapshot in @snapshots {
+    if snapshot.message == newest.message { snapshot.letters = save.letters }
+  }
+
+  detail = "the text of version {newest.version} is taken from this save"
+  @save_notes.push((save.message, "note in message {save.message}: {detail}"))
 }
 
 fn Recorder.remark(
@@ -242,6 +276,8 @@ fn record(edit rng: Rng) -> Recorder {
         11..=12 => recorder.ask_workspace(edit rng, file)
         else => recorder.ask_or_answer(edit rng, file)
       }
+
+      if rng.below(4) == 0 { recorder.save_file(edit rng, File.all[rng.below(2)]) }
     }
   }
 
@@ -259,7 +295,8 @@ fn Recorder.source(self, remark: Remark) -> Snapshot? {
   )
 
   named = uses.last_where(use => use.message < remark.message) else uses.first()
-  if remark.version is none { remark.newest } else { copy named }
+  newest = @snapshots.first_where(snapshot => snapshot.message == remark.newest?.message)
+  if remark.version is none { copy newest } else { copy named }
 }
 
 fn Recorder.outcome(self, remark: Remark) -> Outcome {
@@ -313,6 +350,11 @@ test "every warning, version and verdict matches the model" (seed: u64) {
     .map(remark => remark.message)
     .filter(number => expected[number].quote is none)
 
+  for listed in [lines, summarized] {
+    expect listed.filter(line => line.ends_with("this save"))
+      == recorder.save_notes.sorted().map(note => note.1)
+  }
+
   for snapshot in recorder.snapshots {
     Snapshot { file, version, message, .. } = snapshot
     draft = show.rebuild(replayed, show.Request { name: file.uri, version, at: message }).draft
@@ -321,7 +363,8 @@ test "every warning, version and verdict matches the model" (seed: u64) {
   }
 }
 
-// Makes many small edits to one text, whole or in ranges, with warnings that lag behind them.
+// Makes many small edits to one text, whole or in ranges, with warnings that lag behind them. An
+// edit that's refused is followed by a save.
 fn record_typing(edit rng: Rng) -> Recorder {
   var recorder = Recorder {}
   recorder.restart(edit rng)
@@ -337,7 +380,13 @@ fn record_typing(edit rng: Rng) -> Recorder {
     ends = draw_ends(edit rng)
     near = Ends { ..ends, b: (ends.a.0, ends.a.1 + rng.below(2)) }
     typed = Edit.between(near, draw_letters(edit rng, 2))
-    after = model_edit(letters, typed, recorder.editor) else continue
+    after = model_edit(letters, typed, recorder.editor) else {
+      recorder.send_edits(edit rng, :first, version + 1, [typed])
+      recorder.warn(edit rng, :first)
+      recorder.save_file(edit rng, :first)
+      continue
+    }
+
     change = if rng.below(3) == 0 { Edit.all(after) } else { typed }
     recorder.send_edits(edit rng, :first, version + 1, [change])
     recorder.warn(edit rng, :first)
