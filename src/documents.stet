@@ -1,7 +1,7 @@
 // A document's history, as the editor sent it. Only the changes are kept, and any version's text is
 // rebuilt from them.
 import ./columns { Encoding }
-import ./drafts { Draft, Revision, Save, agree, leads_to }
+import ./drafts { Draft, Revision, Save, agree, keeps, leads_to, without_saves }
 import ./findings { Finding, note }
 
 // The revisions from an opening of the document up to its closing.
@@ -64,6 +64,20 @@ pub fn Document.save(
   has_half_pair: Bool,
   last_unreadable: Size?,
 ) {
+  // A save makes no version, and is given to none but the newest. It isn't given to that one either
+  // if the document is closed, or an edit may have been lost since.
+  claim if (old @openings).last() is some(Opening { closed_in: none, .. })
+      and (old @revisions).last() is some(previous)
+      and (last_unreadable else 0) <= previous.message {
+    adds_save(
+      old @revisions,
+      Save { message, version: previous.version, text: old text, has_half_pair },
+      @revisions,
+    )
+  } else {
+    @revisions == old @revisions
+  }
+
   if not @is_open() { return }
   edit newest = @revisions[@revisions.size - 1]
   save = Save { message, version: newest.version, text, has_half_pair }
@@ -74,6 +88,16 @@ pub fn Document.save(
   } else {
     newest.changes.push(:saved(save))
   }
+}
+
+// True if `after` is `before` with the save at the end of its last revision.
+spec fn adds_save(before: [Revision], save: Save, after: [Revision]) -> Bool {
+  before.last() is some(bare)
+    and after.last() is some(saved)
+    and after[..after.size - 1] == before[..before.size - 1]
+    and saved.message == bare.message
+    and saved.version == bare.version
+    and saved.changes == bare.changes + [:saved(save)]
 }
 
 // Records that a message changed the text in some way that can't be read.
@@ -87,7 +111,6 @@ pub fn Document.skip_edit(edit self, message: Size) {
 pub fn Document.change(edit self, take revision: Revision, last_unreadable: Size?) -> Finding? {
   // The changes are kept as they came, after a mark of loss if the text under them is in doubt.
   claim @revisions.last() is some(added)
-    and @revisions == old @revisions + [added]
     and added.message == (old revision).message
     and added.version == (old revision).version
     and if (old self).is_in_doubt(old revision, last_unreadable) {
@@ -95,6 +118,15 @@ pub fn Document.change(edit self, take revision: Revision, last_unreadable: Size
     } else {
       added.changes == (old revision).changes
     }
+
+  // Earlier revisions stay as they were, but for a doubted save that this edit shows to be sound.
+  claim not @revisions.is_empty()
+    and if (old self).clears_doubt(old revision, last_unreadable)
+        and old @doubted_save is some(save) {
+          adds_save(old @revisions, save, @revisions[..@revisions.size - 1])
+        } else {
+          @revisions[..@revisions.size - 1] == old @revisions
+        }
 
   if not @is_open() {
     revision.changes.insert(0, :gap("the document is edited while it isn't open"))
@@ -127,6 +159,13 @@ spec fn Document.is_in_doubt(self, next: Revision, last_unreadable: Size?) -> Bo
   last_unreadable is some(unreadable)
     and previous.message < unreadable
     and next.version != previous.version + 1
+}
+
+spec fn Document.clears_doubt(self, next: Revision, last_unreadable: Size?) -> Bool {
+  @openings.last() is some(Opening { closed_in: none, .. })
+    and @revisions.last() is some(previous)
+    and (@last_skipped else 0) <= previous.message
+    and ((last_unreadable else 0) <= previous.message or next.version == previous.version + 1)
 }
 
 // Says why an edit may be missing between two revisions, if one may.
@@ -271,6 +310,41 @@ pub proof fn one_text(revisions: [Revision], encoding: Encoding, x: Draft, y: Dr
     } by {
       one_text(earlier, encoding, p, q)
       drafts.one_outcome(p, q, last.changes, encoding, x, y)
+    }
+  }
+}
+
+// A save never changes a text that's known without it, in its own revision or any later one. `bare`
+// is the same history with no saves.
+pub proof fn saves_keep_text(
+  revisions: [Revision],
+  bare: [Revision],
+  encoding: Encoding,
+  x: Draft,
+  y: Draft,
+) {
+  require bare.size == revisions.size
+  require every index, revision in revisions {
+    bare[index].changes == without_saves(revision.changes)
+  }
+
+  require results_in(revisions, encoding, x), results_in(bare, encoding, y)
+  claim keeps(x, y)
+
+  if revisions.last() is some(last) {
+    count = revisions.size - 1
+    prove every p: Draft {
+      every q: Draft {
+        if results_in(revisions[..count], encoding, p)
+            and leads_to(p, last.changes, encoding, x)
+            and results_in(bare[..count], encoding, q)
+            and leads_to(q, without_saves(last.changes), encoding, y) {
+          keeps(x, y)
+        }
+      }
+    } by {
+      saves_keep_text(revisions[..count], bare[..count], encoding, p, q)
+      drafts.saves_only_add(p, q, last.changes, encoding, x, y)
     }
   }
 }

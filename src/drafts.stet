@@ -64,6 +64,18 @@ pub fn Draft.apply(edit self, change: Change, step: Step, encoding: Encoding) ->
     self is :unknown(_) and result is [found] and found.level is :problem
   }
 
+  // A save supplies a text that's unknown, and says so. Otherwise it leaves no trace.
+  claim if change is :saved(save) {
+    if old self is :known(_) {
+      self == old self and result.is_empty()
+    } else {
+      self is :known(after)
+        and after.text == save.text
+        and not result.is_empty()
+        and every found in result { found.level is :note and found.message == save.message }
+    }
+  }
+
   claim if change is :part(_, _) and old self is :unknown(_) { self is :unknown(_) }
 
   claim if change is :part(range, text) and old self is :known(before) {
@@ -162,6 +174,64 @@ spec fn is_edit(
 
 // True if both have the same text, or neither is known.
 pub spec fn agree(a: Draft, b: Draft) -> Bool { a == b or (a is :unknown(_) and b is :unknown(_)) }
+
+// True if `fuller` has the same text as `draft`, or `draft` is unknown.
+pub spec fn keeps(fuller: Draft, draft: Draft) -> Bool { draft is :unknown(_) or fuller == draft }
+
+pub spec fn without_saves(changes: [Change]) -> [Change] {
+  last = changes.last() else return []
+  earlier = without_saves(changes[..changes.size - 1])
+  if last is :saved(_) { earlier } else { earlier + [last] }
+}
+
+// Saves among the changes can only make known a text that's unknown without them.
+pub proof fn saves_only_add(
+  a: Draft,
+  b: Draft,
+  changes: [Change],
+  encoding: Encoding,
+  x: Draft,
+  y: Draft,
+) {
+  require keeps(a, b), leads_to(a, changes, encoding, x)
+  require leads_to(b, without_saves(changes), encoding, y)
+  claim keeps(x, y)
+
+  if changes.last() is some(last) {
+    earlier = changes[..changes.size - 1]
+    if last is :saved(_) {
+      prove every p: Draft {
+        if leads_to(a, earlier, encoding, p) and is_step(p, last, encoding, x) { keeps(x, y) }
+      } by {
+        saves_only_add(a, b, earlier, encoding, p, y)
+        unfold is_step(p, last, encoding, x)
+      }
+    } else {
+      prove every p: Draft {
+        every q: Draft {
+          if leads_to(a, earlier, encoding, p)
+              and is_step(p, last, encoding, x)
+              and leads_to(b, without_saves(earlier), encoding, q)
+              and is_step(q, last, encoding, y) {
+            keeps(x, y)
+          }
+        }
+      } by {
+        saves_only_add(a, b, earlier, encoding, p, q)
+        step_keeps(p, q, last, encoding, x, y)
+      }
+    }
+  }
+}
+
+proof fn step_keeps(a: Draft, b: Draft, change: Change, encoding: Encoding, x: Draft, y: Draft) {
+  require change is not :saved(_), keeps(a, b)
+  require is_step(a, change, encoding, x), is_step(b, change, encoding, y)
+  claim keeps(x, y)
+
+  if agree(a, b) { one_step(a, b, change, encoding, x, y) }
+  if x is :known(left) and y is :known(right) and change is :whole(_) { same_lines(left, right) }
+}
 
 // The changes leave no choice of text.
 pub proof fn one_outcome(
