@@ -204,7 +204,6 @@ pub proof fn saves_only_add(
         if leads_to(a, earlier, encoding, p) and is_step(p, last, encoding, x) { keeps(x, y) }
       } by {
         saves_only_add(a, b, earlier, encoding, p, y)
-        unfold is_step(p, last, encoding, x)
       }
     } else {
       prove every p: Draft {
