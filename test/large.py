@@ -108,10 +108,52 @@ def check_slow_helper(keystrokes, typo_count, lag):
     ]
 
 
+def check_saves(lines, save_count, edits_per_save):
+    """Starts with the file already open, and splits a cake in line 0 before every other save."""
+    rng = random.Random(1)
+    frames, notes, version = [], [], 0
+
+    def edit(where, text):
+        nonlocal version
+        version += 1
+        document, changes = {"uri": URI, "version": version}, [{"range": where, "text": text}]
+        frames.append(notify("didChange", textDocument=document, contentChanges=changes))
+
+    def in_cake(start, end):
+        return {"start": {"line": 0, "character": start}, "end": {"line": 0, "character": end}}
+
+    for save in range(save_count):
+        for _ in range(edits_per_save):
+            number, start, end, where = pick_range(rng, lines)
+            lines[number] = lines[number][:start] + "é😀" + lines[number][end:]
+            where["start"]["line"] = where["end"]["line"] = number + 1
+            edit(where, "é😀")
+        if save % 2 == 0:
+            edit(in_cake(1, 1), "")
+            taken = f"the text of version {version} is taken from this save"
+            notes.append(f"note in message {len(frames) + 2}: {taken}")
+        warnings = [{"range": in_cake(0, 2), "message": "look"}]
+        frames.append(notify("publishDiagnostics", uri=URI, version=version, diagnostics=warnings))
+        frames.append(notify("didSave", textDocument={"uri": URI}, text="\n".join(["🍰"] + lines)))
+
+    with open("log", "wb") as log:
+        log.writelines(frames)
+    assert run("saves", "show", "log", "big.txt") == "\n".join(["🍰"] + lines)
+    for command, closing in [
+        ("summary", notes[-1]),
+        ("warnings", f"quoted {save_count:,} of {save_count:,} warnings"),
+        ("misplaced", f"0 misplaced, {save_count:,} in place, 0 unjudged"),
+    ]:
+        printed = run("saves", command, "log", code=1).splitlines()
+        assert [line for line in printed if line.startswith("note ")] == notes
+        assert printed[-1] == closing
+
+
 check_session("20,000 lines", ["let café = greet('😀'); // a line of ordinary length"] * 20_000, 100_000)
 check_late_warnings("one long line", ["f('é😀');" * 50_000], 2_000)
 check_late_warnings("short lines", ["let café = greet('😀');"] * 2_000, 10_000)
 check_slow_helper(keystrokes=3_000, typo_count=35, lag=3)
+check_saves(["let café = greet('😀');"] * 2_000, save_count=200, edits_per_save=50)
 
 # Searching for the next header mustn't go over the same bytes again and again.
 for junk in [
