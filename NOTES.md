@@ -1,8 +1,5 @@
 # Notes
 
-## Open questions
-- **Does a save supply a version's text if an unreadable message came between them?** The ticket makes no exception for that. But the message may have been an edit, and the save would then put a later text under the earlier version's number, against rules 4 and 5. So that save is used only if the next edit shows that none was lost (see "Saves").
-
 ## Rules that must always hold
 1. Columns are counted in the unit that the two sides agreed on.
 2. A position inside a character is reported, and never rounded.
@@ -51,7 +48,7 @@
 - That text holds from the version's own message on, so also for a warning or an `--at` before the save. Earlier versions stay unknown, and the problem that lost the text is still reported.
 - `summary`, `warnings` and `misplaced` have a note for each save that's used. Half of a surrogate pair in a save gets its note only if the save is used.
 - A save changes nothing, and gets no note, if the version's text is known already, even where the two differ. The same goes if its `text` or URI is missing or isn't a string, if the session has no version of that exact URI, or if the document has been closed since its newest version.
-- A save is ignored in the same way if an unreadable message came between the version and the save, unless the document's next edit has the very next number. Even that isn't enough if the document was closed or reopened first, or if an unreadable message is known to have opened or edited it.
+- A save is ignored in the same way if an unreadable message came between the version and the save, unless the document's next edit has the very next number. The message may have been an edit, and the save would then put a later text under the earlier version's number, against rules 4 and 5. Even that number isn't enough if the document was closed or reopened first, or if an unreadable message is known to have opened or edited it.
 
 ### Judging a warning, for `misplaced`
 - The *screen* is the session's newest version of the document when the warning arrived. The range is *drawn* on it, in the editor's unit.
