@@ -89,6 +89,7 @@ test "edits, whole texts and reopenings are trimmed, so they leave warnings in p
     stdout: lines([
       "session from message 1: columns count UTF-16 units, the default, since the helper chose nothing else",
       "",
+      "assumed to be on time, since no version is named: 1",
       "0 misplaced, 3 in place, 0 unjudged",
     ]),
   }
@@ -335,4 +336,53 @@ test "--saw looks only at the screen's own text, and keeps the closing lines" wi
     "",
     closing,
   ]))
+}
+
+test "a warning that's only assumed to be on time is pointed out, even with --saw" with scenarios {
+  log = [
+    initialize(["utf-8"]),
+    answer("utf-8"),
+    did_open(uri, 1, "é teh cat"),
+    did_change(uri, 2, [part("0:0-0:0", "xxxx")]),
+    typos(none, ["0:3-0:6"]),
+  ]
+
+  expect misplaced(stream(log), each("", "--saw teh")) == CommandResult {
+    stdout: lines([
+      "session from message 1: columns count bytes, as the two sides agreed",
+      "",
+      "assumed to be on time, since no version is named: 1",
+      "0 misplaced, 1 in place, 0 unjudged",
+    ]),
+  }
+}
+
+test "a warning isn't assumed to be on time if it was asked for, names a version or is unjudged"
+    with scenarios {
+  start = stream([
+    initialize(["utf-8"]),
+    answer("utf-8"),
+    did_open(uri, 1, "é teh cat"),
+    ask("2", uri),
+    sketch("<'id':2,'result':<'kind':'full','items':{samples.warnings(["0:3-0:6"])}>>"),
+    typos(1, ["0:3-0:6"]),
+  ])
+
+  logged = start + "checked\n"
+  expect misplaced(logged + stream([typos(none, ["0:3-0:6", "0:1-0:2", "0:7-0:10"])]))
+    == CommandResult {
+      exit_code: 1,
+      stdout: lines([
+        "session from message 1: columns count bytes, as the two sides agreed",
+        "",
+        "message 8: file:///a.txt, version 1 (from message 3)",
+        "  note: no version is named, so the newest at the time is assumed",
+        "  warning at 0:1-0:2: typo",
+        `    not quoted: position 0:1 is inside the character "é"`,
+        "",
+        "problem in message 7: bytes {start.size} to {logged.size} can't be read: there's no valid Content-Length header",
+        "assumed to be on time, since no version is named: 2",
+        "0 misplaced, 4 in place, 1 unjudged",
+      ]),
+    }
 }
