@@ -524,6 +524,19 @@ test "all that misplaced prints matches the model" (seed: u64, is_typing: Bool, 
     "{verdicts.count(given => given == verdict)} {verdict.name.replace("_", " ")}"
   })
 
+  // What `warnings` assumes about a warning's time is never lost with an entry that isn't listed.
+  assumed = recorder.remarks.count(remark => {
+    recorder.judge(remark, false).verdict == :in_place
+      and listing.entries[remark.message].any(line => line.ends_with("at the time is assumed"))
+  })
+
+  var closing = List<Text>()
+  if assumed > 0 {
+    closing.push("assumed to be on time, since no version is named: {assumed}")
+  }
+
+  closing.push(counts.join(", "))
+
   is_sound = not recorder.has_problem and verdicts.all(verdict => verdict == :in_place)
   for saw in [none, seen.map(letter => "{letter.text}")] {
     var expected = List<Text>()
@@ -534,6 +547,6 @@ test "all that misplaced prints matches the model" (seed: u64, is_typing: Bool, 
 
     lines.clear()
     expect misplaced.print(replayed, saw, line => lines.push(line)) == is_sound
-    expect lines == expected + [""] + listing.findings + [counts.join(", ")]
+    expect lines == expected + [""] + listing.findings + closing
   }
 }

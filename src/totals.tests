@@ -46,7 +46,7 @@ fn Route.body(self, items: [Item]) -> Text {
 test "the closing total counts each warning in the readable messages once" (
   sessions: List<List<(Route, List<Item>)>>,
 ) {
-  var bodies = List<Text>(), total = 0, quoted = 0, in_place = 0
+  var bodies = List<Text>(), total = 0, quoted = 0, in_place = 0, assumed = 0
   for sent in sessions {
     bodies.extend([initialize([]), answer("utf-16"), did_open("a", 1, "x"), ask("7", "a", "8")])
     var is_damaged = false
@@ -61,7 +61,9 @@ test "the closing total counts each warning in the readable messages once" (
       if route is :never_opened | :never_asked { continue }
       sound = items.count(item => item is :sound)
       quoted += sound
-      if not is_damaged { in_place += sound }  // Nothing is edited, so none is misplaced.
+      if is_damaged { continue }
+      in_place += sound  // Nothing is edited, so none is misplaced.
+      if route is :published | :workspace { assumed += sound }  // None of these names a version.
     }
   }
 
@@ -69,9 +71,13 @@ test "the closing total counts each warning in the readable messages once" (
   _ = warnings.print(conversation.read(stream(bodies)), false, line => last = line)
   expect last == "quoted {quoted.with_commas()} of {total.with_noun("warning", "warnings")}"
 
-  _ = misplaced.print(conversation.read(stream(bodies)), none, line => last = line)
-  expect last
+  var lines = List<Text>()
+  _ = misplaced.print(conversation.read(stream(bodies)), none, line => lines.push(line))
+  expect lines[lines.size - 1]
     == "0 misplaced, {in_place.with_commas()} in place, {(total - in_place).with_commas()} unjudged"
+
+  expect lines[lines.size - 2].strip_prefix("assumed to be on time, since no version is named: ")
+    == if assumed > 0 { some(assumed.with_commas()[..]) } else { none }
 }
 
 test "both counts of the closing line have commas from 1,000" {
@@ -79,4 +85,11 @@ test "both counts of the closing line have commas from 1,000" {
   var last = ""
   _ = warnings.print(conversation.read(stream(bodies)), false, line => last = line)
   expect last == "quoted 1,000 of 1,000 warnings"
+}
+
+test "the count of warnings that are assumed to be on time has commas too" {
+  bodies = [did_open("a", 1, "x"), Route.published.body(List.filled(1000, Item.sound))]
+  var lines = List<Text>()
+  _ = misplaced.print(conversation.read(stream(bodies)), none, line => lines.push(line))
+  expect lines.has("assumed to be on time, since no version is named: 1,000")
 }
