@@ -14,6 +14,7 @@
 11. The three counts of `misplaced` add up to the total of `warnings`.
 12. A save never changes a text that's known without it.
 13. The rules for saves change no answer for a stream that has none.
+14. A published warning that names no version is never counted as in place without the output saying what was assumed.
 
 ## Other rules
 - The protocol is the Language Server Protocol 3.17.

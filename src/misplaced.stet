@@ -20,7 +20,7 @@ pub fn print<E>(conversation: Conversation, saw: Text?, print_line: fn(Str) fail
     wrong + right + unsure == conversation.warning_count
   }
 
-  var found = conversation.findings, misplaced = 0, in_place = 0
+  var found = conversation.findings, misplaced = 0, in_place = 0, assumed = 0
   for session in conversation.sessions {
     var groups = Map<Likeness, Group>()
     encoding = session.agreement().helper
@@ -30,7 +30,11 @@ pub fn print<E>(conversation: Conversation, saw: Text?, print_line: fn(Str) fail
       (entry, outcome) => {
         verdict = outcome.verdict()
         if verdict is :misplaced { misplaced += 1 }
-        if verdict is :in_place { in_place += 1 }
+        if verdict is :in_place {
+          in_place += 1
+          if session.reports[entry.order.report].is_assumed_on_time() { assumed += 1 }
+        }
+
         is_listed = match saw {
           none => verdict is not :in_place
           some(text) => outcome is :judged(screen) and screen.may_underline(text)
@@ -56,6 +60,10 @@ pub fn print<E>(conversation: Conversation, saw: Text?, print_line: fn(Str) fail
 
   print_line("")
   is_sound = findings.print(found, print_line)
+  if assumed > 0 {
+    print_line("assumed to be on time, since no version is named: {assumed.with_commas()}")
+  }
+
   print_counts(misplaced, in_place, unjudged, print_line)
   is_sound and misplaced == 0 and unjudged == 0
 }

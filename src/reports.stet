@@ -17,6 +17,9 @@ pub data Report {
   warnings: List<Warning>,
 }
 
+// True if only its arrival says which text it's about, so it can never be found to be late.
+pub fn Report.is_assumed_on_time(self) -> Bool { @version is none and @asked_in is none }
+
 pub data Unplaced { reason: Text }
 
 // Returns the index of the revision that the report is about.
