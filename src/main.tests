@@ -138,6 +138,74 @@ test "an edit that has lost its header isn't taken for a log line" with scenario
   })
 }
 
+const type_line = "Content-Type: application/vscode-jsonrpc; charset=utf-8\r\n"
+
+// Frames each message with its Content-Type line first.
+fn typed(bodies: [Text]) -> Text { bodies.map(body => type_line + stream([body])).join("") }
+
+test "a message that's cut off in a leading Content-Type line is reported" with scenarios {
+  start = typed([initialize(["utf-8"]), answer("utf-8"), did_open("file:///a.txt", 1, "abc")])
+  cut = start + "Content-Type: applic"
+  input = cut + typed([did_change("file:///a.txt", 3, [part("0:0-0:1", "y")])])
+
+  with_log([], () => {
+    expect run_command("summary -", input: input) == CommandResult {
+      exit_code: 1,
+      stdout: lines([
+        "5 messages",
+        "session from message 1: columns count bytes, as the two sides agreed",
+        "  file:///a.txt",
+        "    from message 3: versions 1, 3",
+        "problem in message 4: bytes {start.size} to {cut.size + type_line.size} can't be read: there's no valid Content-Length header",
+        "problem in message 5: message 4 can't be read, and may have been an edit",
+      ]),
+    }
+
+    shown = run_command("show - a.txt 3", input: input)
+    expect shown.exit_code == 1 and shown.stdout == ""
+  })
+}
+
+test "the start of a header may have been an edit, and a log line can't" with scenarios {
+  start = typed([initialize(["utf-8"]), answer("utf-8"), did_open("file:///a.txt", 1, "abc")])
+  logged = start + "checked\n"
+  edited = logged + typed([
+    did_change("file:///a.txt", 5, [part("0:0-0:0", "x")]),
+    publish("file:///a.txt", 5, ["0:0-0:2"]),
+  ])
+
+  cut = edited + "Conte"
+  input = cut + typed([
+    did_change("file:///a.txt", 7, [part("0:0-0:1", "y")]),
+    publish("file:///a.txt", 7, ["0:0-0:2"]),
+  ])
+
+  reason = "can't be read: there's no valid Content-Length header"
+  with_log([], () => {
+    expect run_command("warnings -", input: input) == CommandResult {
+      exit_code: 1,
+      stdout: lines([
+        "session from message 1: columns count bytes, as the two sides agreed",
+        "",
+        "message 6: file:///a.txt, version 5 (from message 5)",
+        "  warning at 0:0-0:2: look",
+        `    covers "xa"`,
+        "    | xabc",
+        "    | ^^",
+        "",
+        "message 9: file:///a.txt, version 7 (from message 8)",
+        "  warning at 0:0-0:2: look",
+        "    not quoted: the text is unknown since message 8: message 7 can't be read, and may have been an edit",
+        "",
+        "problem in message 4: bytes {start.size} to {logged.size + type_line.size} {reason}",
+        "problem in message 7: bytes {edited.size} to {cut.size + type_line.size} {reason}",
+        "problem in message 8: message 7 can't be read, and may have been an edit",
+        "quoted 1 of 2 warnings",
+      ]),
+    }
+  })
+}
+
 test "show prints any version exactly, counting in the agreed unit" with scenarios {
   (label, expected) =
     each(("utf-8", "😀Xbcd\r\n"), ("utf-16", "😀abXd\r\n"), ("utf-32", "😀abcX\r\n"))
