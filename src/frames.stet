@@ -26,7 +26,7 @@ pub fn split(stream: [u8]) -> List<Frame> {
   // Only whitespace is passed over. Every other byte is in a message, or is reported as damage.
   claim covers(result, stream, stream.size)
 
-  // Nothing hides in front of a message: only Content-Type lines come before its length.
+  // Nothing hides in front of a message: at most one Content-Type field comes before its length.
   claim every frame in result {
     if frame.content is :body(_) { leads_to_length(stream, frame.start) }
   }
@@ -286,16 +286,17 @@ spec fn header_end(stream: [u8], at: Int) -> Int? {
   header_end(stream, line_end + 1)
 }
 
-// True if the lines from here on are any number of Content-Type lines, and then a Content-Length.
+// True if Content-Length is named here, or after one Content-Type line that no other has run into.
 spec fn leads_to_length(stream: [u8], at: Int) -> Bool {
-  decreases stream.size - at
-
   if names_length(stream, at) { return true }
-  if not (0 <= at <= stream.size and stream[at..].starts_with_no_case_ascii("Content-Type:")) {
-    return false
-  }
+  names_type(stream, at)
+    and stream[at..].find('\n') is some(size)
+    and names_length(stream, at + size + 1)
+    and every inner in at + 1..at + size { not names_type(stream, inner) }
+}
 
-  stream[at..].find('\n') is some(size) and leads_to_length(stream, at + size + 1)
+spec fn names_type(stream: [u8], at: Int) -> Bool {
+  0 <= at <= stream.size and stream[at..].starts_with_no_case_ascii("Content-Type:")
 }
 
 // True if the name is followed by nothing but digits and spaces on its line, as it never is in
