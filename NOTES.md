@@ -15,13 +15,15 @@
 12. A save never changes a text that's known without it.
 13. The rules for saves change no answer for a stream that has none.
 14. A published warning that names no version is never counted as in place without the output saying what was assumed.
+15. No cut in a header gives a wrong text, outside the limits that README.md gives.
 
 ## Other rules
 - The protocol is the Language Server Protocol 3.17.
 - Messages are numbered from 1, and a damaged stretch counts as one. Reading goes on at the next `Content-Length`, so the stretch includes that header's `Content-Type` lines, and any spaces before it. If that puts a brace in the stretch, or a space at its end, a log line isn't stray output and casts doubt as other damage does.
 - A message was cut off if a `Content-Length` line starts within the length that it gives, since JSON can't hold one.
-- Headers may be in any case and end in a bare LF. Whitespace between messages is skipped. Before its `Content-Length` line, a header may have only `Content-Type` lines, and any other line there is damage. After it, any `name: value` line is passed over.
-- A damaged stretch is *stray output* if it ends with LF, and holds no `{`, no `}` and no `Content-Length` in any case. It's numbered and reported as a problem, but no rule takes it for an unreadable message: it casts no doubt on an edit, adds no note to a quote, and allows no restart.
+- Headers may be in any case and end in a bare LF. Whitespace between messages is skipped. Before its `Content-Length` line, a header may have only one `Content-Type` line, which mustn't hold that name again, and any other line there is damage. After it, any `name: value` line is passed over.
+- A damaged stretch is *stray output* if it ends with LF, and holds no `{`, no `}`, no `Content-Length` in any case, and no cut header. It's numbered and reported as a problem, but no rule takes it for an unreadable message: it casts no doubt on an edit, adds no note to a quote, and allows no restart.
+- A stretch holds a *cut header* if a line begins with `Content-Type:`, unless that's its last line and has the name only once. So two `Content-Type` lines before one length are a cut. It also holds one if `Content-Type:` comes right after the first letters of either field's name, as in `ConteContent-Type:`. Case and a line's leading spaces don't matter.
 - If a JSON object repeats a name, its last value counts.
 - After an unreadable message, a document's next edit is trusted only if its version is the very next number, or if it sends the whole text. If the message is JSON that opens or edits that document, but lacks a field such as its version, only the whole text is trusted. A message that's missing without a trace is never noticed, since versions may leap.
 - After an edit that falls inside a character, that version is unknown, as are those built on it, until the editor sends the whole text again, or a save supplies it.

@@ -79,9 +79,35 @@ fn damage(stream: [u8], start: Size, resume: Size, kind: Damage) -> Frame {
 }
 
 fn is_stray_output(stretch: [u8]) -> Bool {
-  stretch.ends_with("\n")
-    and stretch.find_in(braces) is none
-    and not stretch.lower_ascii().contains("content-length")
+  if not stretch.ends_with("\n") or stretch.find_in(braces) is not none { return false }
+  lower = stretch.lower_ascii()
+  not lower.contains("content-length") and not has_cut_header(lower)
+}
+
+// A stretch may end with the next header's Content-Type line, and a log may mention that name. But
+// any other line that starts with it was cut off, and so was a field's name that runs into it.
+fn has_cut_header(lower: [u8]) -> Bool {
+  pieces = lower.split_bytes(type_name)
+  for index in 1..pieces.size {
+    (before, after) = (pieces[index - 1], pieces[index])
+    if ends_inside(before, type_name) or ends_inside(before, length_name) { return true }
+
+    starts_line =
+      (index == 1 and before.is_empty()) or before.trim_end_chars(padding).ends_with("\n")
+    ends_stretch = index == pieces.size - 1 and after.find('\n') == after.size - 1
+    if starts_line and not ends_stretch { return true }
+  }
+
+  false
+}
+
+// True if the bytes end with the first part of the name.
+fn ends_inside(bytes: [u8], name: Str) -> Bool {
+  for size in 1..name.size {
+    if bytes.ends_with(name.bytes[..size]) { return true }
+  }
+
+  false
 }
 
 // True if a whole Content-Length line starts between the offsets, though it may end after them. In
@@ -125,9 +151,7 @@ fn read_header(stream: [u8], start: Size) -> (Size, Int)? {
   var at = start, length: Int? = none
   loop {
     invariant start <= at <= stream.size and (at > start or length is none)
-    invariant if length is not none or leads_to_length(stream, at) {
-      leads_to_length(stream, start)
-    }
+    invariant if length is not none or names_length(stream, at) { leads_to_length(stream, start) }
 
     invariant every earlier in start..at {
       if standard_header(stream, earlier) is some(header) {
@@ -143,8 +167,9 @@ fn read_header(stream: [u8], start: Size) -> (Size, Int)? {
       at = next_line
       length = value
     } else {
-      // A log line can look like any other field, so only Content-Type may lead a header.
-      if length is none and not stream[at..].starts_with_no_case_ascii(type_name) { return none }
+      // A log line can look like any other field, so only Content-Type may lead a header. If there
+      // are two, the first is what's left of a message that was cut off.
+      if length is none and (at > start or not is_lone_type_line(stream, at)) { return none }
       at = try skip_other_field(stream, at)
     }
   }
@@ -170,6 +195,22 @@ fn read_length_field(stream: [u8], start: Size) -> (Size, Int)? {
   digits_end = stream.skip(digits_start, digits)
   length = try stream[digits_start..digits_end].parse_digits(10)
   (try skip_line_end(stream, digits_end), length)
+}
+
+// True if a Content-Type line starts here, and no other has run into it.
+fn is_lone_type_line(stream: [u8], start: Size) -> Bool {
+  require start <= stream.size
+  claim if result and stream[start..].find('\n') is some(size) {
+    names_type(stream, start)
+      and every inner in start + 1..start + size { not names_type(stream, inner) }
+  }
+
+  if not stream[start..].starts_with_no_case_ascii(type_name) { return false }
+  for at in start + 1..start + stream[start..].find_or_end('\n') {
+    if stream[at..].starts_with_no_case_ascii(type_name) { return false }
+  }
+
+  true
 }
 
 // Passes over a field such as Content-Type, and returns where the next line starts.
@@ -296,7 +337,7 @@ spec fn leads_to_length(stream: [u8], at: Int) -> Bool {
 }
 
 spec fn names_type(stream: [u8], at: Int) -> Bool {
-  0 <= at <= stream.size and stream[at..].starts_with_no_case_ascii("Content-Type:")
+  0 <= at <= stream.size and stream[at..].starts_with_no_case_ascii(type_name)
 }
 
 // True if the name is followed by nothing but digits and spaces on its line, as it never is in

@@ -21,8 +21,10 @@ test "other fields, other cases, bare LFs and blank lines between messages are a
   expect contents("content-length:2\nContent-Type: a/b\n\nhi\n\n{good}\n") == ["hi", "ok"]
 }
 
-test "only Content-Type may come before the length, and any field may come after it" {
-  expect contents("content-type:a\nCONTENT-TYPE: b\r\n{good}") == ["ok"]
+test "only one Content-Type may come before the length, and any field may come after it" {
+  expect contents("{each("content-type:a\n", "CONTENT-TYPE: b\r\n")}{good}") == ["ok"]
+  expect contents("content-type:a\nCONTENT-TYPE: b\r\n{good}") == ["no_header 0-32", "ok"]
+  expect contents("Content-Length: 2\r\nContent-Type: a\r\nContent-Type: b\r\n\r\nok") == ["ok"]
   expect contents("Content-Length: 2\r\nDate: today\r\n\r\nok") == ["ok"]
 
   lead = each("Date: today\r\n", "Content-Type: a\nDate: today\n", "Date: today\nContent-Type: a\n")
