@@ -206,6 +206,39 @@ test "the start of a header may have been an edit, and a log line can't" with sc
   })
 }
 
+test "a restart in a merged log leaves the run before it alone" with scenarios {
+  request = initialize(["utf-8", "utf-16", "utf-32"])
+  first = [
+    answer("utf-8"),
+    request,
+    did_open("file:///a.txt", 1, "é teh cat"),
+    did_change("file:///a.txt", 2, [part("0:3-0:6", "the")]),
+    publish("file:///a.txt", 2, ["0:7-0:10"]),
+  ]
+
+  with_log(first[..] + [answer("utf-16"), request], () => {
+    expect run_command("warnings log") == CommandResult {
+      stdout: lines([
+        "session from message 1: columns count bytes, as the two sides agreed",
+        "",
+        "message 5: file:///a.txt, version 2 (from message 4)",
+        "  warning at 0:7-0:10: look",
+        `    covers "cat"`,
+        "    | é the cat",
+        "    |       ^^^",
+        "session from message 7: columns count UTF-16 units, assumed, since the helper's answer to initialize is missing",
+        "",
+        "quoted 1 of 1 warning",
+      ]),
+    }
+
+    expect run_command("show log a.txt") == CommandResult { stdout: "é the cat" }
+
+    cut = stream(first) + stream([request])[..40] + stream([answer("utf-16")])
+    expect run_command("show - a.txt", input: cut).stdout == "é the cat"
+  })
+}
+
 test "show prints any version exactly, counting in the agreed unit" with scenarios {
   (label, expected) =
     each(("utf-8", "😀Xbcd\r\n"), ("utf-16", "😀abXd\r\n"), ("utf-32", "😀abcX\r\n"))
