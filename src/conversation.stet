@@ -80,6 +80,9 @@ fn Conversation.add_frame(edit self, frame: Frame) {
     identical(self, Conversation { ..old self, message_count: @message_count, findings: @findings })
   }
 
+  // Once a run has its `initialize`, its answer and a document, no later message changes its unit.
+  claim keeps_settled(old @sessions, @sessions)
+
   @message_count += 1
   match frame.content {
     :damaged(damage, true) => @report_damage(frame, damage.reason)
@@ -99,6 +102,18 @@ fn Conversation.add_frame(edit self, frame: Frame) {
       }
 
       @add(message, has_half_pair)
+    }
+  }
+}
+
+spec fn keeps_settled(before: [Session], after: [Session]) -> Bool {
+  every index, session in before {
+    if session.handshake.offered is not none
+        and session.handshake.answer is not :missing
+        and session.documents.size > 0 {
+      index < after.size
+        and after[index].handshake == session.handshake
+        and after[index].documents.size > 0
     }
   }
 }
