@@ -4,7 +4,8 @@ import ./columns { Encoding }
 // What the stream holds of the `initialize` request and its answer.
 pub data Handshake { offered: List<Text>? = none, answer: Answer = :missing }
 
-pub type Answer = missing | no_choice | chose(Text)
+// An answer is `ignored` if it came early, and so was a second one to the session before.
+pub type Answer = missing | ignored | no_choice | chose(Text)
 
 pub data Agreement { editor: Encoding, helper: Encoding, basis: Basis }
 
@@ -50,7 +51,7 @@ pub fn Handshake.agreement(self) -> Agreement {
   claim if result.editor != result.helper { result.editor == :utf16 }
 
   label = match @answer {
-    :missing => return by_default(:no_answer)
+    :missing | :ignored => return by_default(:no_answer)
     :no_choice => return by_default(:no_choice)
     :chose(label) => label
   }

@@ -41,6 +41,7 @@ pub data Conversation {
   sessions: List<Session> = [Session { first_message: 1 }],
   findings: List<Finding> = [],
   last_unreadable: Size? = none,
+  has_spare_answer: Bool = false,  // one was ignored, and no document or `initialize` has followed
 }
 
 pub fn read(stream: [u8], forced: Encoding? = none) -> Conversation {
@@ -134,7 +135,7 @@ fn Conversation.add(edit self, take message: Message, has_half_pair: Bool) {
     :initialize(offered) => @begin_session(offered)
     :initialized(answer) => @add_answer(answer)
     :opened(uri, version, text) =>
-      @session().document(uri).open(Revision { message: number, version, changes: [:whole(text)] })
+      @document(uri).open(Revision { message: number, version, changes: [:whole(text)] })
     :changed(uri, version, changes) =>
       @add_edit(uri, Revision { message: number, version, changes })
     :saved(uri, text) => @add_save(uri, text, has_half_pair)
@@ -151,15 +152,14 @@ fn Conversation.add(edit self, take message: Message, has_half_pair: Bool) {
 
 fn Conversation.session(self) -> edit Session { @sessions[@sessions.size - 1] }
 
-fn Session.document(edit self, uri: Str) -> edit Document {
-  @documents.get_or_insert_by(uri, () => Document(uri))
+fn Conversation.document(edit self, uri: Str) -> edit Document {
+  @has_spare_answer = false
+  @session().documents.get_or_insert_by(uri, () => Document(uri))
 }
 
 fn Conversation.add_edit(edit self, uri: Str, take revision: Revision) {
   last_unreadable = @last_unreadable
-  if @session().document(uri).change(revision, last_unreadable) is some(finding) {
-    @findings.push(finding)
-  }
+  if @document(uri).change(revision, last_unreadable) is some(finding) { @findings.push(finding) }
 }
 
 fn Conversation.add_save(edit self, uri: Str, take text: Text, has_half_pair: Bool) {
@@ -201,8 +201,12 @@ fn Conversation.add_batch(edit self, answers: Handle?, take batch: Batch) {
 }
 
 fn Conversation.begin_session(edit self, take offered: List<Text>) {
-  if @session().has_begun() { @sessions.push(Session { first_message: @message_count }) }
   number = @message_count
+  answer: Answer = if replace(edit @has_spare_answer, false) { :ignored } else { :missing }
+  if @session().has_begun() {
+    @sessions.push(Session { first_message: number, handshake: Handshake { answer } })
+  }
+
   edit session = @session()
   session.handshake.offered = offered
   if session.handshake.answer is not :missing or not session.reports.is_empty() {
@@ -213,14 +217,34 @@ fn Conversation.begin_session(edit self, take offered: List<Text>) {
 fn Session.has_begun(self) -> Bool { @handshake.offered is not none or not @documents.is_empty() }
 
 // A request that seems late may only be out of order, as in a merged log. But if an answer follows
-// it, what the helper said until then was said by an earlier one, which this splits off.
+// it, what the helper said before any document was said by an earlier one, which this splits off.
 fn Session.split_off_earlier(edit self) -> Session? {
   request = try @late_request.take()
+
+  // An answer before the request is this session's own if a document came before the next answer.
+  if @handshake.answer is not :missing and not @documents.is_empty() { return none }
+
+  // One that was ignored has no session of its own.
+  if @handshake.answer is :ignored {
+    @handshake.answer = :missing
+    return none
+  }
+
+  opened_in = @first_document_message()
+  own = @reports.split_off(
+    @reports.partition_point(report => opened_in is not some(first) or report.message < first)
+  )
+
   Session {
     first_message: replace(edit @first_message, request),
     handshake: Handshake { answer: replace(edit @handshake.answer, :missing) },
-    reports: replace(edit @reports, []),
+    reports: replace(edit @reports, own),
   }
+}
+
+fn Session.first_document_message(self) -> Size? {
+  for _, document in @documents { return document.revisions[0].message }
+  none
 }
 
 // A helper answers `initialize` before it warns of any document that it was sent.
@@ -248,7 +272,8 @@ fn Conversation.add_answer(edit self, take answer: Answer) {
     @sessions.push(Session { first_message: @message_count })
   }
 
-  if @session().handshake.answer is not :missing { return }
+  @has_spare_answer = @session().handshake.answer is not :missing
+  if @has_spare_answer { return }
   @return_late_reports()
   @session().handshake.answer = answer
 

@@ -68,6 +68,25 @@ test "an answer may come before its request, as it can in a merged log" {
   expect editor_units([answer("utf-8"), initialize(["utf-8"])]) == [:utf8]
 }
 
+test "an early answer stays with its request only if a document comes before the next answer" {
+  start = [answer("utf-8"), initialize(["utf-8", "utf-32"])]
+  opened = did_open("a", 1, "")
+  expect editor_units(start + [opened, answer("utf-32")]) == [:utf8]
+  expect read(stream(start + [answer("utf-32"), opened])).sessions
+      .map(session => (session.agreement().editor, session.documents.size))
+    == [(:utf8, 0), (:utf32, 1)]
+}
+
+test "a run whose early answer was ignored doesn't take the next run's" {
+  request = initialize(["utf-8", "utf-32"])
+  opened = did_open("a", 1, "")
+  restarted: List<Text> = [request, answer("utf-8"), opened, answer("utf-8"), request]
+  expect editor_units(restarted + [opened, answer("utf-32"), request]) == [:utf8, :utf16, :utf16]
+
+  // With no document before it, the next answer is the request's own.
+  expect editor_units(restarted + [answer("utf-32"), opened]) == [:utf8, :utf32]
+}
+
 test "a second answer is ignored if no request for it can have been lost" {
   first = [initialize(["utf-8", "utf-32"]), answer("utf-32")]
   expect editor_units(first + [answer("utf-8")]) == [:utf32]

@@ -79,6 +79,11 @@ test "an earlier helper's warning isn't quoted from the next session's document"
     == ["1: the editor never opened this document"]
 }
 
+test "an answer takes only the warnings before the first document for an earlier helper's" {
+  log = [warn("a", 1), initialize([]), did_open("a", 1, "new"), warn("a", 1), answer("utf-16")]
+  expect placements(log) == ["1: the editor never opened this document", "4: new"]
+}
+
 test "all of the helper's messages may come before the editor's" {
   expect placements([answer("utf-16"), warn("a", 1), initialize([]), did_open("a", 1, "one")])
     == ["2: one; this message comes before the version that it names"]
