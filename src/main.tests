@@ -239,6 +239,37 @@ test "a restart in a merged log leaves the run before it alone" with scenarios {
   })
 }
 
+test "a command's answer doesn't start a session, though it has capabilities" with scenarios {
+  start =
+    stream([initialize(["utf-8"]), answer("utf-8"), did_open("file:///a.txt", 1, "é teh cat")])
+
+  logged = start + sketch("config <>\n")
+  input = logged + stream([
+    samples.command("2"),
+    sketch("<'id':2,'result':<'capabilities':<'format':true>>>"),
+    did_change("file:///a.txt", 2, [part("0:3-0:6", "the")]),
+    publish("file:///a.txt", 2, ["0:7-0:10"]),
+  ])
+
+  with_log([], () => {
+    expect run_command("warnings -", input: input) == CommandResult {
+      exit_code: 1,
+      stdout: lines([
+        "session from message 1: columns count bytes, as the two sides agreed",
+        "",
+        "message 8: file:///a.txt, version 2 (from message 7)",
+        "  warning at 0:7-0:10: look",
+        `    covers "cat"`,
+        "    | é the cat",
+        "    |       ^^^",
+        "",
+        "problem in message 4: bytes {start.size} to {logged.size} can't be read: there's no valid Content-Length header",
+        "quoted 1 of 1 warning",
+      ]),
+    }
+  })
+}
+
 test "show prints any version exactly, counting in the agreed unit" with scenarios {
   (label, expected) =
     each(("utf-8", "😀Xbcd\r\n"), ("utf-16", "😀abXd\r\n"), ("utf-32", "😀abcX\r\n"))

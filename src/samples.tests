@@ -18,6 +18,10 @@ pub fn answer(label: Str) -> Text {
   sketch("<'id':1,'result':<'capabilities':<'positionEncoding':'{label}'>>>")
 }
 
+pub fn command(id: Str) -> Text {
+  sketch("<'id':{id},'method':'workspace/executeCommand','params':<'command':'c'>>")
+}
+
 pub fn lines(texts: [Str]) -> Text { texts.map(text => "{text}\n").join("") }
 
 pub fn did_open(uri: Str, version: Int, text: Str) -> Text {
