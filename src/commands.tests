@@ -94,6 +94,7 @@ test "an initialize waits until it's answered, even if it can't be read" {
     sketch("<'id':1,'method':'initialize','params':<'capabilities':<'offsetEncoding':8>>>")
   expect helper_units([each(initialize([]), unreadable), other, chosen]) == [:utf8]
   expect helper_units([initialize([]), other, Reply.nothing.body(1), other, chosen]) == [:utf8]
+  expect helper_units([initialize([]), Reply.nothing.body(1), other, chosen]) == [:utf8]
   expect helper_units([initialize([]), Reply.error.body(1), other, chosen]) == [:utf16]
   expect helper_units([answer("utf-32"), initialize([]), other, chosen]) == [:utf32, :utf8]
 }

@@ -8,17 +8,20 @@ import ./findings { Finding, note, problem }
 import ./frames { Frame }
 import ./messages { Batch, Handle, Message }
 import ./reports { Report }
+import ./unanswered { Unanswered }
 
 // One run of the helper. A stream has several if the helper was restarted.
 pub data Session {
   first_message: Size,
   handshake: Handshake = Handshake {},
-  late_request: Size? = none,  // an `initialize` that came after the helper had spoken
-  forced: Encoding? = none,    // the user's choice, which overrides the handshake
+  late_request: LateRequest? = none,  // an `initialize` that came after the helper had spoken
+  forced: Encoding? = none,           // the user's choice, which overrides the handshake
   documents: Map<Text, Document> = Map(),
   reports: List<Report> = [],
   requests: Map<Handle, Request> = Map(),
 }
+
+pub data LateRequest { message: Size, id: Text }
 
 // The editor's request for a document's warnings.
 pub data Request { message: Size, uri: Text }
@@ -41,6 +44,7 @@ pub data Conversation {
   sessions: List<Session> = [Session { first_message: 1 }],
   findings: List<Finding> = [],
   last_unreadable: Size? = none,
+  unanswered: Unanswered = Unanswered(),
   has_spare_answer: Bool = false,  // one was ignored, and no document or `initialize` has followed
 }
 
@@ -89,7 +93,7 @@ fn Conversation.add_frame(edit self, frame: Frame) {
     :damaged(damage, true) => @report_damage(frame, damage.reason)
     :damaged(damage, false) => @add_unreadable(frame, damage.reason)
     :body(body) => {
-      message = messages.parse(body) catch e {
+      message = messages.parse(body, edit @unanswered) catch e {
         if e.edited is some(uri) { @skip_edit(uri) }
         return @add_unreadable(frame, e.reason)
       }
@@ -132,7 +136,7 @@ fn Conversation.report_damage(edit self, frame: Frame, reason: Str) {
 fn Conversation.add(edit self, take message: Message, has_half_pair: Bool) {
   number = @message_count
   match take message {
-    :initialize(offered) => @begin_session(offered)
+    :initialize(id, offered) => @begin_session(id, offered)
     :initialized(answer) => @add_answer(answer)
     :opened(uri, version, text) =>
       @document(uri).open(Revision { message: number, version, changes: [:whole(text)] })
@@ -154,6 +158,14 @@ fn Conversation.session(self) -> edit Session { @sessions[@sessions.size - 1] }
 
 fn Conversation.document(edit self, uri: Str) -> edit Document {
   @has_spare_answer = false
+
+  // The first document shows that an answer before the session's request was the one to it.
+  if @session().documents.is_empty()
+      and @session().handshake.answer is not :missing
+      and @session().late_request is some(request) {
+    @unanswered.remove_initialize(request.id)
+  }
+
   @session().documents.get_or_insert_by(uri, () => Document(uri))
 }
 
@@ -200,7 +212,7 @@ fn Conversation.add_batch(edit self, answers: Handle?, take batch: Batch) {
   @session().reports.push(report)
 }
 
-fn Conversation.begin_session(edit self, take offered: List<Text>) {
+fn Conversation.begin_session(edit self, take id: Text, take offered: List<Text>) {
   number = @message_count
   answer: Answer = if replace(edit @has_spare_answer, false) { :ignored } else { :missing }
   if @session().has_begun() {
@@ -210,7 +222,7 @@ fn Conversation.begin_session(edit self, take offered: List<Text>) {
   edit session = @session()
   session.handshake.offered = offered
   if session.handshake.answer is not :missing or not session.reports.is_empty() {
-    session.late_request = number
+    session.late_request = LateRequest { message: number, id }
   }
 }
 
@@ -236,7 +248,7 @@ fn Session.split_off_earlier(edit self) -> Session? {
   )
 
   Session {
-    first_message: replace(edit @first_message, request),
+    first_message: replace(edit @first_message, request.message),
     handshake: Handshake { answer: replace(edit @handshake.answer, :missing) },
     reports: replace(edit @reports, own),
   }

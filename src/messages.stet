@@ -5,6 +5,7 @@ import ./agreement { Answer }
 import ./drafts { Change }
 import ./positions { Position, Range }
 import ./reports { Severity, Warning }
+import ./unanswered { Shape, Unanswered }
 
 // Editors read JSON that repeats a name or is nested very deep, so this does too.
 const any_json = json.Options { allow_duplicates: true, keep_deeper_raw: true }
@@ -14,7 +15,7 @@ const huge_power = 16
 const least_huge = 10.pow(huge_power)
 
 pub type Message =
-  | initialize(offered: List<Text>)
+  | initialize(id: Text, offered: List<Text>)
   | initialized(Answer)
   | opened(uri: Text, version: Int, text: Text)
   | changed(uri: Text, version: Int, changes: List<Change>)
@@ -38,9 +39,10 @@ pub data Batch {
 // `edited` is the document that the message opened or changed, if that much can be read.
 pub data Unreadable { reason: Text, edited: Text? = none }
 
-pub fn parse(body: [u8]) -> Message {
+// Also brings `waiting` up to date, if the message is a request or an answer.
+pub fn parse(body: [u8], edit waiting: Unanswered) -> Message {
   doc = json.parse_with(body, any_json) catch e { fail Unreadable { reason: "{e}" } }
-  parse_message(doc.root()) catch e {
+  parse_message(doc.root(), edit waiting) catch e {
     fail Unreadable { reason: "{e}", edited: edited_uri(doc.root()) }
   }
 }
@@ -51,13 +53,17 @@ fn edited_uri(root: Node) -> Text? {
   try root.at("params").at("textDocument").at("uri").as_text()
 }
 
-fn parse_message(root: Node) -> Message {
+fn parse_message(root: Node, edit waiting: Unanswered) -> Message {
   if root.as_object() is none { fail root.error("must be an object") }
+
+  method = root.at("method").opt_text() else return parse_response(root, edit waiting)
+  id = root.at("id")
+  if id.has_value() { waiting.add(id.json(), method) }
 
   params = root.at("params")
   document = params.at("textDocument")
-  match root.at("method").opt_text() else return parse_response(root) {
-    "initialize" => :initialize(parse_offer(params.at("capabilities")))
+  match method {
+    "initialize" => :initialize(id.json(), parse_offer(params.at("capabilities")))
     "textDocument/didOpen" =>
       :opened(document.at("uri").text(), document.at("version").int(), document.at("text").text())
     "textDocument/didChange" => :changed(
@@ -69,7 +75,7 @@ fn parse_message(root: Node) -> Message {
     "textDocument/didClose" => :closed(document.at("uri").text())
     "textDocument/publishDiagnostics" =>
       :warned(none, [parse_batch(params.at("uri").text(), params, "diagnostics")])
-    "textDocument/diagnostic" if root.at("id").has_value() =>
+    "textDocument/diagnostic" if id.has_value() =>
       :asked(parse_handles(root), document.at("uri").text())
     "$/progress" => parse_pulled(:token(params.at("token").json()), params.at("value"))
     else => :other
@@ -88,12 +94,17 @@ fn parse_handles(request: Node) -> List<Handle> {
   handles
 }
 
-// Each side numbers its own requests, and the stream doesn't say who sent what. So an id doesn't
-// tell what a response answers, but its shape does.
-fn parse_response(response: Node) -> Message {
-  answer = response.at("result")
-  if answer.at("capabilities").as_object() is not none { return :initialized(parse_answer(answer)) }
-  parse_pulled(:id(response.at("id").json()), answer)
+// Each side numbers its own requests, and the stream doesn't say who sent what. So an id alone
+// doesn't tell what a response answers. Nor does its shape, since a command's answer may have any.
+fn parse_response(response: Node, edit waiting: Unanswered) -> Message {
+  (id, answer) = (response.at("id").json(), response.at("result"))
+  if waiting.answer(id, shape(response)) { return :initialized(parse_answer(answer)) }
+  parse_pulled(:id(id), answer)
+}
+
+fn shape(response: Node) -> Shape {
+  if response.at("result").at("capabilities").as_object() is not none { return :capabilities }
+  if response.at("error").has_value() { :error } else { :other }
 }
 
 // Returns the warnings in an answer to textDocument/diagnostic or workspace/diagnostic, or in a

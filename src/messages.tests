@@ -29,7 +29,9 @@ fn Notation.write(self, digits: Str) -> Text {
 // Returns how a position with this number as its line and its column is printed, if it's read.
 fn printed(number: Str) -> Text? {
   body = publish("a", 1, ["0:0-N:N"]).replace(":N", ":{number}")
-  :warned(_, [batch]) = parse(body) else panic("the message has one document's warnings")
+  var waiting = Unanswered()
+  :warned(_, [batch]) =
+    parse(body, edit waiting) else panic("the message has one document's warnings")
   "{(try batch.warnings.first()).range.end}"
 }
 
