@@ -270,6 +270,45 @@ test "a command's answer doesn't start a session, though it has capabilities" wi
   })
 }
 
+test "the old helper's last warning stays its own, if the restart's answer is cut off"
+    with scenarios {
+  start = stream([
+    initialize(["utf-8"]),
+    answer("utf-8"),
+    did_open("file:///a.txt", 1, "é teh cat"),
+    initialize(["utf-8"]),
+    publish("file:///a.txt", 1, ["0:3-0:6"]),
+  ])
+
+  answered = stream([answer("utf-8")])
+  cut = start + answered[..answered.size - 10]
+  input = cut + stream([did_open("file:///a.txt", 1, "something else")])
+  listed = lines([
+    "session from message 1: columns count bytes, as the two sides agreed",
+    "",
+    "message 5: file:///a.txt, version 1 (from message 3)",
+    "  warning at 0:3-0:6: look",
+    `    covers "teh"`,
+    "    | é teh cat",
+    "    |   ^^^",
+    "session from message 4: columns count UTF-16 units, assumed, since the helper's answer to initialize is missing",
+    "",
+  ])
+
+  with_log([], () => {
+    expect run_command("warnings -", input: input) == CommandResult {
+      exit_code: 1,
+      stdout: listed + lines([
+        "problem in message 6: bytes {start.size} to {cut.size} can't be read: another header starts before the length that this one gives",
+        "quoted 1 of 1 warning",
+      ]),
+    }
+
+    expect run_command("warnings -", input: start)
+      == CommandResult { stdout: listed + "quoted 1 of 1 warning\n" }
+  })
+}
+
 test "show prints any version exactly, counting in the agreed unit" with scenarios {
   (label, expected) =
     each(("utf-8", "😀Xbcd\r\n"), ("utf-16", "😀abXd\r\n"), ("utf-32", "😀abcX\r\n"))
