@@ -34,7 +34,7 @@
 - An answer whose result has a `capabilities` object is the one to `initialize`, unless another unanswered request before it has its id, and no unanswered `initialize` does. Each answer crosses off one request with its id, even one from an earlier session. An error is for `initialize` only if no other request has its id, and any other result never is.
 - An answer and the `initialize` after it belong to one session if no document comes between them, and one comes before the next answer. If the next answer comes first, it's that request's, and what the helper said until then was an earlier helper's. If only warnings came before `initialize`, its answer gives those before the first document to an earlier helper.
 - An answer that follows damage, in a session that has documents but no answer or warning, is that session's own. If it was really a restart, the earlier edits are counted in the wrong unit.
-- A warning that names a version, and comes between a restart's request and its answer, is the earlier helper's, unless a document was opened by then.
+- A warning that names a version, and comes after a restart's request but before both the new run's answer and its first document, is the earlier helper's, whatever follows it. That's the session just before, even if it has no documents.
 - If the helper chooses a unit that the editor never offered, that's reported. Edits are then counted in UTF-16 units, and warnings in the helper's unit.
 - clangd's `offsetEncoding` counts as an offer or a choice, though `positionEncoding` wins. As an offer it has to be a list, and a string there makes `initialize` unreadable. If the editor's offer is missing, the helper's choice is believed. If the choice is missing or unknown, UTF-16 is assumed, and the output says so.
 - Lines end with LF, CR LF or CR. A character is a code point, so a position may come between a letter and its combining accent.

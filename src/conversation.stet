@@ -193,7 +193,16 @@ fn Conversation.add_batch(edit self, answers: Handle?, take batch: Batch) {
   for reason in unreadable { @findings.push(problem(message, reason)) }
   if warnings.is_empty() { return }
 
-  request = if answers is some(handle) { @session().requests.get(handle) } else { none }
+  // A helper that has been sent no document knows no version. So a report that names one is the
+  // last word of the helper before it.
+  is_late = version is not none and @is_restarting()
+  sender = @sessions.size - if is_late { 2 } else { 1 }
+  request = if answers is some(handle) {
+    @session().requests.get(handle) else @sessions[sender].requests.get(handle)
+  } else {
+    none
+  }
+
   uri = named
     else request?.uri
     else return @findings.push(
@@ -209,7 +218,12 @@ fn Conversation.add_batch(edit self, answers: Handle?, take batch: Batch) {
     warnings,
   }
 
-  @session().reports.push(report)
+  @sessions[sender].reports.push(report)
+}
+
+// True after a restart's request, until the new run has its answer or a document.
+fn Conversation.is_restarting(self) -> Bool {
+  @sessions.size > 1 and @session().handshake.answer is :missing and @session().documents.is_empty()
 }
 
 fn Conversation.begin_session(edit self, take id: Text, take offered: List<Text>) {
@@ -236,12 +250,6 @@ fn Session.split_off_earlier(edit self) -> Session? {
   // An answer before the request is this session's own if a document came before the next answer.
   if @handshake.answer is not :missing and not @documents.is_empty() { return none }
 
-  // One that was ignored has no session of its own.
-  if @handshake.answer is :ignored {
-    @handshake.answer = :missing
-    return none
-  }
-
   opened_in = @first_document_message()
   own = @reports.split_off(
     @reports.partition_point(report => opened_in is not some(first) or report.message < first)
@@ -264,16 +272,21 @@ fn Session.has_had_helper(self) -> Bool {
   @handshake.answer is not :missing or not (@documents.is_empty() or @reports.is_empty())
 }
 
-// A helper that has been sent no document knows no version. So reports that name one are the last
-// words of the helper before it.
-fn Conversation.return_late_reports(edit self) {
-  if @sessions.size < 2 or not @session().documents.is_empty() { return }
-  late = @session().reports.filter(report => report.version is not none)
-  @session().reports.retain(report => report.version is none)
+// An answer that was ignored isn't the session's, if another comes before any document. The restart
+// was then still under way, so the reports that name a version are the earlier helper's.
+fn Conversation.drop_ignored_answer(edit self) {
+  edit session = @session()
+  if session.handshake.answer is not :ignored or not session.documents.is_empty() { return }
+  session.handshake.answer = :missing
+  session.late_request = none
+
+  late = session.reports.filter(report => report.version is not none)
+  session.reports.retain(report => report.version is none)
   @sessions[@sessions.size - 2].reports.append(late)
 }
 
 fn Conversation.add_answer(edit self, take answer: Answer) {
+  @drop_ignored_answer()
   if @session().split_off_earlier() is some(earlier) {
     @sessions.insert(@sessions.size - 1, earlier)
   }
@@ -286,7 +299,6 @@ fn Conversation.add_answer(edit self, take answer: Answer) {
 
   @has_spare_answer = @session().handshake.answer is not :missing
   if @has_spare_answer { return }
-  @return_late_reports()
   @session().handshake.answer = answer
 
   agreement = @session().handshake.agreement()

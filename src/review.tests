@@ -216,6 +216,15 @@ test "a warning before a restart's answer is the new session's, once that has a 
   expect placements(start[..] + restart) == ["6: new"]
 }
 
+test "a warning after a restart's early answer is the new helper's, unless another answer is" {
+  start: List<Text> = [initialize([]), answer("utf-16"), did_open("a", 1, "old")]
+  restart = start + [answer("utf-16"), initialize([]), warn("a", 1)]
+  expect placements(restart + [did_open("a", 1, "new")])
+    == ["6: new; this message comes before the version that it names"]
+
+  expect placements(restart + [answer("utf-16"), did_open("a", 1, "new")]) == ["6: old"]
+}
+
 test "a new helper's early warning with no version isn't given to the one before it" {
   log = [did_open("a", 1, "old"), initialize([]), warn("a", none), answer("utf-16")]
   expect placements(log) == ["3: the editor never opened this document"]
