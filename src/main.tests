@@ -465,6 +465,31 @@ test "a warning may run to max, and one that can't be read is in the total" with
   })
 }
 
+test "a bad position's problem gives no false limit" with scenarios {
+  log = [
+    initialize(["utf-8"]),
+    answer("utf-8"),
+    did_open("file:///a.txt", 1, "abc"),
+    publish("file:///a.txt", 1, ["0:N-0:1", "0:0-0:100000000000000000000"]).replace(":N", ":-1"),
+    did_change("file:///a.txt", 2, [part("1.5:0-2:0", "x")]),
+  ]
+
+  reason = "must be a plain whole number, 0 or more"
+  with_log(log, () => {
+    expect run_command("summary log") == CommandResult {
+      exit_code: 1,
+      stdout: lines([
+        "5 messages",
+        "session from message 1: columns count bytes, as the two sides agreed",
+        "  file:///a.txt",
+        "    from message 3: versions 1 to 2",
+        "problem in message 4: a warning can't be read: \"params.diagnostics[0].range.start.character\": {reason}",
+        "problem in message 5: an edit can't be read: \"params.contentChanges[0].range.start.line\": {reason}",
+      ]),
+    }
+  })
+}
+
 test "an edit may run to the largest integer, and show takes a drive in either case"
     with scenarios {
   log = [
