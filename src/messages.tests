@@ -26,14 +26,28 @@ fn Notation.write(self, digits: Str) -> Text {
   }
 }
 
-// Returns how a position with this number as its line and its column is printed, if it's read.
-fn printed(number: Str) -> Text? {
-  body = publish("a", 1, ["0:0-N:N"]).replace(":N", ":{number}")
+// Reads a warning that ends at this line and this column.
+fn read_batch(line: Str, column: Str) -> Batch {
+  body = publish("a", 1, ["0:0-L:C"]).replace(":L", ":{line}").replace(":C", ":{column}")
   var waiting = Unanswered()
   :warned(_, [batch]) =
     parse(body, edit waiting) else panic("the message has one document's warnings")
-  "{(try batch.warnings.first()).range.end}"
+  batch
 }
+
+// Returns how a position with this number as its line and its column is printed, if it's read.
+fn printed(number: Str) -> Text? {
+  "{(try read_batch(number, number).warnings.first()).range.end}"
+}
+
+// Returns why this value is refused as a line, and as a column.
+fn reasons(value: Str) -> List<Text> {
+  (read_batch(value, "0").unreadable + read_batch("0", value).unreadable).map(
+    problem => "{problem.cut_text(`": `).1 else panic("a problem has a path")}"
+  )
+}
+
+const not_plain: Text = "must be a plain whole number, 0 or more"
 
 test "a line or column is max if it's 10^16 or more, however it's written" (
   notation: Notation,
@@ -58,6 +72,7 @@ test "a line or column is max if it's 10^16 or more, however it's written" (
     }
 
     expect printed(notation.write(digits)) == expected
+    expect reasons(notation.write(digits)) == List.filled(2 * Int(expected is none), not_plain)
   }
 }
 
@@ -69,4 +84,9 @@ test "the bound is exact, even where a float would round or overflow" {
 
 test "text that only looks like a huge number isn't read" {
   expect printed(each(`"1e20"`, `"max"`, `"010000000000000000"`, `"Infinity"`, "null")) is none
+}
+
+test "any other value gets the same reason, and a missing one doesn't" {
+  expect reasons(each("1.0", "-1e400", `"3"`, "true", "[]")) == [not_plain, not_plain]
+  expect reasons("null") == ["is needed", "is needed"]
 }
