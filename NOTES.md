@@ -39,7 +39,7 @@
 - clangd's `offsetEncoding` counts as an offer or a choice, though `positionEncoding` wins. As an offer it has to be a list, and a string there makes `initialize` unreadable. If the editor's offer is missing, the helper's choice is believed. If the choice is missing or unknown, UTF-16 is assumed, and the output says so.
 - Lines end with LF, CR LF or CR. A character is a code point, so a position may come between a letter and its combining accent.
 - A position past the end of its line or document means that end, as the protocol says, and `warnings` notes it. A range that runs backwards is refused, and `rangeLength` is ignored.
-- A line or column of 10^16 or more lies past every end, in a warning or an edit, however the number is written. All such numbers are equal, and are printed as `max`. A smaller one has to be a plain integer, and not negative. An integer of 2^53 or more may be in quotes, as JavaScript sends it.
+- A line or column of 10^16 or more lies past every end, in a warning or an edit, however the number is written. All such numbers are equal, and are printed as `max`. A smaller one has to be a plain integer, and not negative. An integer of 2^53 or more may be in quotes, as JavaScript sends it. Any other value but null gets the reason `must be a plain whole number, 0 or more`.
 - Half of a surrogate pair in a document becomes U+FFFD, which is as wide in every unit, and gets a note. Two halves that come in separate edits aren't joined, so a position between them isn't inside a character.
 - Every diagnostic counts as a warning, whatever its severity, and whether it was published or asked for. One that names no version and answers `textDocument/diagnostic`, whole or in parts, is about the text at the time of the request. In a workspace's answer, it's about the text when it arrived. An answer of "unchanged" isn't listed again.
 - `warnings` lists by document and then by version. Warnings that have no version in the stream come last.

@@ -173,7 +173,12 @@ fn parse_position(position: Node) -> Position {
 fn parse_coordinate(node: Node) -> Size {
   // Nearly every number is ordinary, and this way is much quicker.
   if node.as_int() is some(number) and 0 <= number < least_huge { return number }
-  if is_huge(node) { positions.past_every_end } else { node.int(0, Size.largest()) }
+  if is_huge(node) { return positions.past_every_end }
+
+  // The library's reason would give an upper limit, and there's none.
+  node.int(0, Size.largest()) catch e {
+    fail if node.has_value() { node.error("must be a plain whole number, 0 or more") } else { e }
+  }
 }
 
 // Goes by the digits, since a float would round some smaller numbers up, and can't hold the
