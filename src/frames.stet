@@ -207,7 +207,10 @@ fn is_lone_type_line(stream: [u8], start: Size) -> Bool {
 
   if not stream[start..].starts_with_no_case_ascii(type_name) { return false }
   for at in start + 1..start + stream[start..].find_or_end('\n') {
-    if stream[at..].starts_with_no_case_ascii(type_name) { return false }
+    // The first letter is much quicker to test.
+    if stream[at] is 'C' | 'c' and stream[at..].starts_with_no_case_ascii(type_name) {
+      return false
+    }
   }
 
   true
