@@ -149,11 +149,33 @@ def check_saves(lines, save_count, edits_per_save):
         assert printed[-1] == closing
 
 
+def check_restarts(run_count):
+    """Each run leaves a command unanswered, and warns just after the next run's request."""
+    start = frame(id=0, method="initialize", params={"capabilities": {}})
+    where = {"start": {"line": 0, "character": 0}, "end": {"line": 0, "character": 9}}
+    frames = [start]
+    for number in range(1, run_count + 1):
+        frames += [
+            frame(id=0, result={"capabilities": {}}),
+            notify("didOpen", textDocument={"uri": URI, "version": 1, "text": str(number)}),
+            frame(id=number, method="workspace/executeCommand", params={}),
+            start,
+            notify("publishDiagnostics", uri=URI, version=1, diagnostics=[{"range": where, "message": "look"}]),
+        ]
+
+    with open("log", "wb") as log:
+        log.writelines(frames)
+    printed = run("restarts", "warnings", "log").splitlines()
+    covered = [json.loads(line[11:]) for line in printed if line.startswith("    covers ")]
+    assert covered == [str(number) for number in range(1, run_count + 1)]
+
+
 check_session("20,000 lines", ["let café = greet('😀'); // a line of ordinary length"] * 20_000, 100_000)
 check_late_warnings("one long line", ["f('é😀');" * 50_000], 2_000)
 check_late_warnings("short lines", ["let café = greet('😀');"] * 2_000, 10_000)
 check_slow_helper(keystrokes=3_000, typo_count=35, lag=3)
 check_saves(["let café = greet('😀');"] * 2_000, save_count=200, edits_per_save=50)
+check_restarts(50_000)
 
 # Searching for the next header mustn't go over the same bytes again and again.
 for junk in [
@@ -161,6 +183,8 @@ for junk in [
     b"a: Content-Length: 1\n",
     b"a: b\n",
     b"Content-Type: a\n",
+    b"Content-Type: a",
+    b"sent Content-Type: a\n",
     b"a: b\nContent-Length: x\n",
     b"Content-Length: 9999999999\n\n",
     b"Content-Length: 2000000\n\n",
