@@ -30,8 +30,8 @@
 - After an edit that falls inside a character, that version is unknown, as are those built on it, until the editor sends the whole text again, or a save supplies it.
 - A warning that names no version, or a number that was used twice, means the newest that fits when it arrived, and the output says that this was assumed.
 - If an unreadable message was a reopening, a later warning that names an old version's number is quoted from that old version, with a note that the unreadable message may be the one that's meant.
-- A helper that's initialized again starts a new session, with its own encoding and documents. So does an answer to `initialize` that comes after another answer, or after both a document and a warning, if its request may be an unreadable message. A second answer is otherwise ignored, even if an `initialize` follows it, as after a restart in a merged log. That new session assumes UTF-16, and says so. But it counts as having had its answer, if the next rule pairs the two, so it doesn't take the next run's.
 - An answer whose result has a `capabilities` object is the one to `initialize`, unless another unanswered request before it has its id, and no unanswered `initialize` does. Each answer crosses off one request with its id, even one from an earlier session. An error is for `initialize` only if no other request has its id, and any other result never is.
+- A helper that's initialized again starts a new session, with its own encoding and documents. So does an answer to `initialize` that comes after another answer, or after both a document and a warning, if its request may be an unreadable message. A second answer is otherwise ignored, even if an `initialize` follows it, as after a restart in a merged log. That new session assumes UTF-16, and says so. But it counts as having had its answer, if the next rule pairs the two, so it doesn't take the next run's.
 - An answer and the `initialize` after it belong to one session if no document comes between them, and one comes before the next answer. If the next answer comes first, it's that request's, and what the helper said until then was an earlier helper's. If only warnings came before `initialize`, its answer gives those before the first document to an earlier helper.
 - An answer that follows damage, in a session that has documents but no answer or warning, is that session's own. If it was really a restart, the earlier edits are counted in the wrong unit.
 - A warning that names a version, and comes after a restart's request but before both the new run's answer and its first document, is the earlier helper's, whatever follows it. That's the session just before, even if it has no documents.
