@@ -134,6 +134,8 @@ fn Conversation.report_damage(edit self, frame: Frame, reason: Str) {
 }
 
 fn Conversation.add(edit self, take message: Message, has_half_pair: Bool) {
+  claim keeps_settled(old @sessions, @sessions)
+
   number = @message_count
   match take message {
     :initialize(id, offered) => @begin_session(id, offered)
@@ -286,6 +288,8 @@ fn Conversation.drop_ignored_answer(edit self) {
 }
 
 fn Conversation.add_answer(edit self, take answer: Answer) {
+  claim keeps_settled(old @sessions, @sessions)
+
   @drop_ignored_answer()
   if @session().split_off_earlier() is some(earlier) {
     @sessions.insert(@sessions.size - 1, earlier)
