@@ -1,8 +1,8 @@
 // Mixes other requests and their answers into a conversation, under ids that initialize uses too.
 import ./columns { Encoding }
 import ./conversation
-import ./model { Unit }
-import ./samples { answer, ask, command, did_open, initialize, publish, sketch, stream }
+import ./testing/model { Unit }
+import ./testing/samples { answer, ask, command, did_open, initialize, publish, sketch, stream }
 import ./warnings
 
 type Id = Int where 1 <= it <= 2  // Every initialize has the first.

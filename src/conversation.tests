@@ -1,4 +1,6 @@
-import ./samples { answer, did_change, did_close, did_open, initialize, part, stream, whole }
+import ./testing/samples {
+  answer, did_change, did_close, did_open, initialize, part, stream, whole,
+}
 
 // Returns the text of each revision of the document "a", or why it's unknown.
 fn texts(bodies: [Text]) -> List<Text> {

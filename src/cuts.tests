@@ -1,6 +1,6 @@
 // Cuts off an edit in its header, whichever way the headers are written.
 import ./conversation
-import ./samples { did_change, did_open, part, stream }
+import ./testing/samples { did_change, did_open, part, stream }
 
 type Fields = length_only | type_first | type_last
 

@@ -1,7 +1,7 @@
 // Spoils some of an editor's messages, and compares the replay with what the editor really had.
 import ./conversation
 import ./review
-import ./samples { did_change, did_close, did_open, did_save, part, publish, stream, whole }
+import ./testing/samples { did_change, did_close, did_open, did_save, part, publish, stream, whole }
 import ./show
 
 type Action = opening | replacement | insertion

@@ -1,5 +1,5 @@
 import json
-import ./samples
+import ./testing/samples
 
 // Returns each body, or the name of the damage in its place.
 fn contents(stream: [u8]) -> List<Text> {

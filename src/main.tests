@@ -1,6 +1,6 @@
 // These tests run the real main on a simulated machine.
 import server/scenarios { CommandResult, run_command, start_command }
-import ./samples {
+import ./testing/samples {
   answer, did_change, did_close, did_open, initialize, lines, part, publish, sketch, stream,
 }
 

@@ -1,4 +1,4 @@
-import ./samples { publish }
+import ./testing/samples { publish }
 
 type Digit = Int where 0 <= it <= 9
 type Shift = Int where -3 <= it <= 3

@@ -1,7 +1,7 @@
 // These tests run `misplaced` through the real main, on a simulated machine.
 import server/scenarios { CommandResult, run_command }
 import ./main
-import ./samples {
+import ./testing/samples {
   answer, ask, did_change, did_close, did_open, initialize, lines, part, publish, sketch, stream,
   whole,
 }

@@ -1,8 +1,8 @@
 // Restarts a helper in each way that the stream can show, and checks that no two runs are mixed.
 import ./conversation
-import ./model { Unit }
+import ./testing/model { Unit }
 import ./review
-import ./samples { answer, ask, did_open, initialize, publish, sketch, stream }
+import ./testing/samples { answer, ask, did_open, initialize, publish, sketch, stream }
 
 // `overlaps` is true if the previous helper warns once more, right after the request. If the answer
 // is late, this run's document and a warning on it come first. An early one precedes its request.

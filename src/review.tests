@@ -1,5 +1,5 @@
 import ./conversation
-import ./samples {
+import ./testing/samples {
   answer, ask, did_change, did_close, did_open, initialize, publish, sketch, stream, warnings,
   whole,
 }

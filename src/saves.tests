@@ -1,7 +1,7 @@
 // These tests run streams with saves through the real main, on a simulated machine.
 import server/scenarios { CommandResult, run_command }
 import ./main
-import ./samples {
+import ./testing/samples {
   did_change, did_close, did_open, did_save, initialize, lines, part, publish, sketch, stream,
   whole,
 }

@@ -5,8 +5,8 @@ import json
 import random { Rng }
 import ./conversation
 import ./misplaced
-import ./model { Edit, Ends, Letter, Unit, model_edit, model_quote, spell }
-import ./samples {
+import ./testing/model { Edit, Ends, Letter, Unit, model_edit, model_quote, spell }
+import ./testing/samples {
   answer, ask, did_change, did_close, did_open, did_save, initialize, publish, sketch,
 }
 import ./show

@@ -1,7 +1,7 @@
 // Has the editor, the helper and the user each spell a document's name in their own way.
 import ./conversation
 import ./review
-import ./samples { did_open, publish, stream }
+import ./testing/samples { did_open, publish, stream }
 import ./show
 
 // No two of these are the same file.

@@ -1,7 +1,9 @@
 // Puts text between whole messages, as a helper does if it logs to its standard output.
 import ./conversation { Conversation }
-import ./model { Unit }
-import ./samples { answer, did_change, did_close, did_open, initialize, part, publish, stream }
+import ./testing/model { Unit }
+import ./testing/samples {
+  answer, did_change, did_close, did_open, initialize, part, publish, stream,
+}
 import ./warnings
 
 // The first few can be in stray output, and the others show that a message may have been lost.

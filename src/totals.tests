@@ -1,7 +1,7 @@
 // Sends warnings in every way that a helper can, and counts them.
 import ./conversation
 import ./misplaced
-import ./samples { answer, ask, did_open, initialize, sketch, stream }
+import ./testing/samples { answer, ask, did_open, initialize, sketch, stream }
 import ./warnings
 
 type Item = sound | backwards | no_message | no_range | not_an_object

@@ -3,8 +3,8 @@ import json
 import tasks
 import ./conversation as conversations
 import ./misplaced
-import ./model { Edit, Ends, Letter, Unit, model_edit, model_quote, spell }
-import ./samples {
+import ./testing/model { Edit, Ends, Letter, Unit, model_edit, model_quote, spell }
+import ./testing/samples {
   answer, did_change, did_close, did_open, initialize, part, publish, stream, whole,
 }
 import ./show
