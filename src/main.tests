@@ -1,12 +1,8 @@
 // These tests run the real main on a simulated machine.
 import server/scenarios { CommandResult, run_command, start_command }
+import ./testing/program { replay }
 import ./testing/samples {
   answer, did_change, did_close, did_open, initialize, lines, part, publish, sketch, stream,
-}
-
-// Runs a scene on a machine whose file "log" holds these messages.
-fn with_log(bodies: [Text], scene: fn()) {
-  scenarios.run(main, autostart: false, files: [("log", stream(bodies))], scene)
 }
 
 test "the summary gives each session's encoding" with scenarios {
@@ -21,16 +17,14 @@ test "the summary gives each session's encoding" with scenarios {
     sketch("<'id':1,'result':<'capabilities':<>,'offsetEncoding':'utf-8'>>"),
   ]
 
-  with_log(log, () => {
-    expect run_command("summary log") == CommandResult {
-      stdout: lines([
-        "8 messages",
-        "session from message 1: columns count characters, as the two sides agreed",
-        "session from message 5: columns count UTF-16 units, the default, since the helper chose nothing else",
-        "session from message 7: columns count bytes, as the two sides agreed",
-      ]),
-    }
-  })
+  expect replay("summary -", stream(log)) == CommandResult {
+    stdout: lines([
+      "8 messages",
+      "session from message 1: columns count characters, as the two sides agreed",
+      "session from message 5: columns count UTF-16 units, the default, since the helper chose nothing else",
+      "session from message 7: columns count bytes, as the two sides agreed",
+    ]),
+  }
 }
 
 test "the summary lists each document's versions, and the edits that went wrong" with scenarios {
@@ -46,52 +40,46 @@ test "the summary lists each document's versions, and the edits that went wrong"
     did_change("file:///a", 1, []),
   ]
 
-  with_log(log, () => {
-    expect run_command("summary log") == CommandResult {
-      exit_code: 1,
-      stdout: lines([
-        "9 messages",
-        "session from message 1: columns count UTF-16 units, as the two sides agreed",
-        "  file:///a",
-        "    from message 3: versions 1 to 2, 4, closed in message 7",
-        "    from message 8: versions 1, 1",
-        "  file:///b",
-        "    from message 4: version 5",
-        `problem in message 5: edit 1 can't be applied: position 0:1 is inside the character "😀"`,
-        "note in message 8: half of a surrogate pair is shown as U+FFFD",
-        "note in message 9: version 1 follows version 1",
-      ]),
-    }
-  })
+  expect replay("summary -", stream(log)) == CommandResult {
+    exit_code: 1,
+    stdout: lines([
+      "9 messages",
+      "session from message 1: columns count UTF-16 units, as the two sides agreed",
+      "  file:///a",
+      "    from message 3: versions 1 to 2, 4, closed in message 7",
+      "    from message 8: versions 1, 1",
+      "  file:///b",
+      "    from message 4: version 5",
+      `problem in message 5: edit 1 can't be applied: position 0:1 is inside the character "😀"`,
+      "note in message 8: half of a surrogate pair is shown as U+FFFD",
+      "note in message 9: version 1 follows version 1",
+    ]),
+  }
 }
 
 test "a helper that chooses what wasn't offered is a problem" with scenarios {
-  with_log([initialize([]), answer("utf-8")], () => {
-    expect run_command("summary log") == CommandResult {
-      exit_code: 1,
-      stdout: lines([
-        "2 messages",
-        "session from message 1: columns count UTF-16 units in edits but bytes in warnings, since the editor didn't offer the helper's choice",
-        `problem in message 2: the two sides didn't agree on the encoding "utf-8"`,
-      ]),
-    }
-  })
+  expect replay("summary -", stream([initialize([]), answer("utf-8")])) == CommandResult {
+    exit_code: 1,
+    stdout: lines([
+      "2 messages",
+      "session from message 1: columns count UTF-16 units in edits but bytes in warnings, since the editor didn't offer the helper's choice",
+      `problem in message 2: the two sides didn't agree on the encoding "utf-8"`,
+    ]),
+  }
 }
 
 test "damage is reported with its place in the stream" with scenarios {
-  with_log([], () => {
-    input = stream(["[]", "\{"]) + "Content-Length: 9\r\n\r\n"
-    expect run_command("summary -", input: input) == CommandResult {
-      exit_code: 1,
-      stdout: lines([
-        "3 messages",
-        "session from message 1: columns count UTF-16 units, assumed, since the helper's answer to initialize is missing",
-        "problem in message 1: bytes 0 to 23 can't be read: must be an object",
-        "problem in message 2: bytes 23 to 45 can't be read: must be JSON, but ends too soon",
-        "problem in message 3: bytes 45 to 66 can't be read: the stream ends before the length that the header gives",
-      ]),
-    }
-  })
+  input = stream(["[]", "\{"]) + "Content-Length: 9\r\n\r\n"
+  expect replay("summary -", input) == CommandResult {
+    exit_code: 1,
+    stdout: lines([
+      "3 messages",
+      "session from message 1: columns count UTF-16 units, assumed, since the helper's answer to initialize is missing",
+      "problem in message 1: bytes 0 to 23 can't be read: must be an object",
+      "problem in message 2: bytes 23 to 45 can't be read: must be JSON, but ends too soon",
+      "problem in message 3: bytes 45 to 66 can't be read: the stream ends before the length that the header gives",
+    ]),
+  }
 }
 
 test "a helper's log lines are reported, and cost no text" with scenarios {
@@ -106,24 +94,22 @@ test "a helper's log lines are reported, and cost no text" with scenarios {
     + stream([did_close("file:///a.txt")])
 
   reason = "can't be read: there's no valid Content-Length header"
-  with_log([], () => {
-    expect run_command("warnings -", input: input) == CommandResult {
-      exit_code: 1,
-      stdout: lines([
-        "session from message 1: columns count UTF-16 units, as the two sides agreed",
-        "",
-        "message 7: file:///a.txt, version 5 (from message 5)",
-        "  warning at 0:2-0:5: look",
-        `    covers "teh"`,
-        "    | A teh cat",
-        "    |   ^^^",
-        "",
-        "problem in message 4: bytes {start.size} to {start.size + first_log.size} {reason}",
-        "problem in message 6: bytes {edited.size} to {edited.size + second_log.size} {reason}",
-        "quoted 1 of 1 warning",
-      ]),
-    }
-  })
+  expect replay("warnings -", input) == CommandResult {
+    exit_code: 1,
+    stdout: lines([
+      "session from message 1: columns count UTF-16 units, as the two sides agreed",
+      "",
+      "message 7: file:///a.txt, version 5 (from message 5)",
+      "  warning at 0:2-0:5: look",
+      `    covers "teh"`,
+      "    | A teh cat",
+      "    |   ^^^",
+      "",
+      "problem in message 4: bytes {start.size} to {start.size + first_log.size} {reason}",
+      "problem in message 6: bytes {edited.size} to {edited.size + second_log.size} {reason}",
+      "quoted 1 of 1 warning",
+    ]),
+  }
 }
 
 test "an edit that has lost its header isn't taken for a log line" with scenarios {
@@ -131,11 +117,9 @@ test "an edit that has lost its header isn't taken for a log line" with scenario
     + lines([did_change("file:///a.txt", 3, [part("0:0-0:0", "B ")])])
     + stream([did_change("file:///a.txt", 5, [part("0:0-0:0", "A ")])])
 
-  with_log([], () => {
-    result = run_command("show - a.txt 5", input: input)
-    expect result.exit_code == 1 and result.stdout == ""
-    expect result.stderr.contains("the text is unknown since message 5")
-  })
+  result = replay("show - a.txt 5", input)
+  expect result.exit_code == 1 and result.stdout == ""
+  expect result.stderr.contains("the text is unknown since message 5")
 }
 
 const type_line = "Content-Type: application/vscode-jsonrpc; charset=utf-8\r\n"
@@ -148,22 +132,20 @@ test "a message that's cut off in a leading Content-Type line is reported" with 
   cut = start + "Content-Type: applic"
   input = cut + typed([did_change("file:///a.txt", 3, [part("0:0-0:1", "y")])])
 
-  with_log([], () => {
-    expect run_command("summary -", input: input) == CommandResult {
-      exit_code: 1,
-      stdout: lines([
-        "5 messages",
-        "session from message 1: columns count bytes, as the two sides agreed",
-        "  file:///a.txt",
-        "    from message 3: versions 1, 3",
-        "problem in message 4: bytes {start.size} to {cut.size + type_line.size} can't be read: there's no valid Content-Length header",
-        "problem in message 5: message 4 can't be read, and may have been an edit",
-      ]),
-    }
+  expect replay("summary -", input) == CommandResult {
+    exit_code: 1,
+    stdout: lines([
+      "5 messages",
+      "session from message 1: columns count bytes, as the two sides agreed",
+      "  file:///a.txt",
+      "    from message 3: versions 1, 3",
+      "problem in message 4: bytes {start.size} to {cut.size + type_line.size} can't be read: there's no valid Content-Length header",
+      "problem in message 5: message 4 can't be read, and may have been an edit",
+    ]),
+  }
 
-    shown = run_command("show - a.txt 3", input: input)
-    expect shown.exit_code == 1 and shown.stdout == ""
-  })
+  shown = replay("show - a.txt 3", input)
+  expect shown.exit_code == 1 and shown.stdout == ""
 }
 
 test "the start of a header may have been an edit, and a log line can't" with scenarios {
@@ -181,29 +163,27 @@ test "the start of a header may have been an edit, and a log line can't" with sc
   ])
 
   reason = "can't be read: there's no valid Content-Length header"
-  with_log([], () => {
-    expect run_command("warnings -", input: input) == CommandResult {
-      exit_code: 1,
-      stdout: lines([
-        "session from message 1: columns count bytes, as the two sides agreed",
-        "",
-        "message 6: file:///a.txt, version 5 (from message 5)",
-        "  warning at 0:0-0:2: look",
-        `    covers "xa"`,
-        "    | xabc",
-        "    | ^^",
-        "",
-        "message 9: file:///a.txt, version 7 (from message 8)",
-        "  warning at 0:0-0:2: look",
-        "    not quoted: the text is unknown since message 8: message 7 can't be read, and may have been an edit",
-        "",
-        "problem in message 4: bytes {start.size} to {logged.size + type_line.size} {reason}",
-        "problem in message 7: bytes {edited.size} to {cut.size + type_line.size} {reason}",
-        "problem in message 8: message 7 can't be read, and may have been an edit",
-        "quoted 1 of 2 warnings",
-      ]),
-    }
-  })
+  expect replay("warnings -", input) == CommandResult {
+    exit_code: 1,
+    stdout: lines([
+      "session from message 1: columns count bytes, as the two sides agreed",
+      "",
+      "message 6: file:///a.txt, version 5 (from message 5)",
+      "  warning at 0:0-0:2: look",
+      `    covers "xa"`,
+      "    | xabc",
+      "    | ^^",
+      "",
+      "message 9: file:///a.txt, version 7 (from message 8)",
+      "  warning at 0:0-0:2: look",
+      "    not quoted: the text is unknown since message 8: message 7 can't be read, and may have been an edit",
+      "",
+      "problem in message 4: bytes {start.size} to {logged.size + type_line.size} {reason}",
+      "problem in message 7: bytes {edited.size} to {cut.size + type_line.size} {reason}",
+      "problem in message 8: message 7 can't be read, and may have been an edit",
+      "quoted 1 of 2 warnings",
+    ]),
+  }
 }
 
 test "a restart in a merged log leaves the run before it alone" with scenarios {
@@ -216,27 +196,26 @@ test "a restart in a merged log leaves the run before it alone" with scenarios {
     publish("file:///a.txt", 2, ["0:7-0:10"]),
   ]
 
-  with_log(first[..] + [answer("utf-16"), request], () => {
-    expect run_command("warnings log") == CommandResult {
-      stdout: lines([
-        "session from message 1: columns count bytes, as the two sides agreed",
-        "",
-        "message 5: file:///a.txt, version 2 (from message 4)",
-        "  warning at 0:7-0:10: look",
-        `    covers "cat"`,
-        "    | é the cat",
-        "    |       ^^^",
-        "session from message 7: columns count UTF-16 units, assumed, since the helper's answer to initialize is missing",
-        "",
-        "quoted 1 of 1 warning",
-      ]),
-    }
+  input = stream(first[..] + [answer("utf-16"), request])
+  expect replay("warnings -", input) == CommandResult {
+    stdout: lines([
+      "session from message 1: columns count bytes, as the two sides agreed",
+      "",
+      "message 5: file:///a.txt, version 2 (from message 4)",
+      "  warning at 0:7-0:10: look",
+      `    covers "cat"`,
+      "    | é the cat",
+      "    |       ^^^",
+      "session from message 7: columns count UTF-16 units, assumed, since the helper's answer to initialize is missing",
+      "",
+      "quoted 1 of 1 warning",
+    ]),
+  }
 
-    expect run_command("show log a.txt") == CommandResult { stdout: "é the cat" }
+  expect replay("show - a.txt", input) == CommandResult { stdout: "é the cat" }
 
-    cut = stream(first) + stream([request])[..40] + stream([answer("utf-16")])
-    expect run_command("show - a.txt", input: cut).stdout == "é the cat"
-  })
+  cut = stream(first) + stream([request])[..40] + stream([answer("utf-16")])
+  expect replay("show - a.txt", cut).stdout == "é the cat"
 }
 
 test "a command's answer doesn't start a session, though it has capabilities" with scenarios {
@@ -251,23 +230,21 @@ test "a command's answer doesn't start a session, though it has capabilities" wi
     publish("file:///a.txt", 2, ["0:7-0:10"]),
   ])
 
-  with_log([], () => {
-    expect run_command("warnings -", input: input) == CommandResult {
-      exit_code: 1,
-      stdout: lines([
-        "session from message 1: columns count bytes, as the two sides agreed",
-        "",
-        "message 8: file:///a.txt, version 2 (from message 7)",
-        "  warning at 0:7-0:10: look",
-        `    covers "cat"`,
-        "    | é the cat",
-        "    |       ^^^",
-        "",
-        "problem in message 4: bytes {start.size} to {logged.size} can't be read: there's no valid Content-Length header",
-        "quoted 1 of 1 warning",
-      ]),
-    }
-  })
+  expect replay("warnings -", input) == CommandResult {
+    exit_code: 1,
+    stdout: lines([
+      "session from message 1: columns count bytes, as the two sides agreed",
+      "",
+      "message 8: file:///a.txt, version 2 (from message 7)",
+      "  warning at 0:7-0:10: look",
+      `    covers "cat"`,
+      "    | é the cat",
+      "    |       ^^^",
+      "",
+      "problem in message 4: bytes {start.size} to {logged.size} can't be read: there's no valid Content-Length header",
+      "quoted 1 of 1 warning",
+    ]),
+  }
 }
 
 test "the old helper's last warning stays its own, if the restart's answer is cut off"
@@ -295,18 +272,15 @@ test "the old helper's last warning stays its own, if the restart's answer is cu
     "",
   ])
 
-  with_log([], () => {
-    expect run_command("warnings -", input: input) == CommandResult {
-      exit_code: 1,
-      stdout: listed + lines([
-        "problem in message 6: bytes {start.size} to {cut.size} can't be read: another header starts before the length that this one gives",
-        "quoted 1 of 1 warning",
-      ]),
-    }
+  expect replay("warnings -", input) == CommandResult {
+    exit_code: 1,
+    stdout: listed + lines([
+      "problem in message 6: bytes {start.size} to {cut.size} can't be read: another header starts before the length that this one gives",
+      "quoted 1 of 1 warning",
+    ]),
+  }
 
-    expect run_command("warnings -", input: start)
-      == CommandResult { stdout: listed + "quoted 1 of 1 warning\n" }
-  })
+  expect replay("warnings -", start) == CommandResult { stdout: listed + "quoted 1 of 1 warning\n" }
 }
 
 test "show prints any version exactly, counting in the agreed unit" with scenarios {
@@ -320,12 +294,11 @@ test "show prints any version exactly, counting in the agreed unit" with scenari
     did_change("file:///src/a.txt", 3, [part("0:0-1:0", "end")]),
   ]
 
-  with_log(log, () => {
-    expect run_command("show log file:///src/a.txt 1") == CommandResult { stdout: "😀abcd\r\n" }
-    expect run_command("show log src/a.txt 2") == CommandResult { stdout: expected }
-    expect run_command("show log a.txt --at 4") == CommandResult { stdout: expected }
-    expect run_command("show log a.txt") == CommandResult { stdout: "end" }
-  })
+  input = stream(log)
+  expect replay("show - file:///src/a.txt 1", input) == CommandResult { stdout: "😀abcd\r\n" }
+  expect replay("show - src/a.txt 2", input) == CommandResult { stdout: expected }
+  expect replay("show - a.txt --at 4", input) == CommandResult { stdout: expected }
+  expect replay("show - a.txt", input) == CommandResult { stdout: "end" }
 }
 
 test "show prints nothing of a version that can't be rebuilt" with scenarios {
@@ -337,15 +310,14 @@ test "show prints nothing of a version that can't be rebuilt" with scenarios {
     did_change("a", 3, [part("0:0-0:0", "x")]),
   ]
 
-  with_log(log, () => {
-    expect run_command("show log a 1") == CommandResult { stdout: "é" }
-    expect run_command("show log a 3") == CommandResult {
-      exit_code: 1,
-      stderr: lines([
-        `replay: the text is unknown since message 4: edit 1 can't be applied: position 0:1 is inside the character "é"`,
-      ]),
-    }
-  })
+  input = stream(log)
+  expect replay("show - a 1", input) == CommandResult { stdout: "é" }
+  expect replay("show - a 3", input) == CommandResult {
+    exit_code: 1,
+    stderr: lines([
+      `replay: the text is unknown since message 4: edit 1 can't be applied: position 0:1 is inside the character "é"`,
+    ]),
+  }
 }
 
 test "show doesn't choose among several documents or versions" with scenarios {
@@ -357,24 +329,23 @@ test "show doesn't choose among several documents or versions" with scenarios {
     did_open("file:///x/a", 1, "second"),
   ]
 
-  with_log(log, () => {
-    for (arguments, reason) in [
-      ("b", "the stream has no document named b"),
-      ("a", "a could be any of file:///x/a, file:///y/a"),
-      ("x/a 2", "file:///x/a has no version 2"),
-      ("y/a --at 1", "file:///y/a has no version by message 1"),
-      ("x/a 1", "file:///x/a has a version 1 in each of messages 1, 5; choose one with --at"),
-    ] {
-      expect run_command("show log {arguments}")
-        == CommandResult { exit_code: 2, stderr: "replay: {reason}\n" }
-    }
+  input = stream(log)
+  for (arguments, reason) in [
+    ("b", "the stream has no document named b"),
+    ("a", "a could be any of file:///x/a, file:///y/a"),
+    ("x/a 2", "file:///x/a has no version 2"),
+    ("y/a --at 1", "file:///y/a has no version by message 1"),
+    ("x/a 1", "file:///x/a has a version 1 in each of messages 1, 5; choose one with --at"),
+  ] {
+    expect replay("show - {arguments}", input)
+      == CommandResult { exit_code: 2, stderr: "replay: {reason}\n" }
+  }
 
-    expect run_command("show log x/a 1 --at 5") == CommandResult { stdout: "second" }
-    expect run_command("show log x/a 1 --at 4") == CommandResult {
-      stdout: "first",
-      stderr: "replay: columns count UTF-16 units, assumed, since the helper's answer to initialize is missing\n",
-    }
-  })
+  expect replay("show - x/a 1 --at 5", input) == CommandResult { stdout: "second" }
+  expect replay("show - x/a 1 --at 4", input) == CommandResult {
+    stdout: "first",
+    stderr: "replay: columns count UTF-16 units, assumed, since the helper's answer to initialize is missing\n",
+  }
 }
 
 test "show takes an exact URI over the other spellings of it" with scenarios {
@@ -385,14 +356,13 @@ test "show takes an exact URI over the other spellings of it" with scenarios {
     did_open("file:///C:/a.txt", 1, "two"),
   ]
 
-  with_log(log, () => {
-    expect run_command("show log file:///c%3A/a.txt") == CommandResult { stdout: "one" }
-    expect run_command("show log file:///C:/a.txt") == CommandResult { stdout: "two" }
-    expect run_command("show log file:/C:/a.txt") == CommandResult {
-      exit_code: 2,
-      stderr: "replay: file:/C:/a.txt could be any of file:///c%3A/a.txt, file:///C:/a.txt\n",
-    }
-  })
+  input = stream(log)
+  expect replay("show - file:///c%3A/a.txt", input) == CommandResult { stdout: "one" }
+  expect replay("show - file:///C:/a.txt", input) == CommandResult { stdout: "two" }
+  expect replay("show - file:/C:/a.txt", input) == CommandResult {
+    exit_code: 2,
+    stderr: "replay: file:/C:/a.txt could be any of file:///c%3A/a.txt, file:///C:/a.txt\n",
+  }
 }
 
 test "warnings are quoted from the version that they name" with scenarios {
@@ -405,27 +375,25 @@ test "warnings are quoted from the version that they name" with scenarios {
     publish("a", 2, []),
   ]
 
-  with_log(log, () => {
-    expect run_command("warnings log") == CommandResult {
-      stdout: lines([
-        "session from message 1: columns count UTF-16 units, as the two sides agreed",
-        "",
-        "message 5: a, version 1 (from message 3)",
-        "  note: the editor had already sent version 2, in message 4",
-        "  warning at 0:3-0:7: look",
-        `    covers "wrld"`,
-        "    | 😀 wrld!",
-        "    |    ^^^^",
-        "  warning at 0:7-9:0: look",
-        `    covers "!\r\nbye"`,
-        "    | 😀 wrld!",
-        "    |        ^",
-        "    note: range 0:7-9:0 passes the end of a line or of the document, and stops there",
-        "",
-        "quoted 2 of 2 warnings",
-      ]),
-    }
-  })
+  expect replay("warnings -", stream(log)) == CommandResult {
+    stdout: lines([
+      "session from message 1: columns count UTF-16 units, as the two sides agreed",
+      "",
+      "message 5: a, version 1 (from message 3)",
+      "  note: the editor had already sent version 2, in message 4",
+      "  warning at 0:3-0:7: look",
+      `    covers "wrld"`,
+      "    | 😀 wrld!",
+      "    |    ^^^^",
+      "  warning at 0:7-9:0: look",
+      `    covers "!\r\nbye"`,
+      "    | 😀 wrld!",
+      "    |        ^",
+      "    note: range 0:7-9:0 passes the end of a line or of the document, and stops there",
+      "",
+      "quoted 2 of 2 warnings",
+    ]),
+  }
 }
 
 test "a warning may run to max, and one that can't be read is in the total" with scenarios {
@@ -438,31 +406,29 @@ test "a warning may run to max, and one that can't be read is in the total" with
     publish("a", 1, ranges).replace(`,"message":"look"}]`, "}]"),  // The last has no message.
   ]
 
-  with_log(log, () => {
-    expect run_command("warnings log") == CommandResult {
-      exit_code: 1,
-      stdout: lines([
-        "session from message 1: columns count UTF-16 units, as the two sides agreed",
-        "",
-        "message 4: a, version 1 (from message 3)",
-        "  warning at 0:4-0:max: look",
-        `    covers "cat"`,
-        "    | teh cat",
-        "    |     ^^^",
-        "    note: range 0:4-0:max passes the end of a line or of the document, and stops there",
-        "  warning at 1:0-max:0: look",
-        `    covers "next"`,
-        "    | next",
-        "    | ^^^^",
-        "    note: range 1:0-max:0 passes the end of a line or of the document, and stops there",
-        "  warning at 0:max-0:3: look",
-        "    not quoted: range 0:max-0:3 ends before it starts",
-        "",
-        `problem in message 4: a warning can't be read: "params.diagnostics[3].message": is needed`,
-        "quoted 2 of 4 warnings",
-      ]),
-    }
-  })
+  expect replay("warnings -", stream(log)) == CommandResult {
+    exit_code: 1,
+    stdout: lines([
+      "session from message 1: columns count UTF-16 units, as the two sides agreed",
+      "",
+      "message 4: a, version 1 (from message 3)",
+      "  warning at 0:4-0:max: look",
+      `    covers "cat"`,
+      "    | teh cat",
+      "    |     ^^^",
+      "    note: range 0:4-0:max passes the end of a line or of the document, and stops there",
+      "  warning at 1:0-max:0: look",
+      `    covers "next"`,
+      "    | next",
+      "    | ^^^^",
+      "    note: range 1:0-max:0 passes the end of a line or of the document, and stops there",
+      "  warning at 0:max-0:3: look",
+      "    not quoted: range 0:max-0:3 ends before it starts",
+      "",
+      `problem in message 4: a warning can't be read: "params.diagnostics[3].message": is needed`,
+      "quoted 2 of 4 warnings",
+    ]),
+  }
 }
 
 test "a bad position's problem gives no false limit" with scenarios {
@@ -475,19 +441,17 @@ test "a bad position's problem gives no false limit" with scenarios {
   ]
 
   reason = "must be a plain whole number, 0 or more"
-  with_log(log, () => {
-    expect run_command("summary log") == CommandResult {
-      exit_code: 1,
-      stdout: lines([
-        "5 messages",
-        "session from message 1: columns count bytes, as the two sides agreed",
-        "  file:///a.txt",
-        "    from message 3: versions 1 to 2",
-        "problem in message 4: a warning can't be read: \"params.diagnostics[0].range.start.character\": {reason}",
-        "problem in message 5: an edit can't be read: \"params.contentChanges[0].range.start.line\": {reason}",
-      ]),
-    }
-  })
+  expect replay("summary -", stream(log)) == CommandResult {
+    exit_code: 1,
+    stdout: lines([
+      "5 messages",
+      "session from message 1: columns count bytes, as the two sides agreed",
+      "  file:///a.txt",
+      "    from message 3: versions 1 to 2",
+      "problem in message 4: a warning can't be read: \"params.diagnostics[0].range.start.character\": {reason}",
+      "problem in message 5: an edit can't be read: \"params.contentChanges[0].range.start.line\": {reason}",
+    ]),
+  }
 }
 
 test "an edit may run to the largest integer, and show takes a drive in either case"
@@ -499,10 +463,8 @@ test "an edit may run to the largest integer, and show takes a drive in either c
     did_change("file:///c%3A/x/a.txt", 2, [part("0:4-0:9223372036854775807", "dog")]),
   ]
 
-  with_log(log, () => {
-    expect run_command("show log {each("c", "C")}:/x/a.txt")
-      == CommandResult { stdout: "teh dog\nnext" }
-  })
+  expect replay("show - {each("c", "C")}:/x/a.txt", stream(log))
+    == CommandResult { stdout: "teh dog\nnext" }
 }
 
 test "a warning on file:/a.txt is about file:///a.txt" with scenarios {
@@ -513,21 +475,19 @@ test "a warning on file:/a.txt is about file:///a.txt" with scenarios {
     publish("file:/a.txt", 1, ["0:0-0:3"]),
   ]
 
-  with_log(log, () => {
-    expect run_command("warnings log") == CommandResult {
-      stdout: lines([
-        "session from message 1: columns count UTF-16 units, as the two sides agreed",
-        "",
-        "message 4: file:/a.txt, version 1 (from message 3)",
-        "  warning at 0:0-0:3: look",
-        `    covers "teh"`,
-        "    | teh cat",
-        "    | ^^^",
-        "",
-        "quoted 1 of 1 warning",
-      ]),
-    }
-  })
+  expect replay("warnings -", stream(log)) == CommandResult {
+    stdout: lines([
+      "session from message 1: columns count UTF-16 units, as the two sides agreed",
+      "",
+      "message 4: file:/a.txt, version 1 (from message 3)",
+      "  warning at 0:0-0:3: look",
+      `    covers "teh"`,
+      "    | teh cat",
+      "    | ^^^",
+      "",
+      "quoted 1 of 1 warning",
+    ]),
+  }
 }
 
 test "a warning that can't be quoted is reported by both listings" with scenarios {
@@ -539,31 +499,30 @@ test "a warning that can't be quoted is reported by both listings" with scenario
     publish(`\u001b[2J`, 1, ["0:0-0:1"]),
   ]
 
-  with_log(log, () => {
-    expect run_command("warnings log") == CommandResult {
-      exit_code: 1,
-      stdout: lines([
-        "session from message 1: columns count UTF-16 units, as the two sides agreed",
-        "",
-        "message 4: a, version 1 (from message 3)",
-        "  warning at 0:0-0:1: look",
-        `    not quoted: position 0:1 is inside the character "😀"`,
-        "",
-        `message 5: \u001b[2J`,
-        "  warning at 0:0-0:1: look",
-        "    not quoted: the editor never opened this document",
-        "",
-        "quoted 0 of 2 warnings",
-      ]),
-    }
+  input = stream(log)
+  expect replay("warnings -", input) == CommandResult {
+    exit_code: 1,
+    stdout: lines([
+      "session from message 1: columns count UTF-16 units, as the two sides agreed",
+      "",
+      "message 4: a, version 1 (from message 3)",
+      "  warning at 0:0-0:1: look",
+      `    not quoted: position 0:1 is inside the character "😀"`,
+      "",
+      `message 5: \u001b[2J`,
+      "  warning at 0:0-0:1: look",
+      "    not quoted: the editor never opened this document",
+      "",
+      "quoted 0 of 2 warnings",
+    ]),
+  }
 
-    summary = run_command("summary log")
-    expect summary.exit_code == 1
-    expect summary.stdout.ends_with(lines([
-      `problem in message 4: a warning on a can't be quoted: position 0:1 is inside the character "😀"`,
-      `problem in message 5: a warning on \u001b[2J can't be quoted: the editor never opened this document`,
-    ]))
-  })
+  summary = replay("summary -", input)
+  expect summary.exit_code == 1
+  expect summary.stdout.ends_with(lines([
+    `problem in message 4: a warning on a can't be quoted: position 0:1 is inside the character "😀"`,
+    `problem in message 5: a warning on \u001b[2J can't be quoted: the editor never opened this document`,
+  ]))
 }
 
 test "without an agreement, each side's positions are counted its own way" with scenarios {
@@ -575,11 +534,9 @@ test "without an agreement, each side's positions are counted its own way" with 
     publish("a", 2, ["0:2-0:3"]),
   ]
 
-  with_log(log, () => {
-    result = run_command("warnings log")
-    expect result.exit_code == 1
-    expect result.stdout.contains(lines([`    covers "X"`, "    | éXb"]))
-  })
+  result = replay("warnings -", stream(log))
+  expect result.exit_code == 1
+  expect result.stdout.contains(lines([`    covers "X"`, "    | éXb"]))
 }
 
 test "without an agreement, the summary counts a warning's columns the helper's way"
@@ -591,19 +548,17 @@ test "without an agreement, the summary counts a warning's columns the helper's 
     publish("file:///a.txt", 1, ["0:1-0:3"]),
   ]
 
-  with_log(log, () => {
-    expect run_command("summary log") == CommandResult {
-      exit_code: 1,
-      stdout: lines([
-        "4 messages",
-        "session from message 1: columns count UTF-16 units in edits but bytes in warnings, since the editor didn't offer the helper's choice",
-        "  file:///a.txt",
-        "    from message 3: version 1",
-        `problem in message 2: the two sides didn't agree on the encoding "utf-8"`,
-        `problem in message 4: a warning on file:///a.txt can't be quoted: position 0:1 is inside the character "é"`,
-      ]),
-    }
-  })
+  expect replay("summary -", stream(log)) == CommandResult {
+    exit_code: 1,
+    stdout: lines([
+      "4 messages",
+      "session from message 1: columns count UTF-16 units in edits but bytes in warnings, since the editor didn't offer the helper's choice",
+      "  file:///a.txt",
+      "    from message 3: version 1",
+      `problem in message 2: the two sides didn't agree on the encoding "utf-8"`,
+      `problem in message 4: a warning on file:///a.txt can't be quoted: position 0:1 is inside the character "é"`,
+    ]),
+  }
 }
 
 test "--compare shows the other units only where they differ" with scenarios {
@@ -613,18 +568,16 @@ test "--compare shows the other units only where they differ" with scenarios {
     did_open("a", 1, "é one\nok"),
     publish("a", 1, ["0:1-0:5", "0:2-0:5", "1:0-1:2"]),
   ]
-  with_log(log, () => {
-    result = run_command("warnings log --compare")
-    expect result.exit_code == 0
-    expect result.stdout.lines().filter(line => line.contains("covers") or line.contains("counted"))
-      == [
-        `    covers " one"`,
-        `    if counted in bytes: position 0:1 is inside the character "é"`,
-        `    covers "one"`,
-        `    if counted in bytes: " on"`,
-        `    covers "ok"`,
-      ]
-  })
+  result = replay("warnings - --compare", stream(log))
+  expect result.exit_code == 0
+  expect result.stdout.lines().filter(line => line.contains("covers") or line.contains("counted"))
+    == [
+      `    covers " one"`,
+      `    if counted in bytes: position 0:1 is inside the character "é"`,
+      `    covers "one"`,
+      `    if counted in bytes: " on"`,
+      `    covers "ok"`,
+    ]
 }
 
 test "--encoding stands in for a missing handshake" with scenarios {
@@ -633,14 +586,13 @@ test "--encoding stands in for a missing handshake" with scenarios {
     did_change("a", 2, [part("0:2-0:3", "X")]),
     publish("a", 2, ["0:0-0:2"]),
   ]
-  with_log(log, () => {
-    expect run_command("show log a").stdout == "éaX"
-    expect run_command("show log a --encoding utf-8") == CommandResult { stdout: "éXb" }
-    expect run_command("--encoding utf-8 warnings log").stdout.contains(`covers "é"`)
-    expect run_command("summary log --encoding utf-32").stdout
-      .contains("characters, as --encoding says")
-    expect run_command("summary log --encoding utf-7").exit_code == 2
-  })
+  input = stream(log)
+  expect replay("show - a", input).stdout == "éaX"
+  expect replay("show - a --encoding utf-8", input) == CommandResult { stdout: "éXb" }
+  expect replay("--encoding utf-8 warnings -", input).stdout.contains(`covers "é"`)
+  expect replay("summary - --encoding utf-32", input).stdout
+    .contains("characters, as --encoding says")
+  expect replay("summary - --encoding utf-7", input).exit_code == 2
 }
 
 test "every severity is listed, and so is a warning with none or with marked-up text"
@@ -654,34 +606,38 @@ test "every severity is listed, and so is a warning with none or with marked-up 
   )
 
   warning = publish("a", 1, ["0:0-0:1"]).replace(`"severity":2,"message":"look"`, sketch(fields))
-  with_log([did_open("a", 1, "x"), warning], () => {
-    expect run_command("warnings log").stdout
-      .contains(lines(["  {heading} at 0:0-0:1: look", `    covers "x"`]))
-  })
+  expect replay("warnings -", stream([did_open("a", 1, "x"), warning])).stdout
+    .contains(lines(["  {heading} at 0:0-0:1: look", `    covers "x"`]))
 }
 
 test "show keeps the stream's troubles out of the document's bytes" with scenarios {
   log = [initialize([]), answer("utf-16"), did_open("a", 1, "\u{1b}[2J\r"), "[]"]
   place = "bytes {stream(log[..3]).size} to {stream(log).size}"
-  with_log(log, () => {
-    expect run_command("show log a") == CommandResult {
-      stdout: "\u{1b}[2J\r",
-      stderr: "replay: problem in message 4: {place} can't be read: must be an object\n",
-    }
-  })
+  expect replay("show - a", stream(log)) == CommandResult {
+    stdout: "\u{1b}[2J\r",
+    stderr: "replay: problem in message 4: {place} can't be read: must be an object\n",
+  }
 }
 
 test "a mistake on the command line exits with 2" with scenarios {
-  with_log([], () => {
-    expect run_command("summary x")
-      == CommandResult { exit_code: 2, stderr: "replay: \"x\": no such file or folder\n" }
-    expect run_command("").exit_code == 2
-    expect run_command("--help").stdout.contains("usage")
+  expect replay("summary x")
+    == CommandResult { exit_code: 2, stderr: "replay: \"x\": no such file or folder\n" }
+  expect replay("").exit_code == 2
+  expect replay("--help").stdout.contains("usage")
+}
+
+test "each command reads a file as it does standard input" with scenarios {
+  input = stream([did_open("a", 1, "teh"), publish("a", 1, ["0:0-0:3"])])
+  command = each("summary FILE", "warnings FILE", "misplaced FILE", "show FILE a")
+  expected = replay(command.replace("FILE", "-"), input)
+  expect expected.exit_code == 0 and expected.stdout != ""
+  scenarios.run(main, autostart: false, files: [("log", input)], () => {
+    expect run_command(command.replace("FILE", "log")) == expected
   })
 }
 
 test "a reader that goes away ends the tool with 141" with scenarios {
-  with_log([], () => {
+  scenarios.run(main, autostart: false, files: [("log", "")], () => {
     process = start_command("summary log")
     process.close_output()
     expect process.wait_for_exit(1m) == 141

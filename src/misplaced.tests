@@ -1,6 +1,6 @@
 // These tests run `misplaced` through the real main, on a simulated machine.
-import server/scenarios { CommandResult, run_command }
-import ./main
+import server/scenarios { CommandResult }
+import ./testing/program { replay }
 import ./testing/samples {
   answer, ask, did_change, did_close, did_open, initialize, lines, part, publish, sketch, stream,
   whole,
@@ -8,16 +8,6 @@ import ./testing/samples {
 
 const uri = "file:///a.txt"
 const no_choice = sketch("<'id':1,'result':<'capabilities':<>>>")
-
-fn misplaced(input: Str, options: Str = "") -> CommandResult {
-  var result = CommandResult {}
-  scenarios.run(
-    main.main,
-    autostart: false,
-    () => result = run_command("misplaced - {options}", input: input),
-  )
-  result
-}
 
 // Gives the warnings of a message these wordings in turn, and the last to any others.
 fn worded(body: Str, wordings: [Str]) -> Text {
@@ -42,7 +32,7 @@ test "misplaced warnings are listed with where they belong, and those alike are 
     typos(3, ["1:6-1:9"]),
   ]
 
-  expect misplaced(stream(log)) == CommandResult {
+  expect replay("misplaced -", stream(log)) == CommandResult {
     exit_code: 1,
     stdout: lines([
       "session from message 1: columns count UTF-16 units, the default, since the helper chose nothing else",
@@ -85,7 +75,7 @@ test "edits, whole texts and reopenings are trimmed, so they leave warnings in p
     typos(none, ["1:0-1:3"]),
   ]
 
-  expect misplaced(stream(log)) == CommandResult {
+  expect replay("misplaced -", stream(log)) == CommandResult {
     stdout: lines([
       "session from message 1: columns count UTF-16 units, the default, since the helper chose nothing else",
       "",
@@ -110,7 +100,7 @@ test "text is overwritten for good, and an empty range moves with an insertion" 
     ]).replace(`2,"message":"no full`, `4,"message":"no full`),
   ]
 
-  expect misplaced(stream(log)) == CommandResult {
+  expect replay("misplaced -", stream(log)) == CommandResult {
     exit_code: 1,
     stdout: lines([
       "session from message 1: columns count UTF-16 units, the default, since the helper chose nothing else",
@@ -148,7 +138,7 @@ test "without an agreement, a warning is drawn and belongs in the editor's unit"
     worded(publish(uri, 1, ["0:3-0:6", "1:0-1:2", "0:0-0:1"]), ["typo", "accent", "half"]),
   ]
 
-  expect misplaced(stream(log)) == CommandResult {
+  expect replay("misplaced -", stream(log)) == CommandResult {
     exit_code: 1,
     stdout: lines([
       "session from message 1: columns count UTF-16 units in edits but bytes in warnings, since the editor didn't offer the helper's choice",
@@ -193,7 +183,7 @@ test "a warning that isn't judged says why, and one that can't be read is counte
       .replace("}]", `},{"severity":2,"message":"x"}]`),
   ]
 
-  expect misplaced(stream(log)) == CommandResult {
+  expect replay("misplaced -", stream(log)) == CommandResult {
     exit_code: 1,
     stdout: lines([
       "session from message 1: columns count UTF-16 units, the default, since the helper chose nothing else",
@@ -236,7 +226,7 @@ test "an unreadable message leaves later warnings unjudged, and stray output doe
   sound = logged + warned
   damaged = sound + "\{\"method\":\"textDocument/didCh\n"
 
-  expect misplaced(damaged + warned + warned) == CommandResult {
+  expect replay("misplaced -", damaged + warned + warned) == CommandResult {
     exit_code: 1,
     stdout: lines([
       "session from message 1: columns count UTF-16 units, the default, since the helper chose nothing else",
@@ -266,7 +256,7 @@ test "an edit that joins an LF to a warning's CR overwrites it" with scenarios {
     worded(publish(uri, 1, ["0:0-1:0", "1:0-1:2"]), ["long line", "typo"]),
   ]
 
-  expect misplaced(stream(log)) == CommandResult {
+  expect replay("misplaced -", stream(log)) == CommandResult {
     exit_code: 1,
     stdout: lines([
       "session from message 1: columns count UTF-16 units, the default, since the helper chose nothing else",
@@ -294,7 +284,7 @@ test "--saw lists a warning that's in place, if another unit has the word" with 
     typos(1, ["0:0-0:3", "1:9-1:12"]),
   ]
 
-  expect misplaced(stream(log), "--saw an") == CommandResult {
+  expect replay("misplaced - --saw an", stream(log)) == CommandResult {
     stdout: lines([
       "session from message 1: columns count bytes, as the two sides agreed",
       "",
@@ -326,10 +316,10 @@ test "--saw looks only at the screen's own text, and keeps the closing lines" wi
   heading = "session from message 1: columns count UTF-16 units, as --encoding says"
   closing = "1 misplaced, 0 in place, 1 unjudged"
   unseen = each("teh", "a", "t", "inside")
-  expect misplaced(stream(log), "--encoding utf-16 --saw {unseen}")
+  expect replay("misplaced - --encoding utf-16 --saw {unseen}", stream(log))
     == CommandResult { exit_code: 1, stdout: lines([heading, "", closing]) }
 
-  expect misplaced(stream(log), "--encoding utf-16 --saw A").stdout.ends_with(lines([
+  expect replay("misplaced - --encoding utf-16 --saw A", stream(log)).stdout.ends_with(lines([
     `    drawn on version 2 (from message 2): position 0:3 is inside the character "😀"`,
     `    if counted in characters: "A\t😀"`,
     "    belongs at 0:4-0:7",
@@ -347,7 +337,7 @@ test "a warning that's only assumed to be on time is pointed out, even with --sa
     typos(none, ["0:3-0:6"]),
   ]
 
-  expect misplaced(stream(log), each("", "--saw teh")) == CommandResult {
+  expect replay(each("misplaced -", "misplaced - --saw teh"), stream(log)) == CommandResult {
     stdout: lines([
       "session from message 1: columns count bytes, as the two sides agreed",
       "",
@@ -369,7 +359,7 @@ test "a warning isn't assumed to be on time if it was asked for, names a version
   ])
 
   logged = start + "checked\n"
-  expect misplaced(logged + stream([typos(none, ["0:3-0:6", "0:1-0:2", "0:7-0:10"])]))
+  expect replay("misplaced -", logged + stream([typos(none, ["0:3-0:6", "0:1-0:2", "0:7-0:10"])]))
     == CommandResult {
       exit_code: 1,
       stdout: lines([

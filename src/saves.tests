@@ -1,6 +1,6 @@
 // These tests run streams with saves through the real main, on a simulated machine.
-import server/scenarios { CommandResult, run_command }
-import ./main
+import server/scenarios { CommandResult }
+import ./testing/program { replay }
 import ./testing/samples {
   did_change, did_close, did_open, did_save, initialize, lines, part, publish, sketch, stream,
   whole,
@@ -10,12 +10,6 @@ const uri = "file:///a.txt"
 const handshake: List<Text> = [initialize([]), sketch("<'id':1,'result':<'capabilities':<>>>")]
 const heading = "session from message 1: columns count UTF-16 units, the default, since the helper chose nothing else"
 const split = `edit 1 can't be applied: position 0:1 is inside the character "🍰"`
-
-fn replay(command: Str, input: Str) -> CommandResult {
-  var result = CommandResult {}
-  scenarios.run(main.main, autostart: false, () => result = run_command(command, input: input))
-  result
-}
 
 fn insert(version: Int, at: Str, text: Str) -> Text {
   did_change(uri, version, [part("{at}-{at}", text)])
