@@ -3,7 +3,7 @@ import ./columns { Encoding }
 import ./conversation
 import ./testing/model { Unit }
 import ./testing/samples { answer, ask, command, did_open, initialize, publish, sketch, stream }
-import ./warnings
+import ./testing/listings { list_warnings }
 
 type Id = Int where 1 <= it <= 2  // Every initialize has the first.
 
@@ -20,18 +20,6 @@ fn Reply.body(self, id: Int) -> Text { sketch("<'id':{id},{@json}>") }
 type Start = whole | merged | request_lost
 
 type Event = restart(Start, Unit) | request(Id) | reply(Id, Reply) | warning | unreadable
-
-// Returns what `warnings` prints, without the bytes that damage is at.
-fn listing(bodies: [Text]) -> List<Text> {
-  var lines = List<Text>()
-  _ = warnings.print(
-    conversation.read(stream(bodies)),
-    false,
-    line => lines.push(line.cut_text(": bytes ").0),
-  )
-
-  lines
-}
 
 test "other requests and their answers change no session, text or quote" (
   first: Start,
@@ -72,7 +60,13 @@ test "other requests and their answers change no session, text or quote" (
 
   var quiet = copy bodies
   for at in others { quiet[at] = `{"method":"window/logMessage"}` }
-  expect listing(bodies) == listing(quiet)
+
+  // Only the bytes that damage is at may differ.
+  printed = [bodies, quiet].map(log => {
+    list_warnings(conversation.read(stream(log))).lines.map(line => "{line.cut_text(": bytes ").0}")
+  })
+
+  expect printed[0] == printed[1]
 }
 
 fn session_count(bodies: [Text]) -> Size { conversation.read(stream(bodies)).sessions.size }
@@ -106,5 +100,5 @@ fn helper_units(bodies: [Text]) -> List<Encoding> {
 test "warnings that were asked for are read, though their answer has capabilities" {
   report = "<'kind':'full','capabilities':<>,'items':{samples.warnings(["0:0-0:1"])}>"
   log = [did_open("a", 1, "x"), ask("2", "a"), sketch("<'id':2,'result':{report}>")]
-  expect listing(log).has(`    covers "x"`)
+  expect list_warnings(conversation.read(stream(log))).lines.has(`    covers "x"`)
 }

@@ -1,17 +1,16 @@
 // Tries whole conversations against a model that's written from NOTES.md. They have restarts, two
 // documents, versions that repeat or leap, sides that disagree, messages that are cut off, saves,
 // and answers of each kind.
-import json
 import random { Rng }
 import ./conversation
 import ./misplaced
+import ./testing/listings { Listing, list_warnings }
 import ./testing/model { Edit, Ends, Letter, Unit, model_edit, model_quote, spell }
 import ./testing/samples {
   answer, ask, did_change, did_close, did_open, did_save, initialize, publish, sketch,
 }
 import ./show
 import ./summary
-import ./warnings
 
 // The editor and the helper spell the second URI differently.
 table File | uri: Str         | helper_uri: Str {
@@ -307,24 +306,6 @@ fn Recorder.outcome(self, remark: Remark) -> Outcome {
   }
 }
 
-// Reads the output of `warnings` back, as the outcome of each message's one warning.
-fn read_outcomes(lines: [Text]) -> Map<Int, Outcome> {
-  var outcomes = Map<Int, Outcome>(), message = 0
-  for line in lines {
-    if line.strip_prefix("message ") is some(rest) {
-      message = rest.cut(':').0.to_int() else panic("a heading has a number")
-      if outcomes.has(message) { panic("message {message} is listed twice") }
-      outcomes[message] = Outcome {
-        source: rest.cut_text("(from message ").1?.trim_suffix(")").to_int(),
-      }
-    } else if line.strip_prefix("    covers ") is some(quoted) {
-      outcomes[message].quote = json.unquote(quoted) else panic("a quote is a JSON string")
-    }
-  }
-
-  outcomes
-}
-
 // Returns the messages in which `summary` reports a warning that can't be quoted.
 fn read_unquotable(lines: [Text]) -> List<Int> {
   lines.filter_map(line => {
@@ -334,15 +315,18 @@ fn read_unquotable(lines: [Text]) -> List<Int> {
 }
 
 test "every warning, version and verdict matches the model" (seed: u64) {
-  var rng = random.new(seed), lines = List<Text>()
+  var rng = random.new(seed)
   recorder = record(edit rng)
   replayed = conversation.read(recorder.stream)
   expect replayed.message_count == recorder.message
 
   expected = Map.of(recorder.remarks, remark => (remark.message, recorder.outcome(remark)))
   is_sound = not recorder.has_problem and expected.all((_, outcome) => outcome.quote is not none)
-  expect warnings.print(replayed, false, line => lines.push(line)) == is_sound
-  expect read_outcomes(lines) == expected
+  listing = list_warnings(replayed)
+  expect listing.is_sound == is_sound
+  expect expected == Map.of_pairs(listing.entries.map((message, entry) => {
+    (message, Outcome { source: entry.source(), quote: entry.quote() })
+  }))
 
   var summarized = List<Text>()
   expect summary.print(replayed, line => summarized.push(line)) == is_sound
@@ -350,7 +334,7 @@ test "every warning, version and verdict matches the model" (seed: u64) {
     .map(remark => remark.message)
     .filter(number => expected[number].quote is none)
 
-  for listed in [lines, summarized] {
+  for listed in [listing.lines, summarized] {
     expect listed.filter(line => line.ends_with("this save"))
       == recorder.save_notes.sorted().map(note => note.1)
   }
@@ -459,31 +443,6 @@ fn Recorder.judge(self, remark: Remark, compare: Bool) -> Judgment {
   }
 }
 
-// What `warnings` prints, taken apart. Each message has one warning.
-data Listing {
-  headings: List<Text> = [],
-  entries: Map<Int, List<Text>> = Map(),  // by message
-  findings: List<Text> = [],
-}
-
-fn read_listing(lines: [Text]) -> Listing {
-  var listing = Listing {}, message = 0
-  for line in lines[..lines.size - 1] {
-    if line.starts_with("session ") {
-      listing.headings.push(line)
-    } else if line.strip_prefix("message ") is some(rest) {
-      message = rest.cut(':').0.to_int() else panic("a heading has a number")
-      listing.entries[message] = ["", line]
-    } else if line.starts_with(" ") {
-      listing.entries[message].push(line)
-    } else if line != "" {
-      listing.findings.push(line)
-    }
-  }
-
-  listing
-}
-
 // Returns the lines of a session's entries.
 fn Recorder.entries(self, session: Int, listing: Listing, saw: Text?) -> List<Text> {
   chosen = @remarks.filter(remark => {
@@ -495,15 +454,13 @@ fn Recorder.entries(self, session: Int, listing: Listing, saw: Text?) -> List<Te
   })
 
   groups = chosen.group_by(remark => {
-    quote = listing.entries[remark.message].filter(
-      line => line.starts_with("    covers ") or line.starts_with("    not quoted: ")
-    )
+    quote = listing.entries[remark.message].quote_line()
     (copy remark.uri, @judge(remark, false).verdict, quote)
   })
 
   var lines = List<Text>()
   for _, alike in groups {
-    lines.extend(listing.entries[alike[0].message] + @judge(alike[0], saw is not none).lines)
+    lines.extend(listing.entries[alike[0].message].lines + @judge(alike[0], saw is not none).lines)
     if alike[1..].last() is some(last) {
       lines.push("    and {alike.size - 1} more like it, the last in message {last.message}")
     }
@@ -513,11 +470,10 @@ fn Recorder.entries(self, session: Int, listing: Listing, saw: Text?) -> List<Te
 }
 
 test "all that misplaced prints matches the model" (seed: u64, is_typing: Bool, seen: Letter?) {
-  var rng = random.new(seed), warned = List<Text>(), lines = List<Text>()
+  var rng = random.new(seed), lines = List<Text>()
   recorder = if is_typing { record_typing(edit rng) } else { record(edit rng) }
   replayed = conversation.read(recorder.stream)
-  _ = warnings.print(replayed, false, line => warned.push(line))
-  listing = read_listing(warned)
+  listing = list_warnings(replayed)
 
   verdicts = recorder.remarks.map(remark => recorder.judge(remark, false).verdict)
   counts = Verdict.all.map(verdict => {
@@ -527,7 +483,9 @@ test "all that misplaced prints matches the model" (seed: u64, is_typing: Bool, 
   // What `warnings` assumes about a warning's time is never lost with an entry that isn't listed.
   assumed = recorder.remarks.count(remark => {
     recorder.judge(remark, false).verdict == :in_place
-      and listing.entries[remark.message].any(line => line.ends_with("at the time is assumed"))
+      and listing.entries[remark.message].lines.any(
+        line => line.ends_with("at the time is assumed")
+      )
   })
 
   var closing = List<Text>()

@@ -4,7 +4,7 @@ import ./testing/model { Unit }
 import ./testing/samples {
   answer, did_change, did_close, did_open, initialize, part, publish, stream,
 }
-import ./warnings
+import ./testing/listings { list_warnings }
 
 // The first few can be in stray output, and the others show that a message may have been lost.
 table Piece | text: Str                | is_plain: Bool {
@@ -70,13 +70,6 @@ fn Event.body(self) -> Text {
   }
 }
 
-// Returns what `warnings` prints, but for the lines that give a place in the stream.
-fn listing(replayed: Conversation) -> List<Text> {
-  var lines = List<Text>()
-  _ = warnings.print(replayed, false, line => if not line.contains(": bytes ") { lines.push(line) })
-  lines
-}
-
 // Returns the text of every version, where it's known, and then every quote.
 fn texts_and_quotes(replayed: Conversation) -> List<Text?> {
   var texts = List<Text?>()
@@ -88,7 +81,7 @@ fn texts_and_quotes(replayed: Conversation) -> List<Text?> {
     }
   }
 
-  for line in listing(replayed) {
+  for line in list_warnings(replayed).lines {
     if line.starts_with("    covers ") { texts.push(line) }
   }
 
@@ -115,5 +108,11 @@ test "stray output takes a number, and changes no text, quote, note or session" 
 
   replayed = conversation.read(noisy)
   expect texts_and_quotes(replayed) == texts_and_quotes(conversation.read(clean))
-  expect listing(replayed) == listing(conversation.read(padded))
+
+  // Only the problems that give a place in the stream may differ.
+  printed = [noisy, padded].map(input => {
+    list_warnings(conversation.read(input)).lines.filter(line => not line.contains(": bytes "))
+  })
+
+  expect printed[0] == printed[1]
 }

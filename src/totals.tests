@@ -2,7 +2,7 @@
 import ./conversation
 import ./misplaced
 import ./testing/samples { answer, ask, did_open, initialize, sketch, stream }
-import ./warnings
+import ./testing/listings { list_warnings }
 
 type Item = sound | backwards | no_message | no_range | not_an_object
 
@@ -67,9 +67,8 @@ test "the closing total counts each warning in the readable messages once" (
     }
   }
 
-  var last = ""
-  _ = warnings.print(conversation.read(stream(bodies)), false, line => last = line)
-  expect last == "quoted {quoted.with_commas()} of {total.with_noun("warning", "warnings")}"
+  expect list_warnings(conversation.read(stream(bodies))).closing()
+    == "quoted {quoted.with_commas()} of {total.with_noun("warning", "warnings")}"
 
   var lines = List<Text>()
   _ = misplaced.print(conversation.read(stream(bodies)), none, line => lines.push(line))
@@ -82,9 +81,8 @@ test "the closing total counts each warning in the readable messages once" (
 
 test "both counts of the closing line have commas from 1,000" {
   bodies = [did_open("a", 1, "x"), Route.published.body(List.filled(1000, Item.sound))]
-  var last = ""
-  _ = warnings.print(conversation.read(stream(bodies)), false, line => last = line)
-  expect last == "quoted 1,000 of 1,000 warnings"
+  expect list_warnings(conversation.read(stream(bodies))).closing()
+    == "quoted 1,000 of 1,000 warnings"
 }
 
 test "the count of warnings that are assumed to be on time has commas too" {

@@ -1,8 +1,8 @@
 // Tries the whole replay against the slow model, and on damaged streams.
-import json
 import tasks
 import ./conversation as conversations
 import ./misplaced
+import ./testing/listings { list_warnings }
 import ./testing/model { Edit, Ends, Letter, Unit, model_edit, model_quote, spell }
 import ./testing/samples {
   answer, did_change, did_close, did_open, initialize, part, publish, stream, whole,
@@ -11,22 +11,6 @@ import ./show
 import ./summary
 
 type Step = edits(List<Edit>) | warn(version: u8, Ends)
-
-// Reads the command's output back: the text that each message's one warning covers, if it's quoted.
-fn printed_quotes(conversation: Conversation) -> Map<Int, Text?> {
-  var quotes = Map<Int, Text?>(), message = 0
-  _ = print(conversation, false, line => {
-    if line.strip_prefix("message ") is some(rest) {
-      message = rest.cut(':').0.to_int() else panic("a heading has a number")
-    } else if line.strip_prefix("    covers ") is some(quoted) {
-      quotes[message] = json.unquote(quoted) else panic("a quote is a JSON string")
-    } else if line.starts_with("    not quoted: ") {
-      quotes[message] = none
-    }
-  })
-
-  quotes
-}
 
 test "every version and every quote matches the model" (
   unit: Unit,
@@ -56,7 +40,7 @@ test "every version and every quote matches the model" (
   }
 
   conversation = conversations.read(stream(bodies))
-  expect printed_quotes(conversation) == quotes
+  expect list_warnings(conversation).quotes() == quotes
   for version, letters in versions {
     draft = show.rebuild(conversation, show.Request { name: "a", version }).draft
     shown: Text? = if draft is :known(buffer) { buffer.text } else { none }
@@ -65,7 +49,9 @@ test "every version and every quote matches the model" (
 }
 
 // Returns the quotes in the order that they're printed, whatever their messages' numbers.
-fn quotes_in(input: [u8]) -> List<Text?> { printed_quotes(conversations.read(input)).values() }
+fn quotes_in(input: [u8]) -> List<Text?> {
+  list_warnings(conversations.read(input)).quotes().values()
+}
 
 // A session that no damage before or after it may hide. Its one warning covers `word`.
 fn intact_session(word: Str) -> Text {
@@ -103,7 +89,8 @@ test "a message that's cut at any byte costs only what was built on it" {
   for kept in 1..messages[index].size {
     input = concat([before, messages[index].bytes[..kept], messages[index + 1..].join("")])
     conversation = conversations.read(input)
-    quotes = printed_quotes(conversation).map((message, quote) => "{message} {quote else "-"}")
+    quotes =
+      list_warnings(conversation).quotes().map((message, quote) => "{message} {quote else "-"}")
     expect quotes.sorted().join(", ") == expected
     expect conversation.message_count == messages.size
 
