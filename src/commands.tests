@@ -1,9 +1,9 @@
 // Mixes other requests and their answers into a conversation, under ids that initialize uses too.
-import ./columns { Encoding }
 import ./conversation
-import ./testing/model { Unit }
-import ./testing/samples { answer, ask, command, did_open, initialize, publish, sketch, stream }
 import ./testing/listings { list_warnings }
+import ./testing/model { Unit }
+import ./testing/readers { units }
+import ./testing/samples { answer, ask, command, did_open, initialize, publish, sketch, stream }
 
 type Id = Int where 1 <= it <= 2  // Every initialize has the first.
 
@@ -69,32 +69,29 @@ test "other requests and their answers change no session, text or quote" (
   expect printed[0] == printed[1]
 }
 
-fn session_count(bodies: [Text]) -> Size { conversation.read(stream(bodies)).sessions.size }
-
 test "an answer is a restart's unless only other requests wait for its id" {
   start: List<Text> = [initialize([]), answer("utf-16"), did_open("a", 1, ""), "?"]
   (other, done, restart) = (command("1"), Reply.nothing.body(1), answer("utf-16"))
-  expect session_count(start + [other, restart]) == 1
-  expect session_count(start + [other, other, done, restart]) == 1
-  expect session_count(start + [other, done, restart]) == 2
-  expect session_count(start + [other, restart, restart]) == 2
-  expect session_count(start + [restart, other]) == 2
-  expect session_count(start + [command(each("2", "'1'", "null")), restart]) == 2
+  expect units(start + [other, restart]).size == 1
+  expect units(start + [other, other, done, restart]).size == 1
+  expect units(start + [other, done, restart]).size == 2
+  expect units(start + [other, restart, restart]).size == 2
+  expect units(start + [restart, other]).size == 2
+  expect units(start + [command(each("2", "'1'", "null")), restart]).size == 2
 }
 
 test "an initialize waits until it's answered, even if it can't be read" {
   (other, chosen) = (command("1"), answer("utf-8"))
   unreadable =
     sketch("<'id':1,'method':'initialize','params':<'capabilities':<'offsetEncoding':8>>>")
-  expect helper_units([each(initialize([]), unreadable), other, chosen]) == [:utf8]
-  expect helper_units([initialize([]), other, Reply.nothing.body(1), other, chosen]) == [:utf8]
-  expect helper_units([initialize([]), Reply.nothing.body(1), other, chosen]) == [:utf8]
-  expect helper_units([initialize([]), Reply.error.body(1), other, chosen]) == [:utf16]
-  expect helper_units([answer("utf-32"), initialize([]), other, chosen]) == [:utf32, :utf8]
-}
+  expect units([unreadable, other, chosen]) == ["utf-8"]
 
-fn helper_units(bodies: [Text]) -> List<Encoding> {
-  conversation.read(stream(bodies)).sessions.map(session => session.agreement().helper)
+  not_offered: Text = "utf-16, utf-8"
+  expect units([initialize([]), other, chosen]) == [not_offered]
+  expect units([initialize([]), other, Reply.nothing.body(1), other, chosen]) == [not_offered]
+  expect units([initialize([]), Reply.nothing.body(1), other, chosen]) == [not_offered]
+  expect units([initialize([]), Reply.error.body(1), other, chosen]) == ["utf-16"]
+  expect units([answer("utf-32"), initialize([]), other, chosen]) == ["utf-32", not_offered]
 }
 
 test "warnings that were asked for are read, though their answer has capabilities" {

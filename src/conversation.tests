@@ -1,21 +1,7 @@
+import ./testing/readers { texts, units }
 import ./testing/samples {
-  answer, did_change, did_close, did_open, initialize, part, stream, whole,
+  answer, did_change, did_close, did_open, initialize, part, prepend, stream, whole,
 }
-
-// Returns the text of each revision of the document "a", or why it's unknown.
-fn texts(bodies: [Text]) -> List<Text> {
-  var all = List<Text>()
-  _ = read(stream(bodies)).sessions[0].documents["a"].replay(:utf16, (_, draft) => {
-    all.push(match draft {
-      :known(buffer) => buffer.text
-      :unknown(loss) => "{loss.message}: {loss.reason}"
-    })
-  })
-
-  all
-}
-
-fn prepend(version: Int, text: Str) -> Text { did_change("a", version, [part("0:0-0:0", text)]) }
 
 test "an unreadable message may have been an edit, unless the versions leave no room for one" {
   expect texts([did_open("a", 1, "x"), "?", prepend(2, "y"), prepend(9, "z")]) == ["x", "yx", "zyx"]
@@ -52,28 +38,23 @@ test "versions at the ends of the range don't overflow" {
 }
 
 test "a restart whose request can't be read still gets its own encoding" {
-  sessions = read(stream([initialize([]), answer("utf-16"), "?", answer("utf-8")])).sessions
-  expect sessions.map(session => session.handshake.agreement().editor) == [:utf16, :utf8]
-}
-
-fn editor_units(bodies: [Text]) -> List<Encoding> {
-  read(stream(bodies)).sessions.map(session => session.agreement().editor)
+  expect units([initialize([]), answer("utf-16"), "?", answer("utf-8")]) == ["utf-16", "utf-8"]
 }
 
 test "a restart is noticed even if only the earlier helper's answer is left" {
   restart = [initialize(["utf-8", "utf-32"]), answer("utf-32")]
-  expect editor_units([answer("utf-8")] + restart) == [:utf8, :utf32]
-  expect editor_units([answer("utf-8"), did_open("a", 1, "")] + restart) == [:utf8, :utf32]
+  expect units([answer("utf-8")] + restart) == ["utf-8", "utf-32"]
+  expect units([answer("utf-8"), did_open("a", 1, "")] + restart) == ["utf-8", "utf-32"]
 }
 
 test "an answer may come before its request, as it can in a merged log" {
-  expect editor_units([answer("utf-8"), initialize(["utf-8"])]) == [:utf8]
+  expect units([answer("utf-8"), initialize(["utf-8"])]) == ["utf-8"]
 }
 
 test "an early answer stays with its request only if a document comes before the next answer" {
   start = [answer("utf-8"), initialize(["utf-8", "utf-32"])]
   opened = did_open("a", 1, "")
-  expect editor_units(start + [opened, answer("utf-32")]) == [:utf8]
+  expect units(start + [opened, answer("utf-32")]) == ["utf-8"]
   expect read(stream(start + [answer("utf-32"), opened])).sessions
       .map(session => (session.agreement().editor, session.documents.size))
     == [(:utf8, 0), (:utf32, 1)]
@@ -83,16 +64,16 @@ test "a run whose early answer was ignored doesn't take the next run's" {
   request = initialize(["utf-8", "utf-32"])
   opened = did_open("a", 1, "")
   restarted: List<Text> = [request, answer("utf-8"), opened, answer("utf-8"), request]
-  expect editor_units(restarted + [opened, answer("utf-32"), request]) == [:utf8, :utf16, :utf16]
+  expect units(restarted + [opened, answer("utf-32"), request]) == ["utf-8", "utf-16", "utf-16"]
 
   // With no document before it, the next answer is the request's own.
-  expect editor_units(restarted + [answer("utf-32"), opened]) == [:utf8, :utf32]
+  expect units(restarted + [answer("utf-32"), opened]) == ["utf-8", "utf-32"]
 }
 
 test "a second answer is ignored if no request for it can have been lost" {
   first = [initialize(["utf-8", "utf-32"]), answer("utf-32")]
-  expect editor_units(first + [answer("utf-8")]) == [:utf32]
-  expect editor_units(first + ["?"] + first + [answer("utf-8")]) == [:utf32, :utf32]
+  expect units(first + [answer("utf-8")]) == ["utf-32"]
+  expect units(first + ["?"] + first + [answer("utf-8")]) == ["utf-32", "utf-32"]
 }
 
 test "stray output can't be a lost request, so it allows no restart" {
@@ -104,7 +85,7 @@ test "stray output can't be a lost request, so it allows no restart" {
 
 test "positionEncoding wins over clangd's offsetEncoding" {
   both = "<'id':1,'result':<'capabilities':<'positionEncoding':'utf-32'>,'offsetEncoding':'utf-8'>>"
-  expect editor_units([initialize(["utf-8", "utf-32"]), samples.sketch(both)]) == [:utf32]
+  expect units([initialize(["utf-8", "utf-32"]), samples.sketch(both)]) == ["utf-32"]
 }
 
 test "an edit with no version isn't passed over, though it leaves no gap in the numbers" {
@@ -115,13 +96,13 @@ test "an edit with no version isn't passed over, though it leaves no gap in the 
 
 test "a restart whose request can't be read doesn't change the unit of a log that began midway" {
   log = [did_open("a", 1, "é"), samples.publish("a", 1, ["0:0-0:1"]), "?", answer("utf-8")]
-  expect editor_units(log) == [:utf16, :utf8]
+  expect units(log) == ["utf-16", "utf-8"]
 }
 
 test "a name that's repeated in an object doesn't cost the message, and its last value counts" {
   repeat = each(`"hoverProvider":true,"hoverProvider":true`, `"positionEncoding":"utf-32"`)
   body = answer("utf-8").replace(`"positionEncoding"`, repeat + `,"positionEncoding"`)
-  expect editor_units([initialize(["utf-8", "utf-32"]), body]) == [:utf8]
+  expect units([initialize(["utf-8", "utf-32"]), body]) == ["utf-8"]
 }
 
 test "a field that isn't read may be nested to any depth" {

@@ -1,6 +1,7 @@
 // Cuts off an edit in its header, whichever way the headers are written.
 import ./conversation
-import ./testing/samples { did_change, did_open, part, stream }
+import ./testing/readers { known_text }
+import ./testing/samples { did_open, prepend, stream, type_line }
 
 type Fields = length_only | type_first | type_last
 
@@ -11,8 +12,6 @@ fn Style.spell(self, lines: Str) -> Text {
   if @is_lower_case { text.lower_ascii() } else { text }
 }
 
-const type_line = "Content-Type: application/vscode-jsonrpc; charset=utf-8\r\n"
-
 fn Style.header(self, body: Str) -> Text {
   length_line = "Content-Length: {body.size}\r\n"
   @spell(match @fields {
@@ -22,17 +21,15 @@ fn Style.header(self, body: Str) -> Text {
   })
 }
 
-fn prepend(version: Int) -> Text { did_change("a", version, [part("0:0-0:0", "{version}")]) }
-
 // Puts text between versions 1 and 3. Returns whether it's reported, and version 3 if it's known.
 fn replay(between: Str, next: Style) -> (Bool, Text?) {
   replayed = conversation.read(
-    stream([did_open("a", 1, "1")]) + between + next.header(prepend(3)) + prepend(3)
+    stream([did_open("a", 1, "1")]) + between + next.header(prepend(3, "3")) + prepend(3, "3")
   )
 
   (draft, _) = replayed.sessions[0].documents["a"].rebuild(1, :utf16)
   is_reported = replayed.findings.any(finding => finding.level is :problem)
-  (is_reported, if draft is :known(buffer) { buffer.text } else { none })
+  (is_reported, known_text(draft))
 }
 
 type Log = silent | plain | like_a_name | about_a_type
@@ -49,7 +46,7 @@ test "a cut at any byte of a header is reported, and gives no text" (
   cut: Style,
   next: Style,
 ) {
-  header = cut.header(prepend(2))
+  header = cut.header(prepend(2, "2"))
   for size in 1..=header.size {
     // README.md's limit: this can't be told from the start of the next header.
     is_hidden = header[..size] == cut.spell(type_line) and next.fields != :type_first
@@ -60,7 +57,7 @@ test "a cut at any byte of a header is reported, and gives no text" (
 
 test "so are several cuts in a row" (first: (Style, u8), more: List<(Style, u8)>, next: Style) {
   left = ([first, first] + more).map(((cut, size)) => {
-    header = cut.header(prepend(2))
+    header = cut.header(prepend(2, "2"))
     "{header[..1 + size % header.size]}"
   })
 
@@ -71,7 +68,7 @@ test "a log line after a cut doesn't hide it, once the header's first name is wh
   cut: Style,
   next: Style,
 ) {
-  header = cut.header(prepend(2))
+  header = cut.header(prepend(2, "2"))
   for size in header.find_or_end(':') + 1..=header.size {
     // README.md's limit again, since the log line ends the Content-Type line.
     is_hidden =

@@ -2,7 +2,8 @@
 import server/scenarios { CommandResult, run_command, start_command }
 import ./testing/program { replay }
 import ./testing/samples {
-  answer, did_change, did_close, did_open, initialize, lines, part, publish, sketch, stream,
+  answer, did_change, did_close, did_open, initialize, lines, no_choice, part, publish, sketch,
+  stream, type_line,
 }
 
 test "the summary gives each session's encoding" with scenarios {
@@ -12,7 +13,7 @@ test "the summary gives each session's encoding" with scenarios {
     sketch("<'id':1,'result':null>"),
     answer("utf-32"),
     initialize(["utf-8"]),
-    sketch("<'id':1,'result':<'capabilities':<>>>"),
+    no_choice,
     sketch("<'id':1,'method':'initialize','params':<'capabilities':<'offsetEncoding':['utf-8']>>>"),
     sketch("<'id':1,'result':<'capabilities':<>,'offsetEncoding':'utf-8'>>"),
   ]
@@ -121,8 +122,6 @@ test "an edit that has lost its header isn't taken for a log line" with scenario
   expect result.exit_code == 1 and result.stdout == ""
   expect result.stderr.contains("the text is unknown since message 5")
 }
-
-const type_line = "Content-Type: application/vscode-jsonrpc; charset=utf-8\r\n"
 
 // Frames each message with its Content-Type line first.
 fn typed(bodies: [Text]) -> Text { bodies.map(body => type_line + stream([body])).join("") }

@@ -1,12 +1,4 @@
-import ./positions { Position, Range }
-
-// An edit of the first line.
-fn part(start: Size, end: Size, text: Str) -> Change {
-  :part(
-    Range { start: Position { line: 0, column: start }, end: Position { line: 0, column: end } },
-    text,
-  )
-}
+import ./testing/changes { in_first_line }
 
 // Marks "teh" in "a teh b", and follows it through messages that are numbered from 2.
 fn follow(messages: [List<Change>]) -> Spot {
@@ -27,17 +19,18 @@ fn follow(messages: [List<Change>]) -> Spot {
 }
 
 test "a mark is carried through each edit of each message" {
-  expect follow([[part(0, 0, "😀"), part(4, 4, "x")], [], [:whole("a xteh b")]])
+  expect follow([[in_first_line(0, 0, "😀"), in_first_line(4, 4, "x")], [], [:whole("a xteh b")]])
     == :at(Stretch { start: 3, end: 6 })
 }
 
 test "a mark stays overwritten, even if its text comes back" {
-  expect follow([[], [:whole("a the b")], [:whole("a teh b")], [part(0, 7, "")]]) == :overwritten(3)
-  expect follow([[part(3, 4, ""), part(3, 3, "e")]]) == :overwritten(2)
+  expect follow([[], [:whole("a the b")], [:whole("a teh b")], [in_first_line(0, 7, "")]])
+    == :overwritten(3)
+  expect follow([[in_first_line(3, 4, ""), in_first_line(3, 3, "e")]]) == :overwritten(2)
 }
 
 test "a mark is lost if the text is unknown even for a moment, or after an overwrite" {
-  loss = each(Change.lost("gone"), Change.gap("gone"), part(1, 0, "backwards"))
+  loss = each(Change.lost("gone"), Change.gap("gone"), in_first_line(1, 0, "backwards"))
   expect follow([[loss, :whole("a teh b")]]) == :lost
   expect follow([[:whole("")], [loss]]) == :lost
 }

@@ -2,12 +2,11 @@
 import server/scenarios { CommandResult }
 import ./testing/program { replay }
 import ./testing/samples {
-  answer, ask, did_change, did_close, did_open, initialize, lines, part, publish, sketch, stream,
-  whole,
+  answer, ask, did_change, did_close, did_open, initialize, lines, no_choice, part, publish, sketch,
+  stream, whole,
 }
 
 const uri = "file:///a.txt"
-const no_choice = sketch("<'id':1,'result':<'capabilities':<>>>")
 
 // Gives the warnings of a message these wordings in turn, and the last to any others.
 fn worded(body: Str, wordings: [Str]) -> Text {

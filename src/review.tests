@@ -1,27 +1,9 @@
 import ./conversation
+import ./testing/readers { placements }
 import ./testing/samples {
-  answer, ask, did_change, did_close, did_open, initialize, publish, sketch, stream, warnings,
+  answer, ask, did_change, did_close, did_open, initialize, publish, sketch, stream, warn, warnings,
   whole,
 }
-
-// Returns each report's message number, its text or the reason that it has none, and its notes.
-fn placements(bodies: [Text]) -> List<Text> {
-  var all = List<Text>()
-  for session in conversation.read(stream(bodies)).sessions {
-    _ = review(session, placed => {
-      source: Text = match placed.source {
-        :text(buffer) => buffer.text
-        :missing(reason) => reason
-      }
-
-      all.push((["{placed.report.message}: {source}"] + placed.notes).join("; "))
-    })
-  }
-
-  all
-}
-
-fn warn(uri: Str, version: Int?) -> Text { publish(uri, version, ["0:0-0:1"]) }
 
 test "a warning gets the version that it names, even after newer edits and a close" {
   log = [

@@ -2,12 +2,12 @@
 import server/scenarios { CommandResult }
 import ./testing/program { replay }
 import ./testing/samples {
-  did_change, did_close, did_open, did_save, initialize, lines, part, publish, sketch, stream,
+  did_change, did_close, did_open, did_save, initialize, lines, no_choice, part, publish, stream,
   whole,
 }
 
 const uri = "file:///a.txt"
-const handshake: List<Text> = [initialize([]), sketch("<'id':1,'result':<'capabilities':<>>>")]
+const handshake: List<Text> = [initialize([]), no_choice]
 const heading = "session from message 1: columns count UTF-16 units, the default, since the helper chose nothing else"
 const split = `edit 1 can't be applied: position 0:1 is inside the character "🍰"`
 

@@ -4,13 +4,14 @@
 import random { Rng }
 import ./conversation
 import ./misplaced
-import ./testing/listings { Listing, list_warnings }
-import ./testing/model { Edit, Ends, Letter, Unit, model_edit, model_quote, spell }
-import ./testing/samples {
-  answer, ask, did_change, did_close, did_open, did_save, initialize, publish, sketch,
-}
 import ./show
 import ./summary
+import ./testing/listings { Listing, list_warnings }
+import ./testing/model { Edit, Ends, Letter, Unit, model_edit, model_quote, spell }
+import ./testing/readers { known_text }
+import ./testing/samples {
+  answer, ask, did_change, did_close, did_open, did_save, initialize, no_choice, publish, sketch,
+}
 
 // The editor and the helper spell the second URI differently.
 table File | uri: Str         | helper_uri: Str {
@@ -86,7 +87,7 @@ fn Recorder.restart(edit self, edit rng: Rng) {
   @write(initialize(offered.map(unit => "{unit.label}")))
   @write(match choice {
     some(unit) => answer(unit.label)
-    none => sketch("<'id':1,'result':<'capabilities':<>>>")
+    none => no_choice
   })
 
   @session += 1
@@ -342,8 +343,7 @@ test "every warning, version and verdict matches the model" (seed: u64) {
   for snapshot in recorder.snapshots {
     Snapshot { file, version, message, .. } = snapshot
     draft = show.rebuild(replayed, show.Request { name: file.uri, version, at: message }).draft
-    shown: Text? = if draft is :known(buffer) { buffer.text } else { none }
-    expect shown == snapshot.letters.map(known => spell(known))
+    expect known_text(draft) == snapshot.letters.map(known => spell(known))
   }
 }
 

@@ -1,10 +1,11 @@
 // Puts text between whole messages, as a helper does if it logs to its standard output.
 import ./conversation { Conversation }
+import ./testing/listings { list_warnings }
 import ./testing/model { Unit }
+import ./testing/readers { known_text }
 import ./testing/samples {
   answer, did_change, did_close, did_open, initialize, part, publish, stream,
 }
-import ./testing/listings { list_warnings }
 
 // The first few can be in stray output, and the others show that a message may have been lost.
 table Piece | text: Str                | is_plain: Bool {
@@ -76,7 +77,7 @@ fn texts_and_quotes(replayed: Conversation) -> List<Text?> {
   for session in replayed.sessions {
     for _, document in session.documents {
       _ = document.replay(session.agreement().editor, (_, draft) => {
-        texts.push(if draft is :known(buffer) { buffer.text } else { none })
+        texts.push(known_text(draft))
       })
     }
   }

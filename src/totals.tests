@@ -1,8 +1,8 @@
 // Sends warnings in every way that a helper can, and counts them.
 import ./conversation
 import ./misplaced
-import ./testing/samples { answer, ask, did_open, initialize, sketch, stream }
 import ./testing/listings { list_warnings }
+import ./testing/samples { answer, ask, did_open, initialize, sketch, stream }
 
 type Item = sound | backwards | no_message | no_range | not_an_object
 

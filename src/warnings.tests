@@ -2,13 +2,14 @@
 import tasks
 import ./conversation as conversations
 import ./misplaced
-import ./testing/listings { list_warnings }
-import ./testing/model { Edit, Ends, Letter, Unit, model_edit, model_quote, spell }
-import ./testing/samples {
-  answer, did_change, did_close, did_open, initialize, part, publish, stream, whole,
-}
 import ./show
 import ./summary
+import ./testing/listings { list_warnings }
+import ./testing/model { Edit, Ends, Letter, Unit, model_edit, model_quote, spell }
+import ./testing/readers { known_text }
+import ./testing/samples {
+  answer, did_change, did_close, did_open, initialize, part, publish, stream, warn, whole,
+}
 
 type Step = edits(List<Edit>) | warn(version: u8, Ends)
 
@@ -43,8 +44,7 @@ test "every version and every quote matches the model" (
   expect list_warnings(conversation).quotes() == quotes
   for version, letters in versions {
     draft = show.rebuild(conversation, show.Request { name: "a", version }).draft
-    shown: Text? = if draft is :known(buffer) { buffer.text } else { none }
-    expect shown == letters.map(known => spell(known))
+    expect known_text(draft) == letters.map(known => spell(known))
   }
 }
 

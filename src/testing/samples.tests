@@ -1,6 +1,8 @@
 // Builds streams for tests.
 import json
 
+pub const type_line = "Content-Type: application/vscode-jsonrpc; charset=utf-8\r\n"
+
 pub fn stream(bodies: [Text]) -> Text {
   bodies.map(body => "Content-Length: {body.size}\r\n\r\n{body}").join("")
 }
@@ -17,6 +19,9 @@ pub fn initialize(offered: [Text]) -> Text {
 pub fn answer(label: Str) -> Text {
   sketch("<'id':1,'result':<'capabilities':<'positionEncoding':'{label}'>>>")
 }
+
+// An answer to `initialize` that chooses no unit.
+pub const no_choice = sketch("<'id':1,'result':<'capabilities':<>>>")
 
 pub fn command(id: Str) -> Text {
   sketch("<'id':{id},'method':'workspace/executeCommand','params':<'command':'c'>>")
@@ -35,6 +40,11 @@ pub fn did_open(uri: Str, version: Int, text: Str) -> Text {
 pub fn did_change(uri: Str, version: Int, changes: [Text]) -> Text {
   params = sketch("<'textDocument':<'uri':'{uri}','version':{version}>,'contentChanges':[LIST]>")
   notify("didChange", params.replace("LIST", changes.join(",")))
+}
+
+// Puts text at the start of the document "a".
+pub fn prepend(version: Int, text: Str) -> Text {
+  did_change("a", version, [part("0:0-0:0", text)])
 }
 
 pub fn did_save(uri: Str, text: Str) -> Text {
@@ -67,6 +77,9 @@ pub fn publish(uri: Str, version: Int?, ranges: [Str]) -> Text {
   named = if version is some(number) { "'version':{number}," } else { "" }
   notify("publishDiagnostics", sketch("<'uri':'{uri}',{named}'diagnostics':{warnings(ranges)}>"))
 }
+
+// Publishes one warning, on the document's first column.
+pub fn warn(uri: Str, version: Int?) -> Text { publish(uri, version, ["0:0-0:1"]) }
 
 pub fn ask(id: Str, uri: Str, token: Str? = none) -> Text {
   partial = if token is some(value) { ",'partialResultToken':{value}" } else { "" }
