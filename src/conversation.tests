@@ -1,6 +1,6 @@
 import ./testing/readers { texts, units }
 import ./testing/samples {
-  answer, did_change, did_close, did_open, initialize, part, prepend, stream, whole,
+  answer, did_change, did_close, did_open, initialize, part, prepend, whole,
 }
 
 test "an unreadable message may have been an edit, unless the versions leave no room for one" {
@@ -37,52 +37,6 @@ test "versions at the ends of the range don't overflow" {
   expect texts([did_open("a", Int.max_value(), "x"), "?", prepend(Int.min_value(), "y")]).size == 2
 }
 
-test "a restart whose request can't be read still gets its own encoding" {
-  expect units([initialize([]), answer("utf-16"), "?", answer("utf-8")]) == ["utf-16", "utf-8"]
-}
-
-test "a restart is noticed even if only the earlier helper's answer is left" {
-  restart = [initialize(["utf-8", "utf-32"]), answer("utf-32")]
-  expect units([answer("utf-8")] + restart) == ["utf-8", "utf-32"]
-  expect units([answer("utf-8"), did_open("a", 1, "")] + restart) == ["utf-8", "utf-32"]
-}
-
-test "an answer may come before its request, as it can in a merged log" {
-  expect units([answer("utf-8"), initialize(["utf-8"])]) == ["utf-8"]
-}
-
-test "an early answer stays with its request only if a document comes before the next answer" {
-  start = [answer("utf-8"), initialize(["utf-8", "utf-32"])]
-  opened = did_open("a", 1, "")
-  expect units(start + [opened, answer("utf-32")]) == ["utf-8"]
-  expect read(stream(start + [answer("utf-32"), opened])).sessions
-      .map(session => (session.agreement().editor, session.documents.size))
-    == [(:utf8, 0), (:utf32, 1)]
-}
-
-test "a run whose early answer was ignored doesn't take the next run's" {
-  request = initialize(["utf-8", "utf-32"])
-  opened = did_open("a", 1, "")
-  restarted: List<Text> = [request, answer("utf-8"), opened, answer("utf-8"), request]
-  expect units(restarted + [opened, answer("utf-32"), request]) == ["utf-8", "utf-16", "utf-16"]
-
-  // With no document before it, the next answer is the request's own.
-  expect units(restarted + [answer("utf-32"), opened]) == ["utf-8", "utf-32"]
-}
-
-test "a second answer is ignored if no request for it can have been lost" {
-  first = [initialize(["utf-8", "utf-32"]), answer("utf-32")]
-  expect units(first + [answer("utf-8")]) == ["utf-32"]
-  expect units(first + ["?"] + first + [answer("utf-8")]) == ["utf-32", "utf-32"]
-}
-
-test "stray output can't be a lost request, so it allows no restart" {
-  log = stream([initialize(["utf-8", "utf-32"]), answer("utf-32")])
-    + "[info] ready\n"
-    + stream([answer("utf-8")])
-  expect read(log).sessions.map(session => session.agreement().editor) == [:utf32]
-}
-
 test "positionEncoding wins over clangd's offsetEncoding" {
   both = "<'id':1,'result':<'capabilities':<'positionEncoding':'utf-32'>,'offsetEncoding':'utf-8'>>"
   expect units([initialize(["utf-8", "utf-32"]), samples.sketch(both)]) == ["utf-32"]
@@ -92,11 +46,6 @@ test "an edit with no version isn't passed over, though it leaves no gap in the 
   unnumbered = prepend(0, "y").replace(`"version":0`, `"version":null`)
   expect texts([did_open("a", 1, "x"), unnumbered, prepend(2, "z")])
     == ["x", "3: message 2 changed the document, and can't be read"]
-}
-
-test "a restart whose request can't be read doesn't change the unit of a log that began midway" {
-  log = [did_open("a", 1, "é"), samples.publish("a", 1, ["0:0-0:1"]), "?", answer("utf-8")]
-  expect units(log) == ["utf-16", "utf-8"]
 }
 
 test "a name that's repeated in an object doesn't cost the message, and its last value counts" {

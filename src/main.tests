@@ -185,103 +185,6 @@ test "the start of a header may have been an edit, and a log line can't" with sc
   }
 }
 
-test "a restart in a merged log leaves the run before it alone" with scenarios {
-  request = initialize(["utf-8", "utf-16", "utf-32"])
-  first = [
-    answer("utf-8"),
-    request,
-    did_open("file:///a.txt", 1, "é teh cat"),
-    did_change("file:///a.txt", 2, [part("0:3-0:6", "the")]),
-    publish("file:///a.txt", 2, ["0:7-0:10"]),
-  ]
-
-  input = stream(first[..] + [answer("utf-16"), request])
-  expect replay("warnings -", input) == CommandResult {
-    stdout: lines([
-      "session from message 1: columns count bytes, as the two sides agreed",
-      "",
-      "message 5: file:///a.txt, version 2 (from message 4)",
-      "  warning at 0:7-0:10: look",
-      `    covers "cat"`,
-      "    | é the cat",
-      "    |       ^^^",
-      "session from message 7: columns count UTF-16 units, assumed, since the helper's answer to initialize is missing",
-      "",
-      "quoted 1 of 1 warning",
-    ]),
-  }
-
-  expect replay("show - a.txt", input) == CommandResult { stdout: "é the cat" }
-
-  cut = stream(first) + stream([request])[..40] + stream([answer("utf-16")])
-  expect replay("show - a.txt", cut).stdout == "é the cat"
-}
-
-test "a command's answer doesn't start a session, though it has capabilities" with scenarios {
-  start =
-    stream([initialize(["utf-8"]), answer("utf-8"), did_open("file:///a.txt", 1, "é teh cat")])
-
-  logged = start + sketch("config <>\n")
-  input = logged + stream([
-    samples.command("2"),
-    sketch("<'id':2,'result':<'capabilities':<'format':true>>>"),
-    did_change("file:///a.txt", 2, [part("0:3-0:6", "the")]),
-    publish("file:///a.txt", 2, ["0:7-0:10"]),
-  ])
-
-  expect replay("warnings -", input) == CommandResult {
-    exit_code: 1,
-    stdout: lines([
-      "session from message 1: columns count bytes, as the two sides agreed",
-      "",
-      "message 8: file:///a.txt, version 2 (from message 7)",
-      "  warning at 0:7-0:10: look",
-      `    covers "cat"`,
-      "    | é the cat",
-      "    |       ^^^",
-      "",
-      "problem in message 4: bytes {start.size} to {logged.size} can't be read: there's no valid Content-Length header",
-      "quoted 1 of 1 warning",
-    ]),
-  }
-}
-
-test "the old helper's last warning stays its own, if the restart's answer is cut off"
-    with scenarios {
-  start = stream([
-    initialize(["utf-8"]),
-    answer("utf-8"),
-    did_open("file:///a.txt", 1, "é teh cat"),
-    initialize(["utf-8"]),
-    publish("file:///a.txt", 1, ["0:3-0:6"]),
-  ])
-
-  answered = stream([answer("utf-8")])
-  cut = start + answered[..answered.size - 10]
-  input = cut + stream([did_open("file:///a.txt", 1, "something else")])
-  listed = lines([
-    "session from message 1: columns count bytes, as the two sides agreed",
-    "",
-    "message 5: file:///a.txt, version 1 (from message 3)",
-    "  warning at 0:3-0:6: look",
-    `    covers "teh"`,
-    "    | é teh cat",
-    "    |   ^^^",
-    "session from message 4: columns count UTF-16 units, assumed, since the helper's answer to initialize is missing",
-    "",
-  ])
-
-  expect replay("warnings -", input) == CommandResult {
-    exit_code: 1,
-    stdout: listed + lines([
-      "problem in message 6: bytes {start.size} to {cut.size} can't be read: another header starts before the length that this one gives",
-      "quoted 1 of 1 warning",
-    ]),
-  }
-
-  expect replay("warnings -", start) == CommandResult { stdout: listed + "quoted 1 of 1 warning\n" }
-}
-
 test "show prints any version exactly, counting in the agreed unit" with scenarios {
   (label, expected) =
     each(("utf-8", "😀Xbcd\r\n"), ("utf-16", "😀abXd\r\n"), ("utf-32", "😀abcX\r\n"))

@@ -1,8 +1,178 @@
 // Restarts a helper in each way that the stream can show, and checks that no two runs are mixed.
+import server/scenarios { CommandResult }
 import ./conversation
-import ./testing/model { Unit }
 import ./review
-import ./testing/samples { answer, ask, did_open, initialize, publish, sketch, stream }
+import ./testing/model { Unit }
+import ./testing/program { replay }
+import ./testing/readers { placements, units }
+import ./testing/samples {
+  answer, ask, did_change, did_open, initialize, lines, part, publish, sketch, stream, warn, whole,
+}
+
+test "a restart whose request can't be read still gets its own encoding" {
+  expect units([initialize([]), answer("utf-16"), "?", answer("utf-8")]) == ["utf-16", "utf-8"]
+}
+
+test "a restart is noticed even if only the earlier helper's answer is left" {
+  restart = [initialize(["utf-8", "utf-32"]), answer("utf-32")]
+  expect units([answer("utf-8")] + restart) == ["utf-8", "utf-32"]
+  expect units([answer("utf-8"), did_open("a", 1, "")] + restart) == ["utf-8", "utf-32"]
+}
+
+test "an answer may come before its request, as it can in a merged log" {
+  expect units([answer("utf-8"), initialize(["utf-8"])]) == ["utf-8"]
+}
+
+test "an early answer stays with its request only if a document comes before the next answer" {
+  start = [answer("utf-8"), initialize(["utf-8", "utf-32"])]
+  opened = did_open("a", 1, "")
+  expect units(start + [opened, answer("utf-32")]) == ["utf-8"]
+  expect conversation.read(stream(start + [answer("utf-32"), opened])).sessions
+      .map(session => (session.agreement().editor, session.documents.size))
+    == [(:utf8, 0), (:utf32, 1)]
+}
+
+test "a run whose early answer was ignored doesn't take the next run's" {
+  request = initialize(["utf-8", "utf-32"])
+  opened = did_open("a", 1, "")
+  restarted: List<Text> = [request, answer("utf-8"), opened, answer("utf-8"), request]
+  expect units(restarted + [opened, answer("utf-32"), request]) == ["utf-8", "utf-16", "utf-16"]
+
+  // With no document before it, the next answer is the request's own.
+  expect units(restarted + [answer("utf-32"), opened]) == ["utf-8", "utf-32"]
+}
+
+test "a second answer is ignored if no request for it can have been lost" {
+  first = [initialize(["utf-8", "utf-32"]), answer("utf-32")]
+  expect units(first + [answer("utf-8")]) == ["utf-32"]
+  expect units(first + ["?"] + first + [answer("utf-8")]) == ["utf-32", "utf-32"]
+}
+
+test "stray output can't be a lost request, so it allows no restart" {
+  log = stream([initialize(["utf-8", "utf-32"]), answer("utf-32")])
+    + "[info] ready\n"
+    + stream([answer("utf-8")])
+  expect conversation.read(log).sessions.map(session => session.agreement().editor) == [:utf32]
+}
+
+test "a restart whose request can't be read doesn't change the unit of a log that began midway" {
+  log = [did_open("a", 1, "é"), publish("a", 1, ["0:0-0:1"]), "?", answer("utf-8")]
+  expect units(log) == ["utf-16", "utf-8"]
+}
+
+test "a restarted helper knows nothing of the earlier session's documents" {
+  expect placements([did_open("a", 1, "one"), initialize([]), answer("utf-16"), warn("a", 1)])
+    == ["4: the editor never opened this document"]
+}
+
+test "an earlier helper's warning isn't quoted from the next session's document" {
+  expect placements([warn("a", 1), initialize([]), answer("utf-16"), did_open("a", 1, "new")])
+    == ["1: the editor never opened this document"]
+}
+
+test "an answer takes only the warnings before the first document for an earlier helper's" {
+  log = [warn("a", 1), initialize([]), did_open("a", 1, "new"), warn("a", 1), answer("utf-16")]
+  expect placements(log) == ["1: the editor never opened this document", "4: new"]
+}
+
+test "all of the helper's messages may come before the editor's" {
+  expect placements([answer("utf-16"), warn("a", 1), initialize([]), did_open("a", 1, "one")])
+    == ["2: one; this message comes before the version that it names"]
+}
+
+test "a helper's last warning may come after the editor has asked the next one to start" {
+  start = [initialize([]), answer("utf-16"), did_open("a", 1, "old")]
+  restart = [initialize([]), warn("a", 1), answer("utf-16"), did_open("a", 1, "new")]
+  expect placements(start[..] + restart) == ["5: old"]
+}
+
+test "a warning before a restart's answer is the new session's, once that has a document" {
+  start = [initialize([]), answer("utf-16"), did_open("a", 1, "old")]
+  restart = [initialize([]), did_open("a", 1, "new"), warn("a", 1), answer("utf-16")]
+  expect placements(start[..] + restart) == ["6: new"]
+}
+
+test "a warning after a restart's early answer is the new helper's, unless another answer is" {
+  start: List<Text> = [initialize([]), answer("utf-16"), did_open("a", 1, "old")]
+  restart = start + [answer("utf-16"), initialize([]), warn("a", 1)]
+  expect placements(restart + [did_open("a", 1, "new")])
+    == ["6: new; this message comes before the version that it names"]
+
+  expect placements(restart + [answer("utf-16"), did_open("a", 1, "new")]) == ["6: old"]
+}
+
+test "a new helper's early warning with no version isn't given to the one before it" {
+  log = [did_open("a", 1, "old"), initialize([]), warn("a", none), answer("utf-16")]
+  expect placements(log) == ["3: the editor never opened this document"]
+}
+
+test "a restart in a merged log leaves the run before it alone" with scenarios {
+  request = initialize(["utf-8", "utf-16", "utf-32"])
+  first = [
+    answer("utf-8"),
+    request,
+    did_open("file:///a.txt", 1, "é teh cat"),
+    did_change("file:///a.txt", 2, [part("0:3-0:6", "the")]),
+    publish("file:///a.txt", 2, ["0:7-0:10"]),
+  ]
+
+  input = stream(first[..] + [answer("utf-16"), request])
+  expect replay("warnings -", input) == CommandResult {
+    stdout: lines([
+      "session from message 1: columns count bytes, as the two sides agreed",
+      "",
+      "message 5: file:///a.txt, version 2 (from message 4)",
+      "  warning at 0:7-0:10: look",
+      `    covers "cat"`,
+      "    | é the cat",
+      "    |       ^^^",
+      "session from message 7: columns count UTF-16 units, assumed, since the helper's answer to initialize is missing",
+      "",
+      "quoted 1 of 1 warning",
+    ]),
+  }
+
+  expect replay("show - a.txt", input) == CommandResult { stdout: "é the cat" }
+
+  cut = stream(first) + stream([request])[..40] + stream([answer("utf-16")])
+  expect replay("show - a.txt", cut).stdout == "é the cat"
+}
+
+test "the old helper's last warning stays its own, if the restart's answer is cut off"
+    with scenarios {
+  start = stream([
+    initialize(["utf-8"]),
+    answer("utf-8"),
+    did_open("file:///a.txt", 1, "é teh cat"),
+    initialize(["utf-8"]),
+    publish("file:///a.txt", 1, ["0:3-0:6"]),
+  ])
+
+  answered = stream([answer("utf-8")])
+  cut = start + answered[..answered.size - 10]
+  input = cut + stream([did_open("file:///a.txt", 1, "something else")])
+  listed = lines([
+    "session from message 1: columns count bytes, as the two sides agreed",
+    "",
+    "message 5: file:///a.txt, version 1 (from message 3)",
+    "  warning at 0:3-0:6: look",
+    `    covers "teh"`,
+    "    | é teh cat",
+    "    |   ^^^",
+    "session from message 4: columns count UTF-16 units, assumed, since the helper's answer to initialize is missing",
+    "",
+  ])
+
+  expect replay("warnings -", input) == CommandResult {
+    exit_code: 1,
+    stdout: listed + lines([
+      "problem in message 6: bytes {start.size} to {cut.size} can't be read: another header starts before the length that this one gives",
+      "quoted 1 of 1 warning",
+    ]),
+  }
+
+  expect replay("warnings -", start) == CommandResult { stdout: listed + "quoted 1 of 1 warning\n" }
+}
 
 // `overlaps` is true if the previous helper warns once more, right after the request. If the answer
 // is late, this run's document and a warning on it come first. An early one precedes its request.

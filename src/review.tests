@@ -1,8 +1,7 @@
 import ./conversation
 import ./testing/readers { placements }
 import ./testing/samples {
-  answer, ask, did_change, did_close, did_open, initialize, publish, sketch, stream, warn, warnings,
-  whole,
+  ask, did_change, did_close, did_open, publish, sketch, stream, warn, warnings, whole,
 }
 
 test "a warning gets the version that it names, even after newer edits and a close" {
@@ -49,26 +48,6 @@ test "a version that comes late or twice is pointed out" {
     "1: one; this message comes before the version that it names",
     "5: two; version 1 was used more than once, so its last use is assumed",
   ]
-}
-
-test "a restarted helper knows nothing of the earlier session's documents" {
-  expect placements([did_open("a", 1, "one"), initialize([]), answer("utf-16"), warn("a", 1)])
-    == ["4: the editor never opened this document"]
-}
-
-test "an earlier helper's warning isn't quoted from the next session's document" {
-  expect placements([warn("a", 1), initialize([]), answer("utf-16"), did_open("a", 1, "new")])
-    == ["1: the editor never opened this document"]
-}
-
-test "an answer takes only the warnings before the first document for an earlier helper's" {
-  log = [warn("a", 1), initialize([]), did_open("a", 1, "new"), warn("a", 1), answer("utf-16")]
-  expect placements(log) == ["1: the editor never opened this document", "4: new"]
-}
-
-test "all of the helper's messages may come before the editor's" {
-  expect placements([answer("utf-16"), warn("a", 1), initialize([]), did_open("a", 1, "one")])
-    == ["2: one; this message comes before the version that it names"]
 }
 
 test "the helper may spell a URI its own way, as long as only one document fits" {
@@ -184,32 +163,6 @@ test "a warning says when the editor has opened its document under another spell
   ]
 
   expect placements(log) == ["4: old; the editor also opened file:///c%3A/a, which may be meant"]
-}
-
-test "a helper's last warning may come after the editor has asked the next one to start" {
-  start = [initialize([]), answer("utf-16"), did_open("a", 1, "old")]
-  restart = [initialize([]), warn("a", 1), answer("utf-16"), did_open("a", 1, "new")]
-  expect placements(start[..] + restart) == ["5: old"]
-}
-
-test "a warning before a restart's answer is the new session's, once that has a document" {
-  start = [initialize([]), answer("utf-16"), did_open("a", 1, "old")]
-  restart = [initialize([]), did_open("a", 1, "new"), warn("a", 1), answer("utf-16")]
-  expect placements(start[..] + restart) == ["6: new"]
-}
-
-test "a warning after a restart's early answer is the new helper's, unless another answer is" {
-  start: List<Text> = [initialize([]), answer("utf-16"), did_open("a", 1, "old")]
-  restart = start + [answer("utf-16"), initialize([]), warn("a", 1)]
-  expect placements(restart + [did_open("a", 1, "new")])
-    == ["6: new; this message comes before the version that it names"]
-
-  expect placements(restart + [answer("utf-16"), did_open("a", 1, "new")]) == ["6: old"]
-}
-
-test "a new helper's early warning with no version isn't given to the one before it" {
-  log = [did_open("a", 1, "old"), initialize([]), warn("a", none), answer("utf-16")]
-  expect placements(log) == ["3: the editor never opened this document"]
 }
 
 test "the helper may spell a URI its own way even if the file's name isn't UTF-8" {

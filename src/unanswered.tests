@@ -1,9 +1,13 @@
 // Mixes other requests and their answers into a conversation, under ids that initialize uses too.
+import server/scenarios { CommandResult }
 import ./conversation
 import ./testing/listings { list_warnings }
 import ./testing/model { Unit }
+import ./testing/program { replay }
 import ./testing/readers { units }
-import ./testing/samples { answer, ask, command, did_open, initialize, publish, sketch, stream }
+import ./testing/samples {
+  answer, ask, command, did_change, did_open, initialize, lines, part, publish, sketch, stream,
+}
 
 type Id = Int where 1 <= it <= 2  // Every initialize has the first.
 
@@ -98,4 +102,33 @@ test "warnings that were asked for are read, though their answer has capabilitie
   report = "<'kind':'full','capabilities':<>,'items':{samples.warnings(["0:0-0:1"])}>"
   log = [did_open("a", 1, "x"), ask("2", "a"), sketch("<'id':2,'result':{report}>")]
   expect list_warnings(conversation.read(stream(log))).lines.has(`    covers "x"`)
+}
+
+test "a command's answer doesn't start a session, though it has capabilities" with scenarios {
+  start =
+    stream([initialize(["utf-8"]), answer("utf-8"), did_open("file:///a.txt", 1, "é teh cat")])
+
+  logged = start + sketch("config <>\n")
+  input = logged + stream([
+    command("2"),
+    sketch("<'id':2,'result':<'capabilities':<'format':true>>>"),
+    did_change("file:///a.txt", 2, [part("0:3-0:6", "the")]),
+    publish("file:///a.txt", 2, ["0:7-0:10"]),
+  ])
+
+  expect replay("warnings -", input) == CommandResult {
+    exit_code: 1,
+    stdout: lines([
+      "session from message 1: columns count bytes, as the two sides agreed",
+      "",
+      "message 8: file:///a.txt, version 2 (from message 7)",
+      "  warning at 0:7-0:10: look",
+      `    covers "cat"`,
+      "    | é the cat",
+      "    |       ^^^",
+      "",
+      "problem in message 4: bytes {start.size} to {logged.size} can't be read: there's no valid Content-Length header",
+      "quoted 1 of 1 warning",
+    ]),
+  }
 }
