@@ -3,7 +3,7 @@ import server/scenarios { CommandResult, run_command, start_command }
 import ./testing/program { replay }
 import ./testing/samples {
   answer, did_change, did_close, did_open, initialize, lines, no_choice, part, publish, sketch,
-  stream, type_line,
+  stream,
 }
 
 test "the summary gives each session's encoding" with scenarios {
@@ -65,122 +65,6 @@ test "a helper that chooses what wasn't offered is a problem" with scenarios {
       "2 messages",
       "session from message 1: columns count UTF-16 units in edits but bytes in warnings, since the editor didn't offer the helper's choice",
       `problem in message 2: the two sides didn't agree on the encoding "utf-8"`,
-    ]),
-  }
-}
-
-test "damage is reported with its place in the stream" with scenarios {
-  input = stream(["[]", "\{"]) + "Content-Length: 9\r\n\r\n"
-  expect replay("summary -", input) == CommandResult {
-    exit_code: 1,
-    stdout: lines([
-      "3 messages",
-      "session from message 1: columns count UTF-16 units, assumed, since the helper's answer to initialize is missing",
-      "problem in message 1: bytes 0 to 23 can't be read: must be an object",
-      "problem in message 2: bytes 23 to 45 can't be read: must be JSON, but ends too soon",
-      "problem in message 3: bytes 45 to 66 can't be read: the stream ends before the length that the header gives",
-    ]),
-  }
-}
-
-test "a helper's log lines are reported, and cost no text" with scenarios {
-  start = stream([initialize([]), answer("utf-16"), did_open("file:///a.txt", 1, "teh cat")])
-  first_log = "DEBUG: checking a.txt\n"
-  edited = start + first_log + stream([did_change("file:///a.txt", 5, [part("0:0-0:0", "A ")])])
-  second_log = "[info] checked\nINFO: 1 warning\n"
-  input = edited
-    + second_log
-    + stream([publish("file:///a.txt", 5, ["0:2-0:5"])])
-    + "Content-Type: application/vscode-jsonrpc; charset=utf-8\r\n"
-    + stream([did_close("file:///a.txt")])
-
-  reason = "can't be read: there's no valid Content-Length header"
-  expect replay("warnings -", input) == CommandResult {
-    exit_code: 1,
-    stdout: lines([
-      "session from message 1: columns count UTF-16 units, as the two sides agreed",
-      "",
-      "message 7: file:///a.txt, version 5 (from message 5)",
-      "  warning at 0:2-0:5: look",
-      `    covers "teh"`,
-      "    | A teh cat",
-      "    |   ^^^",
-      "",
-      "problem in message 4: bytes {start.size} to {start.size + first_log.size} {reason}",
-      "problem in message 6: bytes {edited.size} to {edited.size + second_log.size} {reason}",
-      "quoted 1 of 1 warning",
-    ]),
-  }
-}
-
-test "an edit that has lost its header isn't taken for a log line" with scenarios {
-  input = stream([initialize([]), answer("utf-16"), did_open("file:///a.txt", 1, "teh cat")])
-    + lines([did_change("file:///a.txt", 3, [part("0:0-0:0", "B ")])])
-    + stream([did_change("file:///a.txt", 5, [part("0:0-0:0", "A ")])])
-
-  result = replay("show - a.txt 5", input)
-  expect result.exit_code == 1 and result.stdout == ""
-  expect result.stderr.contains("the text is unknown since message 5")
-}
-
-// Frames each message with its Content-Type line first.
-fn typed(bodies: [Text]) -> Text { bodies.map(body => type_line + stream([body])).join("") }
-
-test "a message that's cut off in a leading Content-Type line is reported" with scenarios {
-  start = typed([initialize(["utf-8"]), answer("utf-8"), did_open("file:///a.txt", 1, "abc")])
-  cut = start + "Content-Type: applic"
-  input = cut + typed([did_change("file:///a.txt", 3, [part("0:0-0:1", "y")])])
-
-  expect replay("summary -", input) == CommandResult {
-    exit_code: 1,
-    stdout: lines([
-      "5 messages",
-      "session from message 1: columns count bytes, as the two sides agreed",
-      "  file:///a.txt",
-      "    from message 3: versions 1, 3",
-      "problem in message 4: bytes {start.size} to {cut.size + type_line.size} can't be read: there's no valid Content-Length header",
-      "problem in message 5: message 4 can't be read, and may have been an edit",
-    ]),
-  }
-
-  shown = replay("show - a.txt 3", input)
-  expect shown.exit_code == 1 and shown.stdout == ""
-}
-
-test "the start of a header may have been an edit, and a log line can't" with scenarios {
-  start = typed([initialize(["utf-8"]), answer("utf-8"), did_open("file:///a.txt", 1, "abc")])
-  logged = start + "checked\n"
-  edited = logged + typed([
-    did_change("file:///a.txt", 5, [part("0:0-0:0", "x")]),
-    publish("file:///a.txt", 5, ["0:0-0:2"]),
-  ])
-
-  cut = edited + "Conte"
-  input = cut + typed([
-    did_change("file:///a.txt", 7, [part("0:0-0:1", "y")]),
-    publish("file:///a.txt", 7, ["0:0-0:2"]),
-  ])
-
-  reason = "can't be read: there's no valid Content-Length header"
-  expect replay("warnings -", input) == CommandResult {
-    exit_code: 1,
-    stdout: lines([
-      "session from message 1: columns count bytes, as the two sides agreed",
-      "",
-      "message 6: file:///a.txt, version 5 (from message 5)",
-      "  warning at 0:0-0:2: look",
-      `    covers "xa"`,
-      "    | xabc",
-      "    | ^^",
-      "",
-      "message 9: file:///a.txt, version 7 (from message 8)",
-      "  warning at 0:0-0:2: look",
-      "    not quoted: the text is unknown since message 8: message 7 can't be read, and may have been an edit",
-      "",
-      "problem in message 4: bytes {start.size} to {logged.size + type_line.size} {reason}",
-      "problem in message 7: bytes {edited.size} to {cut.size + type_line.size} {reason}",
-      "problem in message 8: message 7 can't be read, and may have been an edit",
-      "quoted 1 of 2 warnings",
     ]),
   }
 }

@@ -1,10 +1,52 @@
 // Puts text between whole messages, as a helper does if it logs to its standard output.
+import server/scenarios { CommandResult }
 import ./conversation { Conversation }
 import ./testing/listings { list_warnings }
 import ./testing/model { Unit }
+import ./testing/program { replay }
 import ./testing/readers { known_text }
 import ./testing/samples {
-  answer, did_change, did_close, did_open, initialize, part, publish, stream,
+  answer, did_change, did_close, did_open, initialize, lines, part, publish, stream,
+}
+
+test "a helper's log lines are reported, and cost no text" with scenarios {
+  start = stream([initialize([]), answer("utf-16"), did_open("file:///a.txt", 1, "teh cat")])
+  first_log = "DEBUG: checking a.txt\n"
+  edited = start + first_log + stream([did_change("file:///a.txt", 5, [part("0:0-0:0", "A ")])])
+  second_log = "[info] checked\nINFO: 1 warning\n"
+  input = edited
+    + second_log
+    + stream([publish("file:///a.txt", 5, ["0:2-0:5"])])
+    + "Content-Type: application/vscode-jsonrpc; charset=utf-8\r\n"
+    + stream([did_close("file:///a.txt")])
+
+  reason = "can't be read: there's no valid Content-Length header"
+  expect replay("warnings -", input) == CommandResult {
+    exit_code: 1,
+    stdout: lines([
+      "session from message 1: columns count UTF-16 units, as the two sides agreed",
+      "",
+      "message 7: file:///a.txt, version 5 (from message 5)",
+      "  warning at 0:2-0:5: look",
+      `    covers "teh"`,
+      "    | A teh cat",
+      "    |   ^^^",
+      "",
+      "problem in message 4: bytes {start.size} to {start.size + first_log.size} {reason}",
+      "problem in message 6: bytes {edited.size} to {edited.size + second_log.size} {reason}",
+      "quoted 1 of 1 warning",
+    ]),
+  }
+}
+
+test "an edit that has lost its header isn't taken for a log line" with scenarios {
+  input = stream([initialize([]), answer("utf-16"), did_open("file:///a.txt", 1, "teh cat")])
+    + lines([did_change("file:///a.txt", 3, [part("0:0-0:0", "B ")])])
+    + stream([did_change("file:///a.txt", 5, [part("0:0-0:0", "A ")])])
+
+  result = replay("show - a.txt 5", input)
+  expect result.exit_code == 1 and result.stdout == ""
+  expect result.stderr.contains("the text is unknown since message 5")
 }
 
 // The first few can be in stray output, and the others show that a message may have been lost.
