@@ -1,25 +1,19 @@
-// Tries whole conversations against a model that's written from NOTES.md. They have restarts, two
-// documents, versions that repeat or leap, sides that disagree, messages that are cut off, saves,
-// and answers of each kind.
+// Draws whole conversations, and keeps what the rules in README.md and NOTES.md make of them. They
+// have restarts, two documents, versions that repeat or leap, sides that disagree, messages that
+// are cut off, saves, and answers of each kind. It shares no code with the program.
 import random { Rng }
-import ./conversation
-import ./misplaced
-import ./show
-import ./summary
-import ./testing/listings { Listing, list_warnings }
-import ./testing/model { Edit, Ends, Letter, Unit, model_edit, model_quote, spell }
-import ./testing/readers { known_text }
-import ./testing/samples {
+import ./model { Edit, Ends, Letter, Unit, model_edit, spell }
+import ./samples {
   answer, ask, did_change, did_close, did_open, did_save, initialize, no_choice, publish, sketch,
 }
 
 // The editor and the helper spell the second URI differently.
-table File | uri: Str         | helper_uri: Str {
-  first    | "file:///a"      | "file:///a"
-  second   | "file:///c%3A/b" | "file:///C:/b"
+pub table File | uri: Str         | helper_uri: Str {
+  first        | "file:///a"      | "file:///a"
+  second       | "file:///c%3A/b" | "file:///C:/b"
 }
 
-data Snapshot {
+pub data Snapshot {
   message: Int,
   session: Int,
   file: File,
@@ -28,7 +22,7 @@ data Snapshot {
   changes: List<Edit>?,  // what made it from the one before, unless some may be missing
 }
 
-data Remark {
+pub data Remark {
   message: Int,
   session: Int,
   unit: Unit,
@@ -42,12 +36,12 @@ data Remark {
   last_cut: Int,
 }
 
-data Save { message: Int, letters: List<Letter> }
+pub data Save { message: Int, letters: List<Letter> }
 
-data Request { id: Int, token: Int, file: File, newest: Snapshot? }
+pub data Request { id: Int, token: Int, file: File, newest: Snapshot? }
 
 // Writes a stream, and keeps what the replay should make of it.
-data Recorder {
+pub data Recorder {
   stream: List<u8> = [],
   message: Int = 0,
   session: Int = 0,
@@ -261,7 +255,7 @@ fn draw_edit(edit rng: Rng) -> Edit {
   if rng.below(5) == 0 { :all(letters) } else { :between(draw_ends(edit rng), letters) }
 }
 
-fn record(edit rng: Rng) -> Recorder {
+pub fn record(edit rng: Rng) -> Recorder {
   var recorder = Recorder {}
   for _ in 0..=rng.below(3) {
     recorder.restart(edit rng)
@@ -284,72 +278,9 @@ fn record(edit rng: Rng) -> Recorder {
   recorder
 }
 
-// The message that a warning's version came in, and the text that it covers.
-data Outcome { source: Int? = none, quote: Text? = none }
-
-fn Recorder.source(self, remark: Remark) -> Snapshot? {
-  uses = @snapshots.filter(
-    use => use.session == remark.session
-      and use.file == remark.file
-      and remark.version == use.version
-  )
-
-  named = uses.last_where(use => use.message < remark.message) else uses.first()
-  newest = @snapshots.first_where(snapshot => snapshot.message == remark.newest?.message)
-  if remark.version is none { copy newest } else { copy named }
-}
-
-fn Recorder.outcome(self, remark: Remark) -> Outcome {
-  snapshot = @source(remark) else return Outcome {}
-  Outcome {
-    source: snapshot.message,
-    quote: model_quote(snapshot.letters, remark.ends, remark.unit),
-  }
-}
-
-// Returns the messages in which `summary` reports a warning that can't be quoted.
-fn read_unquotable(lines: [Text]) -> List<Int> {
-  lines.filter_map(line => {
-    (number, rest) = (try line.strip_prefix("problem in message ")).cut_text(": a warning on ")
-    if rest is none { none } else { number.to_int() }
-  })
-}
-
-test "every warning, version and verdict matches the model" (seed: u64) {
-  var rng = random.new(seed)
-  recorder = record(edit rng)
-  replayed = conversation.read(recorder.stream)
-  expect replayed.message_count == recorder.message
-
-  expected = Map.of(recorder.remarks, remark => (remark.message, recorder.outcome(remark)))
-  is_sound = not recorder.has_problem and expected.all((_, outcome) => outcome.quote is not none)
-  listing = list_warnings(replayed)
-  expect listing.is_sound == is_sound
-  expect expected == Map.of_pairs(listing.entries.map((message, entry) => {
-    (message, Outcome { source: entry.source(), quote: entry.quote() })
-  }))
-
-  var summarized = List<Text>()
-  expect summary.print(replayed, line => summarized.push(line)) == is_sound
-  expect read_unquotable(summarized) == recorder.remarks
-    .map(remark => remark.message)
-    .filter(number => expected[number].quote is none)
-
-  for listed in [listing.lines, summarized] {
-    expect listed.filter(line => line.ends_with("this save"))
-      == recorder.save_notes.sorted().map(note => note.1)
-  }
-
-  for snapshot in recorder.snapshots {
-    Snapshot { file, version, message, .. } = snapshot
-    draft = show.rebuild(replayed, show.Request { name: file.uri, version, at: message }).draft
-    expect known_text(draft) == snapshot.letters.map(known => spell(known))
-  }
-}
-
 // Makes many small edits to one text, whole or in ranges, with warnings that lag behind them. An
 // edit that's refused is followed by a save.
-fn record_typing(edit rng: Rng) -> Recorder {
+pub fn record_typing(edit rng: Rng) -> Recorder {
   var recorder = Recorder {}
   recorder.restart(edit rng)
   for _ in 0..30 {
@@ -377,134 +308,4 @@ fn record_typing(edit rng: Rng) -> Recorder {
   }
 
   recorder
-}
-
-type Verdict = misplaced | in_place | unjudged
-
-// `lines` are what `misplaced` adds to the entry, and `readings` are the screen's, in any unit.
-data Judgment { verdict: Verdict = :unjudged, lines: List<Text> = [], readings: List<Text> = [] }
-
-fn not_judged(reason: Str) -> Judgment { Judgment { lines: ["    not judged: {reason}"] } }
-
-fn Recorder.judge(self, remark: Remark, compare: Bool) -> Judgment {
-  Remark { ends, editor, .. } = remark
-  source = @source(remark) else return Judgment {}
-  var letters = source.letters else return Judgment {}
-  var run = model.model_run(letters, ends, remark.unit) else return Judgment {}
-  if source.message > remark.message { return not_judged("it came before its version") }
-  screen = remark.screen else return not_judged("the document was closed")
-  unknown = not_judged("a later text is unknown")
-  if remark.last_cut > screen.message { return unknown }
-
-  var overwritten: Int? = none
-  for later in @snapshots {
-    if later.file != remark.file or not (source.message < later.message <= screen.message) {
-      continue
-    }
-
-    for change in later.changes else return unknown {
-      after = model_edit(letters, change, editor) else return unknown
-      if overwritten is none {
-        match model.model_carry(run, letters, change, editor) {
-          some(carried) => run = carried
-          none => overwritten = later.message
-        }
-      }
-
-      letters = after
-    }
-  }
-
-  drawn = model.model_reading(letters, ends, editor)
-  var lines: List<Text> = [
-    "    drawn on version {screen.version} (from message {screen.message}): {drawn}",
-  ]
-  for unit in Unit.all {
-    other = model.model_reading(letters, ends, unit)
-    if compare and other != drawn { lines.push("    if counted in {unit.plural}: {other}") }
-  }
-
-  if overwritten is some(message) {
-    lines.push("    overwritten in message {message}")
-  } else {
-    if spell(letters[run.start..run.end]) != @outcome(remark).quote {
-      panic("the text was changed")
-    }
-
-    start = model.model_position(letters[..run.start], editor)
-    lines.push("    belongs at {start}-{model.model_position(letters[..run.end], editor)}")
-  }
-
-  is_in_place = overwritten is none and model.model_run(letters, ends, editor) == run
-  Judgment {
-    verdict: if is_in_place { :in_place } else { :misplaced },
-    lines,
-    readings: Unit.all.filter_map(unit => model_quote(letters, ends, unit)),
-  }
-}
-
-// Returns the lines of a session's entries.
-fn Recorder.entries(self, session: Int, listing: Listing, saw: Text?) -> List<Text> {
-  chosen = @remarks.filter(remark => {
-    judgment = @judge(remark, false)
-    remark.session == session and match saw {
-      none => judgment.verdict != :in_place
-      some(text) => judgment.readings.any(reading => reading.contains(text))
-    }
-  })
-
-  groups = chosen.group_by(remark => {
-    quote = listing.entries[remark.message].quote_line()
-    (copy remark.uri, @judge(remark, false).verdict, quote)
-  })
-
-  var lines = List<Text>()
-  for _, alike in groups {
-    lines.extend(listing.entries[alike[0].message].lines + @judge(alike[0], saw is not none).lines)
-    if alike[1..].last() is some(last) {
-      lines.push("    and {alike.size - 1} more like it, the last in message {last.message}")
-    }
-  }
-
-  lines
-}
-
-test "all that misplaced prints matches the model" (seed: u64, is_typing: Bool, seen: Letter?) {
-  var rng = random.new(seed), lines = List<Text>()
-  recorder = if is_typing { record_typing(edit rng) } else { record(edit rng) }
-  replayed = conversation.read(recorder.stream)
-  listing = list_warnings(replayed)
-
-  verdicts = recorder.remarks.map(remark => recorder.judge(remark, false).verdict)
-  counts = Verdict.all.map(verdict => {
-    "{verdicts.count(given => given == verdict)} {verdict.name.replace("_", " ")}"
-  })
-
-  // What `warnings` assumes about a warning's time is never lost with an entry that isn't listed.
-  assumed = recorder.remarks.count(remark => {
-    recorder.judge(remark, false).verdict == :in_place
-      and listing.entries[remark.message].lines.any(
-        line => line.ends_with("at the time is assumed")
-      )
-  })
-
-  var closing = List<Text>()
-  if assumed > 0 {
-    closing.push("assumed to be on time, since no version is named: {assumed}")
-  }
-
-  closing.push(counts.join(", "))
-
-  is_sound = not recorder.has_problem and verdicts.all(verdict => verdict == :in_place)
-  for saw in [none, seen.map(letter => "{letter.text}")] {
-    var expected = List<Text>()
-    for index, heading in listing.headings {
-      expected.push(heading)
-      expected.append(recorder.entries(index + 1, listing, saw))
-    }
-
-    lines.clear()
-    expect misplaced.print(replayed, saw, line => lines.push(line)) == is_sound
-    expect lines == expected + [""] + listing.findings + closing
-  }
 }
