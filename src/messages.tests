@@ -1,4 +1,10 @@
-import ./testing/samples { publish }
+import server/scenarios { CommandResult }
+import ./conversation
+import ./testing/program { replay }
+import ./testing/readers { texts, units }
+import ./testing/samples {
+  answer, did_change, did_open, initialize, lines, part, prepend, publish, stream,
+}
 
 type Digit = Int where 0 <= it <= 9
 type Shift = Int where -3 <= it <= 3
@@ -89,4 +95,63 @@ test "text that only looks like a huge number isn't read" {
 test "any other value gets the same reason, and a missing one doesn't" {
   expect reasons(each("1.0", "-1e400", `"3"`, "true", "[]")) == [not_plain, not_plain]
   expect reasons("null") == ["is needed", "is needed"]
+}
+
+test "a bad position's problem gives no false limit" with scenarios {
+  log = [
+    initialize(["utf-8"]),
+    answer("utf-8"),
+    did_open("file:///a.txt", 1, "abc"),
+    publish("file:///a.txt", 1, ["0:N-0:1", "0:0-0:100000000000000000000"]).replace(":N", ":-1"),
+    did_change("file:///a.txt", 2, [part("1.5:0-2:0", "x")]),
+  ]
+
+  reason = "must be a plain whole number, 0 or more"
+  expect replay("summary -", stream(log)) == CommandResult {
+    exit_code: 1,
+    stdout: lines([
+      "5 messages",
+      "session from message 1: columns count bytes, as the two sides agreed",
+      "  file:///a.txt",
+      "    from message 3: versions 1 to 2",
+      "problem in message 4: a warning can't be read: \"params.diagnostics[0].range.start.character\": {reason}",
+      "problem in message 5: an edit can't be read: \"params.contentChanges[0].range.start.line\": {reason}",
+    ]),
+  }
+}
+
+test "a malformed edit isn't taken for a whole text" {
+  bad = prepend(2, "y").replace(`"line":0`, each(`"line":-1`, `"line":"0"`, `"row":0`))
+  [_, second] = texts([did_open("a", 1, "x"), bad]) else panic("there are two revisions")
+  expect second.starts_with("2: an edit can't be read: ")
+  expect second.contains("contentChanges[0].range.start.line")
+}
+
+test "an edit's rangeLength is ignored" {
+  change = part("0:0-0:1", "y").replace(`"text"`, `"rangeLength":3,"text"`)
+  expect texts([did_open("a", 1, "xxx"), did_change("a", 2, [change])]) == ["xxx", "yxx"]
+}
+
+test "half of a surrogate pair keeps later positions in place" {
+  half = did_open("a", 1, "?ab").replace("?", `\ud83d`)
+  expect texts([half, did_change("a", 2, [part("0:1-0:2", "X")])]) == ["\u{fffd}ab", "\u{fffd}Xb"]
+}
+
+test "a name that's repeated in an object doesn't cost the message, and its last value counts" {
+  repeat = each(`"hoverProvider":true,"hoverProvider":true`, `"positionEncoding":"utf-32"`)
+  body = answer("utf-8").replace(`"positionEncoding"`, repeat + `,"positionEncoding"`)
+  expect units([initialize(["utf-8", "utf-32"]), body]) == ["utf-8"]
+}
+
+test "a field that isn't read may be nested to any depth" {
+  deep = `"data":` + "[".repeat(500) + "]".repeat(500)
+  expect texts([did_open("a", 1, "x").replace(`"params"`, deep + `,"params"`)]) == ["x"]
+}
+
+test "a malformed warning is reported, and doesn't hide the others" {
+  body = publish("a", 1, ["0:0-0:1", "7:0-0:1"]).replace(`"line":7`, `"line":-1`)
+  read = conversation.read(stream([body]))
+  expect read.sessions[0].reports[0].warnings.size == 1
+  expect read.findings.map(finding => finding.level) == [:problem]
+  expect read.findings[0].detail.contains("diagnostics[1].range.start.line")
 }

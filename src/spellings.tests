@@ -1,8 +1,11 @@
 // Has the editor, the helper and the user each spell a document's name in their own way.
+import server/scenarios { CommandResult }
 import ./conversation
 import ./review
-import ./testing/samples { did_open, publish, stream }
 import ./show
+import ./testing/program { replay }
+import ./testing/readers { placements }
+import ./testing/samples { answer, did_close, did_open, initialize, lines, publish, stream, warn }
 
 // No two of these are the same file.
 table File    | host: Str | drive: Str? | rest: Str {
@@ -67,5 +70,71 @@ test "a path finds its document with its drive letter in either case" (
     for name in [file.path(as_sent), file.path(unescaped), "/" + file.path(unescaped)] {
       expect shown(opened, name) == file.name
     }
+  }
+}
+
+test "the helper may spell a URI its own way, as long as only one document fits" {
+  first = did_open("file:///c%3A/a", 1, "one")
+  expect placements([first, warn("file:///C:/a", 1)]) == ["2: one"]
+
+  both = [first, did_open("file:///c:/a", 1, "two")]
+  expect placements(both + [warn("file:///c:/a", 1), warn("file:///C:/a", 1)]) == [
+    "3: two; the editor also opened file:///c%3A/a, which may be meant",
+    "4: the document could be any of file:///c%3A/a, file:///c:/a",
+  ]
+}
+
+test "the helper may spell a URI its own way even if the file's name isn't UTF-8" {
+  expect placements([did_open("file:///caf%e9", 1, "one"), warn("file:///caf%E9", 1)]) == ["2: one"]
+}
+
+test "a warning says when the editor has opened its document under another spelling too" {
+  log = [
+    did_open("file:///C:/a", 1, "old"),
+    did_close("file:///C:/a"),
+    did_open("file:///c%3A/a", 1, "new"),
+    warn("file:///C:/a", 1),
+  ]
+
+  expect placements(log) == ["4: old; the editor also opened file:///c%3A/a, which may be meant"]
+}
+
+test "a warning on file:/a.txt is about file:///a.txt" with scenarios {
+  log = [
+    initialize([]),
+    answer("utf-16"),
+    did_open("file:///a.txt", 1, "teh cat"),
+    publish("file:/a.txt", 1, ["0:0-0:3"]),
+  ]
+
+  expect replay("warnings -", stream(log)) == CommandResult {
+    stdout: lines([
+      "session from message 1: columns count UTF-16 units, as the two sides agreed",
+      "",
+      "message 4: file:/a.txt, version 1 (from message 3)",
+      "  warning at 0:0-0:3: look",
+      `    covers "teh"`,
+      "    | teh cat",
+      "    | ^^^",
+      "",
+      "quoted 1 of 1 warning",
+    ]),
+  }
+}
+
+test "show takes an exact URI over the other spellings of it" with scenarios {
+  log = [
+    initialize([]),
+    answer("utf-16"),
+    did_open("file:///c%3A/a.txt", 1, "one"),
+    did_open("file:///C:/a.txt", 1, "two"),
+  ]
+
+  input = stream(log)
+  expect replay("show - file:///c%3A/a.txt", input) == CommandResult { stdout: "one" }
+  expect replay("show - file:///C:/a.txt", input) == CommandResult { stdout: "two" }
+  expect replay("show - file:/C:/a.txt", input) == CommandResult {
+    exit_code: 2,
+    stderr: "replay: file:/C:/a.txt could be any of file:///c%3A/a.txt, file:///C:/a.txt\n",
   }
 }
