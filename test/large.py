@@ -19,6 +19,20 @@ def notify(method, **params):
     return frame(method="textDocument/" + method, params=params)
 
 
+def write_log(pieces):
+    with open("log", "wb") as log:
+        log.writelines(pieces)
+
+
+def span(line, start, end):
+    return {"start": {"line": line, "character": start}, "end": {"line": line, "character": end}}
+
+
+def covered_texts(printed):
+    prefix = "    covers "
+    return [json.loads(line[len(prefix) :]) for line in printed.split("\n") if line.startswith(prefix)]
+
+
 def run(name, *arguments, code=0):
     start = time.monotonic()
     done = subprocess.run([os.environ["PROGRAM"], *arguments], capture_output=True, timeout=120)
@@ -60,12 +74,10 @@ def check_session(name, lines, edit_count):
             warnings = [{"range": where, "message": "look"}]
             late.append(notify("publishDiagnostics", **document, diagnostics=warnings))
 
-    with open("log", "wb") as log:
-        log.writelines(frames + late[::-1])
+    write_log(frames + late[::-1])
     assert f"versions 0 to {edit_count}\n" in run(name, "summary", "log")
     assert run(name, "show", "log", "big.txt") == "\n".join(lines)
-    printed = run(name, "warnings", "log", "--compare").split("\n")
-    assert [json.loads(line[11:]) for line in printed if line.startswith("    covers ")] == covered
+    assert covered_texts(run(name, "warnings", "log", "--compare")) == covered
 
 
 def check_late_warnings(name, lines, edit_count):
@@ -81,20 +93,16 @@ def check_slow_helper(keystrokes, typo_count, lag):
     lines = ["😀 teh"] * typo_count
     frames = [notify("didOpen", textDocument={"uri": URI, "version": 0, "text": "\n".join(lines)})]
 
-    def at(line, start, end):
-        return {"start": {"line": line, "character": start}, "end": {"line": line, "character": end}}
-
     for version in range(1, keystrokes + 1):
-        changes = [{"range": at(0, 0, 0), "text": "x"}]
+        changes = [{"range": span(0, 0, 0), "text": "x"}]
         document = {"uri": URI, "version": version}
         frames.append(notify("didChange", textDocument=document, contentChanges=changes))
         seen = max(version - lag, 0)
-        typos = [at(0, seen + 3, seen + 6)] + [at(line, 3, 6) for line in range(1, typo_count)]
+        typos = [span(0, seen + 3, seen + 6)] + [span(line, 3, 6) for line in range(1, typo_count)]
         warnings = [{"range": where, "message": "typo"} for where in typos]
         frames.append(notify("publishDiagnostics", uri=URI, version=seen, diagnostics=warnings))
 
-    with open("log", "wb") as log:
-        log.writelines(frames)
+    write_log(frames)
     total = keystrokes * typo_count
     assert run("slow helper", "warnings", "log").endswith(f"quoted {total:,} of {total:,} warnings\n")
     printed = run("slow helper", "misplaced", "log", code=1).splitlines()
@@ -119,9 +127,6 @@ def check_saves(lines, save_count, edits_per_save):
         document, changes = {"uri": URI, "version": version}, [{"range": where, "text": text}]
         frames.append(notify("didChange", textDocument=document, contentChanges=changes))
 
-    def in_cake(start, end):
-        return {"start": {"line": 0, "character": start}, "end": {"line": 0, "character": end}}
-
     for save in range(save_count):
         for _ in range(edits_per_save):
             number, start, end, where = pick_range(rng, lines)
@@ -129,15 +134,14 @@ def check_saves(lines, save_count, edits_per_save):
             where["start"]["line"] = where["end"]["line"] = number + 1
             edit(where, "é😀")
         if save % 2 == 0:
-            edit(in_cake(1, 1), "")
+            edit(span(0, 1, 1), "")
             taken = f"the text of version {version} is taken from this save"
             notes.append(f"note in message {len(frames) + 2}: {taken}")
-        warnings = [{"range": in_cake(0, 2), "message": "look"}]
+        warnings = [{"range": span(0, 0, 2), "message": "look"}]
         frames.append(notify("publishDiagnostics", uri=URI, version=version, diagnostics=warnings))
         frames.append(notify("didSave", textDocument={"uri": URI}, text="\n".join(["🍰"] + lines)))
 
-    with open("log", "wb") as log:
-        log.writelines(frames)
+    write_log(frames)
     assert run("saves", "show", "log", "big.txt") == "\n".join(["🍰"] + lines)
     for command, closing in [
         ("summary", notes[-1]),
@@ -152,7 +156,7 @@ def check_saves(lines, save_count, edits_per_save):
 def check_restarts(run_count):
     """Each run leaves a command unanswered, and warns just after the next run's request."""
     start = frame(id=0, method="initialize", params={"capabilities": {}})
-    where = {"start": {"line": 0, "character": 0}, "end": {"line": 0, "character": 9}}
+    where = span(0, 0, 9)
     frames = [start]
     for number in range(1, run_count + 1):
         frames += [
@@ -163,10 +167,8 @@ def check_restarts(run_count):
             notify("publishDiagnostics", uri=URI, version=1, diagnostics=[{"range": where, "message": "look"}]),
         ]
 
-    with open("log", "wb") as log:
-        log.writelines(frames)
-    printed = run("restarts", "warnings", "log").splitlines()
-    covered = [json.loads(line[11:]) for line in printed if line.startswith("    covers ")]
+    write_log(frames)
+    covered = covered_texts(run("restarts", "warnings", "log"))
     assert covered == [str(number) for number in range(1, run_count + 1)]
 
 
@@ -190,6 +192,5 @@ for junk in [
     b"Content-Length: 2000000\n\n",
     b"Content-Length: 2000000\n\n--- Content-Length: x",
 ]:
-    with open("log", "wb") as log:
-        log.write(junk * 200_000)
+    write_log([junk] * 200_000)
     assert "can't be read" in run(repr(junk), "summary", "log", code=1)
