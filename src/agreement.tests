@@ -2,7 +2,7 @@ import server/scenarios { CommandResult }
 import ./testing/program { replay }
 import ./testing/readers { units }
 import ./testing/samples {
-  answer, did_change, did_open, initialize, lines, part, publish, sketch, stream,
+  answer, did_change, did_open, initialize, lines, offer_all, part, publish, sketch, stream,
 }
 
 fn agree(take offered: List<Text>?, take answer: Answer) -> Agreement {
@@ -101,4 +101,30 @@ test "--encoding stands in for a missing handshake" with scenarios {
   expect replay("summary - --encoding utf-32", input).stdout
     .contains("characters, as --encoding says")
   expect replay("summary - --encoding utf-7", input).exit_code == 2
+}
+
+test "--encoding overrides an agreement, for edits, warnings and --compare" with scenarios {
+  log: List<Text> = [
+    offer_all,
+    answer("utf-8"),
+    did_open("file:///a.txt", 1, "é😀 teh and"),
+    did_change("file:///a.txt", 2, [part("0:3-0:6", "the")]),
+    publish("file:///a.txt", 2, ["0:3-0:6"]),
+  ]
+
+  expect replay("warnings - --compare --encoding utf-32", stream(log)) == CommandResult {
+    stdout: lines([
+      "session from message 1: columns count characters, as --encoding says",
+      "",
+      "message 5: file:///a.txt, version 2 (from message 4)",
+      "  warning at 0:3-0:6: look",
+      `    covers "the"`,
+      "    | é😀 the and",
+      "    |     ^^^",
+      `    if counted in bytes: position 0:3 is inside the character "😀"`,
+      `    if counted in UTF-16 units: " th"`,
+      "",
+      "quoted 1 of 1 warning",
+    ]),
+  }
 }

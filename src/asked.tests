@@ -1,7 +1,11 @@
 // Warnings that the editor asked for, in a whole answer or in parts.
+import server/scenarios { CommandResult }
 import ./conversation
+import ./testing/program { replay }
 import ./testing/readers { placements }
-import ./testing/samples { ask, did_change, did_open, sketch, stream, warnings, whole }
+import ./testing/samples {
+  answer, ask, did_change, did_open, lines, offer_all, part, sketch, stream, warnings, whole,
+}
 
 fn full_report(more: Str = "") -> Text { "<'kind':'full','items':{warnings(["0:0-0:1"])}{more}>" }
 
@@ -69,4 +73,53 @@ test "a document's warnings may come as a part of the answer, under the request'
 
   expect placements(log)
     == ["5: one; no version is named, so the newest at the request, in message 3, is assumed"]
+}
+
+test "a part, its related document and a workspace's answer are listed by document" with scenarios {
+  (own, related) =
+    (warnings(["0:3-0:6"]), "<'file:///b.txt':<'kind':'full','items':{warnings(["0:0-0:4"])}>>")
+  first_part = "<'kind':'full','items':{own},'relatedDocuments':{related}>"
+  in_workspace = "<'kind':'full','uri':'file:///a.txt','version':null,'items':{own}>"
+  log: List<Text> = [
+    offer_all,
+    answer("utf-8"),
+    did_open("file:///a.txt", 1, "é teh cat"),
+    did_open("file:///b.txt", 4, "wich one"),
+    ask("2", "file:///a.txt", token: "'t'"),
+    did_change("file:///a.txt", 2, [part("0:3-0:6", "the")]),
+    sketch("<'method':'$/progress','params':<'token':'t','value':{first_part}>>"),
+    sketch("<'id':2,'result':<'kind':'unchanged'>>"),
+    sketch("<'id':3,'method':'workspace/diagnostic','params':<>>"),
+    sketch("<'id':3,'result':<'items':[{in_workspace}]>>"),
+  ]
+
+  expect replay("warnings -", stream(log)) == CommandResult {
+    stdout: lines([
+      "session from message 1: columns count bytes, as the two sides agreed",
+      "",
+      "message 7: file:///a.txt, version 1 (from message 3)",
+      "  note: no version is named, so the newest at the request, in message 5, is assumed",
+      "  note: the editor had already sent version 2, in message 6",
+      "  warning at 0:3-0:6: look",
+      `    covers "teh"`,
+      "    | é teh cat",
+      "    |   ^^^",
+      "",
+      "message 10: file:///a.txt, version 2 (from message 6)",
+      "  note: no version is named, so the newest at the time is assumed",
+      "  warning at 0:3-0:6: look",
+      `    covers "the"`,
+      "    | é the cat",
+      "    |   ^^^",
+      "",
+      "message 7: file:///b.txt, version 4 (from message 4)",
+      "  note: no version is named, so the newest at the request, in message 5, is assumed",
+      "  warning at 0:0-0:4: look",
+      `    covers "wich"`,
+      "    | wich one",
+      "    | ^^^^",
+      "",
+      "quoted 3 of 3 warnings",
+    ]),
+  }
 }

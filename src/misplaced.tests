@@ -375,3 +375,37 @@ test "a warning isn't assumed to be on time if it was asked for, names a version
       ]),
     }
 }
+
+test "warnings on different versions of a long line are alike, in clangd's handshake"
+    with scenarios {
+  log = [
+    sketch(
+      "<'id':1,'method':'initialize','params':<'capabilities':<'offsetEncoding':['utf-8','utf-16']>>>"
+    ),
+    sketch("<'id':1,'result':<'capabilities':<>,'offsetEncoding':'utf-8'>>"),
+    did_open(uri, 1, "é{"a".repeat(50)} teh {"b".repeat(50)}"),
+    did_change(uri, 2, [part("0:0-0:0", "1")]),
+    did_change(uri, 3, [part("0:0-0:0", "2")]),
+    publish(uri, 2, ["0:54-0:57"]),
+    publish(uri, 1, ["0:53-0:56"]),
+  ]
+
+  expect replay("misplaced -", stream(log)) == CommandResult {
+    exit_code: 1,
+    stdout: lines([
+      "session from message 1: columns count bytes, as the two sides agreed",
+      "",
+      "message 6: file:///a.txt, version 2 (from message 4)",
+      "  note: the editor had already sent version 3, in message 5",
+      "  warning at 0:54-0:57: look",
+      `    covers "teh"`,
+      "    | …aaaaaaaaaaaaaaaaaaaaaaaaaaaaaaaaaaaaaaa teh bbbbbbbbbbbbbbbbbbbbbbbbbbbbbbbbbbbbbbb…",
+      "    |                                          ^^^",
+      `    drawn on version 3 (from message 5): " te"`,
+      "    belongs at 0:55-0:58",
+      "    and 1 more like it, the last in message 7",
+      "",
+      "2 misplaced, 0 in place, 0 unjudged",
+    ]),
+  }
+}

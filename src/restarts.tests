@@ -6,7 +6,8 @@ import ./testing/model { Unit }
 import ./testing/program { replay }
 import ./testing/readers { placements, units }
 import ./testing/samples {
-  answer, ask, did_change, did_open, initialize, lines, part, publish, sketch, stream, warn, whole,
+  answer, ask, did_change, did_open, initialize, lines, offer_all, part, publish, sketch, stream,
+  warn, whole,
 }
 
 test "a restart whose request can't be read still gets its own encoding" {
@@ -172,6 +173,73 @@ test "the old helper's last warning stays its own, if the restart's answer is cu
   }
 
   expect replay("warnings -", start) == CommandResult { stdout: listed + "quoted 1 of 1 warning\n" }
+}
+
+test "each restart in a merged log assumes UTF-16" with scenarios {
+  log = [
+    answer("utf-8"),
+    offer_all,
+    did_open("file:///a.txt", 1, "é teh cat"),
+    did_change("file:///a.txt", 2, [part("0:3-0:6", "the")]),
+    answer("utf-8"),
+    offer_all,
+    did_open("file:///a.txt", 1, "é teh cat"),
+    answer("utf-32"),
+    offer_all,
+    did_open("file:///a.txt", 1, "something else"),
+  ]
+
+  expect replay("summary -", stream(log)) == CommandResult {
+    stdout: lines([
+      "10 messages",
+      "session from message 1: columns count bytes, as the two sides agreed",
+      "  file:///a.txt",
+      "    from message 3: versions 1 to 2",
+      "session from message 6: columns count UTF-16 units, assumed, since the helper's answer to initialize is missing",
+      "  file:///a.txt",
+      "    from message 7: version 1",
+      "session from message 9: columns count UTF-16 units, assumed, since the helper's answer to initialize is missing",
+      "  file:///a.txt",
+      "    from message 10: version 1",
+    ]),
+  }
+}
+
+test "a request's own answer shows that what came before it was an earlier helper's"
+    with scenarios {
+  log = [
+    answer("utf-8"),
+    publish("file:///a.txt", 1, ["0:0-0:1"]),
+    offer_all,
+    answer("utf-32"),
+    did_open("file:///a.txt", 1, "é teh cat"),
+    answer("utf-16"),
+    offer_all,
+    publish("file:///a.txt", 1, ["0:6-0:9"]),
+    answer("utf-8"),
+    did_open("file:///a.txt", 1, "something else"),
+  ]
+
+  expect replay("warnings -", stream(log)) == CommandResult {
+    exit_code: 1,
+    stdout: lines([
+      "session from message 1: columns count bytes, as the two sides agreed",
+      "",
+      "message 2: file:///a.txt",
+      "  warning at 0:0-0:1: look",
+      "    not quoted: the editor never opened this document",
+      "session from message 3: columns count characters, as the two sides agreed",
+      "",
+      "message 8: file:///a.txt, version 1 (from message 5)",
+      "  warning at 0:6-0:9: look",
+      `    covers "cat"`,
+      "    | é teh cat",
+      "    |       ^^^",
+      "session from message 7: columns count bytes, as the two sides agreed",
+      "",
+      "quoted 1 of 2 warnings",
+    ]),
+  }
 }
 
 // `overlaps` is true if the previous helper warns once more, right after the request. If the answer

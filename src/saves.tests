@@ -2,8 +2,8 @@
 import server/scenarios { CommandResult }
 import ./testing/program { replay }
 import ./testing/samples {
-  did_change, did_close, did_open, did_save, initialize, lines, no_choice, part, publish, stream,
-  whole,
+  answer, did_change, did_close, did_open, did_save, initialize, lines, no_choice, offer_all, part,
+  publish, sketch, stream, whole,
 }
 
 const uri = "file:///a.txt"
@@ -236,4 +236,38 @@ test "half of a surrogate pair in a save gets a note only if the save is used" w
   listing = replay("{each("summary", "warnings", "misplaced")} -", input).stdout
   expect listing.lines().filter(line => line.starts_with("note "))
     == [note, "note in message 5: the text of version 2 is taken from this save"]
+}
+
+test "a save that's held back keeps its note on half of a surrogate pair" with scenarios {
+  start = stream([offer_all, answer("utf-8"), did_open(uri, 1, "é teh cat"), insert(2, "0:1", "x")])
+  logged = start + sketch("config <>\n")
+  input = logged + stream([
+    did_save(uri, "? teh").replace("?", `\ud83d`),
+    did_change(uri, 3, [part("0:4-0:7", "the")]),
+    did_save(uri, "? the").replace("?", `\ud83d`),
+  ])
+
+  damage =
+    "bytes {start.size} to {logged.size} can't be read: there's no valid Content-Length header"
+  expect replay("summary -", input) == CommandResult {
+    exit_code: 1,
+    stdout: lines([
+      "8 messages",
+      "session from message 1: columns count bytes, as the two sides agreed",
+      "  file:///a.txt",
+      "    from message 3: versions 1 to 3",
+      `problem in message 4: edit 1 can't be applied: position 0:1 is inside the character "é"`,
+      "problem in message 5: {damage}",
+      "note in message 6: half of a surrogate pair is shown as U+FFFD",
+      "note in message 6: the text of version 2 is taken from this save",
+    ]),
+  }
+
+  expect replay("show - a.txt", input) == CommandResult {
+    stdout: "\u{fffd} the",
+    stderr: lines([
+      "replay: problem in message 5: {damage}",
+      "replay: note in message 6: half of a surrogate pair is shown as U+FFFD",
+    ]),
+  }
 }

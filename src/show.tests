@@ -1,7 +1,9 @@
 // These tests run `show` through the real main, on a simulated machine.
 import server/scenarios { CommandResult }
 import ./testing/program { replay }
-import ./testing/samples { answer, did_change, did_open, initialize, lines, part, stream }
+import ./testing/samples {
+  answer, did_change, did_close, did_open, initialize, lines, offer_all, part, stream,
+}
 
 test "show prints any version exactly, counting in the agreed unit" with scenarios {
   (label, expected) =
@@ -87,5 +89,20 @@ test "show keeps the stream's troubles out of the document's bytes" with scenari
   expect replay("show - a", stream(log)) == CommandResult {
     stdout: "\u{1b}[2J\r",
     stderr: "replay: problem in message 4: {place} can't be read: must be an object\n",
+  }
+}
+
+test "show asks for --at if a reopening uses a version's number again" with scenarios {
+  log: List<Text> = [
+    offer_all,
+    answer("utf-8"),
+    did_open("file:///a.txt", 1, "é teh cat"),
+    did_close("file:///a.txt"),
+    did_open("file:///a.txt", 1, "something else"),
+  ]
+
+  expect replay("show - a.txt 1", stream(log)) == CommandResult {
+    exit_code: 2,
+    stderr: "replay: file:///a.txt has a version 1 in each of messages 3, 5; choose one with --at\n",
   }
 }

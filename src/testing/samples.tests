@@ -16,6 +16,8 @@ pub fn initialize(offered: [Text]) -> Text {
   sketch("<'id':1,'method':'initialize','params':<'capabilities':{capabilities}>>")
 }
 
+pub const offer_all = initialize(["utf-8", "utf-16", "utf-32"])
+
 pub fn answer(label: Str) -> Text {
   sketch("<'id':1,'result':<'capabilities':<'positionEncoding':'{label}'>>>")
 }
