@@ -72,11 +72,15 @@ spec fn has_problem(found: [Finding], message: Int) -> Bool {
 
 fn Conversation.add_frame(edit self, frame: Frame) {
   claim @message_count == old @message_count + 1 and (old @findings).is_prefix_of(@findings)
-  claim if frame.content is :damaged(_, _) or messages.parse failed _ {
+  claim if frame.content is :damaged(_, _)
+      or messages.open failed _
+      or messages.Envelope.parse failed _ {
     has_problem(@findings, @message_count)
   }
 
-  claim if frame.content is :damaged(_, false) or messages.parse failed _ {
+  claim if frame.content is :damaged(_, false)
+      or messages.open failed _
+      or messages.Envelope.parse failed _ {
     @last_unreadable == @message_count
   }
 
@@ -93,7 +97,7 @@ fn Conversation.add_frame(edit self, frame: Frame) {
     :damaged(damage, true) => @report_damage(frame, damage.reason)
     :damaged(damage, false) => @add_unreadable(frame, damage.reason)
     :body(body) => {
-      message = messages.parse(body, edit @unanswered) catch e {
+      message = @parse(body) catch e {
         if e.edited is some(uri) { @skip_edit(uri) }
         return @add_unreadable(frame, e.reason)
       }
@@ -109,6 +113,12 @@ fn Conversation.add_frame(edit self, frame: Frame) {
       @add(message, has_half_pair)
     }
   }
+}
+
+fn Conversation.parse(edit self, body: [u8]) -> Message {
+  envelope = messages.open(body)
+  answers_initialize = @unanswered.track(envelope.role)
+  envelope.parse(answers_initialize)
 }
 
 spec fn keeps_settled(before: [Session], after: [Session]) -> Bool {

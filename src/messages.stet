@@ -5,7 +5,7 @@ import ./agreement { Answer }
 import ./drafts { Change }
 import ./positions { Position, Range }
 import ./reports { Severity, Warning }
-import ./unanswered { Shape, Unanswered }
+import ./unanswered { Role, Shape }
 
 // Editors read JSON that repeats a name or is nested very deep, so this does too.
 const any_json = json.Options { allow_duplicates: true, keep_deeper_raw: true }
@@ -39,12 +39,49 @@ pub data Batch {
 // `edited` is the document that the message opened or changed, if that much can be read.
 pub data Unreadable { reason: Text, edited: Text? = none }
 
-// Also brings `waiting` up to date, if the message is a request or an answer.
-pub fn parse(body: [u8], edit waiting: Unanswered) -> Message {
+// A message whose role is known, but whose other fields are still to be read. How an answer is read
+// depends on what it's for, and a request waits for its answer even if it can't be read.
+pub type Envelope { doc: json.Doc, method: Text?, pub readonly role: Role }
+
+pub fn open(body: [u8]) -> Envelope {
   doc = json.parse_with(body, any_json) catch e { fail Unreadable { reason: "{e}" } }
-  parse_message(doc.root(), edit waiting) catch e {
-    fail Unreadable { reason: "{e}", edited: edited_uri(doc.root()) }
+  method = parse_method(doc.root()) catch e { fail Unreadable { reason: "{e}" } }
+  role = parse_role(doc.root(), method)
+  Envelope { doc, method, role }
+}
+
+pub fn Envelope.parse(take self, answers_initialize: Bool) -> Message {
+  Envelope { doc, method, role } = take self
+  root = doc.root()
+  {
+    match take role {
+      :answer(_, _) if answers_initialize => Message.initialized(parse_answer(root.at("result")))
+      :answer(id, _) => parse_pulled(:id(id), root.at("result"))
+      else => parse_call(root, method else panic("only an answer has no method"))
+    }
+  } catch e {
+    fail Unreadable { reason: "{e}", edited: edited_uri(root) }
   }
+}
+
+// An answer has no method.
+fn parse_method(root: Node) -> Text? {
+  method = root.at("method")
+  if method.has_value() { return method.text() }
+  if root.as_object() is none { fail root.error("must be an object") }
+  none
+}
+
+fn parse_role(root: Node, method: Text?) -> Role {
+  id = root.at("id")
+  if method is none { return :answer(id.json(), shape(root)) }
+  if not id.has_value() { return :notification }
+  if method == "initialize" { :initialize(id.json()) } else { :other_request(id.json()) }
+}
+
+fn shape(response: Node) -> Shape {
+  if response.at("result").at("capabilities").as_object() is not none { return :capabilities }
+  if response.at("error").has_value() { :error } else { :other }
 }
 
 fn edited_uri(root: Node) -> Text? {
@@ -53,17 +90,12 @@ fn edited_uri(root: Node) -> Text? {
   try root.at("params").at("textDocument").at("uri").as_text()
 }
 
-fn parse_message(root: Node, edit waiting: Unanswered) -> Message {
-  if root.as_object() is none { fail root.error("must be an object") }
-
-  method = root.at("method").opt_text() else return parse_response(root, edit waiting)
-  id = root.at("id")
-  if id.has_value() { waiting.add(id.json(), method) }
-
+// Reads a request or a notification.
+fn parse_call(root: Node, method: Str) -> Message {
   params = root.at("params")
   document = params.at("textDocument")
   match method {
-    "initialize" => :initialize(id.json(), parse_offer(params.at("capabilities")))
+    "initialize" => :initialize(root.at("id").json(), parse_offer(params.at("capabilities")))
     "textDocument/didOpen" =>
       :opened(document.at("uri").text(), document.at("version").int(), document.at("text").text())
     "textDocument/didChange" => :changed(
@@ -75,7 +107,7 @@ fn parse_message(root: Node, edit waiting: Unanswered) -> Message {
     "textDocument/didClose" => :closed(document.at("uri").text())
     "textDocument/publishDiagnostics" =>
       :warned(none, [parse_batch(params.at("uri").text(), params, "diagnostics")])
-    "textDocument/diagnostic" if id.has_value() =>
+    "textDocument/diagnostic" if root.at("id").has_value() =>
       :asked(parse_handles(root), document.at("uri").text())
     "$/progress" => parse_pulled(:token(params.at("token").json()), params.at("value"))
     else => :other
@@ -92,19 +124,6 @@ fn parse_handles(request: Node) -> List<Handle> {
   token = request.at("params").at("partialResultToken")
   if token.has_value() { handles.push(:token(token.json())) }
   handles
-}
-
-// Each side numbers its own requests, and the stream doesn't say who sent what. So an id alone
-// doesn't tell what a response answers. Nor does its shape, since a command's answer may have any.
-fn parse_response(response: Node, edit waiting: Unanswered) -> Message {
-  (id, answer) = (response.at("id").json(), response.at("result"))
-  if waiting.answer(id, shape(response)) { return :initialized(parse_answer(answer)) }
-  parse_pulled(:id(id), answer)
-}
-
-fn shape(response: Node) -> Shape {
-  if response.at("result").at("capabilities").as_object() is not none { return :capabilities }
-  if response.at("error").has_value() { :error } else { :other }
 }
 
 // Returns the warnings in an answer to textDocument/diagnostic or workspace/diagnostic, or in a

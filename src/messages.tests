@@ -35,9 +35,8 @@ fn Notation.write(self, digits: Str) -> Text {
 // Reads a warning that ends at this line and this column.
 fn read_batch(line: Str, column: Str) -> Batch {
   body = publish("a", 1, ["0:0-L:C"]).replace(":L", ":{line}").replace(":C", ":{column}")
-  var waiting = Unanswered()
-  :warned(_, [batch]) =
-    parse(body, edit waiting) else panic("the message has one document's warnings")
+  :warned(_, [batch]) = open(body).parse(answers_initialize: false)
+    else panic("the message has one document's warnings")
   batch
 }
 

@@ -8,13 +8,29 @@ pub fn Unanswered.new() -> Unanswered { Unanswered { initializes: Map(), others:
 // An answer to `initialize` is a result that has capabilities, or else an error.
 pub type Shape = capabilities | error | other
 
-pub fn Unanswered.add(edit self, id: Str, method: Str) {
-  if method == "initialize" { @initializes.increment(id) } else { @others.increment(id) }
+// A message's part in the exchange of requests and answers.
+pub type Role =
+  | initialize(id: Text)
+  | other_request(id: Text)
+  | answer(id: Text, Shape)
+  | notification
+
+// Adds a request, or crosses off the one that an answer is for. Returns whether the message is a
+// result of `initialize`, whose request may be missing.
+pub fn Unanswered.track(edit self, role: Role) -> Bool {
+  match role {
+    :initialize(id) => @initializes.increment(id)
+    :other_request(id) => @others.increment(id)
+    :answer(id, shape) => return @cross_off(id, shape)
+    :notification => {}
+  }
+
+  false
 }
 
-// Crosses off the request that an answer is for. Returns whether it's a result of `initialize`,
-// whose request may be missing.
-pub fn Unanswered.answer(edit self, id: Str, shape: Shape) -> Bool {
+// The stream doesn't say who sent what, so an id alone doesn't tell what an answer is for. Nor does
+// its shape, since a command's answer may have any.
+fn Unanswered.cross_off(edit self, id: Str, shape: Shape) -> Bool {
   is_for_other = @others.has(id) and not (shape is :capabilities and @initializes.has(id))
   if is_for_other {
     remove_one(edit @others, id)
