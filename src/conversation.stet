@@ -18,13 +18,13 @@ pub data Session {
   forced: Encoding? = none,           // the user's choice, which overrides the handshake
   documents: Map<Text, Document> = Map(),
   reports: List<Report> = [],
-  requests: Map<Handle, Request> = Map(),
+  requests: Map<Handle, WarningRequest> = Map(),
 }
 
 pub data LateRequest { message: Size, id: Text }
 
 // The editor's request for a document's warnings.
-pub data Request { message: Size, uri: Text }
+pub data WarningRequest { message: Size, uri: Text }
 
 pub fn Session.agreement(self) -> Agreement {
   claim match @forced {
@@ -159,7 +159,7 @@ fn Conversation.add(edit self, take message: Message, has_half_pair: Bool) {
       document.close(number)
     }
     :asked(handles, uri) => for handle in take handles {
-      @session().requests[handle] = Request { message: number, uri }
+      @session().requests[handle] = WarningRequest { message: number, uri }
     }
     :warned(answers, batches) => for batch in take batches { @add_batch(answers, batch) }
     :other => {}

@@ -54,7 +54,7 @@ test "a text that's shown is the editor's, and is shown if all its messages are 
     is_whole = sent == body and (is_whole or step.action != :insertion)
     if sent != body { continue }
 
-    draft = show.rebuild(conversation.read(stream(bodies)), show.Request { name: "a" }).draft
+    draft = show.rebuild(conversation.read(stream(bodies)), show.Query { name: "a" }).draft
     match draft {
       :known(buffer) => expect buffer.text == text
       :unknown(_) => expect not is_whole
@@ -143,6 +143,6 @@ test "a problem names an edit by its place in the message, whatever came before 
   kinds = [whole("x"), part("0:0-0:0", "x"), part("0:1-0:0", "backwards"), `"not an edit"`]
   changes = choices.map(choice => kinds[choice % 4]) + [whole("😀"), part("0:1-0:1", "x")]
   replayed = conversation.read(stream(opened + [did_change("a", 5, changes)]))
-  draft = show.rebuild(replayed, show.Request { name: "a" }).draft
+  draft = show.rebuild(replayed, show.Query { name: "a" }).draft
   expect draft is :unknown(loss) and loss.reason.starts_with("edit {changes.size} can't be applied")
 }

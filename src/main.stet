@@ -62,8 +62,8 @@ fn run_listing(list: fn(fn(Str) fails io.Error) -> Bool fails io.Error) -> u8 {
 }
 
 // Standard output gets the document's exact bytes and nothing else.
-fn run_show(conversation: Conversation, request: show.Request) -> u8 {
-  claim before show.rebuild(source, asked) { identical(source, conversation) and asked == request }
+fn run_show(conversation: Conversation, query: show.Query) -> u8 {
+  claim before show.rebuild(source, asked) { identical(source, conversation) and asked == query }
   claim if succeeds and result == exit_ok {
     any show.rebuild(_, _) returned rebuilt {
       rebuilt.draft is :known(buffer) and io.printed() == buffer.text.bytes
@@ -77,7 +77,7 @@ fn run_show(conversation: Conversation, request: show.Request) -> u8 {
   }
 
   for finding in conversation.findings { complain("{finding}") }
-  rebuilt = show.rebuild(conversation, request) catch e {
+  rebuilt = show.rebuild(conversation, query) catch e {
     complain(e.reason)
     return exit_bad_request
   }
@@ -104,7 +104,7 @@ fn run(command: Command, conversation: Conversation) -> u8 {
     :misplaced(_, options) =>
       run_listing(print_line => misplaced.print(conversation, options.saw, print_line))
     :show(_, name, version, options) =>
-      run_show(conversation, show.Request { name, version, at: options.at })
+      run_show(conversation, show.Query { name, version, at: options.at })
   }
 }
 

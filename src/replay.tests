@@ -43,7 +43,7 @@ test "every version and every quote matches the model" (
   replayed = conversation.read(stream(bodies))
   expect list_warnings(replayed).quotes() == quotes
   for version, letters in versions {
-    draft = show.rebuild(replayed, show.Request { name: "a", version }).draft
+    draft = show.rebuild(replayed, show.Query { name: "a", version }).draft
     expect known_text(draft) == letters.map(known => spell(known))
   }
 }
@@ -83,7 +83,7 @@ test "every warning, version and verdict matches the model" (seed: u64) {
 
   for snapshot in recorder.snapshots {
     Snapshot { file, version, message, .. } = snapshot
-    draft = show.rebuild(replayed, show.Request { name: file.uri, version, at: message }).draft
+    draft = show.rebuild(replayed, show.Query { name: file.uri, version, at: message }).draft
     expect known_text(draft) == snapshot.letters.map(known => spell(known))
   }
 }

@@ -5,9 +5,10 @@ import ./drafts { Draft }
 import ./findings { Finding }
 import ./uris
 
-pub data Request { name: Text, version: Int? = none, at: Size? = none }
+// The document and the version that the user asked for.
+pub data Query { name: Text, version: Int? = none, at: Size? = none }
 
-// The request names no version, or more than one.
+// The query names no version, or more than one.
 pub data NoMatch { reason: Text }
 
 // `notes` are for halves of surrogate pairs in the saves that were used.
@@ -16,34 +17,34 @@ pub data Rebuilt { draft: Draft, agreement: Agreement, notes: List<Finding> }
 // A revision, by its session's index and its own.
 data Candidate { session: Size, index: Size, message: Size }
 
-pub fn rebuild(conversation: Conversation, request: Request) -> Rebuilt {
-  // It's the text of the last revision that fits the request, with edits counted the editor's way.
+pub fn rebuild(conversation: Conversation, query: Query) -> Rebuilt {
+  // It's the text of the last revision that fits the query, with edits counted the editor's way.
   claim if succeeds {
-    find_uri(conversation, request.name) returns uri
+    find_uri(conversation, query.name) returns uri
       and any number, session in conversation.sessions {
         session.documents.get(uri) is some(document) and any index in 0..document.revisions.size {
-          is_last_fit(conversation.sessions, uri, request, number, index)
+          is_last_fit(conversation.sessions, uri, query, number, index)
             and document.has_text(index, session.agreement().editor, result.draft)
         }
       }
   }
 
-  // A request that something fits is refused only if it names a version that was used twice.
-  claim if find_uri(conversation, request.name) returns uri {
+  // A query that something fits is refused only if it names a version that was used twice.
+  claim if find_uri(conversation, query.name) returns uri {
     succeeds
-      == (has_fit(conversation.sessions, uri, request)
-        and not (request.version is not none
-          and request.at is none
-          and has_two_fits(conversation.sessions, uri, request)))
+      == (has_fit(conversation.sessions, uri, query)
+        and not (query.version is not none
+          and query.at is none
+          and has_two_fits(conversation.sessions, uri, query)))
   }
 
-  uri = find_uri(conversation, request.name)
-  candidates = find_candidates(conversation.sessions, uri, request)
-  chosen = candidates.last() else fail NoMatch { reason: "{uri} has no {request.wanted()}" }
-  if candidates.size > 1 and request.version is not none and request.at is none {
+  uri = find_uri(conversation, query.name)
+  candidates = find_candidates(conversation.sessions, uri, query)
+  chosen = candidates.last() else fail NoMatch { reason: "{uri} has no {query.wanted()}" }
+  if candidates.size > 1 and query.version is not none and query.at is none {
     messages = candidates.map(candidate => "{candidate.message}").join(", ")
     fail NoMatch {
-      reason: "{uri} has a {request.wanted()} in each of messages {messages}; choose one with --at",
+      reason: "{uri} has a {query.wanted()} in each of messages {messages}; choose one with --at",
     }
   }
 
@@ -53,16 +54,16 @@ pub fn rebuild(conversation: Conversation, request: Request) -> Rebuilt {
   Rebuilt { draft, agreement, notes: found.filter(finding => finding.detail == findings.half_pair) }
 }
 
-fn find_candidates(sessions: [Session], uri: Str, request: Request) -> List<Candidate> {
-  claim lists_fits(result, sessions, uri, request, sessions.size, 0)
+fn find_candidates(sessions: [Session], uri: Str, query: Query) -> List<Candidate> {
+  claim lists_fits(result, sessions, uri, query, sessions.size, 0)
 
   var candidates = List<Candidate>()
   for number, session in sessions {
     document = session.documents.get(uri) else continue
     for index, revision in document.revisions {
-      invariant lists_fits(candidates, sessions, uri, request, number, index)
+      invariant lists_fits(candidates, sessions, uri, query, number, index)
 
-      if request.allows(revision.version, revision.message) {
+      if query.allows(revision.version, revision.message) {
         candidates.push(Candidate { session: number, index, message: revision.message })
       }
     }
@@ -71,11 +72,11 @@ fn find_candidates(sessions: [Session], uri: Str, request: Request) -> List<Cand
   candidates
 }
 
-fn Request.allows(self, version: Int, message: Size) -> Bool {
+fn Query.allows(self, version: Int, message: Size) -> Bool {
   (@version else version) == version and message <= (@at else message)
 }
 
-fn Request.wanted(self) -> Text {
+fn Query.wanted(self) -> Text {
   version = if @version is some(number) { "version {number}" } else { "version" }
   if @at is some(message) { "{version} by message {message}" } else { version }
 }
@@ -101,42 +102,34 @@ fn find_uri(conversation: Conversation, name: Str) -> Text {
   }
 }
 
-// True if the session has such a revision of the document, and it's one that the request asks for.
-spec fn fits(sessions: [Session], uri: Str, request: Request, number: Int, index: Int) -> Bool {
+// True if the session has such a revision of the document, and it's one that the query asks for.
+spec fn fits(sessions: [Session], uri: Str, query: Query, number: Int, index: Int) -> Bool {
   0 <= number < sessions.size
     and sessions[number].documents.get(uri) is some(document)
     and document.revisions.get(index) is some(revision)
-    and (request.version is none or request.version == revision.version)
-    and (request.at is not some(at) or revision.message <= at)
+    and (query.version is none or query.version == revision.version)
+    and (query.at is not some(at) or revision.message <= at)
 }
 
-spec fn is_last_fit(
-  sessions: [Session],
-  uri: Str,
-  request: Request,
-  number: Int,
-  index: Int,
-) -> Bool {
-  fits(sessions, uri, request, number, index) and every other: Size {
+spec fn is_last_fit(sessions: [Session], uri: Str, query: Query, number: Int, index: Int) -> Bool {
+  fits(sessions, uri, query, number, index) and every other: Size {
     every other_index: Size {
-      if fits(sessions, uri, request, other, other_index) {
-        (other, other_index) <= (number, index)
-      }
+      if fits(sessions, uri, query, other, other_index) { (other, other_index) <= (number, index) }
     }
   }
 }
 
-spec fn has_fit(sessions: [Session], uri: Str, request: Request) -> Bool {
+spec fn has_fit(sessions: [Session], uri: Str, query: Query) -> Bool {
   any number: Size {
-    any index: Size { fits(sessions, uri, request, number, index) }
+    any index: Size { fits(sessions, uri, query, number, index) }
   }
 }
 
-spec fn has_two_fits(sessions: [Session], uri: Str, request: Request) -> Bool {
+spec fn has_two_fits(sessions: [Session], uri: Str, query: Query) -> Bool {
   any number: Size {
     any index: Size {
-      fits(sessions, uri, request, number, index)
-        and not is_last_fit(sessions, uri, request, number, index)
+      fits(sessions, uri, query, number, index)
+        and not is_last_fit(sessions, uri, query, number, index)
     }
   }
 }
@@ -146,12 +139,12 @@ spec fn lists_fits(
   candidates: [Candidate],
   sessions: [Session],
   uri: Str,
-  request: Request,
+  query: Query,
   number: Int,
   index: Int,
 ) -> Bool {
   (every i, found in candidates {
-    fits(sessions, uri, request, found.session, found.index)
+    fits(sessions, uri, query, found.session, found.index)
       and (found.session, found.index) < (number, index)
       and every earlier in candidates[..i] {
         (earlier.session, earlier.index) < (found.session, found.index)
@@ -159,7 +152,7 @@ spec fn lists_fits(
   })
     and every other: Size {
       every other_index: Size {
-        if fits(sessions, uri, request, other, other_index)
+        if fits(sessions, uri, query, other, other_index)
             and (other, other_index) < (number, index) {
           any found in candidates { found.session == other and found.index == other_index }
         }

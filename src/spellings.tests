@@ -33,7 +33,7 @@ fn File.uri(self, spelling: Spelling) -> Text {
 
 // Returns the text that `show` finds by this name, if it finds any.
 fn shown(bodies: [Text], name: Str) -> Text? {
-  rebuilt = show.rebuild(conversation.read(stream(bodies)), show.Request { name }) catch _ {
+  rebuilt = show.rebuild(conversation.read(stream(bodies)), show.Query { name }) catch _ {
     return none
   }
 
