@@ -4,8 +4,7 @@ import ./columns { Encoding }
 // What the stream holds of the `initialize` request and its answer.
 pub data Handshake { offered: List<Text>? = none, answer: Answer = :missing }
 
-// An answer is `ignored` if it came early, and so was a second one to the session before.
-pub type Answer = missing | ignored | no_choice | chose(Text)
+pub type Answer = missing | no_choice | chose(Text)
 
 pub data Agreement { editor: Encoding, helper: Encoding, basis: Basis }
 
@@ -51,7 +50,7 @@ pub fn Handshake.agreement(self) -> Agreement {
   claim if result.editor != result.helper { result.editor == :utf16 }
 
   label = match @answer {
-    :missing | :ignored => return by_default(:no_answer)
+    :missing => return by_default(:no_answer)
     :no_choice => return by_default(:no_choice)
     :chose(label) => label
   }

@@ -1,9 +1,10 @@
 // The misplaced command: lists the warnings that underlined the wrong text, and where they belong.
 import ./columns { Encoding }
-import ./conversation { Conversation, Session }
+import ./conversation { Conversation }
 import ./findings
 import ./positions { Range, Span }
 import ./review { Placed }
+import ./sessions { Session }
 import ./verdicts { Outcome, Screen, Verdict }
 import ./warnings
 

@@ -1,9 +1,9 @@
 // Replays a session, and pairs each of its reports with the text that it's about.
 import ./buffer { Buffer }
-import ./conversation { Session }
 import ./drafts { Draft, Revision }
 import ./findings { Finding }
 import ./reports { Report, Unplaced }
+import ./sessions { Session }
 import ./uris
 
 pub data Placed {

@@ -1,8 +1,9 @@
 // The show command: finds the version that the user asked for, and rebuilds it.
 import ./agreement { Agreement }
-import ./conversation { Conversation, Session }
+import ./conversation { Conversation }
 import ./drafts { Draft }
 import ./findings { Finding }
+import ./sessions { Session }
 import ./uris
 
 // The document and the version that the user asked for.

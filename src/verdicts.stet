@@ -2,7 +2,6 @@
 // version of the document when the warning arrived.
 import ./buffer { Buffer }
 import ./columns { Encoding }
-import ./conversation { Session }
 import ./documents { Document }
 import ./drafts { Draft, Revision }
 import ./findings { Finding }
@@ -10,6 +9,7 @@ import ./marks { Mark, Tracker }
 import ./positions { Range, Span }
 import ./reports { Report }
 import ./review { Placed, Source }
+import ./sessions { Session }
 import ./splices { Stretch }
 
 pub type Verdict = misplaced | in_place | unjudged
