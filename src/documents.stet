@@ -1,7 +1,7 @@
 // A document's history, as the editor sent it. Only the changes are kept, and any version's text is
 // rebuilt from them.
 import ./columns { Encoding }
-import ./drafts { Draft, Revision, Save, agree, keeps, leads_to, without_saves }
+import ./drafts { Draft, Gap, Revision, Save, advances_to, agree, is_unsaved, keeps }
 import ./findings { Finding, note }
 
 // The revisions from an opening of the document up to its closing.
@@ -69,35 +69,34 @@ pub fn Document.save(
   claim if (old @openings).last() is some(Opening { closed_in: none, .. })
       and (old @revisions).last() is some(previous)
       and (last_unreadable else 0) <= previous.message {
-    adds_save(
-      old @revisions,
-      Save { message, version: previous.version, text: old text, has_half_pair },
-      @revisions,
-    )
+    adds_save(old @revisions, Save { message, text: old text, has_half_pair }, @revisions)
   } else {
     @revisions == old @revisions
   }
 
   if not @is_open() { return }
   edit newest = @revisions[@revisions.size - 1]
-  save = Save { message, version: newest.version, text, has_half_pair }
+  save = Save { message, text, has_half_pair }
 
   // An unreadable message may have been an edit, and then this is the text of a later version.
   if last_unreadable is some(unreadable) and unreadable > newest.message {
     if @doubted_save is none { @doubted_save = save }
   } else {
-    newest.changes.push(:saved(save))
+    newest.add_save(save)
   }
 }
 
-// True if `after` is `before` with the save at the end of its last revision.
+// True if `after` is `before` with the save on its last revision, unless that has one already.
 spec fn adds_save(before: [Revision], save: Save, after: [Revision]) -> Bool {
   before.last() is some(bare)
     and after.last() is some(saved)
     and after[..after.size - 1] == before[..before.size - 1]
     and saved.message == bare.message
     and saved.version == bare.version
-    and saved.changes == bare.changes + [:saved(save)]
+    and saved.gap == bare.gap
+    and saved.changes == bare.changes
+    and saved.save is some(kept)
+    and kept.value == (bare.save?.value else save)
 }
 
 // Records that a message changed the text in some way that can't be read.
@@ -109,14 +108,16 @@ pub fn Document.skip_edit(edit self, message: Size) {
 
 // Records an edit. `last_unreadable` is the latest message so far that couldn't be read.
 pub fn Document.change(edit self, take revision: Revision, last_unreadable: Size?) -> Finding? {
-  // The changes are kept as they came, after a mark of loss if the text under them is in doubt.
+  // The changes are kept as they came, after a gap if the text under them is in doubt.
   claim @revisions.last() is some(added)
     and added.message == (old revision).message
     and added.version == (old revision).version
+    and added.changes == (old revision).changes
+    and added.save == (old revision).save
     and if (old self).is_in_doubt(old revision, last_unreadable) {
-      added.changes.first() is some(:gap(_)) and added.changes[1..] == (old revision).changes
+      added.gap is not none
     } else {
-      added.changes == (old revision).changes
+      added.gap == (old revision).gap
     }
 
   // Earlier revisions stay as they were, but for a doubted save that this edit shows to be sound.
@@ -129,7 +130,7 @@ pub fn Document.change(edit self, take revision: Revision, last_unreadable: Size
         }
 
   if not @is_open() {
-    revision.changes.insert(0, :gap("the document is edited while it isn't open"))
+    revision.gap = :not_open
     @open(revision)
     return none
   }
@@ -141,10 +142,10 @@ pub fn Document.change(edit self, take revision: Revision, last_unreadable: Size
     none
   }
 
-  if @find_gap(previous, revision, last_unreadable) is some(reason) {
-    if revision.changes.first() is not some(:whole(_)) { revision.changes.insert(0, :gap(reason)) }
+  if @find_gap(previous, revision, last_unreadable) is some(gap) {
+    if revision.changes.first() is not some(:whole(_)) { revision.gap = gap }
   } else if @doubted_save.take() is some(save) {
-    @revisions[@revisions.size - 1].changes.push(:saved(save))
+    @revisions[@revisions.size - 1].add_save(save)
   }
 
   @push(revision)
@@ -169,10 +170,8 @@ spec fn Document.clears_doubt(self, next: Revision, last_unreadable: Size?) -> B
 }
 
 // Says why an edit may be missing between two revisions, if one may.
-fn Document.find_gap(self, previous: Revision, next: Revision, last_unreadable: Size?) -> Text? {
-  if @last_skipped is some(skipped) and skipped > previous.message {
-    return "message {skipped} changed the document, and can't be read"
-  }
+fn Document.find_gap(self, previous: Revision, next: Revision, last_unreadable: Size?) -> Gap? {
+  if @last_skipped is some(skipped) and skipped > previous.message { return :skipped_edit(skipped) }
 
   // Each edit raises the version, so there's no room for one between consecutive numbers.
   unreadable = try last_unreadable
@@ -180,7 +179,7 @@ fn Document.find_gap(self, previous: Revision, next: Revision, last_unreadable: 
     return none
   }
 
-  "message {unreadable} can't be read, and may have been an edit"
+  :possible_edit(unreadable)
 }
 
 fn Document.push(edit self, take revision: Revision) {
@@ -287,7 +286,7 @@ spec fn results_in(revisions: [Revision], encoding: Encoding, draft: Draft) -> B
   last = revisions.last() else return draft is :unknown(_)
   any before: Draft {
     results_in(revisions[..revisions.size - 1], encoding, before)
-      and leads_to(before, last.changes, encoding, draft)
+      and advances_to(before, last, encoding, draft)
   }
 }
 
@@ -301,15 +300,15 @@ pub proof fn one_text(revisions: [Revision], encoding: Encoding, x: Draft, y: Dr
     prove every p: Draft {
       every q: Draft {
         if results_in(earlier, encoding, p)
-            and leads_to(p, last.changes, encoding, x)
+            and advances_to(p, last, encoding, x)
             and results_in(earlier, encoding, q)
-            and leads_to(q, last.changes, encoding, y) {
+            and advances_to(q, last, encoding, y) {
           agree(x, y)
         }
       }
     } by {
       one_text(earlier, encoding, p, q)
-      drafts.one_outcome(p, q, last.changes, encoding, x, y)
+      drafts.one_outcome(p, q, last, encoding, x, y)
     }
   }
 }
@@ -324,9 +323,7 @@ pub proof fn saves_keep_text(
   y: Draft,
 ) {
   require bare.size == revisions.size
-  require every index, revision in revisions {
-    bare[index].changes == without_saves(revision.changes)
-  }
+  require every index, revision in revisions { is_unsaved(bare[index], revision) }
 
   require results_in(revisions, encoding, x), results_in(bare, encoding, y)
   claim keeps(x, y)
@@ -336,15 +333,15 @@ pub proof fn saves_keep_text(
     prove every p: Draft {
       every q: Draft {
         if results_in(revisions[..count], encoding, p)
-            and leads_to(p, last.changes, encoding, x)
+            and advances_to(p, last, encoding, x)
             and results_in(bare[..count], encoding, q)
-            and leads_to(q, without_saves(last.changes), encoding, y) {
+            and advances_to(q, bare[count], encoding, y) {
           keeps(x, y)
         }
       }
     } by {
       saves_keep_text(revisions[..count], bare[..count], encoding, p, q)
-      drafts.saves_only_add(p, q, last.changes, encoding, x, y)
+      drafts.saves_only_add(p, q, last, bare[count], encoding, x, y)
     }
   }
 }

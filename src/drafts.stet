@@ -4,18 +4,41 @@ import ./columns { Encoding }
 import ./findings { Finding, note, problem }
 import ./positions { Range, is_at, is_refused }
 
-pub type Change =
-  | whole(Text)
-  | part(Range, Text)
-  | lost(reason: Text)  // an edit that can't be read
-  | gap(reason: Text)  // marks that edits may be missing before a message's own
-  | saved(Save)  // comes after a message's own, and counts only if they leave the text unknown
+// What one message did to a document, and what other messages say of the version that it made.
+pub data Revision {
+  message: Size,
+  version: Int,
+  gap: Gap? = none,
+  changes: List<Change>,
+
+  // This counts only if the changes leave the text unknown. It's boxed, since few revisions have
+  // one.
+  save: Box<Save>? = none,
+}
+
+// The first save leaves the text known, so a later one could never be used.
+pub fn Revision.add_save(edit self, take save: Save) {
+  if @save is none { @save = Box.of(save) }
+}
+
+// One of a message's edits.
+pub type Change = whole(Text) | part(Range, Text) | unreadable(reason: Text)
+
+// Why edits may be missing before a message's own.
+pub type Gap = not_open | skipped_edit(message: Size) | possible_edit(message: Size)
+
+pub Gap is Shown {
+  fn text(self) -> Text {
+    match self {
+      :not_open => "the document is edited while it isn't open"
+      :skipped_edit(message) => "message {message} changed the document, and can't be read"
+      :possible_edit(message) => "message {message} can't be read, and may have been an edit"
+    }
+  }
+}
 
 // The text that a later message gave for a version, when the editor saved it.
-pub data Save { message: Size, version: Int, text: Text, has_half_pair: Bool }
-
-// What one message did to a document, and any saves of the version that it made.
-pub data Revision { message: Size, version: Int, changes: List<Change> }
+pub data Save { message: Size, text: Text, has_half_pair: Bool }
 
 // A document's text at some point in the replay.
 pub type Draft = known(Buffer) | unknown(Loss)
@@ -31,49 +54,50 @@ pub fn Draft.new() -> Draft { :unknown(Loss { message: 0, reason: "it hasn't bee
 
 // Applies a message's changes in order, each to the text that the one before it left.
 pub fn Draft.advance(edit self, revision: Revision, encoding: Encoding) -> List<Finding> {
-  claim leads_to(old self, revision.changes, encoding, self)
+  claim advances_to(old self, revision, encoding, self)
 
   // The text is never lost in silence.
   claim if old self is :known(_) and self is :unknown(_) {
     any finding in result { finding.level is :problem }
   }
 
-  var found = List<Finding>(), step = Step { message: revision.message, number: 0 }
-  for change in revision.changes {
-    step.count(change)
-    found.append(@apply(change, step, encoding))
+  @advance_by(revision, encoding, Draft.apply)
+}
+
+// Does the same, for a caller that has more to do at each change. `apply` has to make the change.
+pub fn Draft.advance_by(
+  edit self,
+  revision: Revision,
+  encoding: Encoding,
+  apply: fn(edit Draft, Change, Step, Encoding) -> List<Finding>,
+) -> List<Finding> {
+  claim advances_to(old self, revision, encoding, self)
+
+  var found = List<Finding>()
+  if revision.gap is some(gap) { found.push(@lose(revision.message, "{gap}")) }
+
+  spec start = self
+  for index, change in revision.changes {
+    invariant leads_to(start, revision.changes[..index], encoding, self)
+
+    step = Step { message: revision.message, number: index + 1 }
+    found.append(apply(edit self, change, step, encoding))
   }
 
+  if revision.save is some(save) { found.append(@recover(save.value, revision.version)) }
   found
 }
 
 // Which edit of which message is being applied. Both count from 1.
 pub data Step { message: Size, number: Size }
 
-// Goes on to this change. The mark of a gap isn't one of the message's edits, and nor is a save.
-pub fn Step.count(edit self, change: Change) {
-  if change is not :gap(_) | :saved(_) { @number += 1 }
-}
-
 pub fn Draft.apply(edit self, change: Change, step: Step, encoding: Encoding) -> List<Finding> {
   claim is_step(old self, change, encoding, self)
   claim if change is :whole(text) { self is :known(after) and after.text == text }
 
   // Text is never guessed at. Only a whole new text or a save makes it known again.
-  claim if change is :lost(_) | :gap(_) {
+  claim if change is :unreadable(_) {
     self is :unknown(_) and result is [found] and found.level is :problem
-  }
-
-  // A save supplies a text that's unknown, and says so. Otherwise it leaves no trace.
-  claim if change is :saved(save) {
-    if old self is :known(_) {
-      self == old self and result.is_empty()
-    } else {
-      self is :known(after)
-        and after.text == save.text
-        and not result.is_empty()
-        and every found in result { found.level is :note and found.message == save.message }
-    }
   }
 
   claim if change is :part(_, _) and old self is :unknown(_) { self is :unknown(_) }
@@ -89,11 +113,7 @@ pub fn Draft.apply(edit self, change: Change, step: Step, encoding: Encoding) ->
 
   match change {
     :whole(text) => self = :known(Buffer(text))
-    :lost(reason) | :gap(reason) => return [@lose(step.message, reason)]
-    :saved(save) => if self is :unknown(_) {
-      self = :known(Buffer(save.text))
-      return save.notes()
-    }
+    :unreadable(reason) => return [@lose(step.message, reason)]
     :part(range, text) => if edit self is :known(buffer) {
       span = positions.replace(edit buffer, range, text, encoding) catch fault {
         return [@lose(step.message, "edit {step.number} can't be applied: {fault.describe(range)}")]
@@ -108,18 +128,60 @@ pub fn Draft.apply(edit self, change: Change, step: Step, encoding: Encoding) ->
   []
 }
 
-fn Save.notes(self) -> List<Finding> {
-  taken = note(@message, "the text of version {@version} is taken from this save")
-  if @has_half_pair { [note(@message, findings.half_pair), taken] } else { [taken] }
+fn Draft.recover(edit self, save: Save, version: Int) -> List<Finding> {
+  // A save supplies a text that's unknown, and says so. Otherwise it leaves no trace.
+  claim if old self is :known(_) {
+    self == old self and result.is_empty()
+  } else {
+    self is :known(after)
+      and after.text == save.text
+      and not result.is_empty()
+      and every found in result { found.level is :note and found.message == save.message }
+  }
+
+  if self is :known(_) { return [] }
+  self = :known(Buffer(save.text))
+  taken = note(save.message, "the text of version {version} is taken from this save")
+  if save.has_half_pair { [note(save.message, findings.half_pair), taken] } else { [taken] }
 }
 
 fn Draft.lose(edit self, message: Size, reason: Str) -> Finding {
+  claim self is :unknown(_) and result.level is :problem
+
   self = :unknown(Loss { message, reason })
   problem(message, reason)
 }
 
+// True if the revision takes `before` to `after`: first its gap, then its changes, then its save.
+pub spec fn advances_to(
+  before: Draft,
+  revision: Revision,
+  encoding: Encoding,
+  after: Draft,
+) -> Bool {
+  any start: Draft {
+    any edited: Draft {
+      is_past_gap(before, revision.gap, start)
+        and leads_to(start, revision.changes, encoding, edited)
+        and is_past_save(edited, revision.save, after)
+    }
+  }
+}
+
+spec fn is_past_gap(before: Draft, gap: Gap?, after: Draft) -> Bool {
+  if gap is none { after == before } else { after is :unknown(_) }
+}
+
+spec fn is_past_save(before: Draft, save: Box<Save>?, after: Draft) -> Bool {
+  if before is :unknown(_) and save is some(used) {
+    after is :known(buffer) and buffer.text == used.text
+  } else {
+    after == before
+  }
+}
+
 // True if making the changes to `before`, one after another, leaves `after`.
-pub spec fn leads_to(before: Draft, changes: [Change], encoding: Encoding, after: Draft) -> Bool {
+spec fn leads_to(before: Draft, changes: [Change], encoding: Encoding, after: Draft) -> Bool {
   last = changes.last() else return after == before
   any middle: Draft {
     leads_to(before, changes[..changes.size - 1], encoding, middle)
@@ -131,11 +193,7 @@ spec fn is_step(before: Draft, change: Change, encoding: Encoding, after: Draft)
   opaque
   match change {
     :whole(text) => after is :known(buffer) and buffer.text == text
-    :lost(_) | :gap(_) => after is :unknown(_)
-    :saved(save) => match before {
-      :known(_) => after == before
-      :unknown(_) => after is :known(buffer) and buffer.text == save.text
-    }
+    :unreadable(_) => after is :unknown(_)
     :part(range, text) => if before is :known(source) and not is_refused(source, range, encoding) {
       after is :known(buffer) and is_edit(source, buffer, range, text, encoding)
     } else {
@@ -148,8 +206,7 @@ spec fn is_step(before: Draft, change: Change, encoding: Encoding, after: Draft)
 pub spec fn changes_to(before: Buffer, change: Change, encoding: Encoding, after: Buffer) -> Bool {
   match change {
     :whole(text) => after.text == text
-    :lost(_) | :gap(_) => false
-    :saved(_) => after == before
+    :unreadable(_) => false
     :part(range, text) =>
       not is_refused(before, range, encoding) and is_edit(before, after, range, text, encoding)
   }
@@ -178,62 +235,76 @@ pub spec fn agree(a: Draft, b: Draft) -> Bool { a == b or (a is :unknown(_) and 
 // True if `fuller` has the same text as `draft`, or `draft` is unknown.
 pub spec fn keeps(fuller: Draft, draft: Draft) -> Bool { draft is :unknown(_) or fuller == draft }
 
-pub spec fn without_saves(changes: [Change]) -> [Change] {
-  last = changes.last() else return []
-  earlier = without_saves(changes[..changes.size - 1])
-  if last is :saved(_) { earlier } else { earlier + [last] }
+// True if the two have the same edits, and `bare` has no save.
+pub spec fn is_unsaved(bare: Revision, revision: Revision) -> Bool {
+  bare.gap == revision.gap and bare.changes == revision.changes and bare.save is none
 }
 
-// Saves among the changes can only make known a text that's unknown without them.
+// A save can only make known a text that's unknown without it.
 pub proof fn saves_only_add(
   a: Draft,
   b: Draft,
-  changes: [Change],
+  revision: Revision,
+  bare: Revision,
   encoding: Encoding,
   x: Draft,
   y: Draft,
 ) {
-  require keeps(a, b), leads_to(a, changes, encoding, x)
-  require leads_to(b, without_saves(changes), encoding, y)
+  require keeps(a, b), is_unsaved(bare, revision)
+  require advances_to(a, revision, encoding, x), advances_to(b, bare, encoding, y)
   claim keeps(x, y)
 
-  if changes.last() is some(last) {
-    earlier = changes[..changes.size - 1]
-    if last is :saved(_) {
-      prove every p: Draft {
-        if leads_to(a, earlier, encoding, p) and is_step(p, last, encoding, x) { keeps(x, y) }
-      } by {
-        saves_only_add(a, b, earlier, encoding, p, y)
-      }
-    } else {
-      prove every p: Draft {
-        every q: Draft {
-          if leads_to(a, earlier, encoding, p)
-              and is_step(p, last, encoding, x)
-              and leads_to(b, without_saves(earlier), encoding, q)
-              and is_step(q, last, encoding, y) {
-            keeps(x, y)
-          }
+  prove every p: Draft {
+    every q: Draft {
+      every edited: Draft {
+        if keeps(p, q)
+            and leads_to(p, revision.changes, encoding, edited)
+            and leads_to(q, revision.changes, encoding, y) {
+          keeps(edited, y)
         }
-      } by {
-        saves_only_add(a, b, earlier, encoding, p, q)
-        step_keeps(p, q, last, encoding, x, y)
       }
     }
+  } by {
+    changes_keep(p, q, revision.changes, encoding, edited, y)
   }
 }
 
-proof fn step_keeps(a: Draft, b: Draft, change: Change, encoding: Encoding, x: Draft, y: Draft) {
-  require change is not :saved(_), keeps(a, b)
-  require is_step(a, change, encoding, x), is_step(b, change, encoding, y)
-  claim keeps(x, y)
+// A revision leaves no choice of text.
+pub proof fn one_outcome(
+  a: Draft,
+  b: Draft,
+  revision: Revision,
+  encoding: Encoding,
+  x: Draft,
+  y: Draft,
+) {
+  require agree(a, b), advances_to(a, revision, encoding, x), advances_to(b, revision, encoding, y)
+  claim agree(x, y)
 
-  if agree(a, b) { one_step(a, b, change, encoding, x, y) }
-  if x is :known(left) and y is :known(right) and change is :whole(_) { same_lines(left, right) }
+  prove every p: Draft {
+    every q: Draft {
+      every u: Draft {
+        every v: Draft {
+          if agree(p, q)
+              and leads_to(p, revision.changes, encoding, u)
+              and leads_to(q, revision.changes, encoding, v) {
+            agree(u, v)
+          }
+        }
+      }
+    }
+  } by {
+    changes_keep(p, q, revision.changes, encoding, u, v)
+    changes_keep(q, p, revision.changes, encoding, v, u)
+  }
+
+  if x is :known(left) and y is :known(right) and left.text == right.text {
+    same_lines(left, right)
+  }
 }
 
-// The changes leave no choice of text.
-pub proof fn one_outcome(
+// The same changes make no more of a text known from `b` than from `a`, which keeps it.
+proof fn changes_keep(
   a: Draft,
   b: Draft,
   changes: [Change],
@@ -241,8 +312,8 @@ pub proof fn one_outcome(
   x: Draft,
   y: Draft,
 ) {
-  require agree(a, b), leads_to(a, changes, encoding, x), leads_to(b, changes, encoding, y)
-  claim agree(x, y)
+  require keeps(a, b), leads_to(a, changes, encoding, x), leads_to(b, changes, encoding, y)
+  claim keeps(x, y)
 
   if changes.last() is some(last) {
     earlier = changes[..changes.size - 1]
@@ -252,14 +323,22 @@ pub proof fn one_outcome(
             and is_step(p, last, encoding, x)
             and leads_to(b, earlier, encoding, q)
             and is_step(q, last, encoding, y) {
-          agree(x, y)
+          keeps(x, y)
         }
       }
     } by {
-      one_outcome(a, b, earlier, encoding, p, q)
-      one_step(p, q, last, encoding, x, y)
+      changes_keep(a, b, earlier, encoding, p, q)
+      step_keeps(p, q, last, encoding, x, y)
     }
   }
+}
+
+proof fn step_keeps(a: Draft, b: Draft, change: Change, encoding: Encoding, x: Draft, y: Draft) {
+  require keeps(a, b), is_step(a, change, encoding, x), is_step(b, change, encoding, y)
+  claim keeps(x, y)
+
+  if agree(a, b) { one_step(a, b, change, encoding, x, y) }
+  if x is :known(left) and y is :known(right) and change is :whole(_) { same_lines(left, right) }
 }
 
 proof fn one_step(a: Draft, b: Draft, change: Change, encoding: Encoding, x: Draft, y: Draft) {

@@ -42,6 +42,6 @@ test "an edit past the end of its line is applied, with a note" {
 }
 
 test "a whole text makes a lost document known again" {
-  expect outcome([:whole("a"), :lost("gone"), :whole("b"), in_first_line(1, 1, "c")])
+  expect outcome([:whole("a"), :unreadable("gone"), :whole("b"), in_first_line(1, 1, "c")])
     == ("bc", ["problem in message 7: gone"])
 }

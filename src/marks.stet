@@ -28,35 +28,38 @@ pub fn Tracker.add(edit self, take mark: Mark<T>) {
   @marks.push(mark)
 }
 
-// Applies a message's changes as `Draft.advance` does, and carries the marks through each.
+// Applies a message's changes, and carries the marks through each.
 pub fn Tracker.advance(edit self, revision: Revision, encoding: Encoding) -> List<Finding> {
-  claim drafts.leads_to(old @draft, revision.changes, encoding, @draft)
+  claim drafts.advances_to(old @draft, revision, encoding, @draft)
 
   // Only a mark's spot changes.
   claim @marks.size == (old @marks).size and every index, mark in @marks {
     identical(mark, Mark { ..(old @marks)[index], spot: mark.spot })
   }
 
-  var found = List<Finding>(), step = Step { message: revision.message, number: 0 }
-  for change in revision.changes {
-    step.count(change)
-    found.append(@apply(change, step, encoding))
-  }
-
-  found
+  if revision.gap is not none { lose_all(edit @marks) }
+  @draft.advance_by(revision, encoding, (edit draft, change, step, unit) => {
+    apply(edit draft, edit @marks, change, step, unit)
+  })
 }
 
-fn Tracker.apply(edit self, change: Change, step: Step, encoding: Encoding) -> List<Finding> {
-  splice = match @draft {
-    :known(before) if not @marks.is_empty() => splices.of_change(before, change, encoding)
+fn apply<T>(
+  edit draft: Draft,
+  edit marks: List<Mark<T>>,
+  change: Change,
+  step: Step,
+  encoding: Encoding,
+) -> List<Finding> {
+  splice = match draft {
+    :known(before) if not marks.is_empty() => splices.of_change(before, change, encoding)
     else => none
   }
 
-  found = @draft.apply(change, step, encoding)
-  match @draft {
-    :unknown(_) => for edit mark in @marks { mark.spot = :lost }
+  found = draft.apply(change, step, encoding)
+  match draft {
+    :unknown(_) => lose_all(edit marks)
     :known(after) => if splice is some(made) {
-      for edit mark in @marks {
+      for edit mark in marks {
         :at(stretch) = mark.spot else continue
         mark.spot = match made.carry(stretch, after) {
           some(carried) => :at(carried)
@@ -67,6 +70,10 @@ fn Tracker.apply(edit self, change: Change, step: Step, encoding: Encoding) -> L
   }
 
   found
+}
+
+fn lose_all<T>(edit marks: List<Mark<T>>) {
+  for edit mark in marks { mark.spot = :lost }
 }
 
 // Removes and returns the marks that are due at this message.

@@ -1,7 +1,8 @@
+import ./drafts { Gap }
 import ./testing/changes { in_first_line }
 
 // Marks "teh" in "a teh b", and follows it through messages that are numbered from 2.
-fn follow(messages: [List<Change>]) -> Spot {
+fn follow(messages: [List<Change>], gap_before: Size? = none) -> Spot {
   var tracker = Tracker<Int>.new()
   _ = tracker.advance(Revision { message: 1, version: 1, changes: [:whole("a teh b")] }, :utf16)
   tracker.add(Mark {
@@ -12,7 +13,9 @@ fn follow(messages: [List<Change>]) -> Spot {
   })
 
   for index, changes in messages {
-    _ = tracker.advance(Revision { message: index + 2, version: index + 2, changes }, :utf16)
+    message = index + 2
+    gap: Gap? = if message == gap_before { :not_open } else { none }
+    _ = tracker.advance(Revision { message, version: message, gap, changes }, :utf16)
   }
 
   tracker.take_due(9)[0].spot
@@ -30,9 +33,14 @@ test "a mark stays overwritten, even if its text comes back" {
 }
 
 test "a mark is lost if the text is unknown even for a moment, or after an overwrite" {
-  loss = each(Change.lost("gone"), Change.gap("gone"), in_first_line(1, 0, "backwards"))
+  loss = each(Change.unreadable("gone"), in_first_line(1, 0, "backwards"))
   expect follow([[loss, :whole("a teh b")]]) == :lost
   expect follow([[:whole("")], [loss]]) == :lost
+}
+
+test "a mark is lost at a gap too" {
+  expect follow([[:whole("a teh b")]], gap_before: 2) == :lost
+  expect follow([[:whole("")], []], gap_before: 3) == :lost
 }
 
 test "each mark is handed back once, when it's due" {

@@ -174,7 +174,7 @@ fn parse_change(change: Node) -> Change {
     range = change.at("range")
     if range.has_value() { Change.part(parse_range(range), text) } else { Change.whole(text) }
   } catch e {
-    :lost("an edit can't be read: {e}")
+    :unreadable("an edit can't be read: {e}")
   }
 }
 

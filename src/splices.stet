@@ -30,7 +30,7 @@ pub fn of_change(buffer: Buffer, change: Change, encoding: Encoding) -> Splice? 
 
       trim(buffer.text, span.start, span.end, text)
     }
-    :lost(_) | :gap(_) | :saved(_) => none
+    :unreadable(_) => none
   }
 }
 
