@@ -2,8 +2,8 @@
 import json
 import ./agreement { Answer }
 import ./columns { Encoding }
-import ./drafts { Revision }
-import ./findings { Finding, note, problem }
+import ./drafts { Revision, Save }
+import ./findings { Finding, problem }
 import ./frames { Frame }
 import ./messages { Batch, Handle, Message }
 import ./reports { Report }
@@ -89,15 +89,12 @@ fn Reader.add_frame(edit self, frame: Frame) {
         return @add_unreadable(frame, e.reason)
       }
 
-      has_half_pair = message is :opened(_, _, _) | :changed(_, _, _) | :saved(_, _)
-        and json.has_lone_surrogate(body)
-
-      // A save's note is left to the replay, since its text may not be used.
-      if has_half_pair and message is not :saved(_, _) {
-        @findings.push(note(@message_count, findings.half_pair))
+      // A save has its own note, which is left to the replay, since its text may not be used.
+      if message is :opened(_, _, _) | :changed(_, _, _) and json.has_lone_surrogate(body) {
+        @findings.push(findings.half_pair(@message_count))
       }
 
-      @add(message, has_half_pair)
+      @add(message)
     }
   }
 }
@@ -118,7 +115,7 @@ fn Reader.report_damage(edit self, frame: Frame, reason: Str) {
   @findings.push(problem(@message_count, detail))
 }
 
-fn Reader.add(edit self, take message: Message, has_half_pair: Bool) {
+fn Reader.add(edit self, take message: Message) {
   claim @sessions.keeps_settled(old @sessions)
 
   number = @message_count
@@ -129,8 +126,8 @@ fn Reader.add(edit self, take message: Message, has_half_pair: Bool) {
       .open(Revision { message: number, version, changes: [:whole(text)] })
     :changed(uri, version, changes) =>
       @add_edit(uri, Revision { message: number, version, changes })
-    :saved(uri, text) => if edit @sessions.find_document(uri) is some(document) {
-      document.save(number, text, has_half_pair, @last_unreadable)
+    :saved(uri, text, has_half_pair) => if edit @sessions.find_document(uri) is some(document) {
+      document.save(Save { message: number, text, has_half_pair }, @last_unreadable)
     }
     :closed(uri) => if edit @sessions.find_document(uri) is some(document) {
       document.close(number)

@@ -57,26 +57,19 @@ pub fn Document.close(edit self, message: Size) {
 }
 
 // Records a save with the newest revision. Only the replay can tell whether its text is needed.
-pub fn Document.save(
-  edit self,
-  message: Size,
-  take text: Text,
-  has_half_pair: Bool,
-  last_unreadable: Size?,
-) {
+pub fn Document.save(edit self, take save: Save, last_unreadable: Size?) {
   // A save makes no version, and is given to none but the newest. It isn't given to that one either
   // if the document is closed, or an edit may have been lost since.
   claim if (old @openings).last() is some(Opening { closed_in: none, .. })
       and (old @revisions).last() is some(previous)
       and (last_unreadable else 0) <= previous.message {
-    adds_save(old @revisions, Save { message, text: old text, has_half_pair }, @revisions)
+    adds_save(old @revisions, old save, @revisions)
   } else {
     @revisions == old @revisions
   }
 
   if not @is_open() { return }
   edit newest = @revisions[@revisions.size - 1]
-  save = Save { message, text, has_half_pair }
 
   // An unreadable message may have been an edit, and then this is the text of a later version.
   if last_unreadable is some(unreadable) and unreadable > newest.message {

@@ -142,7 +142,7 @@ fn Draft.recover(edit self, save: Save, version: Int) -> List<Finding> {
   if self is :known(_) { return [] }
   self = :known(Buffer(save.text))
   taken = note(save.message, "the text of version {version} is taken from this save")
-  if save.has_half_pair { [note(save.message, findings.half_pair), taken] } else { [taken] }
+  if save.has_half_pair { [findings.half_pair(save.message), taken] } else { [taken] }
 }
 
 fn Draft.lose(edit self, message: Size, reason: Str) -> Finding {

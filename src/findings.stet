@@ -4,9 +4,12 @@
 pub type Level = note | problem
 
 // Messages are numbered from 1, and a damaged stretch of the stream counts as one.
-pub data Finding { message: Size, level: Level, detail: Text }
-
-pub const half_pair: Str = "half of a surrogate pair is shown as U+FFFD"
+pub data Finding {
+  message: Size,
+  level: Level,
+  detail: Text,
+  alters_text: Bool = false,  // true if a text isn't shown just as it was sent
+}
 
 pub fn note(message: Size, take detail: Text) -> Finding {
   Finding { message, level: :note, detail }
@@ -14,6 +17,10 @@ pub fn note(message: Size, take detail: Text) -> Finding {
 
 pub fn problem(message: Size, take detail: Text) -> Finding {
   Finding { message, level: :problem, detail }
+}
+
+pub fn half_pair(message: Size) -> Finding {
+  Finding { ..note(message, "half of a surrogate pair is shown as U+FFFD"), alters_text: true }
 }
 
 pub Finding is Shown {

@@ -19,7 +19,7 @@ pub type Message =
   | initialized(Answer)
   | opened(uri: Text, version: Int, text: Text)
   | changed(uri: Text, version: Int, changes: List<Change>)
-  | saved(uri: Text, text: Text)
+  | saved(uri: Text, text: Text, has_half_pair: Bool)
   | closed(uri: Text)
   | asked(handles: List<Handle>, uri: Text)         // a request for a document's warnings
   | warned(answers: Handle?, batches: List<Batch>)  // an answer to one, or any other warnings
@@ -41,23 +41,23 @@ pub data Unreadable { reason: Text, edited: Text? = none }
 
 // A message whose role is known, but whose other fields are still to be read. How an answer is read
 // depends on what it's for, and a request waits for its answer even if it can't be read.
-pub type Envelope { doc: json.Doc, method: Text?, pub readonly role: Role }
+pub type Envelope { body: [u8], doc: json.Doc, method: Text?, pub readonly role: Role }
 
 pub fn open(body: [u8]) -> Envelope {
   doc = json.parse_with(body, any_json) catch e { fail Unreadable { reason: "{e}" } }
   method = parse_method(doc.root()) catch e { fail Unreadable { reason: "{e}" } }
   role = parse_role(doc.root(), method)
-  Envelope { doc, method, role }
+  Envelope { body, doc, method, role }
 }
 
 pub fn Envelope.parse(take self, answers_initialize: Bool) -> Message {
-  Envelope { doc, method, role } = take self
+  Envelope { body, doc, method, role } = take self
   root = doc.root()
   {
     match take role {
       :answer(_, _) if answers_initialize => Message.initialized(parse_answer(root.at("result")))
       :answer(id, _) => parse_pulled(:id(id), root.at("result"))
-      else => parse_call(root, method else panic("only an answer has no method"))
+      else => parse_call(body, root, method else panic("only an answer has no method"))
     }
   } catch e {
     fail Unreadable { reason: "{e}", edited: edited_uri(root) }
@@ -91,7 +91,7 @@ fn edited_uri(root: Node) -> Text? {
 }
 
 // Reads a request or a notification.
-fn parse_call(root: Node, method: Str) -> Message {
+fn parse_call(body: [u8], root: Node, method: Str) -> Message {
   params = root.at("params")
   document = params.at("textDocument")
   match method {
@@ -103,7 +103,7 @@ fn parse_call(root: Node, method: Str) -> Message {
       document.at("version").int(),
       params.at("contentChanges").items().map(parse_change),
     )
-    "textDocument/didSave" => parse_save(params) else :other
+    "textDocument/didSave" => parse_save(body, params) else :other
     "textDocument/didClose" => :closed(document.at("uri").text())
     "textDocument/publishDiagnostics" =>
       :warned(none, [parse_batch(params.at("uri").text(), params, "diagnostics")])
@@ -115,8 +115,9 @@ fn parse_call(root: Node, method: Str) -> Message {
 }
 
 // A save needn't have a text, and changes no document, so one that lacks a field isn't damage.
-fn parse_save(params: Node) -> Message? {
-  :saved(try params.at("textDocument").at("uri").as_text(), try params.at("text").as_text())
+fn parse_save(body: [u8], params: Node) -> Message? {
+  uri = try params.at("textDocument").at("uri").as_text()
+  :saved(uri, try params.at("text").as_text(), json.has_lone_surrogate(body))
 }
 
 fn parse_handles(request: Node) -> List<Handle> {

@@ -52,7 +52,7 @@ pub fn rebuild(conversation: Conversation, query: Query) -> Rebuilt {
   session = conversation.sessions[chosen.session]
   agreement = session.agreement()
   (draft, found) = session.documents[uri].rebuild(chosen.index, agreement.editor)
-  Rebuilt { draft, agreement, notes: found.filter(finding => finding.detail == findings.half_pair) }
+  Rebuilt { draft, agreement, notes: found.filter(finding => finding.alters_text) }
 }
 
 fn find_candidates(sessions: [Session], uri: Str, query: Query) -> List<Candidate> {
