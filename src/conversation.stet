@@ -154,7 +154,8 @@ fn Reader.add_answer(edit self, take answer: Answer) {
 
 fn Reader.add_edit(edit self, uri: Str, take revision: Revision) {
   edit document = @sessions.add_document(uri, edit @unanswered)
-  if document.change(revision, @last_unreadable) is some(finding) { @findings.push(finding) }
+  if document.check_version(revision) is some(finding) { @findings.push(finding) }
+  document.change(revision, @last_unreadable)
 }
 
 fn Reader.skip_edit(edit self, uri: Str) {

@@ -43,6 +43,8 @@ pub fn Document.is_open(self) -> Bool {
   @openings.last() is some(opening) and opening.closed_in is none
 }
 
+fn Document.newest(self) -> edit Revision { @revisions[@revisions.size - 1] }
+
 pub fn Document.open(edit self, take revision: Revision) {
   claim @revisions == old @revisions + [old revision]
 
@@ -69,7 +71,7 @@ pub fn Document.save(edit self, take save: Save, last_unreadable: Size?) {
   }
 
   if not @is_open() { return }
-  edit newest = @revisions[@revisions.size - 1]
+  edit newest = @newest()
 
   // An unreadable message may have been an edit, and then this is the text of a later version.
   if last_unreadable is some(unreadable) and unreadable > newest.message {
@@ -100,7 +102,7 @@ pub fn Document.skip_edit(edit self, message: Size) {
 }
 
 // Records an edit. `last_unreadable` is the latest message so far that couldn't be read.
-pub fn Document.change(edit self, take revision: Revision, last_unreadable: Size?) -> Finding? {
+pub fn Document.change(edit self, take revision: Revision, last_unreadable: Size?) {
   // The changes are kept as they came, after a gap if the text under them is in doubt.
   claim @revisions.last() is some(added)
     and added.message == (old revision).message
@@ -122,27 +124,32 @@ pub fn Document.change(edit self, take revision: Revision, last_unreadable: Size
           @revisions[..@revisions.size - 1] == old @revisions
         }
 
-  if not @is_open() {
+  if @is_open() {
+    @follow(revision, last_unreadable)
+  } else {
     revision.gap = :not_open
     @open(revision)
-    return none
   }
+}
 
-  previous = @revisions[@revisions.size - 1]
-  finding: Finding? = if revision.version <= previous.version {
-    note(revision.message, "version {revision.version} follows version {previous.version}")
-  } else {
-    none
-  }
-
-  if @find_gap(previous, revision, last_unreadable) is some(gap) {
-    if revision.changes.first() is not some(:whole(_)) { revision.gap = gap }
-  } else if @doubted_save.take() is some(save) {
-    @revisions[@revisions.size - 1].add_save(save)
+// Adds an edit to an open document. A whole new text needs nothing from before a gap.
+fn Document.follow(edit self, take revision: Revision, last_unreadable: Size?) {
+  match @find_gap(revision.version, last_unreadable) {
+    none => @release_doubted_save()
+    some(gap) => if revision.changes.first() is not some(:whole(_)) { revision.gap = gap }
   }
 
   @push(revision)
-  finding
+}
+
+fn Document.release_doubted_save(edit self) {
+  if @doubted_save.take() is some(save) { @newest().add_save(save) }
+}
+
+// Returns a note if an edit's version doesn't rise.
+pub fn Document.check_version(self, next: Revision) -> Finding? {
+  if not @is_open() or next.version > @newest().version { return none }
+  note(next.message, "version {next.version} follows version {@newest().version}")
 }
 
 spec fn Document.is_in_doubt(self, next: Revision, last_unreadable: Size?) -> Bool {
@@ -162,15 +169,14 @@ spec fn Document.clears_doubt(self, next: Revision, last_unreadable: Size?) -> B
     and ((last_unreadable else 0) <= previous.message or next.version == previous.version + 1)
 }
 
-// Says why an edit may be missing between two revisions, if one may.
-fn Document.find_gap(self, previous: Revision, next: Revision, last_unreadable: Size?) -> Gap? {
+// Says why an edit may be missing before the one that makes this version, if one may.
+fn Document.find_gap(self, version: Int, last_unreadable: Size?) -> Gap? {
+  previous = @newest()
   if @last_skipped is some(skipped) and skipped > previous.message { return :skipped_edit(skipped) }
 
   // Each edit raises the version, so there's no room for one between consecutive numbers.
   unreadable = try last_unreadable
-  if unreadable <= previous.message or previous.version.checked_add(1) == next.version {
-    return none
-  }
+  if unreadable <= previous.message or previous.version.checked_add(1) == version { return none }
 
   :possible_edit(unreadable)
 }

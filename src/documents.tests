@@ -2,8 +2,8 @@
 fn reopened() -> Document {
   var document = Document("a")
   document.open(Revision { message: 10, version: 1, changes: [] })
-  _ = document.change(Revision { message: 20, version: 2, changes: [] }, none)
-  _ = document.change(Revision { message: 30, version: 3, changes: [] }, none)
+  document.change(Revision { message: 20, version: 2, changes: [] }, none)
+  document.change(Revision { message: 30, version: 3, changes: [] }, none)
   document.close(40)
   document.open(Revision { message: 50, version: 1, changes: [] })
   document
