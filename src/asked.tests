@@ -2,7 +2,7 @@
 import server/scenarios { CommandResult }
 import ./conversation
 import ./testing/program { replay }
-import ./testing/readers { placements }
+import ./testing/readers { paired_texts }
 import ./testing/samples {
   answer, ask, did_change, did_open, lines, offer_all, part, sketch, stream, warnings, whole,
 }
@@ -22,7 +22,7 @@ test "warnings that the editor asked for are about the text as it was then" {
   ]
 
   assumed = "no version is named, so the newest at the request, in message 3, is assumed"
-  expect placements(log) == [
+  expect paired_texts(log) == [
     "7: one; {assumed}; the editor had already sent version 2, in message 5",
     "7: bee; {assumed}",
   ]
@@ -34,13 +34,13 @@ test "a related document that's named twice has only its last report" {
     each((full_report(",'version':1"), "3: one, 3: bee"), ("<'kind':'unchanged'>", "3: bee"))
   related = "<'a':{full_report()},'b':{full_report(",'version':1")},'a':{last}>"
   body = sketch("<'id':7,'result':<'kind':'unchanged','relatedDocuments':{related}>>")
-  expect placements(log[..] + [body]).join(", ") == expected
+  expect paired_texts(log[..] + [body]).join(", ") == expected
 }
 
 test "a workspace's warnings name their versions, in an answer or a part of one" {
   items = "<'items':[{full_report(",'uri':'a','version':1")}]>"
   body = each("<'id':3,'result':{items}>", "<'method':'$/progress','params':<'value':{items}>>")
-  expect placements([did_open("a", 1, "one"), sketch(body)]) == ["2: one"]
+  expect paired_texts([did_open("a", 1, "one"), sketch(body)]) == ["2: one"]
 }
 
 test "an answer whose request is missing is reported" {
@@ -59,7 +59,7 @@ test "a workspace's answer isn't taken for that of an earlier request with its i
     sketch("<'id':7,'result':<'items':[{full_report(",'uri':'a','version':null")}]>>"),
   ]
 
-  expect placements(log) == ["6: new; no version is named, so the newest at the time is assumed"]
+  expect paired_texts(log) == ["6: new; no version is named, so the newest at the time is assumed"]
 }
 
 test "a document's warnings may come as a part of the answer, under the request's token" {
@@ -71,7 +71,7 @@ test "a document's warnings may come as a part of the answer, under the request'
     sketch("<'method':'$/progress','params':<'token':8,'value':{full_report()}>>"),
   ]
 
-  expect placements(log)
+  expect paired_texts(log)
     == ["5: one; no version is named, so the newest at the request, in message 3, is assumed"]
 }
 

@@ -24,12 +24,12 @@ pub fn Encoding.width(self, text: Str) -> Size {
 }
 
 // Where a column falls in a line. The numbers are byte offsets.
-pub type Place =
+pub type Location =
   | at(Size)
   | inside(start: Size, end: Size)  // within the character that has these bytes
   | past_end
 
-pub fn find(line: Str, column: Size, encoding: Encoding) -> Place {
+pub fn find(line: Str, column: Size, encoding: Encoding) -> Location {
   // A column is found only between two characters, with exactly that many units before it.
   claim if result is :at(offset) {
     line.is_boundary(offset) and encoding.width(line[..offset]) == column
@@ -97,7 +97,7 @@ pub spec fn splits(line: Str, column: Int, encoding: Encoding) -> Bool {
   }
 }
 
-// The column of a place between two characters isn't inside any.
+// The column of an offset between two characters isn't inside any.
 pub proof fn never_splits(line: Str, offset: Int, encoding: Encoding) {
   require line.is_boundary(offset)
   claim not splits(line, encoding.width(line[..offset]), encoding)

@@ -1,6 +1,6 @@
 // Spoils some of an editor's messages, and compares the replay with what the editor really had.
 import ./conversation
-import ./review
+import ./pairings
 import ./testing/samples { did_change, did_close, did_open, did_save, part, publish, stream, whole }
 import ./show
 
@@ -128,10 +128,10 @@ test "a quote is from the text that the helper had, or has a note of why it may 
     }
   }
 
-  _ = review.review(conversation.read(stream(bodies)).sessions[0], placed => {
-    :text(buffer) = placed.source else return
-    if buffer.text != meant[placed.report.message] {
-      expect placed.notes.any(note => note.contains(" may "))
+  _ = pairings.visit_all(conversation.read(stream(bodies)).sessions[0], pairing => {
+    :text(buffer) = pairing.source else return
+    if buffer.text != meant[pairing.report.message] {
+      expect pairing.notes.any(note => note.contains(" may "))
     }
   })
 }

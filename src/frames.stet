@@ -18,8 +18,8 @@ pub type Content = body([u8]) | damaged(Damage, is_stray: Bool)
 
 pub table Damage | reason: Str {
   no_header      | "there's no valid Content-Length header"
-  cut_short      | "the stream ends before the length that the header gives"
-  cut_off        | "another header starts before the length that this one gives"
+  stream_ended   | "the stream ends before the length that the header gives"
+  header_inside  | "another header starts before the length that this one gives"
 }
 
 pub fn split(stream: [u8]) -> List<Frame> {
@@ -63,10 +63,10 @@ fn read_frame(stream: [u8], start: Size) -> Frame {
   (body_start, length) =
     read_header(stream, start) else return damage(stream, start, start + 1, :no_header)
 
-  if length > stream.size - body_start { return damage(stream, start, body_start, :cut_short) }
+  if length > stream.size - body_start { return damage(stream, start, body_start, :stream_ended) }
   end = body_start + length
   if has_length_field(stream, body_start, end) {
-    return damage(stream, start, body_start, :cut_off)
+    return damage(stream, start, body_start, :header_inside)
   }
 
   Frame { start, end, content: :body(stream[body_start..end]) }

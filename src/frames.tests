@@ -46,8 +46,9 @@ test "a bad header is reported, and reading goes on at the next one" {
 }
 
 test "a length that passes the stream's end is reported" {
-  expect contents("{good}Content-Length: 9\r\n\r\nab") == ["ok", "cut_short 23-46"]
-  expect contents("Content-Length: 9223372036854775807\r\n\r\n{good}") == ["cut_short 0-39", "ok"]
+  expect contents("{good}Content-Length: 9\r\n\r\nab") == ["ok", "stream_ended 23-46"]
+  expect contents("Content-Length: 9223372036854775807\r\n\r\n{good}")
+    == ["stream_ended 0-39", "ok"]
 }
 
 test "any JSON reads back, even if it quotes a whole message" (texts: List<Text>) {
@@ -65,18 +66,18 @@ test "a message that's cut off doesn't take the following ones with it" {
   length = each(3..=2 + 3 * good.size)
   cut = "Content-Length: {length}\r\n\r\nab"
   expect contents("{good}{cut}{good.repeat(3)}")
-    == ["ok", "cut_off 23-{23 + cut.size}", "ok", "ok", "ok"]
+    == ["ok", "header_inside 23-{23 + cut.size}", "ok", "ok", "ok"]
 }
 
 test "a message is cut off by a header in any accepted form, even with none of its body left" {
   next = each("{good}", "CONTENT-LENGTH:2\n\nok", "content-length:\t2 \nContent-Type: a\n\nok")
-  expect contents("Content-Length: {next.size}\r\n\r\n{next}") == ["cut_off 0-22", "ok"]
+  expect contents("Content-Length: {next.size}\r\n\r\n{next}") == ["header_inside 0-22", "ok"]
 }
 
 test "a cut message counts once, whatever comes before its length" {
   cut = "Content-Type: a/b\r\nContent-Length: 9\r\n\r\nab"
-  expect contents(cut) == ["cut_short 0-42"]
-  expect contents("{cut}{good}") == ["cut_off 0-42", "ok"]
+  expect contents(cut) == ["stream_ended 0-42"]
+  expect contents("{cut}{good}") == ["header_inside 0-42", "ok"]
 }
 
 test "a stream that's cut anywhere keeps its whole messages, and reports the rest" {

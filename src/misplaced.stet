@@ -3,7 +3,7 @@ import ./columns { Encoding }
 import ./conversation { Conversation }
 import ./findings
 import ./positions { Range, Span }
-import ./review { Placed }
+import ./pairings { Pairing }
 import ./sessions { Session }
 import ./verdicts { Outcome, Screen, Verdict }
 import ./warnings
@@ -27,7 +27,7 @@ pub fn print<E>(conversation: Conversation, saw: Text?, print_line: fn(Str) fail
     encoding = session.agreement().helper
     in_edits = verdicts.judge(
       session,
-      (placed, place, span) => Entry(placed, place, span, encoding),
+      (pairing, warning_index, span) => Entry(pairing, warning_index, span, encoding),
       (entry, outcome) => {
         verdict = outcome.verdict()
         if verdict is :misplaced { misplaced += 1 }
@@ -74,7 +74,7 @@ fn print_counts<E>(misplaced: Int, in_place: Int, unjudged: Int, print_line: fn(
   print_line("{judged}, {unjudged.with_commas()} unjudged")
 }
 
-// A warning's place in the stream: its report's index in the session, and its own in the report.
+// A warning's turn in the stream: its report's index in the session, and its own in the report.
 data Order { report: Size, warning: Size }
 
 Order is Ordered
@@ -82,21 +82,21 @@ Order is Ordered
 // What `warnings` prints for one warning. `quote_at` is the index of its `covers` or `not quoted`.
 data Entry { order: Order, lines: List<Text>, quote_at: Size }
 
-fn Entry.new(placed: Placed, place: Size, span: Span?, encoding: Encoding) -> Entry {
-  warning = placed.report.warnings[place]
+fn Entry.new(pairing: Pairing, warning_index: Size, span: Span?, encoding: Encoding) -> Entry {
+  warning = pairing.report.warnings[warning_index]
   var lines = List<Text>()
-  warnings.print_heading(placed, line => lines.push(line))
+  warnings.print_heading(pairing, line => lines.push(line))
   warnings.print_warning(warning, line => lines.push(line))
   quote_at = lines.size
 
   // Finding a span again would be slow in a long line.
-  if placed.source is :text(buffer) and span is some(found) {
+  if pairing.source is :text(buffer) and span is some(found) {
     warnings.print_span(buffer, warning.range, found, line => lines.push(line))
   } else {
-    _ = warnings.print_quote(placed.source, warning.range, encoding, line => lines.push(line))
+    _ = warnings.print_quote(pairing.source, warning.range, encoding, line => lines.push(line))
   }
 
-  Entry { order: Order { report: placed.number, warning: place }, lines, quote_at }
+  Entry { order: Order { report: pairing.number, warning: warning_index }, lines, quote_at }
 }
 
 // What the warnings of a session have to share to be alike.

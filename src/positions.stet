@@ -1,4 +1,4 @@
-// Turns the protocol's lines and columns into places in a document's text.
+// Turns the protocol's lines and columns into byte offsets in a document's text.
 import ./buffer { Buffer, is_line_end, is_within_line }
 import ./columns { Encoding }
 
@@ -189,7 +189,7 @@ proof fn keeps_order(buffer: Buffer, range: Range, encoding: Encoding, start: Si
   }
 }
 
-// A position never means two places.
+// A position never means two offsets.
 pub proof fn one_offset(buffer: Buffer, position: Position, encoding: Encoding) {
   claim every a in 0..buffer.text.size + 1 {
     every b in 0..buffer.text.size + 1 {

@@ -20,10 +20,10 @@ pub data Report {
 // True if only its arrival says which text it's about, so it can never be found to be late.
 pub fn Report.is_assumed_on_time(self) -> Bool { @version is none and @asked_in is none }
 
-pub data Unplaced { reason: Text }
+pub data NoRevision { reason: Text }
 
 // Returns the index of the revision that the report is about.
-pub fn Report.place(self, document: Document) -> Size {
+pub fn Report.find_revision(self, document: Document) -> Size {
   claim if succeeds { @is_about(document, result) }
   claim if @version is none { succeeds == document.was_open_at(@asked_in else @message) }
   claim if @version is some(version) {
@@ -38,13 +38,13 @@ pub fn Report.place(self, document: Document) -> Size {
 
   if @version is some(version) {
     return document.find_version(version, @message)
-      else fail Unplaced { reason: "the stream has no version {version} of this document" }
+      else fail NoRevision { reason: "the stream has no version {version} of this document" }
   }
 
   // An answer is about the text as it was when the editor asked.
   moment = @asked_in else @message
   if not document.was_open_at(moment) {
-    fail Unplaced { reason: "no version is named, and the document wasn't open" }
+    fail NoRevision { reason: "no version is named, and the document wasn't open" }
   }
 
   document.find_newest(moment) else panic("an open document has a revision")
@@ -66,7 +66,7 @@ pub spec fn Report.is_about(self, document: Document, index: Int) -> Bool {
   }
 }
 
-// Says what was assumed in placing the report at this revision, and whether it was out of date.
+// Says what was assumed in pairing the report with this revision, and whether it was out of date.
 pub fn Report.notes(self, document: Document, index: Size) -> List<Text> {
   var notes = List<Text>()
   if @version is some(version) {

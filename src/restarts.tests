@@ -1,10 +1,10 @@
 // Restarts a helper in each way that the stream can show, and checks that no two runs are mixed.
 import server/scenarios { CommandResult }
 import ./conversation
-import ./review
+import ./pairings
 import ./testing/model { Unit }
 import ./testing/program { replay }
-import ./testing/readers { placements, units }
+import ./testing/readers { paired_texts, units }
 import ./testing/samples {
   answer, ask, did_change, did_open, initialize, lines, offer_all, part, publish, sketch, stream,
   warn, whole,
@@ -62,49 +62,49 @@ test "a restart whose request can't be read doesn't change the unit of a log tha
 }
 
 test "a restarted helper knows nothing of the earlier session's documents" {
-  expect placements([did_open("a", 1, "one"), initialize([]), answer("utf-16"), warn("a", 1)])
+  expect paired_texts([did_open("a", 1, "one"), initialize([]), answer("utf-16"), warn("a", 1)])
     == ["4: the editor never opened this document"]
 }
 
 test "an earlier helper's warning isn't quoted from the next session's document" {
-  expect placements([warn("a", 1), initialize([]), answer("utf-16"), did_open("a", 1, "new")])
+  expect paired_texts([warn("a", 1), initialize([]), answer("utf-16"), did_open("a", 1, "new")])
     == ["1: the editor never opened this document"]
 }
 
 test "an answer takes only the warnings before the first document for an earlier helper's" {
   log = [warn("a", 1), initialize([]), did_open("a", 1, "new"), warn("a", 1), answer("utf-16")]
-  expect placements(log) == ["1: the editor never opened this document", "4: new"]
+  expect paired_texts(log) == ["1: the editor never opened this document", "4: new"]
 }
 
 test "all of the helper's messages may come before the editor's" {
-  expect placements([answer("utf-16"), warn("a", 1), initialize([]), did_open("a", 1, "one")])
+  expect paired_texts([answer("utf-16"), warn("a", 1), initialize([]), did_open("a", 1, "one")])
     == ["2: one; this message comes before the version that it names"]
 }
 
 test "a helper's last warning may come after the editor has asked the next one to start" {
   start = [initialize([]), answer("utf-16"), did_open("a", 1, "old")]
   restart = [initialize([]), warn("a", 1), answer("utf-16"), did_open("a", 1, "new")]
-  expect placements(start[..] + restart) == ["5: old"]
+  expect paired_texts(start[..] + restart) == ["5: old"]
 }
 
 test "a warning before a restart's answer is the new session's, once that has a document" {
   start = [initialize([]), answer("utf-16"), did_open("a", 1, "old")]
   restart = [initialize([]), did_open("a", 1, "new"), warn("a", 1), answer("utf-16")]
-  expect placements(start[..] + restart) == ["6: new"]
+  expect paired_texts(start[..] + restart) == ["6: new"]
 }
 
 test "a warning after a restart's early answer is the new helper's, unless another answer is" {
   start: List<Text> = [initialize([]), answer("utf-16"), did_open("a", 1, "old")]
   restart = start + [answer("utf-16"), initialize([]), warn("a", 1)]
-  expect placements(restart + [did_open("a", 1, "new")])
+  expect paired_texts(restart + [did_open("a", 1, "new")])
     == ["6: new; this message comes before the version that it names"]
 
-  expect placements(restart + [answer("utf-16"), did_open("a", 1, "new")]) == ["6: old"]
+  expect paired_texts(restart + [answer("utf-16"), did_open("a", 1, "new")]) == ["6: old"]
 }
 
 test "a new helper's early warning with no version isn't given to the one before it" {
   log = [did_open("a", 1, "old"), initialize([]), warn("a", none), answer("utf-16")]
-  expect placements(log) == ["3: the editor never opened this document"]
+  expect paired_texts(log) == ["3: the editor never opened this document"]
 }
 
 test "a restart in a merged log leaves the run before it alone" with scenarios {
@@ -332,8 +332,8 @@ test "a warning that comes right after a restart's request is the old helper's, 
 fn read_warnings(bodies: [Text]) -> Map<Int, Text> {
   var readings = Map<Int, Text>()
   for session in conversation.read(stream(bodies)).sessions {
-    _ = review.review(session, placed => if placed.source is :text(buffer) {
-      readings[placed.report.message] = "{buffer.text} in {session.agreement().helper.label}"
+    _ = pairings.visit_all(session, pairing => if pairing.source is :text(buffer) {
+      readings[pairing.report.message] = "{buffer.text} in {session.agreement().helper.label}"
     })
   }
 

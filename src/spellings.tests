@@ -1,10 +1,10 @@
 // Has the editor, the helper and the user each spell a document's name in their own way.
 import server/scenarios { CommandResult }
 import ./conversation
-import ./review
+import ./pairings
 import ./show
 import ./testing/program { replay }
-import ./testing/readers { placements }
+import ./testing/readers { paired_texts }
 import ./testing/samples { answer, did_close, did_open, initialize, lines, publish, stream, warn }
 
 // No two of these are the same file.
@@ -50,7 +50,7 @@ test "every spelling of a URI finds its own document, and no other" (
 
     var quoted = List<Text>()
     replayed = conversation.read(stream(opened + [publish(file.uri(other), 1, ["0:0-0:1"])]))
-    _ = review.review(replayed.sessions[0], placed => if placed.source is :text(buffer) {
+    _ = pairings.visit_all(replayed.sessions[0], pairing => if pairing.source is :text(buffer) {
       quoted.push(buffer.text)
     })
 
@@ -75,17 +75,18 @@ test "a path finds its document with its drive letter in either case" (
 
 test "the helper may spell a URI its own way, as long as only one document fits" {
   first = did_open("file:///c%3A/a", 1, "one")
-  expect placements([first, warn("file:///C:/a", 1)]) == ["2: one"]
+  expect paired_texts([first, warn("file:///C:/a", 1)]) == ["2: one"]
 
   both = [first, did_open("file:///c:/a", 1, "two")]
-  expect placements(both + [warn("file:///c:/a", 1), warn("file:///C:/a", 1)]) == [
+  expect paired_texts(both + [warn("file:///c:/a", 1), warn("file:///C:/a", 1)]) == [
     "3: two; the editor also opened file:///c%3A/a, which may be meant",
     "4: the document could be any of file:///c%3A/a, file:///c:/a",
   ]
 }
 
 test "the helper may spell a URI its own way even if the file's name isn't UTF-8" {
-  expect placements([did_open("file:///caf%e9", 1, "one"), warn("file:///caf%E9", 1)]) == ["2: one"]
+  expect paired_texts([did_open("file:///caf%e9", 1, "one"), warn("file:///caf%E9", 1)])
+    == ["2: one"]
 }
 
 test "a warning says when the editor has opened its document under another spelling too" {
@@ -96,7 +97,7 @@ test "a warning says when the editor has opened its document under another spell
     warn("file:///C:/a", 1),
   ]
 
-  expect placements(log) == ["4: old; the editor also opened file:///c%3A/a, which may be meant"]
+  expect paired_texts(log) == ["4: old; the editor also opened file:///c%3A/a, which may be meant"]
 }
 
 test "a warning on file:/a.txt is about file:///a.txt" with scenarios {

@@ -5,7 +5,7 @@ import ./documents { Document }
 import ./drafts { Revision }
 import ./findings { Finding, problem }
 import ./positions
-import ./review { Placed }
+import ./pairings { Pairing }
 
 // Prints the summary, and returns whether the stream has no problems.
 pub fn print<E>(conversation: Conversation, print_line: fn(Str) fails E) -> Bool {
@@ -15,9 +15,9 @@ pub fn print<E>(conversation: Conversation, print_line: fn(Str) fails E) -> Bool
   }
 
   // A warning is checked against the text that it's about, with columns counted the helper's way.
-  claim before check_warnings(placed, encoding) {
+  claim before check_warnings(pairing, encoding) {
     any session in conversation.sessions {
-      placed.is_right(session) and encoding == session.agreement().helper
+      pairing.is_right(session) and encoding == session.agreement().helper
     }
   }
 
@@ -31,23 +31,24 @@ pub fn print<E>(conversation: Conversation, print_line: fn(Str) fails E) -> Bool
     }
 
     encoding = session.agreement().helper
-    in_edits = review.review(session, placed => found.append(check_warnings(placed, encoding)))
+    in_edits =
+      pairings.visit_all(session, pairing => found.append(check_warnings(pairing, encoding)))
     found.append(in_edits)
   }
 
   findings.print(found, print_line)
 }
 
-fn check_warnings(placed: Placed, encoding: Encoding) -> List<Finding> {
+fn check_warnings(pairing: Pairing, encoding: Encoding) -> List<Finding> {
   // There's a problem exactly when the text is missing, or a warning's range is refused in it.
   claim every finding in result { finding.level is :problem }
   claim result.is_empty()
-    == (placed.source is :text(buffer) and every warning in placed.report.warnings {
+    == (pairing.source is :text(buffer) and every warning in pairing.report.warnings {
       not positions.is_refused(buffer, warning.range, encoding)
     })
 
-  report = placed.report
-  reasons: List<Text> = match placed.source {
+  report = pairing.report
+  reasons: List<Text> = match pairing.source {
     :missing(reason) => [reason]
     :text(buffer) => report.warnings.filter_map(warning => {
       _ = positions.resolve(buffer, warning.range, encoding) catch fault {

@@ -8,7 +8,7 @@ import ./findings { Finding }
 import ./marks { Mark, Tracker }
 import ./positions { Range, Span }
 import ./reports { Report }
-import ./review { Placed, Source }
+import ./pairings { Pairing, Source }
 import ./sessions { Session }
 import ./splices { Stretch }
 
@@ -83,7 +83,7 @@ fn find(buffer: Buffer, range: Range, encoding: Encoding) -> Span? {
 // index in it and its span if it can be quoted. `visit` gets what it made of them.
 pub fn judge<T: Owned>(
   session: Session,
-  describe: fn(Placed, Size, Span?) -> T,
+  describe: fn(Pairing, Size, Span?) -> T,
   visit: fn(T, Outcome),
 ) -> List<Finding> {
   // A screen's text is that of its revision, with edits counted the editor's way.
@@ -96,11 +96,11 @@ pub fn judge<T: Owned>(
   }
 
   // What's carried is what the warning covers in its own version, counted the helper's way.
-  claim before mark_warnings(placed, _, _, encoding, _, _) {
-    placed.is_right(session) and encoding == session.agreement().helper
+  claim before mark_warnings(pairing, _, _, encoding, _, _) {
+    pairing.is_right(session) and encoding == session.agreement().helper
   }
 
-  plan = review.make_plan(session)
+  plan = pairings.make_plan(session)
   agreement = session.agreement()
   var found = List<Finding>()
   for uri, document in session.documents {
@@ -115,10 +115,10 @@ pub fn judge<T: Owned>(
       found.append(tracker.advance(revision, agreement.editor))
 
       var quoted = List<Mark<(Range, T)>>()
-      plan.visit_placed(session, uri, index, tracker.draft, placed => {
+      plan.visit_revision(session, uri, index, tracker.draft, pairing => {
         invariant every mark in quoted { mark.is_true_of(tracker.draft) }
 
-        quoted.append(mark_warnings(placed, document, index, agreement.helper, describe, visit))
+        quoted.append(mark_warnings(pairing, document, index, agreement.helper, describe, visit))
       })
 
       for mark in take quoted { tracker.add(mark) }
@@ -128,9 +128,9 @@ pub fn judge<T: Owned>(
     }
   }
 
-  plan.visit_unplaced(session, placed => {
-    for place in 0..placed.report.warnings.size {
-      visit(describe(placed, place, none), :unjudged(:unquoted))
+  plan.visit_unmatched(session, pairing => {
+    for warning_index in 0..pairing.report.warnings.size {
+      visit(describe(pairing, warning_index, none), :unjudged(:unquoted))
     }
   })
 
@@ -139,22 +139,27 @@ pub fn judge<T: Owned>(
 
 // Returns a mark for each of a report's warnings that's to be carried, and visits the others.
 fn mark_warnings<T: Owned>(
-  placed: Placed,
+  pairing: Pairing,
   document: Document,
   index: Size,
   encoding: Encoding,
-  describe: fn(Placed, Size, Span?) -> T,
+  describe: fn(Pairing, Size, Span?) -> T,
   visit: fn(T, Outcome),
 ) -> List<Mark<(Range, T)>> {
-  claim every mark in result { starts_right(mark, placed.source, encoding) }
+  claim every mark in result { starts_right(mark, pairing.source, encoding) }
 
   var quoted = List<Mark<(Range, T)>>()
-  for place, warning in placed.report.warnings {
-    span = if placed.source is :text(buffer) { find(buffer, warning.range, encoding) } else { none }
-    item = describe(placed, place, span)
+  for warning_index, warning in pairing.report.warnings {
+    span = if pairing.source is :text(buffer) {
+      find(buffer, warning.range, encoding)
+    } else {
+      none
+    }
+
+    item = describe(pairing, warning_index, span)
     {
-      (:text(buffer), some(covered)) = (placed.source, span) else fail Doubt.unquoted
-      due = find_screen(placed.report, document, index)
+      (:text(buffer), some(covered)) = (pairing.source, span) else fail Doubt.unquoted
+      due = find_screen(pairing.report, document, index)
       stretch = Stretch { start: covered.start, end: covered.end }
       quoted.push(Mark {
         item: (warning.range, item),

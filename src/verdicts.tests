@@ -9,7 +9,7 @@ fn outcomes(bodies: [Text]) -> List<Text> {
   for session in conversation.read(stream(bodies)).sessions {
     _ = judge(
       session,
-      (placed, place, _) => (placed.report.message, place),
+      (pairing, warning_index, _) => (pairing.report.message, warning_index),
       (order, outcome) => {
         all.push(
           (

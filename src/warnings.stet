@@ -7,7 +7,7 @@ import ./excerpt
 import ./findings
 import ./positions { Range, Span }
 import ./reports { Warning }
-import ./review { Placed, Source }
+import ./pairings { Pairing, Source }
 
 // Prints every warning, and returns whether all were quoted and the stream has no other problems.
 pub fn print<E>(conversation: Conversation, compare: Bool, print_line: fn(Str) fails E) -> Bool {
@@ -16,30 +16,30 @@ pub fn print<E>(conversation: Conversation, compare: Bool, print_line: fn(Str) f
     every finding in conversation.findings { finding.level is :note }
   }
 
-  claim before print_heading(placed, _) {
-    any session in conversation.sessions { placed.is_right(session) }
+  claim before print_heading(pairing, _) {
+    any session in conversation.sessions { pairing.is_right(session) }
   }
 
   // Whether a warning can be quoted is judged on its own text and range.
   claim before print_quote(source, range, encoding, _) {
-    last print_heading(placed, _) returned _
+    last print_heading(pairing, _) returned _
       and last print_warning(warning, _) returned _
-      and identical(source, placed.source)
+      and identical(source, pairing.source)
       and range == warning.range
       and any session in conversation.sessions {
-        placed.is_right(session) and encoding == session.agreement().helper
+        pairing.is_right(session) and encoding == session.agreement().helper
       }
   }
 
   // A quote is what the warning above it covers, in the text of the revision in the heading above
   // that, with columns counted the helper's way.
   claim before print_covered(text, _) {
-    last print_heading(placed, _) returned _
+    last print_heading(pairing, _) returned _
       and last print_warning(warning, _) returned _
-      and placed.report.warnings.has(warning)
-      and placed.source is :text(buffer)
+      and pairing.report.warnings.has(warning)
+      and pairing.source is :text(buffer)
       and any session in conversation.sessions {
-        placed.is_right(session)
+        pairing.is_right(session)
           and positions.covers(buffer, warning.range, session.agreement().helper, text)
       }
   }
@@ -48,12 +48,12 @@ pub fn print<E>(conversation: Conversation, compare: Bool, print_line: fn(Str) f
   for session in conversation.sessions {
     print_line(session.heading())
     encoding = session.agreement().helper
-    found.append(review.review(session, placed => {
-      print_heading(placed, print_line)
-      for warning in placed.report.warnings {
+    found.append(pairings.visit_all(session, pairing => {
+      print_heading(pairing, print_line)
+      for warning in pairing.report.warnings {
         print_warning(warning, print_line)
-        if print_quote(placed.source, warning.range, encoding, print_line) { quoted += 1 }
-        if compare and placed.source is :text(buffer) {
+        if print_quote(pairing.source, warning.range, encoding, print_line) { quoted += 1 }
+        if compare and pairing.source is :text(buffer) {
           print_other_readings(buffer, warning.range, encoding, print_line)
         }
       }
@@ -67,15 +67,15 @@ pub fn print<E>(conversation: Conversation, compare: Bool, print_line: fn(Str) f
   is_sound and quoted == total
 }
 
-pub fn print_heading<E>(placed: Placed, print_line: fn(Str) fails E) {
-  version = match placed.revision {
+pub fn print_heading<E>(pairing: Pairing, print_line: fn(Str) fails E) {
+  version = match pairing.revision {
     some(revision) => ", version {revision.version} (from message {revision.message})"
     none => ""
   }
 
   print_line("")
-  print_line("message {placed.report.message}: {placed.report.uri}{version}")
-  for note in placed.notes { print_line("  note: {note}") }
+  print_line("message {pairing.report.message}: {pairing.report.uri}{version}")
+  for note in pairing.notes { print_line("  note: {note}") }
 }
 
 pub fn print_warning<E>(warning: Warning, print_line: fn(Str) fails E) {

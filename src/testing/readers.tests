@@ -1,7 +1,7 @@
 // Replays messages, and says in a few words what was made of them.
 import ../conversation
 import ../drafts { Draft }
-import ../review
+import ../pairings
 import ./samples { stream }
 
 pub fn known_text(draft: Draft) -> Text? {
@@ -30,16 +30,16 @@ pub fn texts(bodies: [Text]) -> List<Text> {
 }
 
 // Returns each report's message number, its text or the reason that it has none, and its notes.
-pub fn placements(bodies: [Text]) -> List<Text> {
+pub fn paired_texts(bodies: [Text]) -> List<Text> {
   var all = List<Text>()
   for session in conversation.read(stream(bodies)).sessions {
-    _ = review.review(session, placed => {
-      source: Text = match placed.source {
+    _ = pairings.visit_all(session, pairing => {
+      source: Text = match pairing.source {
         :text(buffer) => buffer.text
         :missing(reason) => reason
       }
 
-      all.push((["{placed.report.message}: {source}"] + placed.notes).join("; "))
+      all.push((["{pairing.report.message}: {source}"] + pairing.notes).join("; "))
     })
   }
 
