@@ -115,11 +115,11 @@ pub fn Draft.apply(edit self, change: Change, step: Step, encoding: Encoding) ->
     :whole(text) => self = :known(Buffer(text))
     :unreadable(reason) => return [@lose(step.message, reason)]
     :part(range, text) => if edit self is :known(buffer) {
-      span = positions.replace(edit buffer, range, text, encoding) catch fault {
+      replaced = positions.replace(edit buffer, range, text, encoding) catch fault {
         return [@lose(step.message, "edit {step.number} can't be applied: {fault.describe(range)}")]
       }
 
-      if span.is_past_end {
+      if replaced.is_past_end {
         return [note(step.message, "edit {step.number}: {positions.describe_past_end(range)}")]
       }
     }

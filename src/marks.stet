@@ -1,11 +1,12 @@
-// Replays a document while it follows marked stretches of its text through the edits.
+// Replays a document while it follows marked spans of its text through the edits.
 import ./columns { Encoding }
 import ./drafts { Change, Draft, Revision, Step }
 import ./findings { Finding }
-import ./splices { Stretch }
+import ./positions { Span }
+import ./splices
 
 // What has become of a marked text. It's lost if the document's text was unknown at any point.
-pub type Spot = at(Stretch) | overwritten(message: Size) | lost
+pub type Spot = at(Span) | overwritten(message: Size) | lost
 
 // `due` is the message up to which the mark is followed, and `text` is what was marked.
 pub data Mark<T> { item: T, due: Size, spot: Spot, text: ProofOnly<List<u8>> }
@@ -15,8 +16,8 @@ pub type Tracker<T> { pub readonly draft: Draft, marks: List<Mark<T>> = [] }
 
 // A mark that's still somewhere is on exactly the text that was marked.
 pub spec fn Mark.is_true_of(self, draft: Draft) -> Bool {
-  @spot is not :at(stretch)
-    or (draft is :known(buffer) and stretch.fits(buffer) and stretch.bytes_in(buffer) == @text)
+  @spot is not :at(span)
+    or (draft is :known(buffer) and span.fits(buffer) and span.bytes_in(buffer) == @text)
 }
 
 pub fn Tracker.new() -> Tracker<T> { Tracker { draft: Draft() } }
@@ -60,8 +61,8 @@ fn apply<T>(
     :unknown(_) => lose_all(edit marks)
     :known(after) => if splice is some(made) {
       for edit mark in marks {
-        :at(stretch) = mark.spot else continue
-        mark.spot = match made.carry(stretch, after) {
+        :at(span) = mark.spot else continue
+        mark.spot = match made.carry(span, after) {
           some(carried) => :at(carried)
           none => :overwritten(step.message)
         }

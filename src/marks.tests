@@ -8,7 +8,7 @@ fn follow(messages: [List<Change>], gap_before: Size? = none) -> Spot {
   tracker.add(Mark {
     item: 0,
     due: 9,
-    spot: :at(Stretch { start: 2, end: 5 }),
+    spot: :at(Span { start: 2, end: 5 }),
     text: proof_only("teh".bytes),
   })
 
@@ -23,7 +23,7 @@ fn follow(messages: [List<Change>], gap_before: Size? = none) -> Spot {
 
 test "a mark is carried through each edit of each message" {
   expect follow([[in_first_line(0, 0, "😀"), in_first_line(4, 4, "x")], [], [:whole("a xteh b")]])
-    == :at(Stretch { start: 3, end: 6 })
+    == :at(Span { start: 3, end: 6 })
 }
 
 test "a mark stays overwritten, even if its text comes back" {
@@ -47,7 +47,7 @@ test "each mark is handed back once, when it's due" {
   var tracker = Tracker<Int>.new()
   _ = tracker.advance(Revision { message: 1, version: 1, changes: [:whole("")] }, :utf16)
   for item, due in [2, 3, 2, 2, 3] {
-    tracker.add(Mark { item, due, spot: :at(Stretch { start: 0, end: 0 }), text: proof_only([]) })
+    tracker.add(Mark { item, due, spot: :at(Span { start: 0, end: 0 }), text: proof_only([]) })
   }
 
   for (message, items) in [(1, List<Int>()), (2, [0, 2, 3]), (2, []), (3, [1, 4])] {

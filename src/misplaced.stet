@@ -2,7 +2,7 @@
 import ./columns { Encoding }
 import ./conversation { Conversation }
 import ./findings
-import ./positions { Range, Span }
+import ./positions { Range, Resolved }
 import ./pairings { Pairing }
 import ./sessions { Session }
 import ./verdicts { Outcome, Screen, Verdict }
@@ -27,7 +27,7 @@ pub fn print<E>(conversation: Conversation, saw: Text?, print_line: fn(Str) fail
     encoding = session.agreement().helper
     in_edits = verdicts.judge(
       session,
-      (pairing, warning_index, span) => Entry(pairing, warning_index, span, encoding),
+      (pairing, warning_index, resolved) => Entry(pairing, warning_index, resolved, encoding),
       (entry, outcome) => {
         verdict = outcome.verdict()
         if verdict is :misplaced { misplaced += 1 }
@@ -82,16 +82,21 @@ Order is Ordered
 // What `warnings` prints for one warning. `quote_at` is the index of its `covers` or `not quoted`.
 data Entry { order: Order, lines: List<Text>, quote_at: Size }
 
-fn Entry.new(pairing: Pairing, warning_index: Size, span: Span?, encoding: Encoding) -> Entry {
+fn Entry.new(
+  pairing: Pairing,
+  warning_index: Size,
+  resolved: Resolved?,
+  encoding: Encoding,
+) -> Entry {
   warning = pairing.report.warnings[warning_index]
   var lines = List<Text>()
   warnings.print_heading(pairing, line => lines.push(line))
   warnings.print_warning(warning, line => lines.push(line))
   quote_at = lines.size
 
-  // Finding a span again would be slow in a long line.
-  if pairing.source is :text(buffer) and span is some(found) {
-    warnings.print_span(buffer, warning.range, found, line => lines.push(line))
+  // Resolving a range again would be slow in a long line.
+  if pairing.source is :text(buffer) and resolved is some(found) {
+    warnings.print_resolved(buffer, warning.range, found, line => lines.push(line))
   } else {
     _ = warnings.print_quote(pairing.source, warning.range, encoding, line => lines.push(line))
   }
@@ -146,10 +151,8 @@ fn print_screen(screen: Screen, compare: Bool, print_line: fn(Str)) {
   }
 
   match home {
-    :at(stretch) => print_belongs(
-      positions.range_between(buffer, stretch.start, stretch.end, encoding),
-      print_line,
-    )
+    :at(span) =>
+      print_belongs(positions.range_between(buffer, span.start, span.end, encoding), print_line)
     :overwritten(message) => print_line("    overwritten in message {message}")
   }
 }

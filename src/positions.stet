@@ -22,9 +22,12 @@ pub Range is Shown {
   fn text(self) -> Text { "{@start}-{@end}" }
 }
 
-// The bytes that a range covers. The protocol says that a position past the end of its line, or of
-// the document, means that end. `is_past_end` tells when that rule was used.
-pub data Span { start: Size, end: Size, is_past_end: Bool }
+// Part of a text, in bytes.
+pub data Span { start: Size, end: Size }
+
+// What a range covers. The protocol says that a position past the end of its line, or of the
+// document, means that end. `is_past_end` tells when that rule was used.
+pub data Resolved { span: Span, is_past_end: Bool }
 
 // Why a range covers no text.
 pub type Fault = inside_character(Position, character: Text) | backwards
@@ -55,11 +58,11 @@ fn locate(buffer: Buffer, position: Position, encoding: Encoding) -> (Size, Bool
   }
 }
 
-pub fn resolve(buffer: Buffer, range: Range, encoding: Encoding) -> Span {
+pub fn resolve(buffer: Buffer, range: Range, encoding: Encoding) -> Resolved {
   claim if succeeds {
-    result.start <= result.end
-      and is_at(buffer, range.start, encoding, result.start)
-      and is_at(buffer, range.end, encoding, result.end)
+    result.span.start <= result.span.end
+      and is_at(buffer, range.start, encoding, result.span.start)
+      and is_at(buffer, range.end, encoding, result.span.end)
   }
 
   // A position inside a character is never rounded, and that's the reason given. Any other range
@@ -81,7 +84,7 @@ pub fn resolve(buffer: Buffer, range: Range, encoding: Encoding) -> Span {
   }
 
   proof keeps_order(buffer, range, encoding, start, end)
-  Span { start, end, is_past_end: start_is_past or end_is_past }
+  Resolved { span: Span { start, end }, is_past_end: start_is_past or end_is_past }
 }
 
 // Returns the range that covers the text between two byte offsets.
@@ -120,22 +123,31 @@ fn position_at(buffer: Buffer, offset: Size, encoding: Encoding) -> Position {
 }
 
 // Replaces the text in a range, and returns where that text was.
-pub fn replace(edit buffer: Buffer, range: Range, new_text: Str, encoding: Encoding) -> Span {
+pub fn replace(edit buffer: Buffer, range: Range, new_text: Str, encoding: Encoding) -> Resolved {
   claim if succeeds {
-    result.start <= result.end
-      and is_at(old buffer, range.start, encoding, result.start)
-      and is_at(old buffer, range.end, encoding, result.end)
+    result.span.start <= result.span.end
+      and is_at(old buffer, range.start, encoding, result.span.start)
+      and is_at(old buffer, range.end, encoding, result.span.end)
       and buffer.text.bytes
-        == (old buffer).text.bytes[..result.start]
+        == (old buffer).text.bytes[..result.span.start]
           + new_text.bytes
-          + (old buffer).text.bytes[result.end..]
+          + (old buffer).text.bytes[result.span.end..]
   }
 
   claim fails == is_refused(old buffer, range, encoding)
 
-  span = resolve(buffer, range, encoding)
-  buffer.replace(span.start, span.end, new_text)
-  span
+  resolved = resolve(buffer, range, encoding)
+  buffer.replace(resolved.span.start, resolved.span.end, new_text)
+  resolved
+}
+
+// True if some range of the text has just this span.
+pub spec fn Span.fits(self, buffer: Buffer) -> Bool {
+  @start <= @end <= buffer.text.size and buffer.has_position(@start) and buffer.has_position(@end)
+}
+
+pub spec fn Span.bytes_in(self, buffer: Buffer) -> [u8] {
+  buffer.text.bytes.slice(@start, @end) else []
 }
 
 // True if the position means this offset, as the protocol defines it.

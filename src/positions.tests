@@ -6,7 +6,7 @@ fn range(start: (Size, Size), end: (Size, Size)) -> Range {
 }
 
 fn covered(text: Str, range: Range, encoding: Encoding) -> Text {
-  span = resolve(Buffer(text), range, encoding)
+  span = resolve(Buffer(text), range, encoding).span
   text[span.start..span.end]
 }
 
@@ -23,11 +23,11 @@ test "a range can span lines" {
 test "a position past the end means that end, and leaves the line break out" {
   buffer = Buffer("ab\r\ncd")
   expect resolve(buffer, range((0, 0), (0, 2)), :utf16)
-    == Span { start: 0, end: 2, is_past_end: false }
+    == Resolved { span: Span { start: 0, end: 2 }, is_past_end: false }
   expect resolve(buffer, range((0, 0), (0, 3)), :utf16)
-    == Span { start: 0, end: 2, is_past_end: true }
+    == Resolved { span: Span { start: 0, end: 2 }, is_past_end: true }
   expect resolve(buffer, range((1, 0), (2, 0)), :utf16)
-    == Span { start: 4, end: 6, is_past_end: true }
+    == Resolved { span: Span { start: 4, end: 6 }, is_past_end: true }
 }
 
 test "either end of a range is refused inside a character" {

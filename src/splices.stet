@@ -2,9 +2,7 @@
 import ./buffer { Buffer }
 import ./columns { Encoding }
 import ./drafts { Change }
-import ./positions
-
-pub data Stretch { start: Size, end: Size }
+import ./positions { Resolved, Span }
 
 // The text from `start` to `end` gave way to `new_size` bytes.
 pub data Splice { start: Size, end: Size, new_size: Size }
@@ -24,7 +22,7 @@ pub fn of_change(buffer: Buffer, change: Change, encoding: Encoding) -> Splice? 
   match change {
     :whole(text) => trim(buffer.text, 0, buffer.text.size, text)
     :part(range, text) => {
-      span = positions.resolve(buffer, range, encoding) catch _ { return none }
+      Resolved { span, .. } = positions.resolve(buffer, range, encoding) catch _ { return none }
       proof positions.one_offset(buffer, range.start, encoding)
       proof positions.one_offset(buffer, range.end, encoding)
 
@@ -50,20 +48,20 @@ fn trim(text: Str, start: Size, end: Size, new_text: Str) -> Splice? {
   Splice { start: start + head, end: end - tail, new_size: new_text.size - head - tail }
 }
 
-// Returns where a stretch is in the text that the splice left, or none if it was overwritten.
-pub fn Splice.carry(self, stretch: Stretch, after: Buffer) -> Stretch? {
+// Returns where a span is in the text that the splice left, or none if it was overwritten.
+pub fn Splice.carry(self, span: Span, after: Buffer) -> Span? {
   // What's carried is the same text.
   claim every before: Buffer {
-    if @turns(before.text, after.text) and stretch.fits(before) and result is some(carried) {
-      carried.fits(after) and carried.bytes_in(after) == stretch.bytes_in(before)
+    if @turns(before.text, after.text) and span.fits(before) and result is some(carried) {
+      carried.fits(after) and carried.bytes_in(after) == span.bytes_in(before)
     }
   }
 
   growth = @new_size - (@end - @start)
-  carried = if @end <= stretch.start {
-    Stretch { start: stretch.start + growth, end: stretch.end + growth }
-  } else if @start >= stretch.end {
-    stretch
+  carried = if @end <= span.start {
+    Span { start: span.start + growth, end: span.end + growth }
+  } else if @start >= span.end {
+    span
   } else {
     return none
   }
@@ -78,13 +76,4 @@ pub spec fn Splice.turns(self, before: [u8], after: [u8]) -> Bool {
     and after.size == before.size - (@end - @start) + @new_size
     and after[..@start] == before[..@start]
     and after[@start + @new_size..] == before[@end..]
-}
-
-// True if some range of the text has just this stretch.
-pub spec fn Stretch.fits(self, buffer: Buffer) -> Bool {
-  @start <= @end <= buffer.text.size and buffer.has_position(@start) and buffer.has_position(@end)
-}
-
-pub spec fn Stretch.bytes_in(self, buffer: Buffer) -> [u8] {
-  buffer.text.bytes.slice(@start, @end) else []
 }

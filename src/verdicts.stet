@@ -6,11 +6,10 @@ import ./documents { Document }
 import ./drafts { Draft, Revision }
 import ./findings { Finding }
 import ./marks { Mark, Tracker }
-import ./positions { Range, Span }
+import ./positions { Range, Resolved, Span }
 import ./reports { Report }
 import ./pairings { Pairing, Source }
 import ./sessions { Session }
-import ./splices { Stretch }
 
 pub type Verdict = misplaced | in_place | unjudged
 
@@ -33,12 +32,10 @@ pub type Screen {
   pub readonly home: Home,
   pub readonly covered: ProofOnly<List<u8>>,  // what the warning covered in its own version
 }
-  claim if @home is :at(stretch) {
-    stretch.fits(@buffer) and stretch.bytes_in(@buffer) == @covered
-  }
+  claim if @home is :at(span) { span.fits(@buffer) and span.bytes_in(@buffer) == @covered }
 
 // Where the text that the warning covered was carried.
-pub type Home = at(Stretch) | overwritten(message: Size)
+pub type Home = at(Span) | overwritten(message: Size)
 
 pub fn Outcome.verdict(self) -> Verdict {
   // A warning that's said to be in place never underlines anything but the text that it covered.
@@ -47,29 +44,29 @@ pub fn Outcome.verdict(self) -> Verdict {
   }
 
   :judged(screen) = self else return :unjudged
-  :at(stretch) = screen.home else return :misplaced
-  drawn = find(screen.buffer, screen.range, screen.encoding) else return :misplaced
-  if drawn.start == stretch.start and drawn.end == stretch.end { :in_place } else { :misplaced }
+  :at(span) = screen.home else return :misplaced
+  drawn = find(screen.buffer, screen.range, screen.encoding)
+  if drawn?.span == span { :in_place } else { :misplaced }
 }
 
 // True if this range covers, on the screen, exactly the text that the warning covered.
 pub spec fn Screen.is_covered_by(self, range: Range) -> Bool {
-  @home is :at(stretch)
-    and positions.covers(@buffer, range, @encoding, @buffer.text[stretch.start..stretch.end])
-    and @buffer.text.bytes[stretch.start..stretch.end] == @covered
+  @home is :at(span)
+    and positions.covers(@buffer, range, @encoding, @buffer.text[span.start..span.end])
+    and @buffer.text.bytes[span.start..span.end] == @covered
 }
 
 // True if the range contains this text on the screen, counted in any unit.
 pub fn Screen.may_underline(self, text: Str) -> Bool {
   Encoding.all.any(encoding => {
-    drawn = find(@buffer, @range, encoding) else return false
+    drawn = find(@buffer, @range, encoding)?.span else return false
     @buffer.text[drawn.start..drawn.end].contains(text)
   })
 }
 
-fn find(buffer: Buffer, range: Range, encoding: Encoding) -> Span? {
-  claim if result is some(span) {
-    Stretch { start: span.start, end: span.end }.fits(buffer)
+fn find(buffer: Buffer, range: Range, encoding: Encoding) -> Resolved? {
+  claim if result is some(Resolved { span, .. }) {
+    span.fits(buffer)
       and positions.covers(buffer, range, encoding, buffer.text[span.start..span.end])
   }
 
@@ -80,10 +77,10 @@ fn find(buffer: Buffer, range: Range, encoding: Encoding) -> Span? {
 
 // Passes each warning's outcome to `visit`, in no set order, and returns what was found in the
 // edits. Only one text is held at a time, so `describe` is first given the report, the warning's
-// index in it and its span if it can be quoted. `visit` gets what it made of them.
+// index in it and what it covers if it can be quoted. `visit` gets what it made of them.
 pub fn judge<T: Owned>(
   session: Session,
-  describe: fn(Pairing, Size, Span?) -> T,
+  describe: fn(Pairing, Size, Resolved?) -> T,
   visit: fn(T, Outcome),
 ) -> List<Finding> {
   // A screen's text is that of its revision, with edits counted the editor's way.
@@ -143,29 +140,28 @@ fn mark_warnings<T: Owned>(
   document: Document,
   index: Size,
   encoding: Encoding,
-  describe: fn(Pairing, Size, Span?) -> T,
+  describe: fn(Pairing, Size, Resolved?) -> T,
   visit: fn(T, Outcome),
 ) -> List<Mark<(Range, T)>> {
   claim every mark in result { starts_right(mark, pairing.source, encoding) }
 
   var quoted = List<Mark<(Range, T)>>()
   for warning_index, warning in pairing.report.warnings {
-    span = if pairing.source is :text(buffer) {
+    resolved = if pairing.source is :text(buffer) {
       find(buffer, warning.range, encoding)
     } else {
       none
     }
 
-    item = describe(pairing, warning_index, span)
+    item = describe(pairing, warning_index, resolved)
     {
-      (:text(buffer), some(covered)) = (pairing.source, span) else fail Doubt.unquoted
+      (:text(buffer), some(span)) = (pairing.source, resolved?.span) else fail Doubt.unquoted
       due = find_screen(pairing.report, document, index)
-      stretch = Stretch { start: covered.start, end: covered.end }
       quoted.push(Mark {
         item: (warning.range, item),
         due,
-        spot: :at(stretch),
-        text: proof_only(stretch.bytes_in(buffer)),
+        spot: :at(span),
+        text: proof_only(span.bytes_in(buffer)),
       })
     } catch doubt {
       visit(item, :unjudged(doubt))
@@ -178,10 +174,10 @@ fn mark_warnings<T: Owned>(
 // True if the mark is on just what its warning's range covers.
 spec fn starts_right<T>(mark: Mark<(Range, T)>, source: Source, encoding: Encoding) -> Bool {
   source is :text(buffer)
-    and mark.spot is :at(stretch)
-    and stretch.fits(buffer)
-    and stretch.bytes_in(buffer) == mark.text
-    and positions.covers(buffer, mark.item.0, encoding, buffer.text[stretch.start..stretch.end])
+    and mark.spot is :at(span)
+    and span.fits(buffer)
+    and span.bytes_in(buffer) == mark.text
+    and positions.covers(buffer, mark.item.0, encoding, buffer.text[span.start..span.end])
 }
 
 // Returns the message that sent the screen, for a report about the revision at this index.
@@ -222,7 +218,7 @@ fn settle<T>(
   }
 
   home: Home = match mark.spot {
-    :at(stretch) => :at(stretch)
+    :at(span) => :at(span)
     :overwritten(message) => :overwritten(message)
     :lost => return :unjudged(:unknown)
   }

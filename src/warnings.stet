@@ -5,7 +5,7 @@ import ./conversation { Conversation }
 import ./display
 import ./excerpt
 import ./findings
-import ./positions { Range, Span }
+import ./positions { Range, Resolved, Span }
 import ./reports { Warning }
 import ./pairings { Pairing, Source }
 
@@ -103,22 +103,28 @@ pub fn print_quote<E>(
     }
   }
 
-  span = positions.resolve(buffer, range, encoding) catch fault {
+  resolved = positions.resolve(buffer, range, encoding) catch fault {
     print_line("    not quoted: {fault.describe(range)}")
     return false
   }
 
-  print_span(buffer, range, span, print_line)
+  print_resolved(buffer, range, resolved, print_line)
   true
 }
 
-// Prints the quote for a range that's been resolved to this span.
-pub fn print_span<E>(buffer: Buffer, range: Range, span: Span, print_line: fn(Str) fails E) {
+// Prints the quote for a range that's been resolved.
+pub fn print_resolved<E>(
+  buffer: Buffer,
+  range: Range,
+  resolved: Resolved,
+  print_line: fn(Str) fails E,
+) {
+  Resolved { span, is_past_end } = resolved
   print_covered(buffer.text[span.start..span.end], print_line)
   (line, carets) = underline_first_line(buffer, range, span)
   print_line("    | {line}")
   print_line("    | {carets}")
-  if span.is_past_end { print_line("    note: {positions.describe_past_end(range)}") }
+  if is_past_end { print_line("    note: {positions.describe_past_end(range)}") }
 }
 
 fn print_covered<E>(text: Str, print_line: fn(Str) fails E) {
@@ -146,6 +152,9 @@ pub fn print_other_readings<E>(
 }
 
 pub fn reading(buffer: Buffer, range: Range, encoding: Encoding) -> Text {
-  span = positions.resolve(buffer, range, encoding) catch fault { return fault.describe(range) }
+  Resolved { span, .. } = positions.resolve(buffer, range, encoding) catch fault {
+    return fault.describe(range)
+  }
+
   display.quote(buffer.text[span.start..span.end])
 }
