@@ -5,18 +5,22 @@ import ./findings { Finding }
 import ./positions { Span }
 import ./splices
 
-// What has become of a marked text. It's lost if the document's text was unknown at any point.
-pub type Spot = at(Span) | overwritten(message: Size) | lost
+// Where a marked text has been carried.
+pub type Spot = at(Span) | overwritten(message: Size)
 
-// `due` is the message up to which the mark is followed, and `text` is what was marked.
-pub data Mark<T> { item: T, due: Size, spot: Spot, text: ProofOnly<List<u8>> }
+pub data Mark<T> {
+  item: T,
+  due: Size,                  // the message up to which it's followed
+  spot: Spot?,                // none if the document's text was unknown at any point
+  text: ProofOnly<List<u8>>,  // what was marked
+}
 
 pub type Tracker<T> { pub readonly draft: Draft, marks: List<Mark<T>> = [] }
   claim every mark in @marks { mark.is_true_of(@draft) }
 
 // A mark that's still somewhere is on exactly the text that was marked.
 pub spec fn Mark.is_true_of(self, draft: Draft) -> Bool {
-  @spot is not :at(span)
+  @spot is not some(:at(span))
     or (draft is :known(buffer) and span.fits(buffer) and span.bytes_in(buffer) == @text)
 }
 
@@ -61,7 +65,7 @@ fn apply<T>(
     :unknown(_) => lose_all(edit marks)
     :known(after) => if splice is some(made) {
       for edit mark in marks {
-        :at(span) = mark.spot else continue
+        some(:at(span)) = mark.spot else continue
         mark.spot = match made.carry(span, after) {
           some(carried) => :at(carried)
           none => :overwritten(step.message)
@@ -74,7 +78,7 @@ fn apply<T>(
 }
 
 fn lose_all<T>(edit marks: List<Mark<T>>) {
-  for edit mark in marks { mark.spot = :lost }
+  for edit mark in marks { mark.spot = none }
 }
 
 // Removes and returns the marks that are due at this message.

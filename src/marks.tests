@@ -2,7 +2,7 @@ import ./drafts { Gap }
 import ./testing/changes { in_first_line }
 
 // Marks "teh" in "a teh b", and follows it through messages that are numbered from 2.
-fn follow(messages: [List<Change>], gap_before: Size? = none) -> Spot {
+fn follow(messages: [List<Change>], gap_before: Size? = none) -> Spot? {
   var tracker = Tracker<Int>.new()
   _ = tracker.advance(Revision { message: 1, version: 1, changes: [:whole("a teh b")] }, :utf16)
   tracker.add(Mark {
@@ -34,13 +34,13 @@ test "a mark stays overwritten, even if its text comes back" {
 
 test "a mark is lost if the text is unknown even for a moment, or after an overwrite" {
   loss = each(Change.unreadable("gone"), in_first_line(1, 0, "backwards"))
-  expect follow([[loss, :whole("a teh b")]]) == :lost
-  expect follow([[:whole("")], [loss]]) == :lost
+  expect follow([[loss, :whole("a teh b")]]) is none
+  expect follow([[:whole("")], [loss]]) is none
 }
 
 test "a mark is lost at a gap too" {
-  expect follow([[:whole("a teh b")]], gap_before: 2) == :lost
-  expect follow([[:whole("")], []], gap_before: 3) == :lost
+  expect follow([[:whole("a teh b")]], gap_before: 2) is none
+  expect follow([[:whole("")], []], gap_before: 3) is none
 }
 
 test "each mark is handed back once, when it's due" {

@@ -143,14 +143,14 @@ fn Group.print<E>(self, session: Session, print_line: fn(Str) fails E) {
 fn print_screen(screen: Screen, compare: Bool, print_line: fn(Str)) {
   claim before print_belongs(range, _) { screen.is_covered_by(range) }
 
-  Screen { revision, buffer, encoding, range, home, .. } = screen
+  Screen { revision, buffer, encoding, range, spot, .. } = screen
   drawn = warnings.reading(buffer, range, encoding)
   print_line("    drawn on version {revision.version} (from message {revision.message}): {drawn}")
   if compare {
     warnings.print_other_readings(buffer, range, encoding, print_line)
   }
 
-  match home {
+  match spot {
     :at(span) =>
       print_belongs(positions.range_between(buffer, span.start, span.end, encoding), print_line)
     :overwritten(message) => print_line("    overwritten in message {message}")

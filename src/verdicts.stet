@@ -5,7 +5,7 @@ import ./columns { Encoding }
 import ./documents { Document }
 import ./drafts { Draft, Revision }
 import ./findings { Finding }
-import ./marks { Mark, Tracker }
+import ./marks { Mark, Spot, Tracker }
 import ./positions { Range, Resolved, Span }
 import ./reports { Report }
 import ./pairings { Pairing, Source }
@@ -29,13 +29,10 @@ pub type Screen {
   pub readonly buffer: read Buffer,
   pub readonly encoding: Encoding,
   pub readonly range: Range,
-  pub readonly home: Home,
+  pub readonly spot: Spot,                    // where the text that the warning covered was carried
   pub readonly covered: ProofOnly<List<u8>>,  // what the warning covered in its own version
 }
-  claim if @home is :at(span) { span.fits(@buffer) and span.bytes_in(@buffer) == @covered }
-
-// Where the text that the warning covered was carried.
-pub type Home = at(Span) | overwritten(message: Size)
+  claim if @spot is :at(span) { span.fits(@buffer) and span.bytes_in(@buffer) == @covered }
 
 pub fn Outcome.verdict(self) -> Verdict {
   // A warning that's said to be in place never underlines anything but the text that it covered.
@@ -44,14 +41,14 @@ pub fn Outcome.verdict(self) -> Verdict {
   }
 
   :judged(screen) = self else return :unjudged
-  :at(span) = screen.home else return :misplaced
+  :at(span) = screen.spot else return :misplaced
   drawn = find(screen.buffer, screen.range, screen.encoding)
   if drawn?.span == span { :in_place } else { :misplaced }
 }
 
 // True if this range covers, on the screen, exactly the text that the warning covered.
 pub spec fn Screen.is_covered_by(self, range: Range) -> Bool {
-  @home is :at(span)
+  @spot is :at(span)
     and positions.covers(@buffer, range, @encoding, @buffer.text[span.start..span.end])
     and @buffer.text.bytes[span.start..span.end] == @covered
 }
@@ -74,6 +71,9 @@ fn find(buffer: Buffer, range: Range, encoding: Encoding) -> Resolved? {
 
   positions.resolve(buffer, range, encoding) catch _ { return none }
 }
+
+// A warning on the way to its screen.
+data Pending<T> { range: Range, description: T }
 
 // Passes each warning's outcome to `visit`, in no set order, and returns what was found in the
 // edits. Only one text is held at a time, so `describe` is first given the report, the warning's
@@ -101,7 +101,7 @@ pub fn judge<T: Owned>(
   agreement = session.agreement()
   var found = List<Finding>()
   for uri, document in session.documents {
-    var tracker = Tracker<(Range, T)>.new()
+    var tracker = Tracker<Pending<T>>.new()
     for index, revision in document.revisions {
       invariant if index == 0 {
         tracker.draft is :unknown(_)
@@ -111,7 +111,7 @@ pub fn judge<T: Owned>(
 
       found.append(tracker.advance(revision, agreement.editor))
 
-      var quoted = List<Mark<(Range, T)>>()
+      var quoted = List<Mark<Pending<T>>>()
       plan.visit_revision(session, uri, index, tracker.draft, pairing => {
         invariant every mark in quoted { mark.is_true_of(tracker.draft) }
 
@@ -120,7 +120,7 @@ pub fn judge<T: Owned>(
 
       for mark in take quoted { tracker.add(mark) }
       for mark in tracker.take_due(revision.message) {
-        visit(mark.item.1, settle(mark, revision, tracker.draft, agreement.editor))
+        visit(mark.item.description, settle(mark, revision, tracker.draft, agreement.editor))
       }
     }
   }
@@ -142,10 +142,10 @@ fn mark_warnings<T: Owned>(
   encoding: Encoding,
   describe: fn(Pairing, Size, Resolved?) -> T,
   visit: fn(T, Outcome),
-) -> List<Mark<(Range, T)>> {
+) -> List<Mark<Pending<T>>> {
   claim every mark in result { starts_right(mark, pairing.source, encoding) }
 
-  var quoted = List<Mark<(Range, T)>>()
+  var quoted = List<Mark<Pending<T>>>()
   for warning_index, warning in pairing.report.warnings {
     resolved = if pairing.source is :text(buffer) {
       find(buffer, warning.range, encoding)
@@ -153,18 +153,18 @@ fn mark_warnings<T: Owned>(
       none
     }
 
-    item = describe(pairing, warning_index, resolved)
+    description = describe(pairing, warning_index, resolved)
     {
       (:text(buffer), some(span)) = (pairing.source, resolved?.span) else fail Doubt.unquoted
       due = find_screen(pairing.report, document, index)
       quoted.push(Mark {
-        item: (warning.range, item),
+        item: Pending { range: warning.range, description },
         due,
         spot: :at(span),
         text: proof_only(span.bytes_in(buffer)),
       })
     } catch doubt {
-      visit(item, :unjudged(doubt))
+      visit(description, :unjudged(doubt))
     }
   }
 
@@ -172,12 +172,12 @@ fn mark_warnings<T: Owned>(
 }
 
 // True if the mark is on just what its warning's range covers.
-spec fn starts_right<T>(mark: Mark<(Range, T)>, source: Source, encoding: Encoding) -> Bool {
+spec fn starts_right<T>(mark: Mark<Pending<T>>, source: Source, encoding: Encoding) -> Bool {
   source is :text(buffer)
-    and mark.spot is :at(span)
+    and mark.spot is some(:at(span))
     and span.fits(buffer)
     and span.bytes_in(buffer) == mark.text
-    and positions.covers(buffer, mark.item.0, encoding, buffer.text[span.start..span.end])
+    and positions.covers(buffer, mark.item.range, encoding, buffer.text[span.start..span.end])
 }
 
 // Returns the message that sent the screen, for a report about the revision at this index.
@@ -201,28 +201,23 @@ fn find_screen(report: Report, document: Document, index: Size) -> Size {
 }
 
 fn settle<T>(
-  mark: Mark<(Range, T)>,
+  mark: Mark<Pending<T>>,
   revision: Revision,
   draft: Draft,
   encoding: Encoding,
 ) -> Outcome {
   proved require mark.is_true_of(draft)
-  claim (result is :judged(_)) == (mark.spot is not :lost)
+  claim (result is :judged(_)) == (mark.spot is not none)
   claim if result is :judged(screen) {
     draft is :known(known)
       and screen.buffer == known
       and screen.revision == revision
       and screen.encoding == encoding
-      and screen.range == mark.item.0
+      and screen.range == mark.item.range
       and screen.covered == mark.text
   }
 
-  home: Home = match mark.spot {
-    :at(span) => :at(span)
-    :overwritten(message) => :overwritten(message)
-    :lost => return :unjudged(:unknown)
-  }
-
+  spot = mark.spot else return :unjudged(:unknown)
   :known(buffer) = draft else panic("a mark is lost along with the text")
-  :judged(Screen { revision, buffer, encoding, range: mark.item.0, home, covered: mark.text })
+  :judged(Screen { revision, buffer, encoding, range: mark.item.range, spot, covered: mark.text })
 }
