@@ -4,9 +4,9 @@ import ./conversation { Conversation }
 import ./findings
 import ./positions { Range, Resolved }
 import ./pairings { Pairing }
+import ./quotes
 import ./sessions { Session }
 import ./verdicts { Outcome, Screen, Verdict }
-import ./warnings
 
 // Prints the listing, and returns whether every warning is in place and the stream has no problems.
 // `saw` is the text that the user saw underlined, which changes only which warnings are listed.
@@ -90,15 +90,15 @@ fn Entry.new(
 ) -> Entry {
   warning = pairing.report.warnings[warning_index]
   var lines = List<Text>()
-  warnings.print_heading(pairing, line => lines.push(line))
-  warnings.print_warning(warning, line => lines.push(line))
+  quotes.print_heading(pairing, line => lines.push(line))
+  quotes.print_warning(warning, line => lines.push(line))
   quote_at = lines.size
 
   // Resolving a range again would be slow in a long line.
   if pairing.source is :text(buffer) and resolved is some(found) {
-    warnings.print_resolved(buffer, warning.range, found, line => lines.push(line))
+    quotes.print_resolved(buffer, warning.range, found, line => lines.push(line))
   } else {
-    _ = warnings.print_quote(pairing.source, warning.range, encoding, line => lines.push(line))
+    _ = quotes.print_quote(pairing.source, warning.range, encoding, line => lines.push(line))
   }
 
   Entry { order: Order { report: pairing.number, warning: warning_index }, lines, quote_at }
@@ -144,10 +144,10 @@ fn print_screen(screen: Screen, compare: Bool, print_line: fn(Str)) {
   claim before print_belongs(range, _) { screen.is_covered_by(range) }
 
   Screen { revision, buffer, encoding, range, spot, .. } = screen
-  drawn = warnings.reading(buffer, range, encoding)
+  drawn = quotes.reading(buffer, range, encoding)
   print_line("    drawn on version {revision.version} (from message {revision.message}): {drawn}")
   if compare {
-    warnings.print_other_readings(buffer, range, encoding, print_line)
+    quotes.print_other_readings(buffer, range, encoding, print_line)
   }
 
   match spot {
