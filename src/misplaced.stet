@@ -1,10 +1,9 @@
 // The misplaced command: lists the warnings that underlined the wrong text, and where they belong.
-import ./columns { Encoding }
 import ./conversation { Conversation }
 import ./findings
-import ./positions { Range, Resolved }
+import ./positions { Range }
 import ./pairings { Pairing }
-import ./quotes
+import ./quotes { Quote }
 import ./sessions { Session }
 import ./verdicts { Outcome, Screen, Verdict }
 
@@ -24,29 +23,24 @@ pub fn print<E>(conversation: Conversation, saw: Text?, print_line: fn(Str) fail
   var found = conversation.findings, misplaced = 0, in_place = 0, assumed = 0
   for session in conversation.sessions {
     var groups = Map<Likeness, Group>()
-    encoding = session.agreement().helper
-    in_edits = verdicts.judge(
-      session,
-      (pairing, warning_index, resolved) => Entry(pairing, warning_index, resolved, encoding),
-      (entry, outcome) => {
-        verdict = outcome.verdict()
-        if verdict is :misplaced { misplaced += 1 }
-        if verdict is :in_place {
-          in_place += 1
-          if session.reports[entry.order.report].is_assumed_on_time() { assumed += 1 }
-        }
+    in_edits = verdicts.judge(session, Entry.new, (entry, outcome) => {
+      verdict = outcome.verdict()
+      if verdict is :misplaced { misplaced += 1 }
+      if verdict is :in_place {
+        in_place += 1
+        if session.reports[entry.order.report].is_assumed_on_time() { assumed += 1 }
+      }
 
-        is_listed = match saw {
-          none => verdict is not :in_place
-          some(text) => outcome is :judged(screen) and screen.may_underline(text)
-        }
+      is_listed = match saw {
+        none => verdict is not :in_place
+        some(text) => outcome is :judged(screen) and screen.may_underline(text)
+      }
 
-        if is_listed {
-          edit group = groups.get_or_insert(entry.likeness(session, verdict), Group(entry.order))
-          group.add(entry, outcome, saw is not none)
-        }
-      },
-    )
+      if is_listed {
+        edit group = groups.get_or_insert(entry.likeness(session, verdict), Group(entry.order))
+        group.add(entry, outcome, saw is not none)
+      }
+    })
 
     found.append(in_edits)
     print_line(session.heading())
@@ -79,29 +73,18 @@ data Order { report: Size, warning: Size }
 
 Order is Ordered
 
-// What `warnings` prints for one warning. `quote_at` is the index of its `covers` or `not quoted`.
-data Entry { order: Order, lines: List<Text>, quote_at: Size }
+// What `warnings` prints for one warning. `quote` is its `covers` or `not quoted` line.
+data Entry { order: Order, heading: List<Text>, quote: Text, excerpt: List<Text> }
 
-fn Entry.new(
-  pairing: Pairing,
-  warning_index: Size,
-  resolved: Resolved?,
-  encoding: Encoding,
-) -> Entry {
+fn Entry.new(pairing: Pairing, warning_index: Size, quote: Quote) -> Entry {
   warning = pairing.report.warnings[warning_index]
-  var lines = List<Text>()
-  quotes.print_heading(pairing, line => lines.push(line))
-  quotes.print_warning(warning, line => lines.push(line))
-  quote_at = lines.size
+  var heading = List<Text>(), excerpt = List<Text>()
+  quotes.print_heading(pairing, line => heading.push(line))
+  quotes.print_warning(warning, line => heading.push(line))
+  quote.print_excerpt(warning.range, line => excerpt.push(line))
 
-  // Resolving a range again would be slow in a long line.
-  if pairing.source is :text(buffer) and resolved is some(found) {
-    quotes.print_resolved(buffer, warning.range, found, line => lines.push(line))
-  } else {
-    _ = quotes.print_quote(pairing.source, warning.range, encoding, line => lines.push(line))
-  }
-
-  Entry { order: Order { report: pairing.number, warning: warning_index }, lines, quote_at }
+  order = Order { report: pairing.number, warning: warning_index }
+  Entry { order, heading, quote: quote.line(warning.range), excerpt }
 }
 
 // What the warnings of a session have to share to be alike.
@@ -110,7 +93,7 @@ data Likeness { uri: Text, wording: Text, verdict: Verdict, quote: Text }
 fn Entry.likeness(self, session: Session, verdict: Verdict) -> Likeness {
   report = session.reports[@order.report]
   wording = report.warnings[@order.warning].text
-  Likeness { uri: report.uri, wording, verdict, quote: @lines[@quote_at] }
+  Likeness { uri: report.uri, wording, verdict, quote: @quote }
 }
 
 // Warnings that are alike. Only the lines of the first are kept.
@@ -125,7 +108,7 @@ fn Group.add(edit self, entry: Entry, outcome: Outcome, compare: Bool) {
   if entry.order > @first { return }
 
   @first = entry.order
-  @lines = entry.lines
+  @lines = entry.heading + [entry.quote] + entry.excerpt
   match outcome {
     :judged(screen) => print_screen(screen, compare, line => @lines.push(line))
     :unjudged(doubt) => if doubt.reason is some(reason) { @lines.push("    not judged: {reason}") }

@@ -4,7 +4,7 @@ import ./columns { Encoding }
 import ./display
 import ./excerpt
 import ./pairings { Pairing, Source }
-import ./positions { Range, Resolved, Span }
+import ./positions { Fault, Range, Resolved, Span }
 import ./reports { Warning }
 
 pub fn print_heading<E>(pairing: Pairing, print_line: fn(Str) fails E) {
@@ -22,53 +22,36 @@ pub fn print_warning<E>(warning: Warning, print_line: fn(Str) fails E) {
   print_line("  {warning.severity?.name else "diagnostic"} at {warning.range}: {warning.text}")
 }
 
-// Prints the text that the range covers, or else why it can't and returns false.
-pub fn print_quote<E>(
-  source: Source,
-  range: Range,
-  encoding: Encoding,
-  print_line: fn(Str) fails E,
-) -> Bool {
-  // A warning goes unquoted only if its text is missing or its range is refused.
-  claim if succeeds {
-    result == (source is :text(known) and not positions.is_refused(known, range, encoding))
-      and print_covered.calls.size == Int(result)
-  }
+// What a warning's range covers in its own version, or why that can't be said.
+pub type Quote = found(read Buffer, Resolved) | no_text(reason: Str) | refused(Fault)
 
-  buffer = match source {
-    :text(buffer) => buffer
-    :missing(reason) => {
-      print_line("    not quoted: {reason}")
-      return false
-    }
+pub fn find(source: Source, range: Range, encoding: Encoding) -> Quote {
+  match source {
+    :text(buffer) => :found(buffer, positions.resolve(buffer, range, encoding) catch fault {
+      return :refused(fault)
+    })
+    :missing(reason) => :no_text(reason)
   }
-
-  resolved = positions.resolve(buffer, range, encoding) catch fault {
-    print_line("    not quoted: {fault.describe(range)}")
-    return false
-  }
-
-  print_resolved(buffer, range, resolved, print_line)
-  true
 }
 
-// Prints the quote for a range that's been resolved.
-pub fn print_resolved<E>(
-  buffer: Buffer,
-  range: Range,
-  resolved: Resolved,
-  print_line: fn(Str) fails E,
-) {
-  Resolved { span, is_past_end } = resolved
-  print_covered(buffer.text[span.start..span.end], print_line)
+// Returns the `covers` or `not quoted` line.
+pub fn Quote.line(self, range: Range) -> Text {
+  match self {
+    :found(buffer, Resolved { span, .. }) => covers_line(buffer.text[span.start..span.end])
+    :no_text(reason) => "    not quoted: {reason}"
+    :refused(fault) => "    not quoted: {fault.describe(range)}"
+  }
+}
+
+pub fn covers_line(text: Str) -> Text { "    covers {display.quote(text)}" }
+
+// Prints the lines that go under a `covers` line.
+pub fn Quote.print_excerpt<E>(self, range: Range, print_line: fn(Str) fails E) {
+  :found(buffer, Resolved { span, is_past_end }) = self else return
   (line, carets) = underline_first_line(buffer, range, span)
   print_line("    | {line}")
   print_line("    | {carets}")
   if is_past_end { print_line("    note: {positions.describe_past_end(range)}") }
-}
-
-pub fn print_covered<E>(text: Str, print_line: fn(Str) fails E) {
-  print_line("    covers {display.quote(text)}")
 }
 
 fn underline_first_line(buffer: Buffer, range: Range, span: Span) -> (Text, Text) {

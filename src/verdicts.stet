@@ -7,6 +7,7 @@ import ./drafts { Draft, Revision }
 import ./findings { Finding }
 import ./marks { Mark, Spot, Tracker }
 import ./positions { Range, Resolved, Span }
+import ./quotes { Quote }
 import ./reports { Report }
 import ./pairings { Pairing, Source }
 import ./sessions { Session }
@@ -43,7 +44,7 @@ pub fn Outcome.verdict(self) -> Verdict {
   :judged(screen) = self else return :unjudged
   :at(span) = screen.spot else return :misplaced
   drawn = find(screen.buffer, screen.range, screen.encoding)
-  if drawn?.span == span { :in_place } else { :misplaced }
+  if drawn == span { :in_place } else { :misplaced }
 }
 
 // True if this range covers, on the screen, exactly the text that the warning covered.
@@ -56,20 +57,20 @@ pub spec fn Screen.is_covered_by(self, range: Range) -> Bool {
 // True if the range contains this text on the screen, counted in any unit.
 pub fn Screen.may_underline(self, text: Str) -> Bool {
   Encoding.all.any(encoding => {
-    drawn = find(@buffer, @range, encoding)?.span else return false
+    drawn = find(@buffer, @range, encoding) else return false
     @buffer.text[drawn.start..drawn.end].contains(text)
   })
 }
 
-fn find(buffer: Buffer, range: Range, encoding: Encoding) -> Resolved? {
-  claim if result is some(Resolved { span, .. }) {
+fn find(buffer: Buffer, range: Range, encoding: Encoding) -> Span? {
+  claim if result is some(span) {
     span.fits(buffer)
       and positions.covers(buffer, range, encoding, buffer.text[span.start..span.end])
   }
 
   claim (result is none) == positions.is_refused(buffer, range, encoding)
 
-  positions.resolve(buffer, range, encoding) catch _ { return none }
+  positions.resolve(buffer, range, encoding).span catch _ { return none }
 }
 
 // A warning on the way to its screen.
@@ -77,10 +78,10 @@ data Pending<T> { range: Range, description: T }
 
 // Passes each warning's outcome to `visit`, in no set order, and returns what was found in the
 // edits. Only one text is held at a time, so `describe` is first given the report, the warning's
-// index in it and what it covers if it can be quoted. `visit` gets what it made of them.
+// index in it and its quote. `visit` gets what it made of them.
 pub fn judge<T: Owned>(
   session: Session,
-  describe: fn(Pairing, Size, Resolved?) -> T,
+  describe: fn(Pairing, Size, Quote) -> T,
   visit: fn(T, Outcome),
 ) -> List<Finding> {
   // A screen's text is that of its revision, with edits counted the editor's way.
@@ -126,8 +127,9 @@ pub fn judge<T: Owned>(
   }
 
   plan.visit_unmatched(session, pairing => {
-    for warning_index in 0..pairing.report.warnings.size {
-      visit(describe(pairing, warning_index, none), :unjudged(:unquoted))
+    for warning_index, warning in pairing.report.warnings {
+      quote = quotes.find(pairing.source, warning.range, agreement.helper)
+      visit(describe(pairing, warning_index, quote), :unjudged(:unquoted))
     }
   })
 
@@ -140,22 +142,17 @@ fn mark_warnings<T: Owned>(
   document: Document,
   index: Size,
   encoding: Encoding,
-  describe: fn(Pairing, Size, Resolved?) -> T,
+  describe: fn(Pairing, Size, Quote) -> T,
   visit: fn(T, Outcome),
 ) -> List<Mark<Pending<T>>> {
   claim every mark in result { starts_right(mark, pairing.source, encoding) }
 
   var quoted = List<Mark<Pending<T>>>()
   for warning_index, warning in pairing.report.warnings {
-    resolved = if pairing.source is :text(buffer) {
-      find(buffer, warning.range, encoding)
-    } else {
-      none
-    }
-
-    description = describe(pairing, warning_index, resolved)
+    quote = quotes.find(pairing.source, warning.range, encoding)
+    description = describe(pairing, warning_index, quote)
     {
-      (:text(buffer), some(span)) = (pairing.source, resolved?.span) else fail Doubt.unquoted
+      :found(buffer, Resolved { span, .. }) = quote else fail Doubt.unquoted
       due = find_screen(pairing.report, document, index)
       quoted.push(Mark {
         item: Pending { range: warning.range, description },

@@ -1,9 +1,10 @@
 // The warnings command: quotes the text that each warning covered.
+import ./columns { Encoding }
 import ./conversation { Conversation }
 import ./findings
-import ./pairings
-import ./positions
-import ./quotes { print_covered, print_heading, print_other_readings, print_quote, print_warning }
+import ./pairings { Source }
+import ./positions { Range, Resolved }
+import ./quotes { print_heading, print_other_readings, print_warning }
 
 // Prints every warning, and returns whether all were quoted and the stream has no other problems.
 pub fn print<E>(conversation: Conversation, compare: Bool, print_line: fn(Str) fails E) -> Bool {
@@ -62,3 +63,29 @@ pub fn print<E>(conversation: Conversation, compare: Bool, print_line: fn(Str) f
   print_line("quoted {quoted.with_commas()} of {total.with_noun("warning", "warnings")}")
   is_sound and quoted == total
 }
+
+// Prints the text that the range covers, or else why it can't and returns false.
+fn print_quote<E>(
+  source: Source,
+  range: Range,
+  encoding: Encoding,
+  print_line: fn(Str) fails E,
+) -> Bool {
+  // A warning goes unquoted only if its text is missing or its range is refused.
+  claim if succeeds {
+    result == (source is :text(known) and not positions.is_refused(known, range, encoding))
+      and print_covered.calls.size == Int(result)
+  }
+
+  quote = quotes.find(source, range, encoding)
+  :found(buffer, Resolved { span, .. }) = quote else {
+    print_line(quote.line(range))
+    return false
+  }
+
+  print_covered(buffer.text[span.start..span.end], print_line)
+  quote.print_excerpt(range, print_line)
+  true
+}
+
+fn print_covered<E>(text: Str, print_line: fn(Str) fails E) { print_line(quotes.covers_line(text)) }
