@@ -4,6 +4,7 @@ import ./findings
 import ./positions { Range }
 import ./pairings { Pairing }
 import ./quotes { Quote }
+import ./reports { Report }
 import ./sessions { Session }
 import ./verdicts { Outcome, Screen, Verdict }
 
@@ -20,47 +21,57 @@ pub fn print<E>(conversation: Conversation, saw: Text?, print_line: fn(Str) fail
     wrong + right + unsure == conversation.warning_count
   }
 
-  var found = conversation.findings, misplaced = 0, in_place = 0, assumed = 0
+  var found = conversation.findings, tally = Tally {}
   for session in conversation.sessions {
-    var groups = Map<Likeness, Group>()
-    in_edits = verdicts.judge(session, Entry.new, (entry, outcome) => {
+    var groups = Groups {}
+    found.append(verdicts.judge(session, Entry.new, (entry, outcome) => {
       verdict = outcome.verdict()
-      if verdict is :misplaced { misplaced += 1 }
-      if verdict is :in_place {
-        in_place += 1
-        if session.reports[entry.order.report].is_assumed_on_time() { assumed += 1 }
+      tally.add(verdict, session.reports[entry.order.report])
+      if is_listed(outcome, verdict, saw) {
+        groups.add(entry.likeness(session, verdict), entry, outcome, compare: saw is not none)
       }
+    }))
 
-      is_listed = match saw {
-        none => verdict is not :in_place
-        some(text) => outcome is :judged(screen) and screen.may_underline(text)
-      }
-
-      if is_listed {
-        edit group = groups.get_or_insert(entry.likeness(session, verdict), Group(entry.order))
-        group.add(entry, outcome, saw is not none)
-      }
-    })
-
-    found.append(in_edits)
     print_line(session.heading())
-    var listed = List<Group>()
-    for _, group in take groups { listed.push(group) }
-    listed.sort_by(group => group.first)
-    for group in listed { group.print(session, print_line) }
+    for group in groups.into_list() { group.print(session, print_line) }
   }
-
-  // This includes the warnings that can't be read or lack their request, which no report has.
-  unjudged = conversation.warning_count - misplaced - in_place
 
   print_line("")
   is_sound = findings.print(found, print_line)
-  if assumed > 0 {
-    print_line("assumed to be on time, since no version is named: {assumed.with_commas()}")
+  tally.print(conversation.warning_count, print_line)
+  is_sound and tally.misplaced == 0 and tally.unjudged(conversation.warning_count) == 0
+}
+
+fn is_listed(outcome: Outcome, verdict: Verdict, saw: Text?) -> Bool {
+  match saw {
+    none => verdict is not :in_place
+    some(text) => outcome is :judged(screen) and screen.may_underline(text)
+  }
+}
+
+// `assumed` counts the warnings in place that are only assumed to be on time.
+data Tally { misplaced: Int = 0, in_place: Int = 0, assumed: Int = 0 }
+
+fn Tally.add(edit self, verdict: Verdict, report: Report) {
+  match verdict {
+    :misplaced => @misplaced += 1
+    :in_place => {
+      @in_place += 1
+      if report.is_assumed_on_time() { @assumed += 1 }
+    }
+    :unjudged => {}
+  }
+}
+
+// This includes the warnings that can't be read or lack their request, which no report has.
+fn Tally.unjudged(self, total: Size) -> Int { total - @misplaced - @in_place }
+
+fn Tally.print<E>(self, total: Size, print_line: fn(Str) fails E) {
+  if @assumed > 0 {
+    print_line("assumed to be on time, since no version is named: {@assumed.with_commas()}")
   }
 
-  print_counts(misplaced, in_place, unjudged, print_line)
-  is_sound and misplaced == 0 and unjudged == 0
+  print_counts(@misplaced, @in_place, @unjudged(total), print_line)
 }
 
 fn print_counts<E>(misplaced: Int, in_place: Int, unjudged: Int, print_line: fn(Str) fails E) {
@@ -94,6 +105,21 @@ fn Entry.likeness(self, session: Session, verdict: Verdict) -> Likeness {
   report = session.reports[@order.report]
   wording = report.warnings[@order.warning].text
   Likeness { uri: report.uri, wording, verdict, quote: @quote }
+}
+
+// A session's listed warnings, folded.
+data Groups { by_likeness: Map<Likeness, Group> = Map() }
+
+fn Groups.add(edit self, take likeness: Likeness, entry: Entry, outcome: Outcome, compare: Bool) {
+  @by_likeness.get_or_insert(likeness, Group(entry.order)).add(entry, outcome, compare)
+}
+
+// Returns the groups in the stream's order.
+fn Groups.into_list(take self) -> List<Group> {
+  var all = List<Group>()
+  for _, group in take @by_likeness { all.push(group) }
+  all.sort_by(group => group.first)
+  all
 }
 
 // Warnings that are alike. Only the lines of the first are kept.
