@@ -57,7 +57,7 @@ fn Tally.add(edit self, verdict: Verdict, report: Report) {
     :misplaced => @misplaced += 1
     :in_place => {
       @in_place += 1
-      if report.is_assumed_on_time() { @assumed += 1 }
+      if report.timing() is :on_arrival { @assumed += 1 }
     }
     :unjudged => {}
   }

@@ -17,8 +17,14 @@ pub data Report {
   warnings: List<Warning>,
 }
 
-// True if only its arrival says which text it's about, so it can never be found to be late.
-pub fn Report.is_assumed_on_time(self) -> Bool { @version is none and @asked_in is none }
+// What says which text a report is about. If it's only its arrival, the report is assumed to be on
+// time, and can never be found to be late.
+pub type Timing = named(version: Int) | asked_in(message: Size) | on_arrival
+
+pub fn Report.timing(self) -> Timing {
+  if @version is some(version) { return :named(version) }
+  :asked_in(@asked_in else return :on_arrival)
+}
 
 pub data NoRevision { reason: Text }
 
@@ -36,13 +42,13 @@ pub fn Report.find_revision(self, document: Document) -> Size {
     }
   }
 
-  if @version is some(version) {
-    return document.find_version(version, @message)
+  moment = match @timing() {
+    :named(version) => return document.find_version(version, @message)
       else fail NoRevision { reason: "the stream has no version {version} of this document" }
+    :asked_in(request) => request  // An answer is about the text as it was when the editor asked.
+    :on_arrival => @message
   }
 
-  // An answer is about the text as it was when the editor asked.
-  moment = @asked_in else @message
   if not document.was_open_at(moment) {
     fail NoRevision { reason: "no version is named, and the document wasn't open" }
   }
@@ -69,18 +75,16 @@ pub spec fn Report.is_about(self, document: Document, index: Int) -> Bool {
 // Says what was assumed in pairing the report with this revision, and whether it was out of date.
 pub fn Report.notes(self, document: Document, index: Size) -> List<Text> {
   var notes = List<Text>()
-  if @version is some(version) {
-    match document.count_uses(version, @message) {
+  match @timing() {
+    :named(version) => match document.count_uses(version, @message) {
       0 => notes.push("this message comes before the version that it names")
       1 => {}
       else => notes.push("version {version} was used more than once, so its last use is assumed")
     }
-  } else if @asked_in is some(request) {
-    notes.push(
+    :asked_in(request) => notes.push(
       "no version is named, so the newest at the request, in message {request}, is assumed"
     )
-  } else {
-    notes.push("no version is named, so the newest at the time is assumed")
+    :on_arrival => notes.push("no version is named, so the newest at the time is assumed")
   }
 
   // An unreadable message may be what's meant, unless the revision came between it and the report.
