@@ -1,4 +1,5 @@
 import json
+import ./headers { length_name }
 import ./testing/samples
 
 // Returns each body, or the name of the damage in its place.
