@@ -4,7 +4,7 @@ import ./agreement { Answer }
 import ./columns { Encoding }
 import ./drafts { Revision, Save }
 import ./findings { Finding, problem }
-import ./frames { Frame }
+import ./frames { Damage, Frame }
 import ./messages { Batch, Handle, Message }
 import ./reports { Report }
 import ./restarts { Sessions }
@@ -49,7 +49,7 @@ pub fn read(stream: [u8], forced: Encoding? = none) -> Conversation {
 
 spec fn reports_damage(found: [Finding], all: [Frame]) -> Bool {
   every index, frame in all {
-    if frame.content is :damaged(_, _) { has_problem(found, index + 1) }
+    if frame.content is :damaged(_) { has_problem(found, index + 1) }
   }
 }
 
@@ -59,20 +59,20 @@ spec fn has_problem(found: [Finding], message: Int) -> Bool {
 
 fn Reader.add_frame(edit self, frame: Frame) {
   claim @message_count == old @message_count + 1 and (old @findings).is_prefix_of(@findings)
-  claim if frame.content is :damaged(_, _)
+  claim if frame.content is :damaged(_)
       or messages.open failed _
       or messages.Envelope.parse failed _ {
     has_problem(@findings, @message_count)
   }
 
-  claim if frame.content is :damaged(_, false)
+  claim if (frame.content is :damaged(damage) and damage is not :stray_output)
       or messages.open failed _
       or messages.Envelope.parse failed _ {
     @last_unreadable == @message_count
   }
 
   // Stray output is numbered and reported, and leaves no other trace.
-  claim if frame.content is :damaged(_, true) {
+  claim if frame.content is :damaged(:stray_output) {
     identical(self, Reader { ..old self, message_count: @message_count, findings: @findings })
   }
 
@@ -81,8 +81,8 @@ fn Reader.add_frame(edit self, frame: Frame) {
 
   @message_count += 1
   match frame.content {
-    :damaged(damage, true) => @report_damage(frame, damage.reason)
-    :damaged(damage, false) => @add_unreadable(frame, damage.reason)
+    :damaged(:stray_output) => @report_damage(frame, Damage.stray_output.reason)
+    :damaged(damage) => @add_unreadable(frame, damage.reason)
     :body(body) => {
       message = @parse(body) catch e {
         if e.edited is some(uri) { @skip_edit(uri) }

@@ -10,11 +10,14 @@ const blank = ascii_set(" \t\r\n")
 // A stretch of the stream, from `start` up to `end`.
 pub data Frame { start: Size, end: Size, content: Content }
 
-// Stray output, such as a helper's log, is the damage that can't be what's left of a message.
-pub type Content = body([u8]) | damaged(Damage, is_stray: Bool)
+pub type Content = body([u8]) | damaged(Damage)
 
+const no_header_reason: Str = "there's no valid Content-Length header"
+
+// Stray output, such as a helper's log, is the only kind that can't be what's left of a message.
 pub table Damage | reason: Str {
-  no_header      | "there's no valid Content-Length header"
+  stray_output   | no_header_reason
+  no_header      | no_header_reason
   stream_ended   | "the stream ends before the length that the header gives"
   header_inside  | "another header starts before the length that this one gives"
 }
@@ -72,7 +75,8 @@ fn read_frame(stream: [u8], start: Size) -> Frame {
 // Damage lasts until the first thing from `resume` on that looks like a header.
 fn damage(stream: [u8], start: Size, resume: Size, kind: Damage) -> Frame {
   end = find_length_name(stream, resume)
-  Frame { start, end, content: :damaged(kind, strays.is_stray_output(stream[start..end])) }
+  is_stray = kind is :no_header and strays.is_stray_output(stream[start..end])
+  Frame { start, end, content: :damaged(if is_stray { :stray_output } else { kind }) }
 }
 
 spec fn covers(frames: [Frame], stream: [u8], end: Int) -> Bool {

@@ -6,7 +6,7 @@ import ./testing/samples
 fn contents(stream: [u8]) -> List<Text> {
   split(stream).map(frame => match frame.content {
     :body(body) => body.utf8_lossy()
-    :damaged(damage, _) => "{damage.name} {frame.start}-{frame.end}"
+    :damaged(damage) => "{damage.name} {frame.start}-{frame.end}"
   })
 }
 
@@ -28,13 +28,19 @@ test "only one Content-Type may come before the length, and any field may come a
   expect contents("Content-Length: 2\r\nContent-Type: a\r\nContent-Type: b\r\n\r\nok") == ["ok"]
   expect contents("Content-Length: 2\r\nDate: today\r\n\r\nok") == ["ok"]
 
-  lead = each("Date: today\r\n", "Content-Type: a\nDate: today\n", "Date: today\nContent-Type: a\n")
-  expect contents("{lead}{good}") == ["no_header 0-{lead.size}", "ok"]
+  (lead, kind) = each(
+    ("Date: today\r\n", "stray_output"),
+    ("Content-Type: a\nDate: today\n", "no_header"),
+    ("Date: today\nContent-Type: a\n", "stray_output"),
+  )
+
+  expect contents("{lead}{good}") == ["{kind} 0-{lead.size}", "ok"]
 }
 
 test "a bad header is reported, and reading goes on at the next one" {
+  expect contents("{good}starting up\n{good}") == ["ok", "stray_output 23-35", "ok"]
+
   bad = each(
-    "starting up\n",
     "error: oops",
     "Content-Length: -1\r\n\r\n",
     "Content-Length: 2x\r\n\r\nno",
@@ -85,5 +91,5 @@ test "a stream that's cut anywhere keeps its whole messages, and reports the res
   size = each(0..3 * good.size)
   frames = split(good.repeat(3)[..size])
   expect frames.count(frame => frame.content is :body(_)) == size / good.size
-  expect frames.count(frame => frame.content is :damaged(_, _)) == Int(size % good.size > 0)
+  expect frames.count(frame => frame.content is :damaged(_)) == Int(size % good.size > 0)
 }

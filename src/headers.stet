@@ -70,8 +70,9 @@ fn read_length_field(stream: [u8], start: Size) -> (Size, Int)? {
   (try skip_line_end(stream, digits_end), length)
 }
 
-// True if a Content-Type line starts here, and no other has run into it.
-fn is_lone_type_line(stream: [u8], start: Size) -> Bool {
+// True if a Content-Type line starts here, and no other has run into it. Only such a line may lead
+// a header, and any other is a sign of a cut.
+pub fn is_lone_type_line(stream: [u8], start: Size) -> Bool {
   require start <= stream.size
   claim if result and stream[start..].find('\n') is some(size) {
     names_type(stream, start)

@@ -9,21 +9,29 @@ pub fn is_stray_output(stretch: [u8]) -> Bool {
   not lower.contains("content-length") and not has_cut_header(lower)
 }
 
-// A stretch may end with the next header's Content-Type line, and a log may mention that name. But
-// any other line that starts with it was cut off, and so was a field's name that runs into it.
 fn has_cut_header(lower: [u8]) -> Bool {
-  pieces = lower.split_bytes(type_name)
-  for index in 1..pieces.size {
-    (before, after) = (pieces[index - 1], pieces[index])
-    if ends_inside(before, type_name) or ends_inside(before, length_name) { return true }
-
-    starts_line =
-      (index == 1 and before.is_empty()) or before.trim_end_chars(padding).ends_with("\n")
-    ends_stretch = index == pieces.size - 1 and after.find('\n') == after.size - 1
-    if starts_line and not ends_stretch { return true }
+  var from = 0
+  while lower[from..].find_bytes(type_name) is some(distance) {
+    at = from + distance
+    if shows_cut(lower[..at], lower[at..]) { return true }
+    from = at + type_name.size
   }
 
   false
+}
+
+// `rest` begins with the name Content-Type. A log may mention that, but a field's name that runs
+// into it was cut off. So was a line that starts with it, unless that's the next header's.
+fn shows_cut(before: [u8], rest: [u8]) -> Bool {
+  if ends_inside(before, type_name) or ends_inside(before, length_name) { return true }
+  starts_line = before.is_empty() or before.trim_end_chars(padding).ends_with("\n")
+  starts_line and not leads_next_header(rest)
+}
+
+// A stretch lasts until the next Content-Length, so it may end with the one line that a header can
+// have before that.
+fn leads_next_header(rest: [u8]) -> Bool {
+  rest.find('\n') == rest.size - 1 and headers.is_lone_type_line(rest, 0)
 }
 
 // True if the bytes end with the first part of the name.
