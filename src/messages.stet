@@ -39,9 +39,32 @@ pub data Batch {
 // `edited` is the document that the message opened or changed, if that much can be read.
 pub data Unreadable { reason: Text, edited: Text? = none }
 
+type Method =
+  | initialize
+  | did_open
+  | did_change
+  | did_save
+  | did_close
+  | publish
+  | ask
+  | progress
+  | other
+
+table method_named(name: Str) -> Method {
+  "initialize"                      => :initialize
+  "textDocument/didOpen"            => :did_open
+  "textDocument/didChange"          => :did_change
+  "textDocument/didSave"            => :did_save
+  "textDocument/didClose"           => :did_close
+  "textDocument/publishDiagnostics" => :publish
+  "textDocument/diagnostic"         => :ask
+  "$/progress"                      => :progress
+  else                              => :other
+}
+
 // A message whose role is known, but whose other fields are still to be read. How an answer is read
 // depends on what it's for, and a request waits for its answer even if it can't be read.
-pub type Envelope { body: [u8], doc: json.Doc, method: Text?, pub readonly role: Role }
+pub type Envelope { body: [u8], doc: json.Doc, method: Method?, pub readonly role: Role }
 
 pub fn open(body: [u8]) -> Envelope {
   doc = json.parse_with(body, any_json) catch e { fail Unreadable { reason: "{e}" } }
@@ -60,23 +83,24 @@ pub fn Envelope.parse(take self, answers_initialize: Bool) -> Message {
       else => parse_call(body, root, method else panic("only an answer has no method"))
     }
   } catch e {
-    fail Unreadable { reason: "{e}", edited: edited_uri(root) }
+    fail Unreadable { reason: "{e}", edited: edited_uri(root, method) }
   }
 }
 
 // An answer has no method.
-fn parse_method(root: Node) -> Text? {
+fn parse_method(root: Node) -> Method? {
   method = root.at("method")
-  if method.has_value() { return method.text() }
+  if method.as_text() is some(name) { return method_named(name) }
   if root.as_object() is none { fail root.error("must be an object") }
+  _ = method.opt_text()  // This fails unless it's missing or null.
   none
 }
 
-fn parse_role(root: Node, method: Text?) -> Role {
+fn parse_role(root: Node, method: Method?) -> Role {
   id = root.at("id")
   if method is none { return :answer(id.json(), shape(root)) }
   if not id.has_value() { return :notification }
-  if method == "initialize" { :initialize(id.json()) } else { :other_request(id.json()) }
+  if method == :initialize { :initialize(id.json()) } else { :other_request(id.json()) }
 }
 
 fn shape(response: Node) -> Shape {
@@ -84,33 +108,30 @@ fn shape(response: Node) -> Shape {
   if response.at("error").has_value() { :error } else { :other }
 }
 
-fn edited_uri(root: Node) -> Text? {
-  method = try root.at("method").as_text()
-  if method is not "textDocument/didOpen" | "textDocument/didChange" { return none }
+fn edited_uri(root: Node, method: Method?) -> Text? {
+  if method is not some(:did_open | :did_change) { return none }
   try root.at("params").at("textDocument").at("uri").as_text()
 }
 
 // Reads a request or a notification.
-fn parse_call(body: [u8], root: Node, method: Str) -> Message {
+fn parse_call(body: [u8], root: Node, method: Method) -> Message {
   params = root.at("params")
   document = params.at("textDocument")
   match method {
-    "initialize" => :initialize(root.at("id").json(), parse_offer(params.at("capabilities")))
-    "textDocument/didOpen" =>
+    :initialize => :initialize(root.at("id").json(), parse_offer(params.at("capabilities")))
+    :did_open =>
       :opened(document.at("uri").text(), document.at("version").int(), document.at("text").text())
-    "textDocument/didChange" => :changed(
+    :did_change => :changed(
       document.at("uri").text(),
       document.at("version").int(),
       params.at("contentChanges").items().map(parse_change),
     )
-    "textDocument/didSave" => parse_save(body, params) else :other
-    "textDocument/didClose" => :closed(document.at("uri").text())
-    "textDocument/publishDiagnostics" =>
-      :warned(none, [parse_batch(params.at("uri").text(), params, "diagnostics")])
-    "textDocument/diagnostic" if root.at("id").has_value() =>
-      :asked(parse_handles(root), document.at("uri").text())
-    "$/progress" => parse_pulled(:token(params.at("token").json()), params.at("value"))
-    else => :other
+    :did_save => parse_save(body, params) else :other
+    :did_close => :closed(document.at("uri").text())
+    :publish => :warned(none, [parse_batch(params.at("uri").text(), params, "diagnostics")])
+    :ask if root.at("id").has_value() => :asked(parse_handles(root), document.at("uri").text())
+    :progress => parse_pulled(:token(params.at("token").json()), params.at("value"))
+    :ask | :other => :other
   }
 }
 
