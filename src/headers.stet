@@ -80,7 +80,11 @@ pub fn is_lone_type_line(stream: [u8], start: Size) -> Bool {
   }
 
   if not stream[start..].starts_with_no_case_ascii(type_name) { return false }
-  for at in start + 1..start + stream[start..].find_or_end('\n') {
+  end = start + stream[start..].find_or_end('\n')
+
+  // Another name would have a colon, which is much quicker to look for.
+  if not stream[start + type_name.size..end].has(':') { return true }
+  for at in start + 1..end {
     // The first letter is much quicker to test.
     if stream[at] is 'C' | 'c' and stream[at..].starts_with_no_case_ascii(type_name) {
       return false
