@@ -4,7 +4,7 @@ import ./findings
 import ./positions { Range }
 import ./pairings { Pairing }
 import ./quotes { Quote }
-import ./reports { Report }
+import ./reports { Report, Warning }
 import ./sessions { Session }
 import ./verdicts { Outcome, Screen, Verdict }
 
@@ -23,17 +23,15 @@ pub fn print<E>(conversation: Conversation, saw: Text?, print_line: fn(Str) fail
 
   var found = conversation.findings, tally = Tally {}
   for session in conversation.sessions {
-    var groups = Groups {}
+    var groups = Groups { session, compare: saw is not none }
     found.append(verdicts.judge(session, Entry.new, (entry, outcome) => {
       verdict = outcome.verdict()
       tally.add(verdict, session.reports[entry.order.report])
-      if is_listed(outcome, verdict, saw) {
-        groups.add(entry.likeness(session, verdict), entry, outcome, compare: saw is not none)
-      }
+      if is_listed(outcome, verdict, saw) { groups.add(entry, outcome, verdict) }
     }))
 
     print_line(session.heading())
-    for group in groups.into_list() { group.print(session, print_line) }
+    groups.print(print_line)
   }
 
   print_line("")
@@ -84,14 +82,18 @@ data Order { report: Size, warning: Size }
 
 Order is Ordered
 
-// What `warnings` prints for one warning. `quote` is its `covers` or `not quoted` line.
+fn Order.warning_in(self, session: Session) -> read Warning {
+  session.reports[@report].warnings[@warning]
+}
+
+// The lines about a warning that need its own version's text, which is gone when it's judged.
+// `quote` is its `covers` or `not quoted` line.
 data Entry { order: Order, heading: List<Text>, quote: Text, excerpt: List<Text> }
 
 fn Entry.new(pairing: Pairing, warning_index: Size, quote: Quote) -> Entry {
   warning = pairing.report.warnings[warning_index]
   var heading = List<Text>(), excerpt = List<Text>()
   quotes.print_heading(pairing, line => heading.push(line))
-  quotes.print_warning(warning, line => heading.push(line))
   quote.print_excerpt(warning.range, line => excerpt.push(line))
 
   order = Order { report: pairing.number, warning: warning_index }
@@ -102,24 +104,24 @@ fn Entry.new(pairing: Pairing, warning_index: Size, quote: Quote) -> Entry {
 data Likeness { uri: Text, wording: Text, verdict: Verdict, quote: Text }
 
 fn Entry.likeness(self, session: Session, verdict: Verdict) -> Likeness {
-  report = session.reports[@order.report]
-  wording = report.warnings[@order.warning].text
-  Likeness { uri: report.uri, wording, verdict, quote: @quote }
+  uri = session.reports[@order.report].uri
+  Likeness { uri, wording: @order.warning_in(session).text, verdict, quote: @quote }
 }
 
-// A session's listed warnings, folded.
-data Groups { by_likeness: Map<Likeness, Group> = Map() }
+// A session's listed warnings, folded. `compare` adds what the other units would underline.
+data Groups { session: read Session, compare: Bool, by_likeness: Map<Likeness, Group> = Map() }
 
-fn Groups.add(edit self, take likeness: Likeness, entry: Entry, outcome: Outcome, compare: Bool) {
-  @by_likeness.get_or_insert(likeness, Group(entry.order)).add(entry, outcome, compare)
+fn Groups.add(edit self, entry: Entry, outcome: Outcome, verdict: Verdict) {
+  edit group = @by_likeness.get_or_insert(entry.likeness(@session, verdict), Group(entry.order))
+  group.add(@session, entry, outcome, @compare)
 }
 
-// Returns the groups in the stream's order.
-fn Groups.into_list(take self) -> List<Group> {
+// Prints the groups in the stream's order.
+fn Groups.print<E>(take self, print_line: fn(Str) fails E) {
   var all = List<Group>()
   for _, group in take @by_likeness { all.push(group) }
   all.sort_by(group => group.first)
-  all
+  for group in all { group.print(@session, print_line) }
 }
 
 // Warnings that are alike. Only the lines of the first are kept.
@@ -128,13 +130,16 @@ data Group { first: Order, last: Order, count: Size = 0, lines: List<Text> = [] 
 fn Group.new(order: Order) -> Group { Group { first: order, last: order } }
 
 // Warnings aren't judged in the stream's order, so the first may be added after others.
-fn Group.add(edit self, entry: Entry, outcome: Outcome, compare: Bool) {
+fn Group.add(edit self, session: Session, entry: Entry, outcome: Outcome, compare: Bool) {
   @count += 1
   @last = max(@last, entry.order)
   if entry.order > @first { return }
 
   @first = entry.order
-  @lines = entry.heading + [entry.quote] + entry.excerpt
+  @lines = entry.heading
+  quotes.print_warning(entry.order.warning_in(session), line => @lines.push(line))
+  @lines.push(entry.quote)
+  @lines.extend(entry.excerpt)
   match outcome {
     :judged(screen) => print_screen(screen, compare, line => @lines.push(line))
     :unjudged(doubt) => if doubt.reason is some(reason) { @lines.push("    not judged: {reason}") }

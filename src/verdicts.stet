@@ -73,8 +73,8 @@ fn find(buffer: Buffer, range: Range, encoding: Encoding) -> Span? {
   positions.resolve(buffer, range, encoding).span catch _ { return none }
 }
 
-// A warning on the way to its screen.
-data Pending<T> { range: Range, description: T }
+// A warning on the way to its screen. Every edit goes through them all, so the box keeps it small.
+data Pending<T> { range: Range, description: Box<T> }
 
 // Passes each warning's outcome to `visit`, in no set order, and returns what was found in the
 // edits. Only one text is held at a time, so `describe` is first given the report, the warning's
@@ -121,7 +121,7 @@ pub fn judge<T: Owned>(
 
       for mark in take quoted { tracker.add(mark) }
       for mark in tracker.take_due(revision.message) {
-        visit(mark.item.description, settle(mark, revision, tracker.draft, agreement.editor))
+        visit(mark.item.description.value, settle(mark, revision, tracker.draft, agreement.editor))
       }
     }
   }
@@ -155,7 +155,7 @@ fn mark_warnings<T: Owned>(
       :found(buffer, Resolved { span, .. }) = quote else fail Doubt.unquoted
       due = find_screen(pairing.report, document, index)
       quoted.push(Mark {
-        item: Pending { range: warning.range, description },
+        item: Pending { range: warning.range, description: Box.of(description) },
         due,
         spot: :at(span),
         text: proof_only(span.bytes_in(buffer)),
