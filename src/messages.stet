@@ -78,7 +78,8 @@ pub fn Envelope.parse(take self, answers_initialize: Bool) -> Message {
   root = doc.root()
   {
     match take role {
-      :answer(_, _) if answers_initialize => Message.initialized(parse_answer(root.at("result")))
+      :initialize(id) => parse_initialize(id, root)
+      :answer(_, _) if answers_initialize => :initialized(parse_answer(root.at("result")))
       :answer(id, _) => parse_pulled(:id(id), root.at("result"))
       else => parse_call(body, root, method else panic("only an answer has no method"))
     }
@@ -118,7 +119,7 @@ fn parse_call(body: [u8], root: Node, method: Method) -> Message {
   params = root.at("params")
   document = params.at("textDocument")
   match method {
-    :initialize => :initialize(root.at("id").json(), parse_offer(params.at("capabilities")))
+    :initialize => parse_initialize(root.at("id").json(), root)  // It has no id, so it never waits.
     :did_open =>
       :opened(document.at("uri").text(), document.at("version").int(), document.at("text").text())
     :did_change => :changed(
@@ -133,6 +134,10 @@ fn parse_call(body: [u8], root: Node, method: Method) -> Message {
     :progress => parse_pulled(:token(params.at("token").json()), params.at("value"))
     :ask | :other => :other
   }
+}
+
+fn parse_initialize(take id: Text, root: Node) -> Message {
+  :initialize(id, parse_offer(root.at("params").at("capabilities")))
 }
 
 // A save needn't have a text, and changes no document, so one that lacks a field isn't damage.
