@@ -128,3 +128,13 @@ test "--encoding overrides an agreement, for edits, warnings and --compare" with
     ]),
   }
 }
+
+test "if the answer comes first, a choice that wasn't offered shows only in the heading"
+    with scenarios {
+  expect replay("summary -", stream([answer("utf-8"), initialize([])])) == CommandResult {
+    stdout: lines([
+      "2 messages",
+      "session from message 1: columns count UTF-16 units in edits but bytes in warnings, since the editor didn't offer the helper's choice",
+    ]),
+  }
+}

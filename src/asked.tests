@@ -4,7 +4,8 @@ import ./conversation
 import ./testing/program { replay }
 import ./testing/readers { paired_texts }
 import ./testing/samples {
-  answer, ask, did_change, did_open, lines, offer_all, part, sketch, stream, warnings, whole,
+  answer, ask, did_change, did_open, initialize, lines, offer_all, part, sketch, stream, warnings,
+  whole,
 }
 
 fn full_report(more: Str = "") -> Text { "<'kind':'full','items':{warnings(["0:0-0:1"])}{more}>" }
@@ -122,4 +123,13 @@ test "a part, its related document and a workspace's answer are listed by docume
       "quoted 3 of 3 warnings",
     ]),
   }
+}
+
+test "an answer lacks its request if it comes first, or names no version during a restart" {
+  (request, reply) = (ask("7", "a"), sketch("<'id':7,'result':{full_report()}>"))
+  (log, number) =
+    each<(List<Text>, Int)>(([reply, request], 2), ([request, initialize([]), reply], 4))
+  read = conversation.read(stream([did_open("a", 1, "one")] + log))
+  expect read.findings.map(finding => "{finding}")
+    == ["problem in message {number}: these warnings answer a request that isn't in the stream"]
 }

@@ -2,7 +2,7 @@
 import server/scenarios { CommandResult }
 import ./testing/program { replay }
 import ./testing/samples {
-  answer, did_change, did_close, did_open, initialize, lines, offer_all, part, stream,
+  answer, did_change, did_close, did_open, did_save, initialize, lines, offer_all, part, stream,
 }
 
 test "show prints any version exactly, counting in the agreed unit" with scenarios {
@@ -105,4 +105,16 @@ test "show asks for --at if a reopening uses a version's number again" with scen
     exit_code: 2,
     stderr: "replay: file:///a.txt has a version 1 in each of messages 3, 5; choose one with --at\n",
   }
+}
+
+test "show says nothing of an edit past an end, or of a text that came from a save" with scenarios {
+  log = [
+    initialize([]),
+    answer("utf-16"),
+    did_change("a", 1, []),
+    did_save("a", "saved"),
+    did_change("a", 2, [part("5:1-5:9", "!")]),
+  ]
+
+  expect replay("show - a", stream(log)) == CommandResult { stdout: "saved!" }
 }
