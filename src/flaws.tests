@@ -1,8 +1,8 @@
 // Spoils some of an editor's messages, and compares the replay with what the editor really had.
 import ./conversation
 import ./pairings
-import ./testing/samples { did_change, did_close, did_open, did_save, part, publish, stream, whole }
 import ./show
+import ./testing/samples { did_change, did_close, did_open, did_save, part, publish, stream, whole }
 
 type Action = opening | replacement | insertion
 type Field = uri | version | text | changes

@@ -1,8 +1,8 @@
 // The misplaced command: lists the warnings that underlined the wrong text, and where they belong.
 import ./conversation { Conversation }
 import ./findings
-import ./positions { Range }
 import ./pairings { Pairing }
+import ./positions { Range }
 import ./quotes { Quote }
 import ./reports { Report, Warning }
 import ./sessions { Session }

@@ -4,8 +4,8 @@ import ./conversation { Conversation }
 import ./documents { Document }
 import ./drafts { Revision }
 import ./findings { Finding, problem }
-import ./positions
 import ./pairings { Pairing }
+import ./positions
 
 // Prints the summary, and returns whether the stream has no problems.
 pub fn print<E>(conversation: Conversation, print_line: fn(Str) fails E) -> Bool {

@@ -6,10 +6,10 @@ import ./documents { Document }
 import ./drafts { Draft, Revision }
 import ./findings { Finding }
 import ./marks { Mark, Spot, Tracker }
+import ./pairings { Pairing, Source }
 import ./positions { Range, Resolved, Span }
 import ./quotes { Quote }
 import ./reports { Report }
-import ./pairings { Pairing, Source }
 import ./sessions { Session }
 
 pub type Verdict = misplaced | in_place | unjudged
