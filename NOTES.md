@@ -25,7 +25,6 @@ These are the ones that neither SPEC.md nor README.md gives.
 - A stretch holds a *cut header* if a line begins with `Content-Type:`, unless that's its last line and has the name only once. So two `Content-Type` lines before one length are a cut. It also holds one if `Content-Type:` comes right after the first letters of either field's name, as in `ConteContent-Type:`. Case and a line's leading spaces don't matter.
 - If a JSON object repeats a name, its last value counts.
 - An unreadable message is known to have changed a document if it's JSON that opens or edits that document, but lacks a field such as its version.
-- A message that's missing without a trace is never noticed, since versions may leap.
 
 ### Handshakes and restarts
 - A helper's choice of a unit that the editor never offered is reported.
@@ -34,7 +33,7 @@ These are the ones that neither SPEC.md nor README.md gives.
 - A helper that's initialized again starts a new session, with its own encoding and documents. So does an answer to `initialize` that comes after another answer, or after both a document and a warning, if its request may be an unreadable message.
 - A second answer is otherwise ignored. If an `initialize` follows it, and the next rule pairs the two, the new session still counts as having had its answer, so it doesn't take the next run's.
 - An answer and the `initialize` after it, as in a merged log, belong to one session if no document comes between them, and one comes before the next answer. If the next answer comes first, it's that request's, and what the helper said until then was an earlier helper's. If only warnings came before `initialize`, its answer gives those before the first document to an earlier helper.
-- An answer that follows damage, in a session that has documents but no answer or warning, is that session's own. If it was really a restart, the earlier edits are counted in the wrong unit.
+- An answer that follows damage, in a session that has documents but no answer or warning, is that session's own.
 - A warning that names a version, and comes after a restart's request but before both the new run's answer and its first document, is the earlier helper's, whatever follows it. That's the session just before, even if it has no documents.
 
 ### Positions and text
@@ -67,7 +66,6 @@ These are the ones that neither SPEC.md nor README.md gives.
 - No text is carried through an edit that couldn't be applied, even if a save supplies the version that it made.
 - A warning is still judged if an unreadable message, and then a whole new text, came between its version and the screen. If that message was an edit, it and the whole text are taken for one edit, and only the damage is reported.
 - Warnings are *alike* if they share their session, URI as written, wording, verdict, and `covers` or `not quoted` line. The wording is the warning's message, and the verdict is just misplaced, in place or unjudged, so neither the severity nor the reason keeps two warnings apart.
-- `--saw TEXT` chooses warnings before they're folded. It looks in the screen's own text, and not in its escapes or in the words for a range that splits a character. Case matters.
 
 ### Output
 - `warnings` lists by document and then by version. Warnings that have no version in the stream come last.
